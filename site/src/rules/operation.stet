@@ -1,0 +1,85 @@
+// One operation of a tool: how long it takes, and what it asks of the spindles.
+import json { Json }
+
+// Times are whole hundredths of a second, so the figures on the page always add up exactly.
+pub type Hundredths = Int
+
+// A length and a feed share a unit, so a time comes out the same in millimeters and in inches.
+pub type Distance = Decimal(5) where 0 <= it <= 10_000, "Enter a number from 0 to 10,000."
+pub type Rpm = Int where 0 <= it <= 200_000, "Enter a whole number from 0 to 200,000."
+pub type Seconds = Decimal(2) where 0 <= it <= 3600, "Enter from 0 to 3,600 seconds."
+
+pub table Spindle | label: Str {
+  main            | "Main spindle"
+  sub             | "Sub spindle"
+}
+
+// With a live tool, the speed is the tool's own, and the spindle has to hold the part still.
+pub table Drive | label: Str  | uses_main: Bool | uses_sub: Bool | is_live: Bool {
+  main          | "Main"      | true            | false          | false
+  sub           | "Sub"       | false           | true           | false
+  both          | "Both"      | true            | true           | false
+  main_live     | "Main live" | true            | false          | true
+  sub_live      | "Sub live"  | false           | true           | true
+  neither       | "None"      | false           | false          | false
+}
+
+pub Drive is Json
+
+pub fn Drive.uses(self, spindle: Spindle) -> Bool {
+  match spindle {
+    :main => @uses_main
+    :sub => @uses_sub
+  }
+}
+
+pub data Operation is Json {
+  name: Text = "",
+  tool: Text = "",
+  length: Distance? = none,
+  feed: Distance? = none,  // This is the distance for each revolution.
+  rpm: Rpm? = none,
+  extra: Seconds? = none,  // This covers indexing, rapids and dwells.
+  drive: Drive = :main,
+  after: List<Int> = [],    // These are the ids of its prerequisites.
+  is_pinned: Bool = false,  // A pinned operation is never suggested for another column.
+}
+
+pub fn Operation.title(self) -> Text {
+  if @name.is_blank() { "Unnamed operation" } else { @name }
+}
+
+// Whether there's a length to cut, but no feed or no speed to cut it at.
+pub fn Operation.is_incomplete(self) -> Bool { units(@length) > 0 and @units_a_minute() == 0 }
+
+// This is length ÷ (feed × rpm), to the nearest hundredth of a second.
+pub fn Operation.cutting_time(self) -> Hundredths {
+  spec rate = (@feed?.units else 0) * (@rpm else 0)
+  claim result >= 0
+  claim if rate == 0 { result == 0 }
+  claim if rate > 0 {
+    -rate <= 2 * (result * rate - (@length?.units else 0) * 60 * 100) <= rate
+  }
+
+  speed = @units_a_minute()
+  if speed == 0 { return 0 }
+  (2 * units(@length) * hundredths_a_minute + speed) / (2 * speed)
+}
+
+pub fn Operation.duration(self) -> Hundredths {
+  claim result >= 0
+
+  @cutting_time() + (@extra?.units else 0)
+}
+
+// The speed at which this needs the spindle to turn. It's none if any speed will do.
+pub fn Operation.demand(self, spindle: Spindle) -> Rpm? {
+  if not @drive.uses(spindle) { return none }
+  if @drive.is_live { 0 } else { @rpm }
+}
+
+const hundredths_a_minute = 6000
+
+fn units(distance: Distance?) -> Int { distance?.units else 0 }
+
+fn Operation.units_a_minute(self) -> Int { units(@feed) * (@rpm else 0) }
