@@ -1,0 +1,81 @@
+// The changes that can be made to a job's columns.
+import ./job { Action, Job, Mark, Place, Step }
+import ./operation { Operation }
+
+const first_mark = 100
+
+// Returns the new step's id.
+pub fn insert(edit job: Job, place: Place, take action: Action) -> ignorable Int {
+  id = (job.programs.flat_map(program => program.steps.map(step => step.id)).max() else 0) + 1
+  job.programs[place.program].steps.insert(place.index, Step { id, action })
+  id
+}
+
+pub fn append(edit job: Job, program: Int, take action: Action) -> ignorable Int {
+  insert(edit job, Place { program, index: job.programs[program].steps.size }, action)
+}
+
+// `to` is where the step is afterward.
+pub fn move(edit job: Job, from: Place, to: Place) {
+  require job.has_place(from) and 0 <= to.program < job.programs.size
+  spec moved = old job.step(from)
+  claim job.programs.size == old job.programs.size and job.step(to) == moved
+
+  // Every other step stays in its column, in its typed order.
+  claim every p in 0..job.programs.size {
+    job.programs[p].steps.filter(step => step.id != moved.id)
+      == (old job).programs[p].steps.filter(step => step.id != moved.id)
+  }
+
+  spec source = job.programs[from.program].steps
+  step = job.programs[from.program].steps.remove(from.index)
+  proof others_stay(job.programs[from.program].steps, source, from.index, moved)
+  spec target = job.programs[to.program].steps
+  job.programs[to.program].steps.insert(to.index, step)
+  proof others_stay(target, job.programs[to.program].steps, to.index, moved)
+}
+
+proof fn others_stay(shorter: [Step], longer: [Step], at: Int, moved: Step) {
+  require 0 <= at <= shorter.size and longer == shorter[..at] + [moved] + shorter[at..]
+  claim longer.filter(step => step.id != moved.id) == shorter.filter(step => step.id != moved.id)
+
+  prove shorter == shorter[..at] + shorter[at..]
+}
+
+pub fn change_operation(edit job: Job, id: Int, change: fn(edit Operation)) {
+  place = job.place_of(id) else return
+  if edit job.programs[place.program].steps[place.index].action is :run(operation) {
+    change(edit operation)
+  }
+}
+
+pub fn renumber_mark(edit job: Job, id: Int, mark: Mark) {
+  place = job.place_of(id) else return
+  job.programs[place.program].steps[place.index].action = :wait(mark)
+}
+
+pub fn remove_steps(edit job: Job, is_removed: fn(Step) -> Bool) {
+  for edit program in job.programs { program.steps.retain(step => not is_removed(step)) }
+  forget_removed_prerequisites(edit job)
+}
+
+pub fn remove_program(edit job: Job, program: Int) {
+  _ = job.programs.remove(program)
+  forget_removed_prerequisites(edit job)
+}
+
+// An id can be used again, so nothing may go on naming an operation that has gone.
+fn forget_removed_prerequisites(edit job: Job) {
+  ids = job.steps().map(step => step.id)
+  for id in ids {
+    change_operation(edit job, id, operation => operation.after.retain(other => ids.has(other)))
+  }
+}
+
+// The lowest number from 100 up that no program uses.
+pub fn unused_mark(job: Job) -> Mark? {
+  used = job.programs.flat_map(program => program.steps.filter_map(step => step.mark()))
+  var mark: Mark = first_mark
+  while used.has(mark) { mark = try Mark.of(mark + 1) }
+  mark
+}

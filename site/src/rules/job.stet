@@ -1,0 +1,85 @@
+// A job is what the setter types: a column of operations and wait marks for each program.
+import json { Json }
+import ./operation { Drive, Operation }
+
+// A Swiss lathe has two or three tool systems, and the largest have four.
+pub const max_programs = 4
+
+pub type Mark = Int where 1 <= it <= 9999, "A mark is a number from 1 to 9999."
+
+pub type Action = run(Operation) | wait(Mark)
+pub Action is Json
+
+pub data Step is Json { key id: Int, action: Action }
+
+// The spindles that a program's tool post can get to.
+pub table Reach | label: Str {
+  both          | "Both spindles"
+  main          | "Main only"
+  sub           | "Sub only"
+}
+
+pub Reach is Json
+
+pub table Unit | label: Str {
+  millimeter   | "mm"
+  inch         | "in"
+}
+
+pub Unit is Json
+
+pub data Program is Json { name: Text = "", reach: Reach = :both, steps: List<Step> = [] }
+
+pub data Job is Json { name: Text = "", unit: Unit = :millimeter, programs: List<Program> }
+
+pub data Place { program: Int, index: Int }
+
+pub fn Reach.allows(self, drive: Drive) -> Bool {
+  match self {
+    :both => true
+    :main => not drive.uses_sub
+    :sub => not drive.uses_main
+  }
+}
+
+pub fn Step.operation(self) -> read Operation? {
+  if @action is :run(operation) { operation } else { none }
+}
+
+pub fn Step.mark(self) -> Mark? {
+  if @action is :wait(mark) { mark } else { none }
+}
+
+pub fn Step.title(self) -> Text {
+  match @action {
+    :run(operation) => operation.title()
+    :wait(mark) => "M{mark}"
+  }
+}
+
+pub fn Job.step(self, place: Place) -> read Step { @programs[place.program].steps[place.index] }
+
+pub fn Job.place_of(self, id: Int) -> Place? {
+  claim if result is some(place) { @has_place(place) and @step(place).id == id }
+
+  for p, program in @programs {
+    if program.steps.find_where(step => step.id == id) is some(index) {
+      return Place { program: p, index }
+    }
+  }
+
+  none
+}
+
+pub fn Job.has_place(self, place: Place) -> Bool {
+  0 <= place.program < @programs.size and 0 <= place.index < @programs[place.program].steps.size
+}
+
+pub fn Job.steps(self) -> List<Step> { @programs.flat_map(program => program.steps) }
+
+// The programs that have this mark.
+pub fn Job.partners(self, mark: Int) -> List<Int> {
+  List
+    .filled_by(@programs.size, p => p)
+    .filter(p => @programs[p].steps.any(step => step.mark() == mark))
+}
