@@ -35,3 +35,38 @@ pub fn job_of(take columns: List<List<Step>>) -> Job {
 pub fn outline(job: Job) -> Text {
   job.programs.map(program => program.steps.map(step => step.title()).join(" ")).join(" | ")
 }
+
+// A sketch is a small job in a form that's easy to generate. Most of its marks come in pairs, so
+// that many jobs run to the end, and the stray ones make the rest get stuck.
+pub type Sketch = List<Stroke> where it.size <= 16
+pub type Few = Int where 0 <= it <= 3
+
+pub type Stroke =
+  | cut(column: Few, seconds: Few, speed: Few, drive: Drive)
+  | follow(column: Few, seconds: Few, earlier: Few)
+  | pair(column: Few, other: Few, number: Few)
+  | stray(column: Few, number: Few)
+
+pub fn job_from(sketch: Sketch) -> Job {
+  var columns = List.filled(4, List<Step>()), id = 0
+  for stroke in sketch {
+    match stroke {
+      :cut(column, seconds, speed, drive) => {
+        id += 1
+        columns[column].push(work(id, seconds, rpm: speed * 1000, drive: drive))
+      }
+      :follow(column, seconds, earlier) => {
+        id += 1
+        after: List<Int> = if earlier + 1 < id { [earlier + 1] } else { [] }
+        columns[column].push(work(id, seconds, after: after))
+      }
+      :pair(column, other, number) => {
+        columns[column].push(mark(number + 1))
+        columns[other].push(mark(number + 1))
+      }
+      :stray(column, number) => columns[column].push(mark(number + 1))
+    }
+  }
+
+  job_of(columns)
+}

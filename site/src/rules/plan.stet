@@ -1,0 +1,61 @@
+// A plan is a job together with the times at which everything in it happens.
+import ./job { Job, Place, Step }
+import ./operation { Hundredths, Operation }
+import ./timeline { Beat, Meeting, Timeline, Track }
+
+pub type Plan { pub readonly job: Job, pub readonly timeline: Timeline }
+  // Each track has its column's steps, in their typed order.
+  claim @timeline.tracks.size == @job.programs.size
+  claim every p, program in @job.programs {
+    @timeline.tracks[p].size == program.steps.size
+      and every i in 0..program.steps.size { @timeline.tracks[p][i] == beat_at(program.steps, i) }
+  }
+
+pub data Span { start: Hundredths, end: Hundredths }
+
+// An operation that gets to run.
+pub data Run { key id: Int, place: Place, operation: Operation, span: Span }
+
+pub fn Span.length(self) -> Hundredths { @end - @start }
+
+pub fn Plan.new(take job: Job) -> Plan {
+  claim identical(result.job, old job)
+
+  timeline = Timeline(job.programs.map(program => track_of(program.steps)))
+  Plan { job, timeline }
+}
+
+fn track_of(steps: [Step]) -> Track { List.filled_by(steps.size, index => beat_at(steps, index)) }
+
+fn beat_at(steps: [Step], index: Int) -> Beat {
+  match steps[index].action {
+    :run(operation) => :work(operation.duration())
+    :wait(mark) => :wait(Meeting { mark, round: steps[..index].count(step => step.mark() == mark) })
+  }
+}
+
+pub fn Plan.cycle(self) -> Hundredths? { @timeline.cycle() }
+
+// From when a step is reached until it's left. It's none if the step is never left.
+pub fn Plan.span(self, place: Place) -> Span? {
+  times = @timeline.times[place.program]
+  Span { start: try times.get(place.index), end: try times.get(place.index + 1) }
+}
+
+pub fn Plan.runs(self) -> List<Run> {
+  var runs = List<Run>()
+  for p, program in @job.programs {
+    for index, step in program.steps {
+      place = Place { program: p, index }
+      span = @span(place) else break
+      runs.push(Run { id: step.id, place, operation: step.operation() else continue, span })
+    }
+  }
+
+  runs
+}
+
+// How long a program would take if it never had to wait.
+pub fn Plan.busy_time(self, program: Int) -> Hundredths {
+  @job.programs[program].steps.sum(step => step.operation()?.duration() else 0)
+}
