@@ -1,0 +1,81 @@
+// Explains why a timeline didn't run to its end.
+import ./timeline { Timeline }
+
+// A program that stands at a mark for ever, and the partners that never come.
+pub data Hold { key program: Int, mark: Int, missing: List<Int> }
+
+pub fn holds(timeline: Timeline) -> List<Hold> {
+  spec count = timeline.tracks.size
+  claim every p in 0..count {
+    timeline.is_finished(p) or any hold in result { hold.program == p }
+  }
+
+  claim every hold in result { is_true_of(timeline, hold) }
+
+  var found = List<Hold>()
+  for program in 0..timeline.tracks.size {
+    invariant every p in 0..program {
+      timeline.is_finished(p) or any hold in found { hold.program == p }
+    }
+
+    invariant every hold in found { is_true_of(timeline, hold) }
+
+    if not timeline.is_finished(program) { found.push(hold_of(timeline, program)) }
+  }
+
+  found
+}
+
+spec fn is_true_of(timeline: Timeline, hold: Hold) -> Bool {
+  0 <= hold.program < timeline.tracks.size
+    and timeline.current_beat(hold.program) is some(:wait(meeting))
+    and meeting.mark == hold.mark
+    and every q in 0..timeline.tracks.size {
+      hold.missing.has(q) == timeline.is_missing(q, meeting)
+    }
+}
+
+fn hold_of(timeline: Timeline, program: Int) -> Hold {
+  claim result.program == program and is_true_of(timeline, result)
+
+  some(:wait(meeting)) = timeline.current_beat(program) else panic("only a mark holds a program")
+  var missing = List<Int>()
+  for partner in 0..timeline.tracks.size {
+    invariant every q in 0..timeline.tracks.size {
+      missing.has(q) == (q < partner and timeline.is_missing(q, meeting))
+    }
+
+    if timeline.is_missing(partner, meeting) { missing.push(partner) }
+  }
+
+  Hold { program, mark: meeting.mark, missing }
+}
+
+// Whether this one both waits for one of the group, and keeps one of the group waiting.
+fn is_linked(hold: Hold, group: [Hold]) -> Bool {
+  group.any(other => hold.missing.has(other.program))
+    and group.any(other => other.missing.has(hold.program))
+}
+
+// The holds that wait for each other in a circle, without those that are only stuck behind them.
+// A hold between two separate circles would be kept too, but that takes five programs.
+pub fn circle(holds: [Hold]) -> List<Hold> {
+  claim every hold in result { holds.has(hold) and is_linked(hold, result) }
+  decreases holds.size
+
+  loose = holds.find_where(hold => not is_linked(hold, holds)) else return holds
+  circle(holds[..loose] + holds[loose + 1..])
+}
+
+// No circle is missed: any holds that wait for each other are among those reported.
+pub proof fn every_circle_is_reported(holds: [Hold], ring: [Hold]) {
+  require every hold in ring { holds.has(hold) and is_linked(hold, ring) }
+  claim every hold in ring { circle(holds).has(hold) }
+  decreases holds.size
+
+  prove every hold in ring { is_linked(hold, holds) }
+
+  if holds.find_where(hold => not is_linked(hold, holds)) is some(loose) {
+    every_circle_is_reported(holds[..loose] + holds[loose + 1..], ring)
+  }
+}
