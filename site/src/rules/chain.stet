@@ -1,0 +1,69 @@
+// Finds the operations that determine the time for a part, and how much room the others have.
+import ./job { Place }
+import ./operation { Hundredths }
+import ./plan { Plan }
+import ./timeline { Meeting, Timeline }
+
+// Returns operations that run back to back from the start of the cycle to its end, last first. It
+// walks back from the end, and at each mark that held it, crosses to the partner that came last.
+pub fn critical_chain(timeline: Timeline) -> List<Place> {
+  claim result.sum(place => work_at(timeline, place)) == timeline.end()
+
+  var chain = List<Place>()
+  end = timeline.end()
+  last = timeline.times.find_where(times => times[times.size - 1] == end) else return chain
+  var at = Place { program: last, index: timeline.times[last].size - 1 }
+  while at.index > 0 {
+    invariant is_reached(timeline, at)
+    invariant chain.sum(place => work_at(timeline, place)) + time_at(timeline, at) == end
+
+    above = Place { ..at, index: at.index - 1 }
+    match timeline.tracks[above.program][above.index] {
+      :wait(meeting) if time_at(timeline, above) != time_at(timeline, at) => {
+        at = arriving_at(timeline, meeting, time_at(timeline, at))
+      }
+      :wait(_) => at = above
+      :work(_) => {
+        chain.push(above)
+        at = above
+      }
+    }
+  }
+
+  chain
+}
+
+spec fn work_at(timeline: Timeline, place: Place) -> Hundredths {
+  if timeline.tracks.get(place.program)?.get(place.index) is some(:work(time)) { time } else { 0 }
+}
+
+spec fn is_reached(timeline: Timeline, place: Place) -> Bool {
+  0 <= place.program < timeline.times.size and 0 <= place.index < timeline.times[place.program].size
+}
+
+fn time_at(timeline: Timeline, place: Place) -> Hundredths {
+  timeline.times[place.program][place.index]
+}
+
+// Where the meeting is in a partner that gets to it at this time.
+fn arriving_at(timeline: Timeline, meeting: Meeting, time: Hundredths) -> Place {
+  claim is_reached(timeline, result) and time_at(timeline, result) == time
+
+  for program, track in timeline.tracks {
+    index = track.find(:wait(meeting)) else continue
+    if timeline.times[program].get(index) == time { return Place { program, index } }
+  }
+
+  panic("a wait ends when one of its partners arrives")
+}
+
+// How much longer each operation could take without lengthening the cycle, by its id. Running the
+// programs backward gives the least time that has to follow each one.
+pub fn slack(plan: Plan) -> Map<Int, Hundredths> {
+  cycle = plan.cycle() else return Map()
+  backward = Timeline(plan.timeline.tracks.map(track => track.reversed()))
+  Map.of(plan.runs(), run => {
+    times = backward.times[run.place.program]
+    (run.id, cycle - run.span.end - times[times.size - 2 - run.place.index])
+  })
+}
