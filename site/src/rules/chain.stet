@@ -57,13 +57,11 @@ fn arriving_at(timeline: Timeline, meeting: Meeting, time: Hundredths) -> Place 
   panic("a wait ends when one of its partners arrives")
 }
 
-// How much longer each operation could take without lengthening the cycle, by its id. Running the
-// programs backward gives the least time that has to follow each one.
+// How much longer each operation could take without lengthening the cycle, by its id.
 pub fn slack(plan: Plan) -> Map<Int, Hundredths> {
   cycle = plan.cycle() else return Map()
-  backward = Timeline(plan.timeline.tracks.map(track => track.reversed()))
+  remaining = plan.timeline.remaining()
   Map.of(plan.runs(), run => {
-    times = backward.times[run.place.program]
-    (run.id, cycle - run.span.end - times[times.size - 2 - run.place.index])
+    (run.id, cycle - run.span.end - remaining[run.place.program][run.place.index + 1])
   })
 }

@@ -89,6 +89,12 @@ pub fn Timeline.cycle(self) -> Hundredths? {
   @end()
 }
 
+// Like `times`, but gives the least time from each point to the end of the cycle, which is found by
+// running the programs backward. It only makes sense if there is a cycle.
+pub fn Timeline.remaining(self) -> List<List<Hundredths>> {
+  Timeline(@tracks.map(track => track.reversed())).times.map(times => times.reversed())
+}
+
 pub spec fn Timeline.is_held(self, program: Int) -> Bool {
   @current_beat(program) is some(:wait(meeting))
     and any q in 0..@tracks.size { @is_missing(q, meeting) }

@@ -1,0 +1,56 @@
+// Catches tools that demand different speeds from one spindle at the same time.
+import ./operation { Spindle }
+import ./plan { Plan, Run, Span }
+
+// `first` starts no later than `second`.
+pub data Clash { spindle: Spindle, first: Run, second: Run }
+
+pub fn Clash.span(self) -> Span {
+  Span { start: @second.span.start, end: min(@first.span.end, @second.span.end) }
+}
+
+pub fn clashes(plan: Plan) -> List<Clash> {
+  runs = plan.runs().sorted_by(run => run.span.start)
+  clashes_on(:main, runs) + clashes_on(:sub, runs)
+}
+
+spec fn is_clash(spindle: Spindle, a: Run, b: Run) -> Bool {
+  moment = max(a.span.start, b.span.start)
+  moment < a.span.end
+    and moment < b.span.end
+    and a.operation.demand(spindle) is some(one)
+    and b.operation.demand(spindle) is some(other)
+    and one != other
+}
+
+spec fn has_clashes_with(found: [Clash], spindle: Spindle, others: [Run], second: Run) -> Bool {
+  every first in others {
+    if is_clash(spindle, first, second) { found.has(Clash { spindle, first, second }) }
+  }
+}
+
+fn clashes_on(spindle: Spindle, runs: [Run]) -> List<Clash> {
+  claim every clash in result {
+    clash.spindle == spindle and is_clash(spindle, clash.first, clash.second)
+  }
+
+  claim every j in 0..runs.size { has_clashes_with(result, spindle, runs[..j], runs[j]) }
+
+  var found = List<Clash>()
+  for index, second in runs {
+    invariant every j in 0..index { has_clashes_with(found, spindle, runs[..j], runs[j]) }
+
+    speed = second.operation.demand(spindle) else continue
+    for done, first in runs[..index] {
+      invariant every j in 0..index { has_clashes_with(found, spindle, runs[..j], runs[j]) }
+      invariant has_clashes_with(found, spindle, runs[..done], second)
+
+      overlap = min(first.span.end, second.span.end) - max(first.span.start, second.span.start)
+      if overlap > 0 and (first.operation.demand(spindle) else speed) != speed {
+        found.push(Clash { spindle, first, second })
+      }
+    }
+  }
+
+  found
+}

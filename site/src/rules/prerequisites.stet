@@ -1,0 +1,94 @@
+// A prerequisite says what has to be finished first. The lathe knows nothing of it, so it's only
+// safe if the order of a column or the wait marks enforce it.
+import ./editing
+import ./job { Job, Place }
+import ./plan { Plan }
+import ./timeline { Beat, Timeline }
+
+// These are the ids of a prerequisite and of the operation that needs it.
+pub data Link { earlier: Int, later: Int }
+
+pub type Standing =
+  | assured  // It holds however long the operations take.
+  | by_luck  // It holds with today's times, but nothing enforces it.
+  | broken
+
+pub fn links(job: Job) -> List<Link> {
+  var found = List<Link>()
+  for program in job.programs {
+    for step in program.steps {
+      for earlier in (step.operation() else continue).after {
+        found.push(Link { earlier, later: step.id })
+      }
+    }
+  }
+
+  found
+}
+
+pub fn standing(plan: Plan, link: Link) -> Standing {
+  earlier = plan.job.place_of(link.earlier) else return :broken
+  later = plan.job.place_of(link.later) else return :broken
+  if not ends_before(plan, earlier, later) { return :broken }
+  if is_enforced(plan, earlier, later) { :assured } else { :by_luck }
+}
+
+pub fn ends_before(plan: Plan, earlier: Place, later: Place) -> Bool {
+  plan.span(earlier) is some(first)
+    and plan.span(later) is some(second)
+    and first.end <= second.start
+}
+
+// If `earlier` is the only step that takes any time, whatever starts late must have waited for it.
+fn is_enforced(plan: Plan, earlier: Place, later: Place) -> Bool {
+  if earlier.program == later.program { return earlier.index < later.index }
+  var tracks = plan.timeline.tracks.map(track => track.map(made_instant))
+  tracks[earlier.program][earlier.index] = :work(1)
+  Timeline(tracks).times[later.program].get(later.index) == 1
+}
+
+fn made_instant(beat: Beat) -> Beat {
+  if beat is :work(_) { :work(0) } else { beat }
+}
+
+// Adds the wait mark that enforces a link for the least time. It's none if no mark can.
+pub fn enforce(plan: Plan, link: Link) -> Plan? {
+  earlier = try plan.job.place_of(link.earlier)
+  later = try plan.job.place_of(link.later)
+  if earlier.program == later.program or plan.cycle() is none { return none }
+
+  // If a mark right between the two makes a circular wait, so does every other.
+  tightest = try with_mark(plan, Place { ..earlier, index: earlier.index + 1 }, later)
+  for (below, above) in gaps_by_cost(plan, earlier, later) {
+    if with_mark(plan, below, above) is some(marked) { return marked }
+  }
+
+  tightest
+}
+
+// Each pair of a gap below `earlier` and one above `later`, by the longest chain through a mark
+// there.
+fn gaps_by_cost(plan: Plan, earlier: Place, later: Place) -> List<(Place, Place)> {
+  var gaps = List<(Place, Place)>()
+  for below in earlier.index + 1..=plan.job.programs[earlier.program].steps.size {
+    for above in reverse 0..=later.index {
+      gaps.push((Place { ..earlier, index: below }, Place { ..later, index: above }))
+    }
+  }
+
+  reached = plan.timeline.times
+  remaining = plan.timeline.remaining()
+  gaps.sorted_by(((a, b)) => {
+    max(reached[a.program][a.index], reached[b.program][b.index])
+      + max(remaining[a.program][a.index], remaining[b.program][b.index])
+  })
+}
+
+fn with_mark(plan: Plan, one: Place, other: Place) -> Plan? {
+  var job = copy plan.job
+  mark = try editing.unused_mark(job)
+  editing.insert(edit job, one, :wait(mark))
+  editing.insert(edit job, other, :wait(mark))
+  marked = Plan(job)
+  if marked.cycle() is none { none } else { marked }
+}
