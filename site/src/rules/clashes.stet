@@ -9,6 +9,11 @@ pub fn Clash.span(self) -> Span {
   Span { start: @second.span.start, end: min(@first.span.end, @second.span.end) }
 }
 
+// This identifies a clash, whichever of its operations starts first.
+pub fn Clash.pair(self) -> (Spindle, Int, Int) {
+  (@spindle, min(@first.id, @second.id), max(@first.id, @second.id))
+}
+
 pub fn clashes(plan: Plan) -> List<Clash> {
   runs = plan.runs().sorted_by(run => run.span.start)
   clashes_on(:main, runs) + clashes_on(:sub, runs)

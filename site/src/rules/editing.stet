@@ -74,7 +74,7 @@ fn forget_removed_prerequisites(edit job: Job) {
 
 // The lowest number from 100 up that no program uses.
 pub fn unused_mark(job: Job) -> Mark? {
-  used = job.programs.flat_map(program => program.steps.filter_map(step => step.mark()))
+  used = job.marks()
   var mark: Mark = first_mark
   while used.has(mark) { mark = try Mark.of(mark + 1) }
   mark

@@ -83,3 +83,15 @@ pub fn Job.partners(self, mark: Int) -> List<Int> {
     .filled_by(@programs.size, p => p)
     .filter(p => @programs[p].steps.any(step => step.mark() == mark))
 }
+
+// Each mark that's used, once, from the lowest up.
+pub fn Job.marks(self) -> List<Int> {
+  var marks = List<Int>()
+  for program in @programs {
+    for step in program.steps {
+      if step.mark() is some(mark) and not marks.has(mark) { marks.push(mark) }
+    }
+  }
+
+  marks.sorted()
+}
