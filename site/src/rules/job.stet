@@ -71,6 +71,8 @@ pub fn Job.place_of(self, id: Int) -> Place? {
   none
 }
 
+pub fn Job.operation(self, id: Int) -> read Operation? { @step(try @place_of(id)).operation() }
+
 pub fn Job.has_place(self, place: Place) -> Bool {
   0 <= place.program < @programs.size and 0 <= place.index < @programs[place.program].steps.size
 }

@@ -1,0 +1,17 @@
+// Reads a job from a file or from the browser's storage, either of which may have been edited.
+import json
+import ./job { Job, max_programs }
+import ./prerequisites { links }
+
+// This leaves room to count on from the highest id.
+const max_id = 1 << 40
+
+pub fn read_job(text: Str) -> Job? {
+  job = try json.try_decode<Job>(text)
+  ids = job.steps().map(step => step.id)
+  is_sound = 1 <= job.programs.size <= max_programs
+    and Set.of(ids).size == ids.size
+    and ids.all(id => 0 <= id <= max_id)
+    and links(job).all(link => job.operation(link.earlier) is not none)
+  if is_sound { job } else { none }
+}
