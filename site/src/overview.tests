@@ -1,0 +1,35 @@
+import test_tabs { css, open_tab }
+import ./helpers { open_with }
+import ./rules/examples
+import ./rules/helpers as jobs { job_of, mark, work }
+
+with test_tabs
+
+// By hand, the chain is 1.80 + 2.57 + 1.43 + 7.57 + 7.50 + 3.60 + 4.28 + 4.40 + 1.20 + 3.75.
+test "the first screen times the valve stem, and highlights its chain" {
+  tab = open_tab("/")
+  expect tab.texts(css(".cycle, .rate")) == ["38.10", "94 parts an hour"]
+  expect tab.texts(css(".bar.critical span")).join(", ")
+    == "Feed bar, Face, Finish turn, Groove, Thread, Mill flats, Part off, Spot, Drill, Pick off"
+  expect tab.texts(css("[data-spindle=main] .band"))
+    == ["3,600 rpm", "4,800 rpm", "1,500 rpm", "0 rpm", "3,000 rpm"]
+  expect tab.texts(css(".mark")) == ["M100", "M110", "M120", "M130", "M140", "M150"]
+}
+
+test "bars, marks and clashes are drawn at their times" {
+  tab = open_with(job_of([
+    [work(1, 2, rpm: 900), mark(7), work(2, 6)],
+    [work(3, 4, rpm: 800), mark(7)],
+  ]))
+  style_of = tab.attribute(css(".bar[data-tip='B: 4.00 to 10.00 s']"), "style") else ""
+  expect style_of.contains("left: 40%") and style_of.contains("width: 60%")
+  expect (tab.attribute(css(".mark"), "style") else "").contains("left: 40%")
+  expect tab.attribute(css(".band.clash"), "data-tip") == "800 ≠ 900 rpm: 0.00 to 2.00 s"
+  expect tab.texts(css(".axis .track span")).last() == "10 s"
+}
+
+test "a deadlock has no cycle time and no chain" {
+  tab = open_with(examples.crossed_waits())
+  expect tab.texts(css(".cycle, .stuck")) == ["Stuck", "Stuck at M100", "Stuck at M110"]
+  expect tab.count(css(".bar.critical")) == 0
+}

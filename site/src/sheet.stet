@@ -1,0 +1,27 @@
+// The job that's open, which is kept in the browser, and its history.
+import storage
+import extra/undo
+import ./rules/examples
+import ./rules/job { Job }
+import ./rules/job_file { read_job }
+import ./rules/plan { Plan }
+
+pub var history = undo.History<Job>.new(max_steps: 200)
+
+// Undo mustn't erase what another tab has done.
+live saved = storage.slot(
+  "job",
+  examples.valve_stem(),
+  from_text: read_job,
+  on.outside_change: @history.clear(),
+)
+
+pub live job: Job = @saved.value
+pub live plan = Plan(@job)
+
+// Makes a change as one step that can be undone.
+pub fn change(make_change: fn(edit Job)) {
+  var changed = copy @job
+  @history.change(edit changed, make_change)
+  @saved.set(changed)
+}

@@ -1,0 +1,46 @@
+.chart { --lane: 2.6rem; --names: 6.8rem; min-width: 44rem; padding: 1.8rem 1.3rem 0 0; print-color-adjust: exact }
+.programs { position: relative }
+.lane { display: grid; grid-template-columns: var(--names) 1fr; align-items: center }
+.name { padding-right: 0.6rem; font-size: 0.78rem; color: var(--muted-foreground); overflow: hidden; white-space: nowrap; text-overflow: ellipsis }
+.name b { font-family: var(--mono); color: var(--foreground) }
+.track { position: relative }
+.track > * { position: absolute; top: 0; bottom: 0 }
+
+.program { height: var(--lane) }
+.program .track { height: calc(var(--lane) - 0.4rem) }
+.idle { background: var(--hatch); border-radius: 5px }
+.bar {
+  display: grid; align-content: center; padding: 0; overflow: hidden; container-type: inline-size;
+  border-radius: 5px; box-shadow: inset 0 0 0 1px var(--panel); background: var(--steel);
+  font-size: 0.72rem; line-height: 1.2; text-align: left; transition: left 0.25s, width 0.25s;
+}
+.bar > * { padding-left: 0.5rem; overflow: hidden; white-space: nowrap; text-overflow: ellipsis }
+.bar span { font-weight: 600 }
+.bar small { font-size: 0.66rem; color: inherit }
+.bar.critical { background: var(--brass); color: var(--on-brass) }
+/* A screen reader still reads the words of a bar that is too narrow to show them. */
+@container (width < 2.2rem) { .bar > * { opacity: 0 } }
+
+.stuck {
+  right: 0; display: flex; align-items: center; padding-left: 0.6rem; white-space: nowrap;
+  border-left: 3px solid var(--fault); background: var(--fault-wash); color: var(--fault); font-size: 0.78rem; font-weight: 600;
+}
+
+.marks { position: absolute; inset: 0 0 0 var(--names); pointer-events: none }
+.mark { position: absolute; top: 0; width: 1px; background: var(--foreground); transition: left 0.25s }
+.mark span { position: absolute; bottom: 100%; translate: -50%; font: 600 0.66rem/0.85rem var(--mono); white-space: nowrap }
+.mark.raised span { margin-bottom: 0.8rem }
+.mark i { position: absolute; width: 7px; height: 7px; margin: -3px; rotate: 45deg; background: var(--foreground); outline: 1px solid var(--panel) }
+
+.axis .track { height: 1.4rem; margin-top: 0.15rem; border-top: 1px solid var(--border) }
+.axis .track span { translate: -50%; font-size: 0.68rem; line-height: 1.2rem; color: var(--muted-foreground); white-space: nowrap }
+
+.spindle { height: 1.35rem }
+.spindle .track { height: 1.2rem }
+.band {
+  overflow: hidden; white-space: nowrap; text-overflow: ellipsis; text-align: center; font-size: 0.68rem; line-height: 1.2rem;
+  border-radius: 4px; background: var(--desk); box-shadow: inset 0 0 0 1px var(--panel);
+}
+.band.clash { background: var(--fault); color: var(--panel); font-weight: 700; min-width: 4px }
+
+@media (prefers-reduced-motion) { .bar, .mark { transition: none } }

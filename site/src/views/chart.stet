@@ -1,0 +1,100 @@
+// The cycle against time, with a lane for each program and each spindle.
+import ../rules/chain { critical_chain }
+import ../rules/lanes { Release, releases, spindle_bands, ticks }
+import ../rules/operation { Hundredths, Spindle }
+import ../rules/plan { Plan }
+import ../words { channel, seconds }
+
+// `scale` is the time at the right edge.
+pub view Chart(plan: Plan, scale: Hundredths) {
+  <div class="chart" role="group" aria-label="Timing chart">
+    <div class="programs">
+      for p in 0..plan.job.programs.size {
+        <ProgramLane plan={plan} program={p} scale={scale}/>
+      }
+      <Marks marks={releases(plan)} scale={scale}/>
+    </div>
+    <div class="lane axis" aria-hidden="true">
+      <span></span>
+      <div class="track">
+        for tick in ticks(scale) {
+          <span style.left="{share(tick, scale)}%">"{F64(tick) / 100.0} s"</span>
+        }
+      </div>
+    </div>
+    for spindle in Spindle.all {
+      <SpindleLane plan={plan} spindle={spindle} scale={scale}/>
+    }
+  </div>
+}
+
+fn share(time: Hundredths, scale: Hundredths) -> F64 { 100.0 * F64(time) / F64(max(scale, 1)) }
+
+view ProgramLane(plan: Plan, program: Int, scale: Hundredths) {
+  live chain = if plan.cycle() is none { [] } else { critical_chain(plan.timeline) }
+  live stopped_at = plan.timeline.times[program].last() else 0
+
+  <div class="lane program">
+    <span class="name"><b>{channel(program)}</b>" {plan.job.programs[program].name}"</span>
+    <div class="track">
+      <div class="idle" style.width="{share(plan.cycle() else @stopped_at, scale)}%"></div>
+      for run in plan.runs().filter(it => it.place.program == program) {
+        <div
+          class="bar"
+          class.critical={@chain.has(run.place)}
+          style.left="{share(run.span.start, scale)}%"
+          style.width="{share(run.span.length(), scale)}%"
+          data-tip="{run.operation.title()}: {seconds(run.span.start)} to {seconds(run.span.end)} s"
+        >
+          <span>{run.operation.title()}</span>
+          <small>{seconds(run.span.length())}</small>
+        </div>
+      }
+      if plan.timeline.current_beat(program) is some(:wait(meeting)) {
+        <div class="stuck" style.left="{share(@stopped_at, scale)}%">
+          "Stuck at M{meeting.mark}"
+        </div>
+      }
+    </div>
+  </div>
+}
+
+// A label that would run into the next one goes a row higher.
+view Marks(marks: List<Release>, scale: Hundredths) {
+  <div class="marks" aria-hidden="true">
+    for index, release in marks key index {
+      is_crowded = marks.count(other => share((other.time - release.time).abs(), scale) < 6.0) > 1
+      <div
+        class="mark"
+        class.raised={is_crowded and index % 2 == 0}
+        style.left="{share(release.time, scale)}%"
+        style.height="calc({release.partners.last() else 0} * var(--lane) + var(--lane) / 2)"
+      >
+        <span>"M{release.mark}"</span>
+        for partner in release.partners {
+          <i style.top="calc({partner} * var(--lane) + var(--lane) / 2)"></i>
+        }
+      </div>
+    }
+  </div>
+}
+
+view SpindleLane(plan: Plan, spindle: Spindle, scale: Hundredths) {
+  <div class="lane spindle" data-spindle={spindle.name}>
+    <span class="name">{spindle.label}</span>
+    <div class="track">
+      for index, band in spindle_bands(plan, spindle) key index {
+        speeds = band.speeds.map(rpm => rpm.with_commas()).join(" ≠ ")
+        <div
+          class="band"
+          class.clash={band.speeds.size > 1}
+          style.left="{share(band.span.start, scale)}%"
+          style.width="{share(band.span.length(), scale)}%"
+          data-tip="{speeds} rpm: {seconds(band.span.start)} to {seconds(band.span.end)} s"
+        >
+          "{speeds} rpm"
+        </div>
+      }
+    </div>
+  </div>
+}

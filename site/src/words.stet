@@ -1,0 +1,25 @@
+// How figures and names are written on the page.
+import ./rules/operation { Hundredths }
+
+pub fn seconds(time: Hundredths) -> Text {
+  require time >= 0
+
+  "{(time / 100).with_commas()}.{(time % 100).zero_pad(2)}"
+}
+
+// Controls call their programs $1, $2 and so on.
+pub fn channel(program: Int) -> Text { "${program + 1}" }
+
+pub fn channels(programs: [Int]) -> Text { listed(programs.map(channel)) }
+
+pub fn listed(items: [Text]) -> Text {
+  if items.size < 2 { return items.join("") }
+  "{items[..items.size - 1].join(", ")} and {items[items.size - 1]}"
+}
+
+pub fn speed(rpm: Int) -> Text {
+  if rpm == 0 { "held still" } else { "at {rpm.with_commas()} rpm" }
+}
+
+expect seconds(5) == "0.05" and seconds(123_450) == "1,234.50"
+expect channels([1]) == "$2" and channels([0, 1, 3]) == "$1, $2 and $4"
