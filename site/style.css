@@ -27,3 +27,19 @@ h2 { font-size: 0.72rem; font-weight: 700; letter-spacing: 0.07em; text-transfor
 .panel { background: var(--panel); border: 1px solid var(--border); border-radius: 10px }
 .gain { color: var(--gain) }
 .fault { color: var(--fault) }
+
+/* A quiet field reads as plain text until it's pointed at. */
+.quiet {
+  width: 100%; min-width: 0; height: 1.6rem; min-height: 0; padding: 0 0.3rem;
+  border: 1px solid transparent; border-radius: 5px; background-color: transparent; box-shadow: none;
+  font-size: 0.82rem; text-overflow: ellipsis;
+}
+.quiet:hover { border-color: var(--input) }
+.quiet:focus { background-color: var(--panel) }
+.quiet:invalid { border-color: var(--fault); color: var(--fault) }
+select.quiet { padding-right: 1.1rem; background-position: right 9px center, right 5px center; background-size: 4px 4px; font-size: 0.76rem }
+
+button.tiny { flex: none; width: 1.5rem; height: 1.5rem; min-height: 0; padding: 0; color: var(--muted-foreground) }
+
+/* An operation's numbers share this grid with the captions at the top of their column. */
+.numbers { display: grid; grid-template-columns: repeat(4, minmax(0, 1fr)) 4.8rem; gap: 2px }

@@ -1,5 +1,6 @@
 import json
 import test_tabs { BrowserTab, open_blank_tab }
+import ./rules/helpers as jobs { outline }
 import ./rules/job { Job }
 
 // Opens the page as someone who has this job saved.
@@ -9,4 +10,14 @@ pub fn open_with(job: Job) -> BrowserTab {
   tab.store(:local, "job", json.encode(job))
   tab.reload()
   tab
+}
+
+pub fn enter(tab: BrowserTab, field: Str, text: Str) {
+  tab.type(field, text)
+  tab.press("enter")
+}
+
+// The saved job's columns, such as "A M1 | M1 B".
+pub fn columns(tab: BrowserTab) -> Text {
+  outline(json.try_decode<Job>(tab.stored(:local, "job") else "") else panic("no job is saved"))
 }

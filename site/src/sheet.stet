@@ -1,9 +1,11 @@
 // The job that's open, which is kept in the browser, and its history.
 import storage
 import extra/undo
+import ./rules/editing
 import ./rules/examples
 import ./rules/job { Job }
 import ./rules/job_file { read_job }
+import ./rules/operation { Operation }
 import ./rules/plan { Plan }
 
 pub var history = undo.History<Job>.new(max_steps: 200)
@@ -24,4 +26,8 @@ pub fn change(make_change: fn(edit Job)) {
   var changed = copy @job
   @history.change(edit changed, make_change)
   @saved.set(changed)
+}
+
+pub fn change_operation(id: Int, make_change: fn(edit Operation)) {
+  change(it => editing.change_operation(edit it, id, make_change))
 }

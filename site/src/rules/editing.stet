@@ -11,10 +11,6 @@ pub fn insert(edit job: Job, place: Place, take action: Action) -> ignorable Int
   id
 }
 
-pub fn append(edit job: Job, program: Int, take action: Action) -> ignorable Int {
-  insert(edit job, Place { program, index: job.programs[program].steps.size }, action)
-}
-
 // `to` is where the step is afterward.
 pub fn move(edit job: Job, from: Place, to: Place) {
   require job.has_place(from) and 0 <= to.program < job.programs.size
@@ -78,4 +74,11 @@ pub fn unused_mark(job: Job) -> Mark? {
   var mark: Mark = first_mark
   while used.has(mark) { mark = try Mark.of(mark + 1) }
   mark
+}
+
+// The mark that a setter most likely wants next in a program: one that's still without a partner in
+// another column, or else a new one.
+pub fn likely_mark(job: Job, program: Int) -> Mark? {
+  lone = job.marks().first_where(mark => job.partners(mark) is [only] and only != program)
+  Mark.of(lone else return unused_mark(job))
 }

@@ -11,7 +11,7 @@ test "a step moves within its column, or to another" {
 test "a new operation doesn't become a prerequisite by taking a removed one's id" {
   var job = job_of([[work(1, 1), work(2, 1, after: [1, 3])], [work(3, 1)]])
   remove_steps(edit job, step => step.id == 3)
-  expect append(edit job, 1, :run(Operation {})) == 3
+  expect insert(edit job, Place { program: 1, index: 0 }, :run(Operation {})) == 3
   expect job.programs[0].steps[1].operation()?.after == [1]
 }
 

@@ -1,6 +1,6 @@
 // A job is what the setter types: a column of operations and wait marks for each program.
 import json { Json }
-import ./operation { Drive, Operation }
+import ./operation { Drive, Hundredths, Operation }
 
 // A Swiss lathe has two or three tool systems, and the largest have four.
 pub const max_programs = 4
@@ -55,6 +55,11 @@ pub fn Step.title(self) -> Text {
     :run(operation) => operation.title()
     :wait(mark) => "M{mark}"
   }
+}
+
+// How long a program would take if it never had to wait.
+pub fn Program.busy_time(self) -> Hundredths {
+  @steps.sum(step => step.operation()?.duration() else 0)
 }
 
 pub fn Job.step(self, place: Place) -> read Step { @programs[place.program].steps[place.index] }

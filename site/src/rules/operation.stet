@@ -4,8 +4,10 @@ import json { Json }
 // Times are whole hundredths of a second, so the figures on the page always add up exactly.
 pub type Hundredths = Int
 
+pub type FineDecimal = Decimal(5)
+
 // A length and a feed share a unit, so a time comes out the same in millimeters and in inches.
-pub type Distance = Decimal(5) where 0 <= it <= 10_000, "Enter a number from 0 to 10,000."
+pub type Distance = FineDecimal where 0 <= it <= 10_000, "Enter a number from 0 to 10,000."
 pub type Rpm = Int where 0 <= it <= 200_000, "Enter a whole number from 0 to 200,000."
 pub type Seconds = Decimal(2) where 0 <= it <= 3600, "Enter from 0 to 3,600 seconds."
 

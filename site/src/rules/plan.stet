@@ -54,8 +54,3 @@ pub fn Plan.runs(self) -> List<Run> {
 
   runs
 }
-
-// How long a program would take if it never had to wait.
-pub fn Plan.busy_time(self, program: Int) -> Hundredths {
-  @job.programs[program].steps.sum(step => step.operation()?.duration() else 0)
-}

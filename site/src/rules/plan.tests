@@ -4,7 +4,7 @@ test "each operation starts when the step above it ends" {
   plan = Plan(job_of([[work(1, 3), mark(7), work(2, 4)], [work(3, 5), mark(7)]]))
   expect plan.runs().map(run => (run.id, run.span.start, run.span.end))
     == [(1, 0, 300), (2, 500, 900), (3, 0, 500)]
-  expect (plan.busy_time(0), plan.busy_time(1)) == (700, 500)
+  expect plan.job.programs.map(program => program.busy_time()) == [700, 500]
 }
 
 // A plain model of the control, which ticks once a second. A mark lets go at a moment when every

@@ -1,0 +1,71 @@
+import test_tabs { BrowserTab, css, open_tab }
+import ./helpers { columns, enter, open_with }
+import ./rules/examples
+import ./rules/helpers as jobs { job_of, mark, work }
+
+with test_tabs
+
+fn add_cut(tab: BrowserTab, program: Str, name: Str, length: Str) {
+  tab.click("Add an operation to {program}")
+  expect tab.is_focused("Name of Unnamed operation")
+  enter(tab, "Name of Unnamed operation", name)
+  tab.type("Length of {name}", length)
+  tab.type("Feed of {name}", ".05")
+  enter(tab, "Speed of {name}", "4000")
+}
+
+test "a job that's typed in is timed, and is still there after a reload" {
+  tab = open_with(examples.blank(:millimeter))
+  expect tab.texts(css(".cycle, .rate")) == ["0.00", "Add an operation below."]
+  add_cut(tab, "$1", "Turn", "10")
+  tab.click("Add a wait mark to $1")
+  add_cut(tab, "$1", "Part", "5")
+  add_cut(tab, "$2", "Drill", "30")
+  tab.click("Add a wait mark to $2")
+  enter(tab, "Extra time of Drill", "0.25")
+  tab.reload()
+  expect columns(tab) == "Turn M100 Part | Drill M100"
+  expect tab.value("Feed of Turn") == "0.05" and tab.value("Length of Turn") == "10"
+  expect tab.texts(css(".time")) == ["3.00 s", "1.50 s", "9.25 s"]
+  expect tab.texts(css(".partners, .pause")) == ["with $2", "waits 6.25 s", "with $1", ""]
+  expect tab.texts(css(".load")) == ["4.50 s busy · 6.25 s idle", "9.25 s busy · 1.50 s idle"]
+  expect tab.texts(css(".cycle, .operation.critical .time")) == ["10.75", "1.50 s", "9.25 s"]
+}
+
+test "a number that makes no sense changes nothing" {
+  tab = open_tab("/")
+  for field in ["Length of Face", "Speed of Face", "Extra time of Face", "Number of M100 in $1"] {
+    for typed in ["abc", "-1", "999999999"] { enter(tab, field, typed) }
+  }
+
+  expect tab.texts(css(".cycle")) == ["38.10"]
+}
+
+test "a cut with its feed left out isn't passed off as timed" {
+  tab = open_tab("/")
+  enter(tab, "Feed of Face", "")
+  expect tab.texts(css(".time"))[1] == "?"
+  expect tab.texts(css(".cycle, .rate")) == ["35.93", "or more: a cut isn't timed"]
+}
+
+test "steps are inserted, moved and deleted" {
+  tab = open_with(job_of([[work(1, 2), mark(7), work(2, 3)], [mark(7)]]))
+  tab.click("More for A")
+  tab.click("Insert a wait mark above")
+  expect tab.is_focused("Number of M100 in $1")
+  tab.click(css("li:has(#step-2) > button"))
+  tab.press("right")
+  tab.press("enter")
+  expect columns(tab) == "M100 A M7 | M7 B"
+  tab.click("More for M7 in $2")
+  tab.click("Delete M7 everywhere")
+  expect columns(tab) == "M100 A | B"
+  tab.click("Delete $1")
+  expect columns(tab) == "B" and tab.is_disabled("Delete $1")
+}
+
+test "a mark is level with its partners" {
+  tab = open_tab("/")
+  tops = ["$1", "$2", "$3"].map(program => tab.bounding_box("Number of M130 in {program}").y)
+  expect tops.all(top => top == tops[0])
+}

@@ -1,0 +1,21 @@
+.board { position: relative; display: grid; grid-auto-flow: column; grid-auto-columns: minmax(19rem, 1fr); gap: 0.5rem; overflow-x: auto }
+.column { outline: none }
+header { padding: 0.5rem 0.35rem 0.3rem; border-bottom: 1px solid var(--border) }
+.title { display: flex; align-items: center; gap: 0.15rem }
+.title b { padding: 0.1rem 0.3rem; border-radius: 5px; background: var(--foreground); color: var(--panel); font: 700 0.8rem/1.2rem var(--mono) }
+.title input { font-size: 0.95rem; font-weight: 700 }
+.title select { flex: none; width: 6.5rem; color: var(--muted-foreground) }
+.load { padding: 0 0 0.4rem 2.05rem; font-size: 0.76rem; color: var(--muted-foreground) }
+.captions { padding-left: 1.15rem; font-size: 0.68rem; font-weight: 600; line-height: 1.2; color: var(--muted-foreground) }
+.captions span { padding-left: 0.35rem }
+.captions small { display: block; font-size: inherit; font-weight: 400 }
+
+.steps { gap: 0; min-height: 1rem; margin: 0; padding: 0 }
+.steps > :global(li) { position: relative; gap: 0; margin: 0; padding: 0; border: 0; border-radius: 0; background: var(--panel) }
+.steps > :global(li > button) { position: absolute; left: 0; bottom: 0.25rem; width: 1.5rem; min-width: 0; height: 1.5rem; min-height: 0; padding: 3px 4px 3px 8px; background-origin: content-box; background-clip: content-box; opacity: 0.55 }
+.steps > :global(li > button:is(:hover, :focus-visible)) { opacity: 1 }
+.steps > :global(li:has(.operation) > button) { height: 3.5rem; padding-block: 19px }
+.step { flex: 1; width: 100%; min-width: 0 }
+
+.hint { padding: 0.5rem 1rem 1.5rem; text-align: center; color: var(--muted-foreground) }
+footer { display: flex; gap: 0.25rem; padding: 0.4rem }

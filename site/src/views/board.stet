@@ -1,0 +1,112 @@
+// The programs, side by side, with their wait marks lined up.
+import icons { Icon }
+import extra/sortable
+import ../rules/alignment { row_heights }
+import ../rules/editing
+import ../rules/job { Place, Program, Reach }
+import ../sheet
+import ../words { channel, seconds }
+import ./rows { MarkRow, OperationRow, add_mark, add_operation }
+
+// These are in quarters of a rem.
+const operation_height = 16
+const mark_height = 8
+
+live heights = row_heights(sheet.plan, operation_height, mark_height)
+live columns = sheet.job.programs.map(program => program.steps)
+live board = sortable.board(@columns, step => step.id, step => step.title(), on.move: drop(value))
+
+fn place_from(place: sortable.Place) -> Place { Place { program: place.list, index: place.index } }
+
+fn drop(move: sortable.Move<Int>) {
+  sheet.change(job => editing.move(edit job, place_from(move.from), place_from(move.to)))
+}
+
+pub view Board() {
+  <div class="board">
+    for p, program in sheet.job.programs key p {
+      end = Place { program: p, index: program.steps.size }
+      <section class="column panel" aria-label="Program {channel(p)}" tabindex="-1">
+        <Heading index={p} program={program}/>
+        <sortable.Column
+          board={@board}
+          index={p}
+          label="Steps of {channel(p)}"
+          by_handle_only={true}
+          class="steps"
+        >
+          view row(step) {
+            <div class="step" style.height="{F64(@heights.get(step.id) else mark_height) / 4.0}rem">
+              match step.action {
+                :run(operation) => <OperationRow id={step.id} operation={operation}/>
+                :wait(mark) => <MarkRow id={step.id} mark={mark}/>
+              }
+            </div>
+          }
+        </sortable.Column>
+        if program.steps.is_empty() { <p class="hint">"Add an operation, or drag one here."</p> }
+        <footer>
+          <button
+            class="ghost small"
+            aria-label="Add an operation to {channel(p)}"
+            on.click={add_operation(end)}
+          >
+            <Icon name={icons.plus}/>"Operation"
+          </button>
+          <button
+            class="ghost small"
+            aria-label="Add a wait mark to {channel(p)}"
+            on.click={add_mark(end)}
+          >
+            <Icon name={icons.diamond_plus}/>"Wait mark"
+          </button>
+        </footer>
+      </section>
+    }
+  </div>
+}
+
+view Heading(index: Int, program: Program) {
+  busy = program.busy_time()
+
+  <header>
+    <div class="title">
+      <b>{channel(index)}</b>
+      <input
+        class="quiet"
+        aria-label="Name of {channel(index)}"
+        placeholder="Program name"
+        value={program.name}
+        on.change={sheet.change(job => job.programs[index].name = value.trim())}
+      />
+      <select
+        class="quiet"
+        aria-label="Reach of {channel(index)}"
+        data-tip="Only work on these spindles is suggested for this program"
+        value={program.reach}
+        on.change={sheet.change(job => job.programs[index].reach = value)}
+      >
+        for reach in Reach.all { <option value={reach.name}>{reach.label}</option> }
+      </select>
+      <button
+        class="ghost tiny"
+        aria-label="Delete {channel(index)}"
+        disabled={sheet.job.programs.size == 1}
+        on.click={sheet.change(job => editing.remove_program(edit job, index))}
+      >
+        <Icon name={icons.trash_2}/>
+      </button>
+    </div>
+    <p class="load">
+      "{seconds(busy)} s busy"
+      if sheet.plan.cycle() is some(cycle) and cycle >= busy { " · {seconds(cycle - busy)} s idle" }
+    </p>
+    <div class="numbers captions" aria-hidden="true">
+      <span>"Length" <small>{sheet.job.unit.label}</small></span>
+      <span>"Feed" <small>"{sheet.job.unit.label}/rev"</small></span>
+      <span>"Speed" <small>"rpm"</small></span>
+      <span>"Extra" <small>"s"</small></span>
+      <span>"Spindle"</span>
+    </div>
+  </header>
+}

@@ -1,0 +1,16 @@
+.line { display: flex; align-items: center; gap: 0.2rem }
+
+.operation { display: grid; grid-template-columns: minmax(0, 1fr); align-content: center; gap: 1px; height: 100%; padding: 0 0.35rem 0 1.5rem; border-bottom: 1px solid var(--border) }
+.operation.critical { background: var(--brass-wash); box-shadow: inset 3px 0 var(--brass) }
+.name { font-weight: 600; font-size: 0.88rem }
+.tool { flex: none; width: 3.2rem; font: 0.74rem var(--mono); color: var(--muted-foreground) }
+.time { flex: none; min-width: 3.2rem; text-align: right; white-space: nowrap }
+.numbers .quiet:not(:focus) { background-color: color-mix(in srgb, var(--foreground) 4.5%, transparent) }
+
+/* A mark sits at the bottom of a row that is stretched to end level with its partners. */
+.wait { display: flex; flex-direction: column; justify-content: end; height: 100% }
+.wait.idle { background: var(--hatch) }
+.wait .line { height: 2rem; padding: 0 0.35rem 0 1.85rem; background: var(--desk); border-bottom: 1.5px solid var(--foreground); font-size: 0.76rem; white-space: nowrap }
+.wait label { display: flex; align-items: center; gap: 0; margin: 0; font: 700 0.82rem var(--mono) }
+.wait input { width: 2.5rem; padding: 0 1px; font: inherit }
+.partners { flex: 1; overflow: hidden; text-overflow: ellipsis; color: var(--muted-foreground) }

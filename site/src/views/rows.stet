@@ -1,0 +1,173 @@
+// The rows of a column: an operation's fields, or a wait mark.
+import icons { Icon }
+import widgets/menus
+import ../rules/chain { critical_chain, slack }
+import ../rules/editing
+import ../rules/job { Mark, Place, Step }
+import ../rules/operation { Distance, Drive, FineDecimal, Operation }
+import ../sheet
+import ../words { channel, channels, seconds }
+
+live chain_ids: List<Int> = if sheet.plan.cycle() is none {
+  []
+} else {
+  critical_chain(sheet.plan.timeline).map(place => sheet.plan.job.step(place).id)
+}
+
+live slacks = slack(sheet.plan)
+
+// Puts the cursor in a step's first field.
+pub fn go_to(id: Int) { Window.focus("step-{id}") }
+
+pub fn add_operation(place: Place) {
+  drive: Drive = if sheet.job.programs[place.program].reach == :sub { :sub } else { :main }
+  sheet.change(job => go_to(editing.insert(edit job, place, :run(Operation { drive }))))
+}
+
+pub fn add_mark(place: Place) {
+  mark = editing.likely_mark(sheet.job, place.program) else return
+  sheet.change(job => go_to(editing.insert(edit job, place, :wait(mark))))
+}
+
+fn delete_steps(is_deleted: fn(Step) -> Bool) {
+  sheet.change(job => editing.remove_steps(edit job, is_deleted))
+}
+
+pub view OperationRow(id: Int, operation: Operation) {
+  live title = operation.title()
+
+  fn change(make_change: fn(edit Operation)) { sheet.change_operation(id, make_change) }
+
+  <div class="operation" class.critical={@chain_ids.has(id)}>
+    <div class="line">
+      <input
+        id="step-{id}"
+        class="quiet name"
+        aria-label="Name of {@title}"
+        placeholder="Operation name"
+        value={operation.name}
+        on.change={change(it => it.name = value.trim())}
+      />
+      <input
+        class="quiet tool"
+        aria-label="Tool for {@title}"
+        placeholder="Tool"
+        value={operation.tool}
+        on.change={change(it => it.tool = value.trim())}
+      />
+      <b class="time" data-tip={@slacks.get(id).map(room => "{seconds(room)} s of slack")}>
+        if operation.is_incomplete() { "?" } else { "{seconds(operation.duration())} s" }
+      </b>
+      <StepMenu id={id} title={@title}>
+        <menus.MenuItem on.click={delete_steps(step => step.id == id)}>"Delete"</menus.MenuItem>
+      </StepMenu>
+    </div>
+    <div class="numbers">
+      <DistanceField
+        label="Length of {@title}"
+        distance={operation.length}
+        on.set={change(it => it.length = value)}
+      />
+      <DistanceField
+        label="Feed of {@title}"
+        distance={operation.feed}
+        on.set={change(it => it.feed = value)}
+      />
+      <input
+        class="quiet"
+        inputmode="numeric"
+        placeholder="–"
+        aria-label="Speed of {@title}"
+        value={operation.rpm}
+        on.change={change(it => it.rpm = value)}
+      />
+      <input
+        class="quiet"
+        inputmode="decimal"
+        placeholder="–"
+        aria-label="Extra time of {@title}"
+        value={operation.extra}
+        on.change={change(it => it.extra = value)}
+      />
+      <select
+        class="quiet"
+        aria-label="Spindle for {@title}"
+        value={operation.drive}
+        on.change={change(it => it.drive = value)}
+      >
+        for drive in Drive.all { <option value={drive.name}>{drive.label}</option> }
+      </select>
+    </div>
+  </div>
+}
+
+// A distance is typed as a float, which is shown without five decimals' worth of zeros.
+type TypedDistance = F64 where 0.0 <= it <= 10_000.0, "Enter a number from 0 to 10,000."
+
+fn as_distance(typed: TypedDistance?) -> Distance? {
+  Distance.of(try FineDecimal.read((try typed).to_fixed(5)))
+}
+
+fn as_typed(distance: Distance?) -> TypedDistance? {
+  TypedDistance.of(try "{try distance}".to_float())
+}
+
+view DistanceField(label: Str, distance: Distance?, on.set: Distance?) {
+  <input
+    class="quiet"
+    inputmode="decimal"
+    placeholder="–"
+    aria-label={label}
+    value={as_typed(distance)}
+    on.change={on.set(as_distance(value))}
+  />
+}
+
+pub view MarkRow(id: Int, mark: Mark) {
+  place = sheet.job.place_of(id) else return
+  title = "M{mark} in {channel(place.program)}"
+  others = sheet.job.partners(mark).filter(program => program != place.program)
+
+  <div class="wait" class.idle={sheet.plan.span(place)?.length() != 0}>
+    <div class="line">
+      <label>
+        "M"
+        <input
+          id="step-{id}"
+          class="quiet"
+          inputmode="numeric"
+          aria-label="Number of {title}"
+          value={mark}
+          on.change={sheet.change(job => editing.renumber_mark(edit job, id, value))}
+        />
+      </label>
+      <span class="partners">
+        if others.is_empty() { "no partner" } else { "with {channels(others)}" }
+      </span>
+      <b class="pause">
+        match sheet.plan.span(place) {
+          some(span) => if span.length() > 0 { "waits {seconds(span.length())} s" }
+          none => "never passed"
+        }
+      </b>
+      <StepMenu id={id} title={title}>
+        <menus.MenuItem on.click={delete_steps(step => step.id == id)}>"Delete"</menus.MenuItem>
+        <menus.MenuItem on.click={delete_steps(step => step.mark() == mark)}>
+          "Delete M{mark} everywhere"
+        </menus.MenuItem>
+      </StepMenu>
+    </div>
+  </div>
+}
+
+view StepMenu(id: Int, title: Str, children: view()) {
+  place = sheet.job.place_of(id) else return
+
+  <menus.Menu class="ghost tiny" aria-label="More for {title}">
+    view label() { <Icon name={icons.ellipsis_vertical}/> }
+    <menus.MenuItem on.click={add_operation(place)}>"Insert an operation above"</menus.MenuItem>
+    <menus.MenuItem on.click={add_mark(place)}>"Insert a wait mark above"</menus.MenuItem>
+    <hr/>
+    children()
+  </menus.Menu>
+}
