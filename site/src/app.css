@@ -1,1 +1,8 @@
 main { display: flex; flex-direction: column; gap: 0.75rem; max-width: 112rem; margin: auto; padding: 0.75rem 1rem 3rem }
+
+.workspace { display: grid; grid-template-columns: minmax(0, 1fr) 18.5rem; gap: 0.75rem; align-items: start }
+aside { display: grid; gap: 1.25rem; padding: 0.9rem }
+
+@media (width < 70rem) {
+  .workspace { grid-template-columns: minmax(0, 1fr) }
+}

@@ -3,6 +3,7 @@ import storage
 import extra/undo
 import ./rules/editing
 import ./rules/examples
+import ./rules/findings { findings }
 import ./rules/job { Job }
 import ./rules/job_file { read_job }
 import ./rules/operation { Operation }
@@ -20,6 +21,7 @@ live saved = storage.slot(
 
 pub live job: Job = @saved.value
 pub live plan = Plan(@job)
+pub live problems = findings(@plan)
 
 // Makes a change as one step that can be undone.
 pub fn change(make_change: fn(edit Job)) {

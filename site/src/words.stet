@@ -1,4 +1,5 @@
 // How figures and names are written on the page.
+import ./rules/job { Job }
 import ./rules/operation { Hundredths }
 
 pub fn seconds(time: Hundredths) -> Text {
@@ -11,6 +12,12 @@ pub fn seconds(time: Hundredths) -> Text {
 pub fn channel(program: Int) -> Text { "${program + 1}" }
 
 pub fn channels(programs: [Int]) -> Text { listed(programs.map(channel)) }
+
+// Names a step with its program, as in "Drill ($2)".
+pub fn named(job: Job, id: Int) -> Text {
+  place = job.place_of(id) else return "A deleted step"
+  "{job.step(place).title()} ({channel(place.program)})"
+}
 
 pub fn listed(items: [Text]) -> Text {
   if items.size < 2 { return items.join("") }

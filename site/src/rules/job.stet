@@ -34,11 +34,12 @@ pub data Job is Json { name: Text = "", unit: Unit = :millimeter, programs: List
 
 pub data Place { program: Int, index: Int }
 
+// A part that both spindles hold can be reached from either side.
 pub fn Reach.allows(self, drive: Drive) -> Bool {
   match self {
     :both => true
-    :main => not drive.uses_sub
-    :sub => not drive.uses_main
+    :main => drive.uses_main or not drive.uses_sub
+    :sub => drive.uses_sub or not drive.uses_main
   }
 }
 

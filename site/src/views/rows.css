@@ -2,6 +2,7 @@
 
 .operation { display: grid; grid-template-columns: minmax(0, 1fr); align-content: center; gap: 1px; height: 100%; padding: 0 0.35rem 0 1.5rem; border-bottom: 1px solid var(--border) }
 .operation.critical { background: var(--brass-wash); box-shadow: inset 3px 0 var(--brass) }
+.operation.faulty { background: var(--fault-wash); box-shadow: inset 3px 0 var(--fault) }
 .name { font-weight: 600; font-size: 0.88rem }
 .tool { flex: none; width: 3.2rem; font: 0.74rem var(--mono); color: var(--muted-foreground) }
 .time { flex: none; min-width: 3.2rem; text-align: right; white-space: nowrap }
@@ -11,6 +12,7 @@
 .wait { display: flex; flex-direction: column; justify-content: end; height: 100% }
 .wait.idle { background: var(--hatch) }
 .wait .line { height: 2rem; padding: 0 0.35rem 0 1.85rem; background: var(--desk); border-bottom: 1.5px solid var(--foreground); font-size: 0.76rem; white-space: nowrap }
+.wait.faulty .line { border-color: var(--fault); background: var(--fault-wash); color: var(--fault) }
 .wait label { display: flex; align-items: center; gap: 0; margin: 0; font: 700 0.82rem var(--mono) }
 .wait input { width: 2.5rem; padding: 0 1px; font: inherit }
 .partners { flex: 1; overflow: hidden; text-overflow: ellipsis; color: var(--muted-foreground) }

@@ -38,7 +38,11 @@ pub view OperationRow(id: Int, operation: Operation) {
 
   fn change(make_change: fn(edit Operation)) { sheet.change_operation(id, make_change) }
 
-  <div class="operation" class.critical={@chain_ids.has(id)}>
+  <div
+    class="operation"
+    class.critical={@chain_ids.has(id)}
+    class.faulty={sheet.problems.any(finding => finding.faults_operation(id))}
+  >
     <div class="line">
       <input
         id="step-{id}"
@@ -128,7 +132,11 @@ pub view MarkRow(id: Int, mark: Mark) {
   title = "M{mark} in {channel(place.program)}"
   others = sheet.job.partners(mark).filter(program => program != place.program)
 
-  <div class="wait" class.idle={sheet.plan.span(place)?.length() != 0}>
+  <div
+    class="wait"
+    class.faulty={sheet.plan.timeline.times[place.program].size == place.index + 1}
+    class.idle={sheet.plan.span(place)?.length() != 0}
+  >
     <div class="line">
       <label>
         "M"

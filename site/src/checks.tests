@@ -1,0 +1,63 @@
+import test_tabs { css, open_tab }
+import ./helpers { columns, enter, open_with }
+import ./rules/examples
+import ./rules/helpers as jobs { job_of, mark, work }
+
+with test_tabs
+
+const all_clear = "No deadlocks, spindle clashes or broken prerequisites."
+
+test "a circular wait names its marks, and goes when they're put in order" {
+  tab = open_with(examples.crossed_waits())
+  expect tab.texts(css(".finding > *")) == [
+    "Circular wait at M100 and M110",
+    "$1 waits at M100 for $2, which is stuck at M110.",
+    "$2 waits at M110 for $1, which is stuck at M100.",
+  ]
+  expect tab.count(css(".wait.faulty")) == 2 and not tab.is_visible(all_clear)
+  enter(tab, "Number of M110 in $2", "5")
+  enter(tab, "Number of M100 in $2", "110")
+  enter(tab, "Number of M5 in $2", "100")
+  expect tab.is_visible(all_clear)
+  expect tab.texts(css(".cycle")) == ["11.87"]  // That's 2.00 + 5.50 + 1.20 + 3.17.
+}
+
+test "a clash and a broken prerequisite are each mended with a mark" {
+  tab = open_with(examples.spindle_clash())
+  expect tab.texts(css(".finding p")) == [
+    "Turn ($1) needs it at 6,000 rpm while Ream ($2) needs it at 1,500 rpm, from 3.60 to 7.90 s.",
+    "Drill ($2) starts before Face ($1) has finished.",
+  ]
+  expect tab.texts(css(".faulty .time")) == ["6.50 s", "3.60 s", "4.60 s"]
+  tab.click("Make Drill wait")
+  tab.click("Make Ream wait")
+  expect columns(tab) == "Face M101 Turn M102 M100 Part off | M101 Drill M102 Ream M100"
+  expect tab.is_visible(all_clear) and tab.texts(css(".cycle")) == ["16.00"]
+}
+
+test "a mark that's used once too often, or in one column alone, is reported" {
+  tab = open_with(job_of([[mark(1), mark(1)], [mark(1), mark(2)]]))
+  expect tab.texts(css(".finding > *")) == [
+    "$1 never passes M1",
+    "$1 waits at M1 for $2, which ends without coming to it again.",
+    "M2 has no partner",
+    "Only $2 has it, so nothing waits there.",
+  ]
+}
+
+test "a prerequisite that holds by luck gets a warning" {
+  tab = open_with(job_of([[work(1, 1)], [work(2, 5), work(3, 1, after: [1])]]))
+  expect tab.texts(css(".finding:not(.is-fault) p"))
+    == ["C ($2) follows A ($1) only by luck of timing."]
+}
+
+test "a missing speed and a spindle out of reach are reported" {
+  tab = open_tab("/")
+  expect tab.is_visible(all_clear)
+  tab.type("Spindle for Eject", "Main")
+  enter(tab, "Speed of Tap", "")
+  expect tab.texts(css(".finding p")) == [
+    "Tap ($3) has a length, so it needs a feed and a speed above zero.",
+    "Eject ($3) uses a spindle that its program can't get to.",
+  ]
+}

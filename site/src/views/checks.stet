@@ -1,0 +1,85 @@
+// Says what's wrong with the job, and offers a wait mark where that would mend it.
+import icons { Icon }
+import ../rules/clashes { Clash }
+import ../rules/deadlock { Hold }
+import ../rules/findings { Finding }
+import ../rules/plan { Plan }
+import ../rules/prerequisites { Link, enforce }
+import ../sheet
+import ../words { channel, listed, named, seconds, speed }
+
+pub view Checks() {
+  <section aria-label="Checks" tabindex="-1">
+    <h2>"Checks"</h2>
+    if sheet.problems.is_empty() {
+      <p class="clear">
+        <Icon name={icons.circle_check}/>"No deadlocks, spindle clashes or broken prerequisites."
+      </p>
+    }
+    for index, finding in sheet.problems key index {
+      <article class="finding" class.is-fault={finding.is_fault()}>
+        <h3>{headline(finding)}</h3>
+        for line, sentence in explanation(sheet.plan, finding) key line { <p>{sentence}</p> }
+        if finding.remedy() is some(link) { <Remedy link={link}/> }
+      </article>
+    }
+  </section>
+}
+
+view Remedy(link: Link) {
+  live marked = enforce(sheet.plan, link)
+
+  if @marked is some(plan) {
+    <button class="small" on.click={sheet.change(job => job = plan.job)}>
+      "Make {plan.job.operation(link.later)?.title() else ""} wait"
+    </button>
+  }
+}
+
+fn headline(finding: Finding) -> Text {
+  match finding {
+    :circular_wait(ring) => "Circular wait at {listed(ring.map(hold => "M{hold.mark}"))}"
+    :stuck(hold) => "{channel(hold.program)} never passes M{hold.mark}"
+    :clash(clash) => "{clash.spindle.label} clash"
+    :too_early(_) => "Prerequisite broken"
+    :untimed(_) => "Cut not timed"
+    :unenforced(_) => "Prerequisite not enforced"
+    :out_of_reach(_) => "Spindle out of reach"
+    :lone_mark(mark, _) => "M{mark} has no partner"
+  }
+}
+
+fn explanation(plan: Plan, finding: Finding) -> List<Text> {
+  job = plan.job
+  match finding {
+    :circular_wait(ring) => ring.map(hold => about_hold(plan, hold))
+    :stuck(hold) => [about_hold(plan, hold)]
+    :clash(clash) => about_clash(plan, clash)
+    :too_early(link) => [
+      "{named(job, link.later)} starts before {named(job, link.earlier)} has finished.",
+    ]
+    :untimed(id) => ["{named(job, id)} has a length, so it needs a feed and a speed above zero."]
+    :unenforced(link) => [
+      "{named(job, link.later)} follows {named(job, link.earlier)} only by luck of timing.",
+    ]
+    :out_of_reach(id) => ["{named(job, id)} uses a spindle that its program can't get to."]
+    :lone_mark(_, program) => ["Only {channel(program)} has it, so nothing waits there."]
+  }
+}
+
+fn about_hold(plan: Plan, hold: Hold) -> Text {
+  partners = hold.missing.map(partner => match plan.timeline.current_beat(partner) {
+    some(:wait(meeting)) => "for {channel(partner)}, which is stuck at M{meeting.mark}"
+    else => "for {channel(partner)}, which ends without coming to it again"
+  })
+
+  "{channel(hold.program)} waits at M{hold.mark} {partners.join(", and ")}."
+}
+
+fn about_clash(plan: Plan, clash: Clash) -> List<Text> {
+  needs = [clash.first, clash.second].map(run => {
+    "{named(plan.job, run.id)} needs it {speed(run.operation.demand(clash.spindle) else 0)}"
+  })
+
+  ["{needs.join(" while ")}, from {seconds(clash.span().start)} to {seconds(clash.span().end)} s."]
+}
