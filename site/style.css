@@ -19,6 +19,12 @@
   --hatch: repeating-linear-gradient(135deg, light-dark(#d5dce4, #2e3945) 0 1.5px, transparent 1.5px 7px);
 }
 
+/* This is how far down the window the chart reaches when it sticks to the top. */
+@media screen and (width >= 70rem) and (height >= 42rem) {
+  :root { --below-chart: 16.25rem; scroll-padding-top: calc(var(--below-chart) + 1rem) }
+  :root:has(.lane.program:nth-child(4)) { --below-chart: 18.5rem }
+}
+
 html, body { background: var(--desk); font-variant-numeric: tabular-nums }
 
 h1, h2, h3, p { margin: 0 }

@@ -3,6 +3,10 @@ main { display: flex; flex-direction: column; gap: 0.75rem; max-width: 112rem; m
 .workspace { display: grid; grid-template-columns: minmax(0, 1fr) 18.5rem; gap: 0.75rem; align-items: start }
 aside { display: grid; gap: 1.25rem; padding: 0.9rem }
 
+@media screen and (width >= 70rem) and (height >= 42rem) {
+  aside { position: sticky; top: var(--below-chart); max-height: calc(100dvh - var(--below-chart) - 0.5rem); overflow-y: auto }
+}
+
 @media (width < 70rem) {
   .workspace { grid-template-columns: minmax(0, 1fr) }
 }

@@ -1,7 +1,9 @@
+import widgets/toasts
 import widgets/tooltips
 import ./views/board { Board }
 import ./views/checks { Checks }
 import ./views/overview { Overview }
+import ./views/savings { Savings }
 
 view Page() {
   <main>
@@ -9,8 +11,9 @@ view Page() {
     <Overview/>
     <div class="workspace">
       <Board/>
-      <aside class="panel"><Checks/></aside>
+      <aside class="panel"><Checks/><Savings/></aside>
     </div>
+    <toasts.ToastList/>
     <tooltips.Tooltips/>
   </main>
 }

@@ -1,6 +1,7 @@
 // The programs, side by side, with their wait marks lined up.
 import icons { Icon }
 import extra/sortable
+import ../moving
 import ../rules/alignment { row_heights }
 import ../rules/editing
 import ../rules/job { Place, Program, Reach }
@@ -13,14 +14,6 @@ const operation_height = 16
 const mark_height = 8
 
 live heights = row_heights(sheet.plan, operation_height, mark_height)
-live columns = sheet.job.programs.map(program => program.steps)
-live board = sortable.board(@columns, step => step.id, step => step.title(), on.move: drop(value))
-
-fn place_from(place: sortable.Place) -> Place { Place { program: place.list, index: place.index } }
-
-fn drop(move: sortable.Move<Int>) {
-  sheet.change(job => editing.move(edit job, place_from(move.from), place_from(move.to)))
-}
 
 pub view Board() {
   <div class="board">
@@ -29,7 +22,7 @@ pub view Board() {
       <section class="column panel" aria-label="Program {channel(p)}" tabindex="-1">
         <Heading index={p} program={program}/>
         <sortable.Column
-          board={@board}
+          board={moving.board}
           index={p}
           label="Steps of {channel(p)}"
           by_handle_only={true}

@@ -10,7 +10,8 @@
 .program .track { height: calc(var(--lane) - 0.4rem) }
 .idle { background: var(--hatch); border-radius: 5px }
 .bar {
-  display: grid; align-content: center; padding: 0; overflow: hidden; container-type: inline-size;
+  display: grid; grid-template-columns: minmax(0, 1fr); gap: 0; align-content: center;
+  min-height: 0; padding: 0; overflow: hidden; container-type: inline-size;
   border-radius: 5px; box-shadow: inset 0 0 0 1px var(--panel); background: var(--steel);
   font-size: 0.72rem; line-height: 1.2; text-align: left; transition: left 0.25s, width 0.25s;
 }
@@ -18,8 +19,15 @@
 .bar span { font-weight: 600 }
 .bar small { font-size: 0.66rem; color: inherit }
 .bar.critical { background: var(--brass); color: var(--on-brass) }
+.bar.moved { background: var(--gain); color: var(--panel) }
+
 /* A screen reader still reads the words of a bar that is too narrow to show them. */
 @container (width < 2.2rem) { .bar > * { opacity: 0 } }
+
+.saving {
+  position: absolute; inset: 0.2rem 0 0.2rem auto; display: grid; place-content: center; overflow: hidden; white-space: nowrap;
+  border: 1px dashed var(--gain); border-radius: 5px; background: var(--gain-wash); color: var(--gain); font-size: 0.8rem; font-weight: 700;
+}
 
 .stuck {
   right: 0; display: flex; align-items: center; padding-left: 0.6rem; white-space: nowrap;

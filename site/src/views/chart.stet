@@ -4,13 +4,22 @@ import ../rules/lanes { Release, releases, spindle_bands, ticks }
 import ../rules/operation { Hundredths, Spindle }
 import ../rules/plan { Plan }
 import ../words { channel, seconds }
+import ./rows { go_to }
 
-// `scale` is the time at the right edge.
-pub view Chart(plan: Plan, scale: Hundredths) {
+// `scale` is the time at the right edge. In a preview, a step has been moved and may save time.
+pub view Chart(plan: Plan, scale: Hundredths, moved_id: Int?, saving: Hundredths?) {
   <div class="chart" role="group" aria-label="Timing chart">
     <div class="programs">
       for p in 0..plan.job.programs.size {
-        <ProgramLane plan={plan} program={p} scale={scale}/>
+        <ProgramLane plan={plan} program={p} scale={scale} moved_id={moved_id}/>
+      }
+      if saving is some(time) and time > 0 {
+        <div
+          class="saving"
+          style.width="calc((100% - var(--names)) * {share(time, scale) / 100.0})"
+        >
+          "−{seconds(time)} s"
+        </div>
       }
       <Marks marks={releases(plan)} scale={scale}/>
     </div>
@@ -30,7 +39,7 @@ pub view Chart(plan: Plan, scale: Hundredths) {
 
 fn share(time: Hundredths, scale: Hundredths) -> F64 { 100.0 * F64(time) / F64(max(scale, 1)) }
 
-view ProgramLane(plan: Plan, program: Int, scale: Hundredths) {
+view ProgramLane(plan: Plan, program: Int, scale: Hundredths, moved_id: Int?) {
   live chain = if plan.cycle() is none { [] } else { critical_chain(plan.timeline) }
   live stopped_at = plan.timeline.times[program].last() else 0
 
@@ -39,8 +48,11 @@ view ProgramLane(plan: Plan, program: Int, scale: Hundredths) {
     <div class="track">
       <div class="idle" style.width="{share(plan.cycle() else @stopped_at, scale)}%"></div>
       for run in plan.runs().filter(it => it.place.program == program) {
-        <div
-          class="bar"
+        <button
+          class="plain bar"
+          tabindex="-1"
+          on.click={go_to(run.id)}
+          class.moved={run.id == moved_id}
           class.critical={@chain.has(run.place)}
           style.left="{share(run.span.start, scale)}%"
           style.width="{share(run.span.length(), scale)}%"
@@ -48,7 +60,7 @@ view ProgramLane(plan: Plan, program: Int, scale: Hundredths) {
         >
           <span>{run.operation.title()}</span>
           <small>{seconds(run.span.length())}</small>
-        </div>
+        </button>
       }
       if plan.timeline.current_beat(program) is some(:wait(meeting)) {
         <div class="stuck" style.left="{share(@stopped_at, scale)}%">

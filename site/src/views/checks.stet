@@ -6,7 +6,7 @@ import ../rules/findings { Finding }
 import ../rules/plan { Plan }
 import ../rules/prerequisites { Link, enforce }
 import ../sheet
-import ../words { channel, listed, named, seconds, speed }
+import ../words { channel, marks, named, seconds, speed }
 
 pub view Checks() {
   <section aria-label="Checks" tabindex="-1">
@@ -36,9 +36,9 @@ view Remedy(link: Link) {
   }
 }
 
-fn headline(finding: Finding) -> Text {
+pub fn headline(finding: Finding) -> Text {
   match finding {
-    :circular_wait(ring) => "Circular wait at {listed(ring.map(hold => "M{hold.mark}"))}"
+    :circular_wait(ring) => "Circular wait at {marks(ring.map(hold => hold.mark))}"
     :stuck(hold) => "{channel(hold.program)} never passes M{hold.mark}"
     :clash(clash) => "{clash.spindle.label} clash"
     :too_early(_) => "Prerequisite broken"

@@ -1,7 +1,12 @@
-.overview { display: grid; grid-template-columns: 13.5rem minmax(0, 1fr); min-height: 14.5rem; overflow: hidden }
+.overview { display: grid; grid-template-columns: 13.5rem minmax(0, 1fr); min-height: 15rem; overflow: hidden; outline: none }
+.previewing { border-color: var(--gain) }
 .readout { display: flex; flex-direction: column; gap: 0.2rem; padding: 1rem 1.1rem; border-right: 1px solid var(--border) }
 .cycle { font-size: 3.2rem; font-weight: 700; line-height: 1.05; letter-spacing: -0.03em; overflow-wrap: anywhere }
 .rate:not(.fault) { color: var(--muted-foreground) }
+.rate { overflow: hidden; white-space: nowrap; text-overflow: ellipsis }
+.difference { font-weight: 700 }
+.note { font-size: 0.78rem; line-height: 1.2 }
+.decision { display: flex; gap: 0.4rem; margin-top: auto }
 .scroller { overflow-x: auto; padding: 0.1rem 0 0.5rem 1rem; align-self: center }
 
 .legend { display: grid; gap: 0.2rem; margin: auto 0 0; padding: 0; font-size: 0.76rem; color: var(--muted-foreground); print-color-adjust: exact }
@@ -10,6 +15,11 @@
 .critical { background: var(--brass) }
 .spare { background: var(--steel) }
 .idle { background: var(--hatch); border: 1px solid var(--border) }
+
+/* Where there's room, the chart stays in sight while the columns are edited. */
+@media screen and (width >= 70rem) and (height >= 42rem) {
+  .overview { position: sticky; top: 0.5rem; z-index: 5; box-shadow: 0 0 0 0.5rem var(--desk) }
+}
 
 @media (width < 50rem) {
   .overview { grid-template-columns: minmax(0, 1fr) }

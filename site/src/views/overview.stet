@@ -1,21 +1,76 @@
 // The time for a part, beside the chart that explains it.
+import ../moving
+import ../rules/findings { findings }
+import ../rules/operation { Hundredths }
 import ../rules/plan { Plan }
 import ../sheet
-import ../words { seconds }
+import ../words { channel, marks, seconds }
 import ./chart { Chart }
+import ./checks { headline }
 
 const hundredths_an_hour = 360_000
 
 pub view Overview() {
-  // Stuck programs need room to say so.
-  live scale = sheet.plan.cycle() else max(sheet.plan.timeline.end() * 5 / 4, 100)
+  live shown: Plan = moving.preview?.plan else sheet.plan
 
-  <section class="overview panel" aria-label="Cycle">
+  <section
+    class="overview panel"
+    class.previewing={moving.preview is not none}
+    aria-label="Cycle"
+    tabindex="-1"
+  >
     <div class="readout">
-      <CycleTime plan={sheet.plan}/>
+      if moving.preview is some(preview) {
+        <Comparison preview={preview}/>
+      } else {
+        <CycleTime plan={sheet.plan}/>
+      }
     </div>
-    <div class="scroller"><Chart plan={sheet.plan} scale={@scale}/></div>
+    <div class="scroller">
+      <Chart
+        plan={@shown}
+        scale={max(width_of(@shown), width_of(sheet.plan))}
+        moved_id={moving.preview?.id}
+        saving={saving(@shown)}
+      />
+    </div>
   </section>
+}
+
+// Stuck programs need room to say so.
+fn width_of(plan: Plan) -> Hundredths { plan.cycle() else max(plan.timeline.end() * 5 / 4, 100) }
+
+fn saving(tried: Plan) -> Hundredths? { (try sheet.plan.cycle()) - (try tried.cycle()) }
+
+view Comparison(preview: moving.Preview) {
+  live problems = findings(preview.plan)
+
+  job = preview.plan.job
+  place = job.place_of(preview.id) else return
+
+  <h2>"Preview"</h2>
+  <p class="cycle" class.fault={preview.plan.cycle() is none}>
+    {preview.plan.cycle().map(seconds) else "Stuck"}
+  </p>
+  <p class="rate">"{job.step(place).title()} → {channel(place.program)}"</p>
+  match saving(preview.plan) {
+    some(0) => <p class="difference">"No change"</p>
+    some(time) if time > 0 => <p class="difference gain">"Saves {seconds(time)} s a part"</p>
+    some(time) => <p class="difference fault">"Costs {seconds(-time)} s a part"</p>
+    none => {}
+  }
+  if @problems.first() is some(worst) {
+    <p class="note fault">{headline(worst)}</p>
+  }
+  if not preview.new_marks.is_empty() {
+    <p class="note">"Adds {marks(preview.new_marks)}"</p>
+  }
+  if preview.can_apply {
+    <div class="decision">
+      <button id="apply-move" class="primary small" on.click={moving.apply()}>"Apply"</button>
+      <button class="small" on.click={moving.dismiss()}>"Dismiss"</button>
+    </div>
+  }
 }
 
 view CycleTime(plan: Plan) {

@@ -1,6 +1,7 @@
 // The rows of a column: an operation's fields, or a wait mark.
 import icons { Icon }
 import widgets/menus
+import ../moving
 import ../rules/chain { critical_chain, slack }
 import ../rules/editing
 import ../rules/job { Mark, Place, Step }
@@ -63,6 +64,7 @@ pub view OperationRow(id: Int, operation: Operation) {
         if operation.is_incomplete() { "?" } else { "{seconds(operation.duration())} s" }
       </b>
       <StepMenu id={id} title={@title}>
+        <MoveItems id={id}/>
         <menus.MenuItem on.click={delete_steps(step => step.id == id)}>"Delete"</menus.MenuItem>
       </StepMenu>
     </div>
@@ -103,6 +105,17 @@ pub view OperationRow(id: Int, operation: Operation) {
       </select>
     </div>
   </div>
+}
+
+view MoveItems(id: Int) {
+  from = sheet.job.place_of(id) else return
+
+  for program in 0..sheet.job.programs.size {
+    if program == from.program { continue }
+    <menus.MenuItem on.click={moving.show_best(from, program)}>
+      "Preview a move to {channel(program)}"
+    </menus.MenuItem>
+  }
 }
 
 // A distance is typed as a float, which is shown without five decimals' worth of zeros.

@@ -1,0 +1,73 @@
+import test_tabs { BrowserTab, css, open_tab }
+import ./helpers as page_helpers { enter, open_with }
+import ./rules/helpers as jobs { job_of, mark, work }
+
+with test_tabs
+
+fn readout(tab: BrowserTab) -> List<Text> { tab.texts(css(".readout p")) }
+
+test "a suggestion is previewed, dismissed and applied" {
+  tab = open_tab("/")
+  groove = css(".suggestion b", text: "Groove → $2")
+  expect tab.texts(css(".suggestion .gain"))[0] == "−3.60 s"
+  tab.click(groove)
+
+  // Thread needs the groove, and would now be in another column, so the move needs a mark.
+  expect readout(tab) == ["34.50", "Groove → $2", "Saves 3.60 s a part", "Adds M101"]
+  expect tab.texts(css(".lane:nth-child(2) .moved span, .saving")) == ["Groove", "−3.60 s"]
+  tab.click("Dismiss")
+  expect readout(tab) == ["38.10", "94 parts an hour"]
+  tab.click(groove)
+  tab.click("Apply")
+  expect readout(tab) == ["34.50", "104 parts an hour"]
+}
+
+test "a suggestion says which marks it adds, and adds them" {
+  tab = open_with(job_of([
+    [work(1, 2), work(2, 4, after: [1]), work(3, 5, after: [1], is_pinned: true)],
+    [],
+  ]))
+  expect tab.texts(css(".suggestion > *")) == ["B → $2", "−4.00 s", "After M100, adding M100"]
+  tab.click(css(".suggestion"))
+  expect tab.is_visible("Adds M100")
+  tab.click("Apply")
+  expect page_helpers.columns(tab) == "A M100 C | M100 B"
+}
+
+test "an edit ends a preview, whether it's made here or in another tab" {
+  tab = open_tab("/")
+  groove = css(".suggestion b", text: "Groove → $2")
+  tab.click(groove)
+  enter(tab, "Speed of Tap", "600")
+  expect not tab.is_visible("Apply")
+  tab.click(groove)
+  expect tab.is_visible("Apply")
+  enter(open_tab("/"), "Speed of Tap", "700")
+  expect not tab.is_visible("Apply") and tab.value("Speed of Tap") == "700"
+}
+
+test "any operation can be previewed in another column, even at a loss" {
+  tab = open_with(job_of([[work(1, 2)], [work(2, 5)]]))
+  tab.click("More for A")
+  tab.click("Preview a move to $2")
+  expect readout(tab) == ["7.00", "A → $2", "Costs 2.00 s a part"]
+}
+
+test "a move with no safe place is refused, and dragging it shows why" {
+  tab = open_with(job_of([[work(1, 2, rpm: 800), work(2, 4, rpm: 900)], []]))
+  tab.click("More for A")
+  tab.click("Preview a move to $2")
+  expect tab.is_visible("No safe place for A was found in $2. Drag it there to see why.")
+  tab.click(css("li:has(#step-1) > button"))
+  tab.press("right")
+  expect readout(tab) == ["4.00", "A → $2", "Saves 2.00 s a part", "Main spindle clash"]
+  tab.press("escape")
+  expect readout(tab)[0] == "6.00" and page_helpers.columns(tab) == "A B | "
+}
+
+test "a drag shows a deadlock before the step is dropped" {
+  tab = open_with(job_of([[mark(1), mark(2)], [mark(1), mark(2)]]))
+  tab.click(css("li:has(#step-100) > button"))
+  tab.press("down")
+  expect readout(tab) == ["Stuck", "M1 → $1", "Circular wait at M2 and M1"]
+}
