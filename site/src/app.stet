@@ -2,6 +2,7 @@ import widgets/toasts
 import widgets/tooltips
 import ./views/board { Board }
 import ./views/checks { Checks }
+import ./views/details { Details }
 import ./views/overview { Overview }
 import ./views/savings { Savings }
 
@@ -13,6 +14,7 @@ view Page() {
       <Board/>
       <aside class="panel"><Checks/><Savings/></aside>
     </div>
+    <Details/>
     <toasts.ToastList/>
     <tooltips.Tooltips/>
   </main>

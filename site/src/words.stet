@@ -21,7 +21,7 @@ pub fn named(job: Job, id: Int) -> Text {
 
 pub fn marks(numbers: [Int]) -> Text { listed(numbers.map(mark => "M{mark}")) }
 
-fn listed(items: [Text]) -> Text {
+pub fn listed(items: [Text]) -> Text {
   if items.size < 2 { return items.join("") }
   "{items[..items.size - 1].join(", ")} and {items[items.size - 1]}"
 }

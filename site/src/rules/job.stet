@@ -21,9 +21,10 @@ pub table Reach | label: Str {
 
 pub Reach is Json
 
-pub table Unit | label: Str {
-  millimeter   | "mm"
-  inch         | "in"
+// There are 1,000 millimeters in a meter, and 12 inches in a foot.
+pub table Unit | label: Str | surface_label: Str | per_surface_unit: F64 {
+  millimeter   | "mm"       | "m/min"            | 1000.0
+  inch         | "in"       | "SFM"              | 12.0
 }
 
 pub Unit is Json

@@ -92,3 +92,15 @@ fn with_mark(plan: Plan, one: Place, other: Place) -> Plan? {
   marked = Plan(job)
   if marked.cycle() is none { none } else { marked }
 }
+
+// An operation, and all that need it, however indirectly. None of them could be its prerequisite.
+pub fn with_dependents(job: Job, id: Int) -> List<Int> {
+  all = links(job)
+  var found: List<Int> = [id]
+  while all.first_where(link => found.has(link.earlier) and not found.has(link.later))
+      is some(next) {
+    found.push(next.later)
+  }
+
+  found
+}

@@ -4,7 +4,9 @@
 .operation.critical { background: var(--brass-wash); box-shadow: inset 3px 0 var(--brass) }
 .operation.faulty { background: var(--fault-wash); box-shadow: inset 3px 0 var(--fault) }
 .name { font-weight: 600; font-size: 0.88rem }
-.tool { flex: none; width: 3.2rem; font: 0.74rem var(--mono); color: var(--muted-foreground) }
+.tool { flex: none; width: 3rem; font: 0.74rem var(--mono); color: var(--muted-foreground) }
+button.links { width: 2rem; gap: 2px; font-size: 0.72rem }
+.unlinked:not(:hover, :focus) { opacity: 0.5 }
 .time { flex: none; min-width: 3.2rem; text-align: right; white-space: nowrap }
 .numbers .quiet:not(:focus) { background-color: color-mix(in srgb, var(--foreground) 4.5%, transparent) }
 

@@ -7,7 +7,8 @@ import ../rules/editing
 import ../rules/job { Mark, Place, Step }
 import ../rules/operation { Distance, Drive, FineDecimal, Operation }
 import ../sheet
-import ../words { channel, channels, seconds }
+import ../words { channel, channels, listed, named, seconds }
+import ./details { open_details }
 
 live chain_ids: List<Int> = if sheet.plan.cycle() is none {
   []
@@ -60,10 +61,14 @@ pub view OperationRow(id: Int, operation: Operation) {
         value={operation.tool}
         on.change={change(it => it.tool = value.trim())}
       />
+      <PrerequisitesButton id={id} operation={operation}/>
       <b class="time" data-tip={@slacks.get(id).map(room => "{seconds(room)} s of slack")}>
         if operation.is_incomplete() { "?" } else { "{seconds(operation.duration())} s" }
       </b>
       <StepMenu id={id} title={@title}>
+        <menus.MenuItem on.click={open_details(id)}>
+          "Prerequisites and cutting speed…"
+        </menus.MenuItem>
         <MoveItems id={id}/>
         <menus.MenuItem on.click={delete_steps(step => step.id == id)}>"Delete"</menus.MenuItem>
       </StepMenu>
@@ -105,6 +110,21 @@ pub view OperationRow(id: Int, operation: Operation) {
       </select>
     </div>
   </div>
+}
+
+view PrerequisitesButton(id: Int, operation: Operation) {
+  names = operation.after.map(earlier => named(sheet.job, earlier))
+
+  <button
+    class="ghost tiny links"
+    class.unlinked={names.is_empty()}
+    aria-label="Prerequisites of {operation.title()}"
+    data-tip={if names.is_empty() { "Add a prerequisite" } else { "After {listed(names)}" }}
+    on.click={open_details(id)}
+  >
+    <Icon name={icons.link_2}/>
+    if not names.is_empty() { "{names.size}" }
+  </button>
 }
 
 view MoveItems(id: Int) {

@@ -1,0 +1,46 @@
+import test_tabs { css, open_tab, role }
+import ./helpers { open_with }
+import ./rules/helpers as jobs { job_of, work }
+
+with test_tabs
+
+test "stating a prerequisite withdraws the moves that would break it" {
+  tab = open_with(job_of([[work(1, 2), work(2, 4)], []]))
+  expect tab.count(css(".suggestion")) == 2
+  tab.click("Prerequisites of B")
+  tab.type("Must come after", "a")
+  tab.click(role(:option, "A ($1)"))
+  tab.click("Done")
+  expect tab.is_visible("No safe move was found that shortens the cycle.")
+  expect tab.attribute("Prerequisites of B", "data-tip") == "After A ($1)"
+}
+
+test "an operation can't be made to follow one that needs it" {
+  tab = open_with(job_of([
+    [work(1, 1), work(2, 1, after: [1]), work(3, 1, after: [2]), work(4, 1)],
+  ]))
+  tab.click("Prerequisites of A")
+  tab.type("Must come after", "$1")
+  expect tab.texts(css("[role=listbox] [role=option]")) == ["D ($1)"]
+}
+
+test "a pinned operation isn't suggested" {
+  tab = open_with(job_of([[work(1, 2), work(2, 4)], []]))
+  tab.click("Prerequisites of B")
+  tab.click("Never suggest moving this")
+  tab.click("Done")
+  expect tab.texts(css(".suggestion b")) == ["A → $2", "−2.00 s"]
+}
+
+test "a cutting speed and a diameter give the rpm" {
+  tab = open_tab("/")
+  tab.click("Prerequisites of Face")
+  expect tab.is_visible("2.17 s cutting + 0.40 s extra")
+  tab.type("Cutting speed, m/min", "120")
+  expect tab.is_disabled("Work out rpm")
+  tab.type("Diameter, mm", "12")
+  tab.click("Use 3,183 rpm")
+  expect tab.is_visible("2.45 s cutting + 0.40 s extra")
+  tab.click("Done")
+  expect tab.value("Speed of Face") == "3183"
+}
