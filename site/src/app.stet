@@ -1,20 +1,49 @@
+import widgets/dialog
+import widgets/shortcuts
 import widgets/toasts
 import widgets/tooltips
+import ./moving
+import ./sheet
 import ./views/board { Board }
 import ./views/checks { Checks }
 import ./views/details { Details }
 import ./views/overview { Overview }
 import ./views/savings { Savings }
+import ./views/toolbar { Toolbar }
+
+type Command = undo | redo | dismiss
+
+const commands: List<shortcuts.Command<Command>> = [
+  shortcuts.Command { id: Command.undo, label: "Undo", keys: "mod+z" },
+  shortcuts.Command { id: Command.redo, label: "Redo", keys: "mod+shift+z" },
+  shortcuts.Command { id: Command.dismiss, label: "Dismiss the preview", keys: "escape" },
+]
+
+var listener = shortcuts.Listener()
+
+fn run(command: Command) {
+  match command {
+    :undo => sheet.step_back()
+    :redo => sheet.step_forward()
+    :dismiss => moving.dismiss()
+  }
+}
 
 view Page() {
-  <main>
-    <h1>"Lathe Channel Timing Table"</h1>
+  <main on.keydown={if @listener.press(event, commands) is some(command) { run(command) }}>
+    <Toolbar/>
+    if sheet.is_saved_job_unreadable {
+      <p class="alert warning">
+        "The job kept in this browser couldn't be read, so this is an example."
+      </p>
+    }
     <Overview/>
     <div class="workspace">
       <Board/>
       <aside class="panel"><Checks/><Savings/></aside>
     </div>
     <Details/>
+    <dialog.ConfirmDialog/>
     <toasts.ToastList/>
     <tooltips.Tooltips/>
   </main>

@@ -20,6 +20,7 @@ live saved = storage.slot(
 )
 
 pub live job: Job = @saved.value
+pub live is_saved_job_unreadable = @saved.is_unreadable
 pub live plan = Plan(@job)
 pub live problems = findings(@plan)
 
@@ -32,4 +33,14 @@ pub fn change(make_change: fn(edit Job)) {
 
 pub fn change_operation(id: Int, make_change: fn(edit Operation)) {
   change(it => editing.change_operation(edit it, id, make_change))
+}
+
+pub fn step_back() {
+  var restored = copy @job
+  if @history.undo(edit restored) { @saved.set(restored) }
+}
+
+pub fn step_forward() {
+  var restored = copy @job
+  if @history.redo(edit restored) { @saved.set(restored) }
 }

@@ -1,0 +1,74 @@
+import json
+import test_tabs { BrowserTab, css, open_tab }
+import ./helpers as page_helpers { enter }
+import ./rules/examples
+
+with test_tabs
+
+fn cycle(tab: BrowserTab) -> Text { tab.texts(css(".cycle")).join("") }
+
+fn choose_file(tab: BrowserTab, name: Str, text: Str) {
+  tab.add_file(name, "application/json", text.bytes)
+  tab.type(css("input[type=file]"), name)
+}
+
+test "a change is undone and redone, by the buttons and by the keys" {
+  tab = open_tab("/")
+  expect tab.is_disabled("Undo")
+  enter(tab, "Extra time of Feed bar", "2.8")
+  tab.click("Undo")
+  expect cycle(tab) == "38.10" and tab.value("Extra time of Feed bar") == "1.80"
+  tab.click("Redo")
+  expect cycle(tab) == "39.10"
+  tab.press("ctrl+z")
+  expect cycle(tab) == "38.10"
+}
+
+test "two tabs keep each other's work, and Undo can't erase it" {
+  (one, other) = (open_tab("/"), open_tab("/"))
+  field = "Extra time of Feed bar"
+  enter(one, field, "2.8")
+  one.type(field, "3.8")
+  enter(other, "Extra time of Face", "10.4")
+  expect one.is_disabled("Undo")
+  one.press("enter")
+  expect cycle(one) == "50.10" and cycle(other) == "50.10"
+}
+
+test "a new job asks before it replaces work that isn't in a file" {
+  tab = open_tab("/")
+  tab.click("New")
+  tab.click("Example: A deadlock")
+  expect cycle(tab) == "Stuck"
+  enter(tab, "Job name", "Mine")
+  for answer in ["Cancel", "Replace"] {
+    expect tab.value("Job name") == "Mine"
+    tab.click("New")
+    tab.click("Blank job in inches")
+    tab.click(answer)
+  }
+
+  expect cycle(tab) == "0.00" and tab.has_text(css(".board"), "in/rev")
+  tab.click("Add program")
+  tab.click("Add program")
+  expect tab.count(css(".column")) == 4 and tab.is_disabled("Add program")
+}
+
+test "a job is opened from a file and saved to one, and other files are refused" {
+  tab = open_tab("/")
+  choose_file(tab, "other.json", `{"programs":[]}`)
+  expect tab.is_visible("That file isn't a job that was saved from this page.")
+  expect cycle(tab) == "38.10"
+  text = json.encode(examples.spindle_clash())
+  choose_file(tab, "bushing.json", text)
+  expect cycle(tab) == "11.70"
+  tab.click("Save")
+  expect tab.downloads().map(file => (file.name, file.text())) == [("Brass bushing.json", text)]
+}
+
+test "a saved job that can't be read is owned up to" {
+  tab = open_tab("/")
+  tab.store(:local, "job", "nonsense")
+  tab.reload()
+  expect tab.is_visible("The job kept in this browser couldn't be read, so this is an example.")
+}
