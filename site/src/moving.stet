@@ -2,11 +2,10 @@
 // until the step is dropped or the move is applied.
 import extra/sortable
 import widgets/toasts
-import ./rules/editing
-import ./rules/job { Job, Place }
+import ./rules/job { Place }
 import ./rules/plan { Plan }
 import ./rules/proposal { Proposal }
-import ./rules/suggestions { best_move }
+import ./rules/suggestions { best_move, plan_after_move }
 import ./sheet
 import ./words { channel }
 
@@ -17,15 +16,11 @@ var asked: Proposal? = none
 
 live columns = sheet.job.programs.map(program => program.steps)
 
-pub live board = sortable.board(
-  @columns,
-  step => step.id,
-  step => step.title(),
-  on.move: sheet.change(job => make(value, edit job)),
-)
+pub live board =
+  sortable.board(@columns, step => step.id, step => step.title(), on.move: drop(value))
 
 pub live preview: Preview? = if @board.planned is some(move) {
-  Preview { id: move.id, plan: plan_after(move, sheet.job), can_apply: false }
+  Preview { id: move.id, plan: plan_after(move), can_apply: false }
 } else {
   @asked.map(it => Preview { id: it.id, plan: it.plan, new_marks: it.new_marks(), can_apply: true })
 }
@@ -37,14 +32,14 @@ task forget_outdated_proposal {
   if @asked?.original != sheet.job { @asked = none }
 }
 
-fn make(move: sortable.Move<Int>, edit job: Job) {
+fn plan_after(move: sortable.Move<Int>) -> Plan {
   from = Place { program: move.from.list, index: move.from.index }
-  editing.move(edit job, from, Place { program: move.to.list, index: move.to.index })
+  plan_after_move(sheet.job, from, Place { program: move.to.list, index: move.to.index })
 }
 
-fn plan_after(move: sortable.Move<Int>, take job: Job) -> Plan {
-  make(move, edit job)
-  Plan(job)
+fn drop(move: sortable.Move<Int>) {
+  moved = plan_after(move)
+  sheet.change(job => job = moved.job)
 }
 
 pub fn show(proposal: Proposal) {

@@ -1,4 +1,4 @@
-import test_tabs { BrowserTab, css, open_tab }
+import test_tabs { BrowserTab, css, open_tab, wait }
 import ./helpers as page_helpers { enter, open_with }
 import ./rules/helpers as jobs { job_of, mark, work }
 
@@ -27,7 +27,7 @@ test "a suggestion says which marks it adds, and adds them" {
     [work(1, 2), work(2, 4, after: [1]), work(3, 5, after: [1], is_pinned: true)],
     [],
   ]))
-  expect tab.texts(css(".suggestion > *")) == ["B → $2", "−4.00 s", "After M100, adding M100"]
+  expect tab.texts(css(".suggestion > *")) == ["B → $2", "−4.00 s", "At the top, adding M100"]
   tab.click(css(".suggestion"))
   expect tab.is_visible("Adds M100")
   tab.click("Apply")
@@ -70,4 +70,15 @@ test "a drag shows a deadlock before the step is dropped" {
   tab.click(css("li:has(#step-100) > button"))
   tab.press("down")
   expect readout(tab) == ["Stuck", "M1 → $1", "Circular wait at M2 and M1"]
+}
+
+test "a large job is searched in the background, and an edit starts the search again" {
+  first = [work(1, 2), work(2, 9, is_pinned: true)]
+  tab = open_with(job_of([first + List.filled(25, mark(1)), List.filled(25, mark(1))]))
+  expect tab.is_visible("Looking for moves…")
+  enter(tab, "Extra time of A", "3")
+  wait(1s)
+  expect tab.texts(css(".suggestion b")) == ["A → $2", "−3.00 s"]
+  enter(tab, "Extra time of A", "4")
+  expect tab.count(css(".suggestion")) == 0
 }

@@ -13,19 +13,24 @@ pub type Proposal {
   pub readonly cycle: Hundredths,
 }
   claim @plan.cycle() == @cycle
-  // Every prerequisite of every operation has ended by the time that operation starts.
-  claim every p, program in @plan.job.programs {
+  claim respects_prerequisites(@plan)
+  // Every other operation stays in its column, in its typed order.
+  claim operations_but(@plan.job, @id) == operations_but(@original, @id)
+
+// Every prerequisite of every operation has ended by the time that operation starts.
+spec fn respects_prerequisites(plan: Plan) -> Bool {
+  opaque
+  every p, program in plan.job.programs {
     every i, step in program.steps {
       if step.action is :run(operation) {
         every earlier in operation.after {
-          @plan.job.place_of(earlier) is some(place)
-            and @plan.timeline.times[place.program][place.index + 1] <= @plan.timeline.times[p][i]
+          plan.job.place_of(earlier) is some(place)
+            and plan.timeline.times[place.program][place.index + 1] <= plan.timeline.times[p][i]
         }
       }
     }
   }
-  // Every other operation stays in its column, in its typed order.
-  claim operations_but(@plan.job, @id) == operations_but(@original, @id)
+}
 
 pub fn Proposal.checked(original: Job, id: Int, take plan: Plan) -> Proposal? {
   cycle = try plan.cycle()

@@ -2,25 +2,36 @@
 import ./chain { critical_chain }
 import ./clashes { Clash, clashes }
 import ./editing
-import ./job { Place }
+import ./job { Job, Place }
 import ./operation { Hundredths }
 import ./plan { Plan }
 import ./prerequisites { enforce, links, standing }
 import ./proposal { Proposal }
+import ./timeline { Timeline }
 
-// The best move for each operation that can save time, with the largest saving first. Only the
-// chain is tried, since the cycle can't shrink while the chain is whole.
-pub fn suggestions(plan: Plan) -> List<Proposal> {
-  cycle = plan.cycle() else return []
-  var found = List<Proposal>()
-  for from in critical_chain(plan.timeline) {
-    if plan.job.step(from).operation()?.is_pinned == true { continue }
-    moves =
-      List.filled_by(plan.job.programs.size, to => best_move(plan, from, to, limit: cycle - 1))
-    if moves.filter_map(move => move).min_by(rank) is some(best) { found.push(best) }
+// The operations that are worth trying. The cycle can't shrink while its chain is whole.
+pub fn candidates(plan: Plan) -> List<Place> {
+  critical_chain(plan.timeline)
+    .filter(place => plan.job.step(place).operation()?.is_pinned == false)
+}
+
+// The best move for one operation, if any saves time.
+pub fn suggestion(plan: Plan, from: Place) -> Proposal? {
+  claim if result is some(move) {
+    plan.cycle() is some(now) and move.cycle < now and move.original == plan.job
   }
 
-  found.sorted_by(rank)
+  limit = (try plan.cycle()) - 1
+  var best: Proposal? = none
+  for program in 0..plan.job.programs.size {
+    invariant if best is some(move) { move.cycle <= limit and move.original == plan.job }
+
+    if best_move(plan, from, program, limit: limit) is some(move) and beats(move, best) {
+      best = move
+    }
+  }
+
+  best
 }
 
 // The best safe place for an operation in another program, with a cycle of at most `limit`.
@@ -30,47 +41,64 @@ pub fn best_move(
   program: Int,
   limit: Hundredths = Int.max_value(),
 ) -> Proposal? {
+  claim if result is some(move) { move.cycle <= limit and move.original == plan.job }
+
   step = plan.job.step(from)
   drive = (try step.operation()).drive
   if program == from.program or not plan.job.programs[program].reach.allows(drive) { return none }
 
   known_clashes = clashes(plan)
   var best: Proposal? = none
-  for (cycle, moved) in placements(plan, from, program) {
+  for (cycle, to) in placements(plan, from, program) {
+    invariant if best is some(move) { move.cycle <= limit and move.original == plan.job }
+
     // Marks never shorten a cycle, so no later placement can win either.
     if cycle > (best?.cycle else limit) { break }
-    marked = with_links_enforced(moved, step.id) else continue
+    marked = with_links_enforced(plan_after_move(copy plan.job, from, to), step.id) else continue
     proposal = Proposal.checked(plan.job, step.id, marked) else continue
     if proposal.cycle > limit or has_new_clash(proposal.plan, known_clashes) { continue }
-    if best.map(other => rank(proposal) < rank(other)) else true { best = proposal }
+    if beats(proposal, best) { best = proposal }
   }
 
   best
 }
 
-fn rank(proposal: Proposal) -> (Hundredths, Int) { (proposal.cycle, proposal.new_marks().size) }
+pub fn rank(proposal: Proposal) -> (Hundredths, Int) { (proposal.cycle, proposal.new_marks().size) }
 
-// The plan for each place in the program, quickest first.
-fn placements(plan: Plan, from: Place, program: Int) -> List<(Hundredths, Plan)> {
-  var found = List<(Hundredths, Plan)>()
-  for index in 0..=plan.job.programs[program].steps.size {
-    var job = copy plan.job
-    editing.move(edit job, from, Place { program, index })
-    moved = Plan(job)
-    found.push((moved.cycle() else continue, moved))
-  }
-
-  found.sort_by(((cycle, _)) => cycle)
-  found
+fn beats(proposal: Proposal, best: Proposal?) -> Bool {
+  if best is some(other) { rank(proposal) < rank(other) } else { true }
 }
 
-fn with_links_enforced(plan: Plan, moved_id: Int) -> Plan? {
-  var marked = copy plan
+// Each place in the program, with the cycle if the operation went there, quickest first. That's the
+// longer of the cycle without the operation, and the chain through its new place.
+fn placements(plan: Plan, from: Place, program: Int) -> List<(Hundredths, Place)> {
+  if plan.cycle() is none { return [] }
+  duration = plan.job.step(from).operation()?.duration() else return []
+  var tracks = copy plan.timeline.tracks
+  tracks[from.program][from.index] = :work(0)
+  without = Timeline(tracks)
+  remaining = without.remaining()
+  List
+    .filled_by(without.times[program].size, index => {
+      through = without.times[program][index] + duration + remaining[program][index]
+      (max(without.end(), through), Place { program, index })
+    })
+    .sorted_by(((cycle, _)) => cycle)
+}
+
+pub fn plan_after_move(take job: Job, from: Place, to: Place) -> Plan {
+  editing.move(edit job, from, to)
+  Plan(job)
+}
+
+fn with_links_enforced(take plan: Plan, moved_id: Int) -> Plan? {
+  stated = links(plan.job)
+  var marked = plan
 
   // The moved operation's own links go first, since they're the likeliest to rule a place out.
   // Those that lead to it come before those that lead from it, so that new marks are numbered in
   // order.
-  for link in links(plan.job).sorted_by(it => (it.later != moved_id, it.earlier != moved_id)) {
+  for link in stated.sorted_by(it => (it.later != moved_id, it.earlier != moved_id)) {
     if standing(marked, link) != :assured { marked = try enforce(marked, link) }
   }
 

@@ -1,5 +1,8 @@
 import ./helpers { Sketch, job_from, job_of, mark, outline, work }
-import ./job { Job }
+
+fn suggestions(plan: Plan) -> List<Proposal> {
+  candidates(plan).filter_map(from => suggestion(plan, from)).sorted_by(rank)
+}
 
 fn suggested(job: Job) -> List<Text> {
   suggestions(Plan(job)).map(move => "{outline(move.plan.job)} = {move.cycle}")
@@ -62,7 +65,9 @@ test "no safe move that needs no new mark beats the first suggestion" (sketch: S
   for run in plan.runs() {
     for program in 0..plan.job.programs.size {
       if program == run.place.program { continue }
-      for (time, moved) in placements(plan, run.place, program) {
+      for (time, to) in placements(plan, run.place, program) {
+        moved = plan_after_move(plan.job, run.place, to)
+        expect moved.cycle() == time
         if time >= best or not clashes(moved).is_empty() { continue }
         expect links(plan.job).any(link => standing(moved, link) != :assured)
       }

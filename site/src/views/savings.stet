@@ -1,12 +1,36 @@
 // The moves that would shorten the cycle.
 import ../moving
 import ../rules/proposal { Proposal }
-import ../rules/suggestions { suggestions }
+import ../rules/suggestions { candidates, rank, suggestion }
 import ../sheet
 import ../words { channel, marks, seconds }
 
+// A job with more steps than this is searched a piece at a time, so that typing isn't held up.
+const most_steps_at_once = 40
+const most_shown = 6
+
+// This is none during a search.
+var found: List<Proposal>? = none
+
+task search {
+  restart on sheet.job
+
+  @found = none
+  plan = copy sheet.plan
+  is_large = plan.job.steps().size > most_steps_at_once
+  var moves = List<Proposal>()
+  for from in candidates(plan) {
+    if is_large { await sleep(10ms) }
+    if suggestion(plan, from) is some(move) { moves.push(move) }
+  }
+
+  moves.sort_by(rank)
+  moves.truncate(most_shown)
+  @found = moves
+}
+
 pub view Savings() {
-  live moves = suggestions(sheet.plan)
+  live moves: List<Proposal> = @found else []
 
   <section aria-label="Suggested moves">
     <h2>"Suggested moves"</h2>
@@ -24,7 +48,9 @@ pub view Savings() {
         </button>
       }
       <p>
-        if @moves.is_empty() {
+        if @found is none {
+          "Looking for moves…"
+        } else if @moves.is_empty() {
           "No safe move was found that shortens the cycle."
         } else {
           "Pick one to see it on the chart. Each respects every prerequisite that you've stated."
@@ -37,9 +63,13 @@ pub view Savings() {
   </section>
 }
 
+// Says where a move goes, by a step that the setter can already see in that column.
 fn placement(move: Proposal) -> Text {
-  above = move.plan.job.programs[move.to.program].steps.get(move.to.index - 1)
-  position = above.map(step => "After {step.title()}") else "At the top"
   added = move.new_marks()
+  var position = "At the top"
+  for step in move.plan.job.programs[move.to.program].steps[..move.to.index] {
+    if not added.any(mark => step.mark() == mark) { position = "After {step.title()}" }
+  }
+
   if added.is_empty() { position } else { "{position}, adding {marks(added)}" }
 }
