@@ -21,7 +21,8 @@
 
 /* This is how far down the window the chart reaches when it sticks to the top. */
 @media screen and (width >= 70rem) and (height >= 42rem) {
-  :root { --below-chart: 16.25rem; scroll-padding-top: calc(var(--below-chart) + 1rem) }
+  :root { --below-chart: 16.25rem }
+  .board :is(input, select, button) { scroll-margin-top: calc(var(--below-chart) + 1rem) }
   :root:has(.lane.program:nth-child(4)) { --below-chart: 18.5rem }
 }
 
@@ -43,9 +44,10 @@ h2 { font-size: 0.72rem; font-weight: 700; letter-spacing: 0.07em; text-transfor
 .quiet:hover { border-color: var(--input) }
 .quiet:focus { background-color: var(--panel) }
 .quiet:invalid { border-color: var(--fault); color: var(--fault) }
-select.quiet { padding-right: 1.1rem; background-position: right 9px center, right 5px center; background-size: 4px 4px; font-size: 0.76rem }
+select.quiet { padding-right: 1.1rem; background-position: right 9px center, right 5px center; background-size: 4px 4px; font-size: 0.76rem; line-height: 1.5rem }
 
 button.tiny { flex: none; width: 1.5rem; height: 1.5rem; min-height: 0; padding: 0; color: var(--muted-foreground) }
 
 /* An operation's numbers share this grid with the captions at the top of their column. */
-.numbers { display: grid; grid-template-columns: repeat(4, minmax(0, 1fr)) 4.8rem; gap: 2px }
+.numbers { display: grid; grid-template-columns: minmax(0, 1fr) minmax(0, 1.25fr) minmax(0, 1.1fr) minmax(0, 0.9fr) 4.6rem; gap: 2px }
+.numbers input { padding-right: 0 }

@@ -29,6 +29,7 @@ test "a clash and a broken prerequisite are each mended with a mark" {
     "Drill ($2) starts before Face ($1) has finished.",
   ]
   expect tab.texts(css(".faulty .time")) == ["6.50 s", "3.60 s", "4.60 s"]
+  expect tab.texts(css(".cycle, .rate")) == ["11.70", "but the checks fail"]
   tab.click("Make Drill wait")
   tab.click("Make Ream wait")
   expect columns(tab) == "Face M101 Turn M102 M100 Part off | M101 Drill M102 Ream M100"

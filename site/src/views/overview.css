@@ -23,6 +23,8 @@
 
 @media (width < 50rem) {
   .overview { grid-template-columns: minmax(0, 1fr) }
-  .readout { border-right: 0; border-bottom: 1px solid var(--border) }
-  .legend { display: flex; flex-wrap: wrap; column-gap: 0.8rem; margin-top: 0.4rem }
+
+  /* This is as tall as a preview, so that the columns stay put when a drag begins. */
+  .readout { min-height: 12rem; border-right: 0; border-bottom: 1px solid var(--border) }
+  .legend { display: flex; flex-wrap: wrap; column-gap: 0.8rem; margin-top: auto }
 }

@@ -79,6 +79,8 @@ view CycleTime(plan: Plan) {
     <p class="cycle">{seconds(cycle)}</p>
     if plan.runs().any(run => run.operation.is_incomplete()) {
       <p class="rate fault">"or more: a cut isn't timed"</p>
+    } else if sheet.problems.any(finding => finding.is_fault()) {
+      <p class="rate fault">"but the checks fail"</p>
     } else if cycle > 0 {
       <p class="rate">"{(hundredths_an_hour / cycle).with_noun("part", "parts")} an hour"</p>
     } else {

@@ -5,6 +5,7 @@
 .operation.faulty { background: var(--fault-wash); box-shadow: inset 3px 0 var(--fault) }
 .name { font-weight: 600; font-size: 0.88rem }
 .tool { flex: none; width: 3rem; font: 0.74rem var(--mono); color: var(--muted-foreground) }
+.tool::placeholder { opacity: 0.55 }
 button.links { width: 2rem; gap: 2px; font-size: 0.72rem }
 .unlinked:not(:hover, :focus) { opacity: 0.5 }
 .time { flex: none; min-width: 3.2rem; text-align: right; white-space: nowrap }
@@ -16,5 +17,5 @@ button.links { width: 2rem; gap: 2px; font-size: 0.72rem }
 .wait .line { height: 2rem; padding: 0 0.35rem 0 1.85rem; background: var(--desk); border-bottom: 1.5px solid var(--foreground); font-size: 0.76rem; white-space: nowrap }
 .wait.faulty .line { border-color: var(--fault); background: var(--fault-wash); color: var(--fault) }
 .wait label { display: flex; align-items: center; gap: 0; margin: 0; font: 700 0.82rem var(--mono) }
-.wait input { width: 2.5rem; padding: 0 1px; font: inherit }
+.wait input { width: 2.5rem; padding: 0 1px; font: inherit; color: inherit }
 .partners { flex: 1; overflow: hidden; text-overflow: ellipsis; color: var(--muted-foreground) }
