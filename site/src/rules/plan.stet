@@ -1,5 +1,5 @@
 // A plan is a job together with the times at which everything in it happens.
-import ./job { Job, Place, Step }
+import ./job { Job, Mark, Place, Step }
 import ./operation { Hundredths, Operation }
 import ./timeline { Beat, Meeting, Timeline, Track }
 
@@ -32,6 +32,27 @@ fn beat_at(steps: [Step], index: Int) -> Beat {
     :run(operation) => :work(operation.duration())
     :wait(mark) => :wait(Meeting { mark, round: steps[..index].count(step => step.mark() == mark) })
   }
+}
+
+// No step is left before it's reached, so a mark can't start an operation while the one above it is
+// still cutting, even if the mark's number is used more than once.
+pub proof fn time_never_runs_backward(plan: Plan, p: Int, i: Int) {
+  require 0 <= p < plan.job.programs.size and 0 <= i < plan.timeline.times[p].size - 1
+  claim plan.timeline.times[p][i] <= plan.timeline.times[p][i + 1]
+
+  steps = plan.job.programs[p].steps
+  track = plan.timeline.tracks[p]
+  if steps[i].action is :wait(mark) {
+    prove every j in 0..i { track[j] != track[i] } by { rounds_differ(steps, j, i, mark) }
+    prove track.find(track[i]) == i
+  }
+}
+
+proof fn rounds_differ(steps: [Step], j: Int, i: Int, mark: Mark) {
+  require 0 <= j < i < steps.size and steps[i].action == :wait(mark)
+  claim beat_at(steps, j) != beat_at(steps, i)
+
+  prove steps[..i] == steps[..j] + [steps[j]] + steps[j + 1..i]
 }
 
 pub fn Plan.cycle(self) -> Hundredths? { @timeline.cycle() }

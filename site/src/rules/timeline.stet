@@ -76,11 +76,16 @@ pub fn Timeline.is_missing(self, program: Int, meeting: Meeting) -> Bool {
 }
 
 // The time at which the last program finishes or gets stuck.
-pub fn Timeline.end(self) -> Hundredths { @times.map(times => times[times.size - 1]).max() else 0 }
+pub fn Timeline.end(self) -> Hundredths {
+  claim every times in @times { times[times.size - 1] <= result }
+
+  @times.map(times => times[times.size - 1]).max() else 0
+}
 
 // The time for one part. It's none if any program is stuck.
 pub fn Timeline.cycle(self) -> Hundredths? {
   claim (result is not none) == every p in 0..@tracks.size { @is_finished(p) }
+  claim result is none or result == @end()
 
   for program in 0..@tracks.size {
     if not @is_finished(program) { return none }
