@@ -43,12 +43,9 @@ fn clashes_on(spindle: Spindle, runs: [Run]) -> List<Clash> {
 
   var found = List<Clash>()
   for index, second in runs {
-    invariant every j in 0..index { has_clashes_with(found, spindle, runs[..j], runs[j]) }
-
     speed = second.operation.demand(spindle) else continue
-    for done, first in runs[..index] {
+    for first in runs[..index] {
       invariant every j in 0..index { has_clashes_with(found, spindle, runs[..j], runs[j]) }
-      invariant has_clashes_with(found, spindle, runs[..done], second)
 
       overlap = min(first.span.end, second.span.end) - max(first.span.start, second.span.start)
       if overlap > 0 and (first.operation.demand(spindle) else speed) != speed {

@@ -14,12 +14,6 @@ pub fn holds(timeline: Timeline) -> List<Hold> {
 
   var found = List<Hold>()
   for program in 0..timeline.tracks.size {
-    invariant every p in 0..program {
-      timeline.is_finished(p) or any hold in found { hold.program == p }
-    }
-
-    invariant every hold in found { is_true_of(timeline, hold) }
-
     if not timeline.is_finished(program) { found.push(hold_of(timeline, program)) }
   }
 
@@ -72,8 +66,6 @@ pub proof fn every_circle_is_reported(holds: [Hold], ring: [Hold]) {
   require every hold in ring { holds.has(hold) and is_linked(hold, ring) }
   claim every hold in ring { circle(holds).has(hold) }
   decreases holds.size
-
-  prove every hold in ring { is_linked(hold, holds) }
 
   if holds.find_where(hold => not is_linked(hold, holds)) is some(loose) {
     every_circle_is_reported(holds[..loose] + holds[loose + 1..], ring)

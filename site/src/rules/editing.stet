@@ -34,8 +34,6 @@ pub fn move(edit job: Job, from: Place, to: Place) {
 proof fn others_stay(shorter: [Step], longer: [Step], at: Int, moved: Step) {
   require 0 <= at <= shorter.size and longer == shorter[..at] + [moved] + shorter[at..]
   claim longer.filter(step => step.id != moved.id) == shorter.filter(step => step.id != moved.id)
-
-  prove shorter == shorter[..at] + shorter[at..]
 }
 
 pub fn change_operation(edit job: Job, id: Int, change: fn(edit Operation)) {

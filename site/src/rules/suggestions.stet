@@ -24,8 +24,6 @@ pub fn suggestion(plan: Plan, from: Place) -> Proposal? {
   limit = (try plan.cycle()) - 1
   var best: Proposal? = none
   for program in 0..plan.job.programs.size {
-    invariant if best is some(move) { move.cycle <= limit and move.original == plan.job }
-
     if best_move(plan, from, program, limit: limit) is some(move) and beats(move, best) {
       best = move
     }
