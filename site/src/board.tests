@@ -69,3 +69,9 @@ test "a mark is level with its partners" {
   tops = ["$1", "$2", "$3"].map(program => tab.bounding_box("Number of M130 in {program}").y)
   expect tops.all(top => top == tops[0])
 }
+
+test "an operation's time gives its slack" {
+  tab = open_with(job_of([[work(1, 2), work(2, 1)], [work(3, 7)]]))
+  expect tab.attribute(css("#step-1 ~ .time"), "data-tip") == "4.00 s of slack"
+  expect tab.attribute(css("#step-3 ~ .time"), "data-tip") == "0.00 s of slack"
+}

@@ -33,3 +33,15 @@ test "a deadlock has no cycle time and no chain" {
   expect tab.texts(css(".cycle, .stuck")) == ["Stuck", "Stuck at M100", "Stuck at M110"]
   expect tab.count(css(".bar.critical")) == 0
 }
+
+test "idle time runs to the end of the cycle, and a mark touches only its partners" {
+  tab = open_with(job_of([[work(1, 1)], [mark(7)], [work(2, 4), mark(7)]]))
+  first_lane = ".program:nth-child(1)"
+  expect tab.bounding_box(css("{first_lane} .idle")).width
+    == tab.bounding_box(css("{first_lane} .track")).width
+  expect tab.count(css(".mark i")) == 2
+  for (dot, lane) in [(1, 2), (2, 3)] {
+    box = tab.bounding_box(css(".program:nth-child({lane})"))
+    expect box.y < tab.bounding_box(css(".mark i:nth-of-type({dot})")).y < box.y + box.height
+  }
+}
