@@ -33,6 +33,10 @@ spec fn respects_prerequisites(plan: Plan) -> Bool {
 }
 
 pub fn Proposal.checked(original: Job, id: Int, take plan: Plan) -> Proposal? {
+  claim if result is some(made) {
+    made.original == original and respects_prerequisites(made.plan)
+  }
+
   cycle = try plan.cycle()
   if operations_but(plan.job, id) != operations_but(original, id) { return none }
   for p, program in plan.job.programs {
