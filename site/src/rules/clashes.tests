@@ -1,4 +1,4 @@
-import ./helpers { job_of, work }
+import ./helpers { Sketch, clashes_seen, job_from, job_of, work }
 import ./job { Step }
 
 fn found(columns: List<List<Step>>) -> List<Text> {
@@ -25,4 +25,11 @@ test "a live tool clashes with turning, even at its own speed, but not with anot
 test "a part held by both spindles clashes with work on either" {
   parting = work(1, 5, rpm: 900, drive: :both)
   expect found([[parting], [work(2, 4, rpm: 800, drive: :sub)]]) == ["sub 1+2 0-400"]
+}
+
+test "the clashes are those seen by watching the spindles, each listed once" (sketch: Sketch) {
+  plan = Plan(job_from(sketch))
+  seen = clashes_seen(plan)
+  expect clashes(plan).size == seen.size
+  for pair in seen { expect clashes(plan).any(clash => clash.pair() == pair) }
 }

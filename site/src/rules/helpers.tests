@@ -1,6 +1,8 @@
-// Short ways to write a job in a test.
-import ./job { Job, Mark, Program, Step }
-import ./operation { Drive, Operation, Rpm, Seconds }
+// Short ways to write a job in a test, and plain ways to judge one.
+import ./editing
+import ./job { Job, Mark, Program, Reach, Step, max_programs }
+import ./operation { Drive, Operation, Rpm, Seconds, Spindle }
+import ./plan { Plan }
 
 // An operation that takes a whole number of seconds. Its name is a letter, so id 1 is "A".
 pub fn work(
@@ -36,37 +38,108 @@ pub fn outline(job: Job) -> Text {
   job.programs.map(program => program.steps.map(step => step.title()).join(" ")).join(" | ")
 }
 
-// A sketch is a small job in a form that's easy to generate. Most of its marks come in pairs, so
-// that many jobs run to the end, and the stray ones make the rest get stuck.
-pub type Sketch = List<Stroke> where it.size <= 16
-pub type Few = Int where 0 <= it <= 3
+// The job with all but some of its steps taken out.
+pub fn keeping(take job: Job, is_kept: fn(Step) -> Bool) -> Job {
+  for edit program in job.programs { program.steps.retain(is_kept) }
+  job
+}
 
-pub type Stroke =
-  | cut(column: Few, seconds: Few, speed: Few, drive: Drive)
-  | follow(column: Few, seconds: Few, earlier: Few)
-  | pair(column: Few, other: Few, number: Few)
-  | stray(column: Few, number: Few)
+// Whether `later` still starts after `earlier` ends, when that takes an hour.
+pub fn waits_for(take job: Job, later: Int, earlier: Int) -> Bool {
+  editing.change_operation(edit job, earlier, it => it.extra = 3600)
+  runs = Plan(job).runs()
+  runs.any(a => a.id == earlier and runs.any(b => b.id == later and a.span.end <= b.span.start))
+}
 
-pub fn job_from(sketch: Sketch) -> Job {
-  var columns = List.filled(4, List<Step>()), id = 0
-  for stroke in sketch {
-    match stroke {
-      :cut(column, seconds, speed, drive) => {
-        id += 1
-        columns[column].push(work(id, seconds, rpm: speed * 1000, drive: drive))
+// A plain model of the spindles, which looks at them once a second. It gives each spindle and two
+// ids, the lower first, that ever want it at different speeds.
+pub fn clashes_seen(plan: Plan) -> Set<(Spindle, Int, Int)> {
+  var seen = Set<(Spindle, Int, Int)>()
+  for now in 0..plan.timeline.end() by 100 {
+    var wanted = List<(Spindle, Int, Int)>()
+    for p, times in plan.timeline.times {
+      index = times.find_last_where(time => time <= now) else continue
+      step = plan.job.programs[p].steps.get(index) else continue
+      operation = step.operation() else continue
+      match (operation.drive, operation.rpm) {
+        (:main_live, _) => wanted.push((:main, 0, step.id))
+        (:sub_live, _) => wanted.push((:sub, 0, step.id))
+        (:main, some(rpm)) => wanted.push((:main, rpm, step.id))
+        (:sub, some(rpm)) => wanted.push((:sub, rpm, step.id))
+        (:both, some(rpm)) => wanted.extend([(:main, rpm, step.id), (:sub, rpm, step.id)])
+        else => {}
       }
-      :follow(column, seconds, earlier) => {
-        id += 1
-        after: List<Int> = if earlier + 1 < id { [earlier + 1] } else { [] }
-        columns[column].push(work(id, seconds, after: after))
+    }
+
+    for (spindle, speed, id) in wanted {
+      for other in wanted.filter(it => it.0 == spindle and it.1 != speed and it.2 > id) {
+        seen.add((spindle, id, other.2))
       }
-      :pair(column, other, number) => {
-        columns[column].push(mark(number + 1))
-        columns[other].push(mark(number + 1))
-      }
-      :stray(column, number) => columns[column].push(mark(number + 1))
     }
   }
 
-  job_of(columns)
+  seen
+}
+
+// A sketch is a small job in a form that's easy to generate. Most of its marks are put in several
+// columns at once, so that many jobs run to the end, and the stray ones make the rest get stuck.
+pub data Sketch { programs: Few, strokes: Strokes }
+pub type Strokes = List<Stroke> where it.size <= 16
+pub type Few = Int where 0 <= it <= 3
+
+// These say how far back each prerequisite was typed, in any column.
+pub type Needs = List<Few> where it.size <= 3
+
+pub type Stroke =
+  | cut(column: Few, seconds: Few, speed: Few?, drive: Drive, needs: Needs, is_pinned: Bool)
+  | free_cut(column: Few, seconds: Few, needs: Needs)
+  | need_ahead(column: Few, seconds: Few, ahead: Few)
+  | pair(column: Few, other: Few, number: Few)
+  | everywhere(number: Few)
+  | stray(column: Few, number: Few)
+  | reach(column: Few, reach: Reach)
+
+pub fn job_from(sketch: Sketch) -> Job {
+  count = max_programs - sketch.programs
+  last_id = sketch.strokes.count(it => it is :cut(..) | :free_cut(..) | :need_ahead(..))
+  var columns = List.filled(count, List<Step>()), reaches = List.filled(count, Reach.both), id = 0
+  for stroke in sketch.strokes {
+    match stroke {
+      :cut(column, seconds, speed, drive, needs, is_pinned) => {
+        id += 1
+        rpm = Rpm.of((speed else -1) * 1000)
+        after = earlier_ids(id, needs)
+        columns[column % count].push(
+          work(id, seconds, after: after, rpm: rpm, drive: drive, is_pinned: is_pinned)
+        )
+      }
+      :free_cut(column, seconds, needs) => {
+        id += 1
+        columns[column % count].push(work(id, seconds, after: earlier_ids(id, needs)))
+      }
+      :need_ahead(column, seconds, ahead) => {
+        id += 1
+        after: List<Int> = if id + ahead < last_id { [id + ahead + 1] } else { [] }
+        columns[column % count].push(work(id, seconds, after: after))
+      }
+      :pair(column, other, number) => {
+        columns[column % count].push(mark(number + 1))
+        columns[other % count].push(mark(number + 1))
+      }
+      // These numbers are the ones that the page would pick for a new mark.
+      :everywhere(number) => for edit steps in columns { steps.push(mark(100 + number)) }
+      :stray(column, number) => columns[column % count].push(mark(number + 1))
+      :reach(column, reach) => reaches[column % count] = reach
+    }
+  }
+
+  var job = job_of(columns)
+  for p, reach in reaches { job.programs[p].reach = reach }
+  job
+}
+
+fn earlier_ids(id: Int, needs: Needs) -> List<Int> {
+  List
+    .filled_by(id - 1, index => index + 1)
+    .filter(other => needs.any(back => other == id - 1 - back))
 }

@@ -1,4 +1,7 @@
-import ./helpers { Sketch, job_from, job_of, mark, outline, work }
+import ./examples
+import ./helpers {
+  Few, Sketch, clashes_seen, job_from, job_of, keeping, mark, outline, waits_for, work,
+}
 
 fn suggestions(plan: Plan) -> List<Proposal> {
   candidates(plan).filter_map(from => suggestion(plan, from)).sorted_by(rank)
@@ -47,15 +50,65 @@ test "prerequisites that need each other rule out every move" {
     .is_empty()
 }
 
-test "a suggestion saves time, alters no operation, and enforces every link" (sketch: Sketch) {
+test "a move keeps a mark that does nothing, and one that all four programs share" {
+  pinned = work(2, 4, is_pinned: true)
+  expect suggested(job_of([[work(1, 2), pinned, mark(1)], [mark(1)]])) == ["B M1 | A M1 = 400"]
+  expect suggested(job_of([[mark(1), work(1, 2), pinned], [mark(1)], [mark(1)], [mark(1)]]))
+    == ["M1 B | M1 A | M1 | M1 = 400"]
+}
+
+test "a move may keep a clash, but not trade it for another" {
+  // A clashes with C now. Below C it wouldn't, and the cycle would be shorter, but it would meet B.
+  (a, b, c) = (work(1, 2, rpm: 800), work(2, 4, rpm: 900), work(3, 1, rpm: 900, is_pinned: true))
+  expect suggested(job_of([[a, b], [c], []])).is_empty()
+  expect suggested(job_of([[a, work(2, 4)], [c], []]))[0] == "A | C | B = 400"
+}
+
+// All that a setter relies on when applying a move.
+fn expect_harmless(plan: Plan, move: Proposal) {
+  (before, after) = (plan.job, move.plan.job)
+  moved = after.step(move.to)
+  expect before.steps().has(moved) and after.steps().count(step => step.id == moved.id) == 1
+  expect before.place_of(moved.id)?.program != move.to.program
+  expect (after.programs[move.to.program].reach, moved.operation()?.drive else :neither) is not ((
+    :main,
+    :sub | :sub_live,
+  ) | (:sub, :main | :main_live))
+
+  added = move.new_marks()
+  expect added.all(number => before.partners(number).is_empty())
+  expect keeping(after, step => step != moved and not added.any(number => step.mark() == number))
+    == keeping(before, step => step != moved)
+
+  expect links(before).all(link => waits_for(after, link.later, link.earlier))
+  expect links(before).all(link => standing(move.plan, link) == :assured)
+  known = clashes_seen(plan)
+  for pair in clashes_seen(move.plan) { expect known.has(pair) }
+}
+
+test "a suggestion saves time, does no harm, and leaves a pinned operation" (sketch: Sketch) {
   plan = Plan(job_from(sketch))
   cycle = plan.cycle() else 0
   for move in suggestions(plan) {
-    expect move.cycle < cycle
-    expect plan.job.steps().has(move.plan.job.step(move.to))
-    expect links(plan.job).all(link => standing(move.plan, link) == :assured)
-    expect clashes(move.plan).size <= clashes(plan).size
+    expect move.cycle < cycle and Plan(move.plan.job).cycle() == move.cycle
+    expect plan.job.operation(move.id)?.is_pinned == false
+    expect_harmless(plan, move)
   }
+}
+
+test "a move that the setter asks for does no harm" (sketch: Sketch, column: Few) {
+  plan = Plan(job_from(sketch))
+  for run in plan.runs() {
+    move = best_move(plan, run.place, column % plan.job.programs.size) else continue
+    expect move.id == run.id
+    expect_harmless(plan, move)
+  }
+}
+
+test "the first example's suggestions do no harm" {
+  plan = Plan(examples.valve_stem())
+  expect not suggestions(plan).is_empty()
+  for move in suggestions(plan) { expect_harmless(plan, move) }
 }
 
 test "no safe move that needs no new mark beats the first suggestion" (sketch: Sketch) {
@@ -68,7 +121,8 @@ test "no safe move that needs no new mark beats the first suggestion" (sketch: S
       for (time, to) in placements(plan, run.place, program) {
         moved = plan_after_move(plan.job, run.place, to)
         expect moved.cycle() == time
-        if time >= best or not clashes(moved).is_empty() { continue }
+        if time >= best or not clashes(moved).is_empty() or run.operation.is_pinned { continue }
+        if not plan.job.programs[program].reach.allows(run.operation.drive) { continue }
         expect links(plan.job).any(link => standing(moved, link) != :assured)
       }
     }
