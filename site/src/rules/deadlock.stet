@@ -1,5 +1,6 @@
 // Explains why a timeline didn't run to its end.
-import ./timeline { Timeline }
+import ./job { Place }
+import ./timeline { Timeline, Track, is_partner }
 
 // A program that stands at a mark for ever, and the partners that never come.
 pub data Hold { key program: Int, mark: Int, missing: List<Int> }
@@ -69,5 +70,31 @@ pub proof fn every_circle_is_reported(holds: [Hold], ring: [Hold]) {
 
   if holds.find_where(hold => not is_linked(hold, holds)) is some(loose) {
     every_circle_is_reported(holds[..loose] + holds[loose + 1..], ring)
+  }
+}
+
+// Whether `place` is a mark that `other`'s program has, but can't get to without passing `other`.
+spec fn waits_behind(tracks: [Track], place: Place, other: Place) -> Bool {
+  tracks.get(place.program)?.get(place.index) is some(:wait(meeting))
+    and tracks.get(other.program) is some(track)
+    and 0 <= other.index < track.size
+    and is_partner(track, meeting)
+    and not track[..other.index + 1].has(:wait(meeting))
+}
+
+// Marks that are typed so that each waits behind another are never passed. So their programs get
+// stuck, and aren't given a cycle time.
+pub proof fn crossed_marks_are_never_passed(timeline: Timeline, ring: [Place], place: Place) {
+  require every one in ring {
+    any other in ring { waits_behind(timeline.tracks, one, other) }
+  }
+
+  require ring.has(place)
+  claim timeline.times[place.program].size <= place.index + 1
+  decreases timeline.turns.of[place.program].get(place.index + 1) else 0
+
+  if timeline.times[place.program].size > place.index + 1
+      and ring.first_where(other => waits_behind(timeline.tracks, place, other)) is some(other) {
+    crossed_marks_are_never_passed(timeline, ring, other)
   }
 }

@@ -70,6 +70,7 @@ pub fn Operation.cutting_time(self) -> Hundredths {
 
 pub fn Operation.duration(self) -> Hundredths {
   claim result >= 0
+  claim result - @cutting_time() == if @extra is some(seconds) { seconds.units } else { 0 }
 
   @cutting_time() + (@extra?.units else 0)
 }

@@ -1,7 +1,7 @@
 // A plan is a job together with the times at which everything in it happens.
 import ./job { Job, Mark, Place, Step }
 import ./operation { Hundredths, Operation }
-import ./timeline { Beat, Meeting, Timeline, Track }
+import ./timeline { Beat, Meeting, Timeline, Track, is_partner }
 
 pub type Plan { pub readonly job: Job, pub readonly timeline: Timeline }
   // Each track has its column's steps, in their typed order.
@@ -53,6 +53,44 @@ proof fn rounds_differ(steps: [Step], j: Int, i: Int, mark: Mark) {
   claim beat_at(steps, j) != beat_at(steps, i)
 
   prove steps[..i] == steps[..j] + [steps[j]] + steps[j + 1..i]
+}
+
+// How many times a column has used a mark above a step.
+spec fn uses_above(steps: [Step], index: Int, mark: Mark) -> Int {
+  steps[..index].count(step => step.action == :wait(mark))
+}
+
+// The rule about marks, said of the columns as they're typed. When a program passes a mark, every
+// column that has the same number has come to it, for the same time round.
+pub proof fn no_mark_is_passed_early(plan: Plan, place: Place, mark: Mark, partner: Int) {
+  require plan.job.has_place(place) and plan.job.step(place).action == :wait(mark)
+  require 0 <= partner < plan.job.programs.size
+  require any step in plan.job.programs[partner].steps { step.action == :wait(mark) }
+
+  spec steps = plan.job.programs[partner].steps
+  spec round = uses_above(plan.job.programs[place.program].steps, place.index, mark)
+  claim if plan.timeline.times[place.program].get(place.index + 1) is some(passed) {
+    any i in 0..steps.size {
+      steps[i].action == :wait(mark)
+        and uses_above(steps, i, mark) == round
+        and plan.timeline.times[partner].get(i) is some(came)
+        and came <= passed
+    }
+  }
+
+  meeting = Meeting { mark, round }
+  track = plan.timeline.tracks[partner]
+  prove plan.timeline.tracks[place.program][place.index] == :wait(meeting)
+  prove is_partner(track, meeting)
+  if track.find(:wait(meeting)) is some(i) {
+    prove steps[i].action == :wait(mark) and uses_above(steps, i, mark) == round
+  }
+}
+
+// An operation is given just its duration.
+pub proof fn operations_take_their_time(plan: Plan, place: Place, operation: Operation) {
+  require plan.job.has_place(place) and plan.job.step(place).action == :run(operation)
+  claim if plan.span(place) is some(span) { span.end - span.start == operation.duration() }
 }
 
 pub fn Plan.cycle(self) -> Hundredths? { @timeline.cycle() }

@@ -12,7 +12,11 @@ pub type Track = List<Beat>
 
 // `times[p][i]` is when program p reaches its beat i, which is also when it leaves the beat before.
 // A program that finishes has one more time than it has beats, and one that's stuck has fewer.
-pub type Timeline { pub readonly tracks: List<Track>, pub readonly times: List<List<Hundredths>> }
+pub type Timeline {
+  pub readonly tracks: List<Track>,
+  pub readonly times: List<List<Hundredths>>,
+  pub readonly turns: ProofOnly<Turns>,
+}
   claim @times.size == @tracks.size
   claim every p in 0..@times.size {
     1 <= @times[p].size <= @tracks[p].size + 1 and @times[p][0] == 0
@@ -23,6 +27,39 @@ pub type Timeline { pub readonly tracks: List<Track>, pub readonly times: List<L
       may_leave(@tracks, @times, @tracks[p][i], @times[p][i], @times[p][i + 1])
     }
   }
+  // Times alone would let programs that wait for each other all leave at the same moment. So the
+  // partners also arrive in an earlier turn than the one in which a mark is left.
+  claim @turns.of.size == @times.size
+  claim every p in 0..@times.size {
+    @turns.of[p].size == @times[p].size
+      and (every j in 0..@times[p].size { 0 <= @turns.of[p][j] <= @turns.last })
+      and every j in 0..@times[p].size {
+        every i in 0..j { @turns.of[p][i] < @turns.of[p][j] }
+      }
+  }
+  claim every p in 0..@times.size {
+    every i in 0..@times[p].size - 1 {
+      if @tracks[p][i] is :wait(meeting) {
+        have_arrived(@tracks, @turns.of, meeting, @turns.of[p][i + 1])
+      }
+    }
+  }
+
+// This numbers the entries of `times` in the order that they happen, even where times tie.
+pub spec data Turns { of: List<List<Int>>, last: Int }
+
+spec fn have_arrived(tracks: [Track], turns: [List<Int>], meeting: Meeting, turn: Int) -> Bool {
+  every q in 0..tracks.size {
+    if tracks[q].find(:wait(meeting)) is some(j) { j < turns[q].size and turns[q][j] < turn }
+  }
+}
+
+spec fn Turns.taken_by(self, program: Int) -> Turns {
+  Turns {
+    of: range_list(0, @of.size).map(p => if p == program { @of[p] + [@last + 1] } else { @of[p] }),
+    last: @last + 1,
+  }
+}
 
 // Work ends after its duration. A wait ends once all its partners have arrived, and no later.
 spec fn may_leave(tracks: [Track], times: [List<Int>], beat: Beat, start: Int, end: Int) -> Bool {
@@ -55,8 +92,11 @@ pub fn Timeline.new(take tracks: List<Track>) -> Timeline {
   claim every p in 0..result.tracks.size { result.is_finished(p) or result.is_held(p) }
 
   times: List<List<Hundredths>> = List.filled(tracks.size, [0])
-  var timeline = Timeline { tracks, times }
-  while timeline.next_departure() is some((program, time)) { timeline.times[program].push(time) }
+  var timeline = Timeline { tracks, times, turns: proof_only(Turns { of: times, last: 0 }) }
+  while timeline.next_departure() is some((program, time)) {
+    timeline.times[program].push(time)
+    timeline.turns = proof_only(timeline.turns.taken_by(program))
+  }
 
   timeline
 }
