@@ -15,8 +15,44 @@ pub fn Clash.pair(self) -> (Spindle, Int, Int) {
 }
 
 pub fn clashes(plan: Plan) -> List<Clash> {
+  claim every clash in result { has_clash(plan, clash) }
+  claim every clash: Clash {
+    if has_clash(plan, clash) { lists(result, clash) }
+  }
+
   runs = plan.runs().sorted_by(run => run.span.start)
-  clashes_on(:main, runs) + clashes_on(:sub, runs)
+  (on_main, on_sub) = (clashes_on(:main, runs), clashes_on(:sub, runs))
+  prove every clash: Clash {
+    if has_clash(plan, clash) {
+      lists(if clash.spindle == :main { on_main } else { on_sub }, clash)
+    }
+  } by {
+    either_comes_first(if clash.spindle == :main { on_main } else { on_sub }, runs, clash)
+  }
+
+  on_main + on_sub
+}
+
+proof fn either_comes_first(found: [Clash], runs: [Run], clash: Clash) {
+  require every j in 0..runs.size { has_clashes_with(found, clash.spindle, runs[..j], runs[j]) }
+  require runs.has(clash.first) and runs.has(clash.second)
+  require is_clash(clash.spindle, clash.first, clash.second)
+  claim lists(found, clash)
+
+  if runs.find(clash.first) is some(i) and runs.find(clash.second) is some(j) {
+    prove if i < j { runs[..j].has(clash.first) } else { runs[..i].has(clash.second) }
+  }
+}
+
+// Whether the plan runs both operations, and they clash. Here either may be the first to start.
+pub spec fn has_clash(plan: Plan, clash: Clash) -> Bool {
+  plan.has_run(clash.first)
+    and plan.has_run(clash.second)
+    and is_clash(clash.spindle, clash.first, clash.second)
+}
+
+pub spec fn lists(found: [Clash], clash: Clash) -> Bool {
+  found.has(clash) or found.has(Clash { ..clash, first: clash.second, second: clash.first })
 }
 
 spec fn is_clash(spindle: Spindle, a: Run, b: Run) -> Bool {
@@ -39,6 +75,7 @@ fn clashes_on(spindle: Spindle, runs: [Run]) -> List<Clash> {
     clash.spindle == spindle and is_clash(spindle, clash.first, clash.second)
   }
 
+  claim every clash in result { runs.has(clash.first) and runs.has(clash.second) }
   claim every j in 0..runs.size { has_clashes_with(result, spindle, runs[..j], runs[j]) }
 
   var found = List<Clash>()

@@ -77,6 +77,12 @@ pub fn Operation.duration(self) -> Hundredths {
 
 // The speed at which this needs the spindle to turn. It's none if any speed will do.
 pub fn Operation.demand(self, spindle: Spindle) -> Rpm? {
+  claim result == match (@drive, spindle) {
+    (:main, :main) | (:sub, :sub) | (:both, _) => @rpm
+    (:main_live, :main) | (:sub_live, :sub) => some(0)
+    else => none
+  }
+
   if not @drive.uses(spindle) { return none }
   if @drive.is_live { 0 } else { @rpm }
 }

@@ -101,10 +101,28 @@ pub fn Plan.span(self, place: Place) -> Span? {
   Span { start: try times.get(place.index), end: try times.get(place.index + 1) }
 }
 
+// Whether the job has this operation in this place, and runs it at just these times.
+pub spec fn Plan.has_run(self, run: Run) -> Bool {
+  Place { program, index } = run.place
+  @job.programs.get(program)?.steps.get(index) == Step { id: run.id, action: :run(run.operation) }
+    and @timeline.times[program].get(index) == run.span.start
+    and @timeline.times[program].get(index + 1) == run.span.end
+}
+
 pub fn Plan.runs(self) -> List<Run> {
+  claim every run: Run { result.has(run) == @has_run(run) }
+
   var runs = List<Run>()
   for p, program in @job.programs {
+    invariant every run: Run { runs.has(run) == (@has_run(run) and run.place.program < p) }
+
     for index, step in program.steps {
+      invariant every run: Run {
+        runs.has(run)
+          == (@has_run(run)
+            and (run.place.program < p or (run.place.program == p and run.place.index < index)))
+      }
+
       place = Place { program: p, index }
       span = @span(place) else break
       runs.push(Run { id: step.id, place, operation: step.operation() else continue, span })
