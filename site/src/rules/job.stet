@@ -68,6 +68,11 @@ pub fn Job.step(self, place: Place) -> read Step { @programs[place.program].step
 
 pub fn Job.place_of(self, id: Int) -> Place? {
   claim if result is some(place) { @has_place(place) and @step(place).id == id }
+  claim if result is none {
+    every program in @programs {
+      every step in program.steps { step.id != id }
+    }
+  }
 
   for p, program in @programs {
     if program.steps.find_where(step => step.id == id) is some(index) {
@@ -103,4 +108,12 @@ pub fn Job.marks(self) -> List<Int> {
   }
 
   marks.sorted()
+}
+
+// The same marks are in the same places, and between them may be any operations at all.
+pub spec fn has_same_marks(job: Job, other: Job) -> Bool {
+  job.programs.size == other.programs.size and every p, program in job.programs {
+    other.programs[p].steps.size == program.steps.size
+      and every i, step in program.steps { other.programs[p].steps[i].mark() == step.mark() }
+  }
 }

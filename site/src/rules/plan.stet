@@ -1,5 +1,5 @@
 // A plan is a job together with the times at which everything in it happens.
-import ./job { Job, Mark, Place, Step }
+import ./job { Job, Mark, Place, Step, has_same_marks }
 import ./operation { Hundredths, Operation }
 import ./timeline { Beat, Meeting, Timeline, Track, is_partner }
 
@@ -45,6 +45,32 @@ pub proof fn time_never_runs_backward(plan: Plan, p: Int, i: Int) {
   if steps[i].action is :wait(mark) {
     prove every j in 0..i { track[j] != track[i] } by { rounds_differ(steps, j, i, mark) }
     prove track.find(track[i]) == i
+  }
+}
+
+pub proof fn times_ascend(plan: Plan, p: Int, i: Int, j: Int) {
+  require 0 <= p < plan.job.programs.size and 0 <= i <= j < plan.timeline.times[p].size
+  claim plan.timeline.times[p][i] <= plan.timeline.times[p][j]
+  decreases j - i
+
+  if i < j {
+    time_never_runs_backward(plan, p, j - 1)
+    times_ascend(plan, p, i, j - 1)
+  }
+}
+
+// Which marks meet doesn't depend on the operations between them.
+pub proof fn same_marks_meet_alike(plan: Plan, other: Plan, p: Int, i: Int) {
+  require has_same_marks(plan.job, other.job)
+  require 0 <= p < plan.job.programs.size and 0 <= i < plan.job.programs[p].steps.size
+  claim match plan.timeline.tracks[p][i] {
+    :wait(_) => other.timeline.tracks[p][i] == plan.timeline.tracks[p][i]
+    :work(_) => other.timeline.tracks[p][i] is :work(duration) and duration >= 0
+  }
+
+  (steps, others) = (plan.job.programs[p].steps, other.job.programs[p].steps)
+  if steps[i].action is :wait(mark) {
+    prove every n in 0..=i { uses_above(steps, n, mark) == uses_above(others, n, mark) }
   }
 }
 

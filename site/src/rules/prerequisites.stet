@@ -1,9 +1,11 @@
 // A prerequisite says what has to be finished first. The lathe knows nothing of it, so it's only
 // safe if the order of a column or the wait marks enforce it.
 import ./editing
-import ./job { Job, Place }
-import ./plan { Plan }
-import ./timeline { Beat, Timeline }
+import ./job { Job, Place, has_same_marks }
+import ./plan { Plan, same_marks_meet_alike, times_ascend }
+import ./timeline { Beat, Timeline, Track, arrival, is_partner }
+
+part proofs/prerequisites
 
 // These are the ids of a prerequisite and of the operation that needs it.
 pub data Link { earlier: Int, later: Int }
@@ -13,7 +15,49 @@ pub type Standing =
   | by_luck  // It holds with today's times, but nothing enforces it.
   | broken
 
+pub spec fn is_stated(job: Job, link: Link) -> Bool {
+  any program in job.programs {
+    any step in program.steps {
+      step.id == link.later and step.action is :run(operation) and operation.after.has(link.earlier)
+    }
+  }
+}
+
+// With today's times, the prerequisite has ended when the operation that needs it starts.
+pub spec fn is_met(plan: Plan, link: Link) -> Bool {
+  plan.job.place_of(link.earlier) is some(earlier)
+    and plan.job.place_of(link.later) is some(later)
+    and plan.job.step(earlier).action is :run(_)
+    and later.index + 1 < plan.timeline.times[later.program].size
+    and precedes(plan.timeline, earlier, later)
+}
+
+// However long each operation takes, the later one can't start until the earlier one has ended.
+pub spec fn is_assured(job: Job, link: Link) -> Bool {
+  job.place_of(link.earlier) is some(earlier)
+    and job.place_of(link.later) is some(later)
+    and always_precedes(job, earlier, later)
+}
+
+spec fn always_precedes(job: Job, earlier: Place, later: Place) -> Bool {
+  opaque
+  every other: Plan {
+    if has_same_marks(job, other.job) { precedes(other.timeline, earlier, later) }
+  }
+}
+
+// If `later` is reached at all, `earlier` has been left by then.
+spec fn precedes(timeline: Timeline, earlier: Place, later: Place) -> Bool {
+  if timeline.times.get(later.program)?.get(later.index) is some(start) {
+    timeline.times.get(earlier.program)?.get(earlier.index + 1) is some(end) and end <= start
+  } else {
+    true
+  }
+}
+
 pub fn links(job: Job) -> List<Link> {
+  claim every link: Link { result.has(link) == is_stated(job, link) }
+
   var found = List<Link>()
   for program in job.programs {
     for step in program.steps {
@@ -27,9 +71,15 @@ pub fn links(job: Job) -> List<Link> {
 }
 
 pub fn standing(plan: Plan, link: Link) -> Standing {
+  claim (result != :broken) == is_met(plan, link)
+  claim if result == :assured { is_assured(plan.job, link) }
+
   earlier = plan.job.place_of(link.earlier) else return :broken
   later = plan.job.place_of(link.later) else return :broken
-  if not ends_before(plan, earlier, later) { return :broken }
+  if plan.job.step(earlier).action is :wait(_) or not ends_before(plan, earlier, later) {
+    return :broken
+  }
+
   if is_enforced(plan, earlier, later) { :assured } else { :by_luck }
 }
 
@@ -41,10 +91,20 @@ pub fn ends_before(plan: Plan, earlier: Place, later: Place) -> Bool {
 
 // If `earlier` is the only step that takes any time, whatever starts late must have waited for it.
 fn is_enforced(plan: Plan, earlier: Place, later: Place) -> Bool {
-  if earlier.program == later.program { return earlier.index < later.index }
+  require plan.job.has_place(earlier) and plan.job.has_place(later)
+  require plan.job.step(earlier).action is :run(_)
+  claim if result { always_precedes(plan.job, earlier, later) }
+
+  if earlier.program == later.program {
+    proof column_order_holds(plan.job, earlier, later)
+    return earlier.index < later.index
+  }
+
   var tracks = plan.timeline.tracks.map(track => track.map(made_instant))
   tracks[earlier.program][earlier.index] = :work(1)
-  Timeline(tracks).times[later.program].get(later.index) == 1
+  probe = Timeline(tracks)
+  proof probe_speaks_for_all_times(plan, probe, earlier, later)
+  probe.times[later.program].get(later.index) == 1
 }
 
 fn made_instant(beat: Beat) -> Beat {
