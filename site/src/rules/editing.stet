@@ -1,13 +1,28 @@
 // The changes that can be made to a job's columns.
-import ./job { Action, Job, Mark, Place, Step }
+import ./job { Action, Job, Mark, Place, Step, has_same_headings }
 import ./operation { Operation }
 
 const first_mark = 100
 
 // Returns the new step's id.
 pub fn insert(edit job: Job, place: Place, take action: Action) -> ignorable Int {
-  id = (job.programs.flat_map(program => program.steps.map(step => step.id)).max() else 0) + 1
+  claim (old job).place_of(result) is none
+  claim job.has_place(place) and job.step(place) == Step { id: result, action: old action }
+  claim has_same_headings(job, old job)
+  claim every p, program in (old job).programs { job.steps_but(place, p) == program.steps }
+
+  id = unused_id(job)
   job.programs[place.program].steps.insert(place.index, Step { id, action })
+  id
+}
+
+// This takes the lowest, since counting on from the highest could pass what a saved job may have.
+fn unused_id(job: Job) -> Int {
+  claim job.place_of(result) is none
+
+  used = Set.of(job.programs.flat_map(program => program.steps.map(step => step.id)))
+  var id = 1
+  while used.has(id) { id += 1 }
   id
 }
 
@@ -22,6 +37,9 @@ pub fn move(edit job: Job, from: Place, to: Place) {
     job.programs[p].steps.filter(step => step.id != moved.id)
       == (old job).programs[p].steps.filter(step => step.id != moved.id)
   }
+
+  // It isn't left behind as well.
+  claim every p in 0..job.programs.size { job.steps_but(to, p) == (old job).steps_but(from, p) }
 
   spec source = job.programs[from.program].steps
   step = job.programs[from.program].steps.remove(from.index)
@@ -68,6 +86,8 @@ fn forget_removed_prerequisites(edit job: Job) {
 
 // The lowest number from 100 up that no program uses.
 pub fn unused_mark(job: Job) -> Mark? {
+  claim if result is some(mark) { not job.has_mark(mark) }
+
   used = job.marks()
   var mark: Mark = first_mark
   while used.has(mark) { mark = try Mark.of(mark + 1) }

@@ -100,14 +100,58 @@ pub fn Job.partners(self, mark: Int) -> List<Int> {
 
 // Each mark that's used, once, from the lowest up.
 pub fn Job.marks(self) -> List<Int> {
+  claim every mark: Mark { result.has(mark) == @has_mark(mark) }
+
   var marks = List<Int>()
-  for program in @programs {
-    for step in program.steps {
+  for p, program in @programs {
+    invariant every q in 0..p {
+      every step in @programs[q].steps {
+        if step.action is :wait(mark) { marks.has(mark) }
+      }
+    }
+
+    for index, step in program.steps {
+      invariant every q in 0..p {
+        every other in @programs[q].steps {
+          if other.action is :wait(mark) { marks.has(mark) }
+        }
+      }
+
+      invariant every other in program.steps[..index] {
+        if other.action is :wait(mark) { marks.has(mark) }
+      }
+
       if step.mark() is some(mark) and not marks.has(mark) { marks.push(mark) }
     }
   }
 
   marks.sorted()
+}
+
+pub spec fn Job.has_mark(self, mark: Mark) -> Bool {
+  any program in @programs {
+    any step in program.steps { step.action == :wait(mark) }
+  }
+}
+
+// A program's steps, without the one at `place` if that's among them.
+pub spec fn Job.steps_but(self, place: Place, program: Int) -> [Step] {
+  steps = @programs.get(program)?.steps else return []
+  if program == place.program and 0 <= place.index < steps.size {
+    steps[..place.index] + steps[place.index + 1..]
+  } else {
+    steps
+  }
+}
+
+// The jobs are the same in all but their steps.
+pub spec fn has_same_headings(job: Job, other: Job) -> Bool {
+  job.name == other.name
+    and job.unit == other.unit
+    and job.programs.size == other.programs.size
+    and every p, program in job.programs {
+      program.name == other.programs[p].name and program.reach == other.programs[p].reach
+    }
 }
 
 // The same marks are in the same places, and between them may be any operations at all.

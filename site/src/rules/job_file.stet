@@ -3,10 +3,17 @@ import json
 import ./job { Job, max_programs }
 import ./prerequisites { links }
 
-// This leaves room to count on from the highest id.
+// The page never gives out an id that's anywhere near this.
 const max_id = 1 << 40
 
 pub fn read_job(text: Str) -> Job? {
+  // A step is known by its id, so no two may share one.
+  claim if result is some(job) {
+    1 <= job.programs.size <= max_programs and every j, step in job.steps() {
+      every i in 0..j { job.steps()[i].id != step.id }
+    }
+  }
+
   job = try json.try_decode<Job>(text)
   ids = job.steps().map(step => step.id)
   is_sound = 1 <= job.programs.size <= max_programs
