@@ -36,6 +36,16 @@ test "a clash and a broken prerequisite are each mended with a mark" {
   expect tab.is_visible(all_clear) and tab.texts(css(".cycle")) == ["16.00"]
 }
 
+test "mending keeps what was just typed, here or in another tab, and is undone in one step" {
+  tab = open_with(examples.spindle_clash())
+  enter(open_tab("/"), "Name of Face", "Skim")
+  tab.type("Name of Turn", "Rough")
+  tab.click("Make Drill wait")
+  expect columns(tab) == "Skim M101 Rough M100 Part off | M101 Drill Ream M100"
+  tab.click("Undo")
+  expect columns(tab) == "Skim Rough M100 Part off | Drill Ream M100"
+}
+
 test "a mark that's used once too often, or in one column alone, is reported" {
   tab = open_with(job_of([[mark(1), mark(1)], [mark(1), mark(2)]]))
   expect tab.texts(css(".finding > *")) == [

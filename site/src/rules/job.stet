@@ -74,6 +74,17 @@ pub fn Job.place_of(self, id: Int) -> Place? {
     }
   }
 
+  // Of several with one id, this would find the first.
+  claim if result is some(place) {
+    every p, program in @programs {
+      every i, step in program.steps {
+        if step.id == id {
+          place.program < p or (place.program == p and place.index <= i)
+        }
+      }
+    }
+  }
+
   for p, program in @programs {
     if program.steps.find_where(step => step.id == id) is some(index) {
       return Place { program: p, index }
@@ -142,6 +153,11 @@ pub spec fn Job.steps_but(self, place: Place, program: Int) -> [Step] {
   } else {
     steps
   }
+}
+
+// Leaves out the wait marks whose numbers this job doesn't use.
+pub spec fn Job.without_new_marks(self, steps: [Step]) -> [Step] {
+  steps.filter(step => if step.action is :wait(mark) { @has_mark(mark) } else { true })
 }
 
 // The jobs are the same in all but their steps.

@@ -1,8 +1,8 @@
 // A prerequisite says what has to be finished first. The lathe knows nothing of it, so it's only
 // safe if the order of a column or the wait marks enforce it.
 import ./editing
-import ./job { Job, Place, has_same_marks }
-import ./plan { Plan, same_marks_meet_alike, times_ascend }
+import ./job { Job, Mark, Place, Step, has_same_headings, has_same_marks }
+import ./plan { Plan, no_mark_is_passed_early, same_marks_meet_alike, times_ascend }
 import ./timeline { Beat, Timeline, Track, arrival, is_partner }
 
 part proofs/prerequisites
@@ -111,16 +111,38 @@ fn made_instant(beat: Beat) -> Beat {
   if beat is :work(_) { :work(0) } else { beat }
 }
 
-// Adds the wait mark that enforces a link for the least time. It's none if no mark can.
+// Every operation and mark is as it was, in its column and in order, among marks with new numbers.
+spec fn only_adds_marks(before: Job, after: Job) -> Bool {
+  has_same_headings(before, after) and every p, program in before.programs {
+    before.without_new_marks(after.programs[p].steps) == program.steps
+  }
+}
+
+// Adds a wait mark that enforces a link. If no mark can, the job is left alone.
+pub fn mend(edit job: Job, link: Link) {
+  claim job == old job or (only_adds_marks(old job, job) and is_assured(job, link))
+
+  if enforce(Plan(job), link) is some(marked) { job = marked.job }
+}
+
+// Adds the wait mark that enforces a link for the least time. It's none if no mark can, and
+// may be if none is needed.
 pub fn enforce(plan: Plan, link: Link) -> Plan? {
+  claim if result is some(marked) {
+    only_adds_marks(plan.job, marked.job)
+      and is_assured(marked.job, link)
+      and marked.cycle() is not none
+  }
+
   earlier = try plan.job.place_of(link.earlier)
   later = try plan.job.place_of(link.later)
   if earlier.program == later.program or plan.cycle() is none { return none }
 
-  // If a mark right between the two makes a circular wait, so does every other.
-  tightest = try with_mark(plan, Place { ..earlier, index: earlier.index + 1 }, later)
+  // If a mark right between the two makes a circular wait, then either every other does, or the
+  // link is enforced already.
+  tightest = try with_mark(plan, link, Place { ..earlier, index: earlier.index + 1 }, later)
   for (below, above) in gaps_by_cost(plan, earlier, later) {
-    if with_mark(plan, below, above) is some(marked) { return marked }
+    if with_mark(plan, link, below, above) is some(marked) { return marked }
   }
 
   tightest
@@ -129,6 +151,8 @@ pub fn enforce(plan: Plan, link: Link) -> Plan? {
 // Each pair of a gap below `earlier` and one above `later`, by the longest chain through a mark
 // there.
 fn gaps_by_cost(plan: Plan, earlier: Place, later: Place) -> List<(Place, Place)> {
+  claim every gap in result { is_between(earlier, later, gap.0, gap.1) }
+
   var gaps = List<(Place, Place)>()
   for below in earlier.index + 1..=plan.job.programs[earlier.program].steps.size {
     for above in reverse 0..=later.index {
@@ -144,11 +168,30 @@ fn gaps_by_cost(plan: Plan, earlier: Place, later: Place) -> List<(Place, Place)
   })
 }
 
-fn with_mark(plan: Plan, one: Place, other: Place) -> Plan? {
+spec fn is_between(earlier: Place, later: Place, below: Place, above: Place) -> Bool {
+  below.program == earlier.program
+    and below.index > earlier.index
+    and above.program == later.program
+    and above.index <= later.index
+}
+
+fn with_mark(plan: Plan, link: Link, below: Place, above: Place) -> Plan? {
+  proved require below.program != above.program
+    and plan.job.place_of(link.earlier) is some(earlier)
+    and plan.job.place_of(link.later) is some(later)
+    and is_between(earlier, later, below, above)
+  claim if result is some(marked) {
+    only_adds_marks(plan.job, marked.job)
+      and is_assured(marked.job, link)
+      and marked.cycle() is not none
+  }
+
   var job = copy plan.job
   mark = try editing.unused_mark(job)
-  editing.insert(edit job, one, :wait(mark))
-  editing.insert(edit job, other, :wait(mark))
+  editing.insert(edit job, below, :wait(mark))
+  spec halfway = job
+  editing.insert(edit job, above, :wait(mark))
+  proof new_mark_mends(plan.job, halfway, job, link, mark, below, above)
   marked = Plan(job)
   if marked.cycle() is none { none } else { marked }
 }

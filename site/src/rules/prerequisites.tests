@@ -1,4 +1,4 @@
-import ./helpers { Sketch, job_from, job_of, mark, outline, work }
+import ./helpers { Sketch, job_from, job_of, keeping, mark, outline, waits_for, work }
 import ./job { Step }
 
 const a_then_b = Link { earlier: 1, later: 2 }
@@ -41,5 +41,19 @@ test "a link is assured just when it survives a very slow prerequisite" (sketch:
     editing.change_operation(edit slowed, link.earlier, it => it.extra = 3600)
     expect (standing(plan, link) == :assured) == (standing(Plan(slowed), link) != :broken)
     if enforce(plan, link) is some(marked) { expect standing(marked, link) == :assured }
+  }
+}
+
+test "an unenforced link is mended by one new mark, unless the order is fixed" (sketch: Sketch) {
+  job = job_from(sketch)
+  if Plan(job).cycle() is none { return }
+  for link in links(job).filter(it => not waits_for(job, it.later, it.earlier)) {
+    var mended = copy job
+    mend(edit mended, link)
+    is_fixed = job.place_of(link.earlier)?.program == job.place_of(link.later)?.program
+      or waits_for(job, link.earlier, link.later)
+    expect mended.steps().size == job.steps().size + if is_fixed { 0 } else { 2 }
+    expect keeping(mended, step => job.steps().has(step)) == job
+    expect is_fixed or waits_for(mended, link.later, link.earlier)
   }
 }

@@ -4,7 +4,7 @@ import ../rules/clashes { Clash }
 import ../rules/deadlock { Hold }
 import ../rules/findings { Finding }
 import ../rules/plan { Plan }
-import ../rules/prerequisites { Link, enforce }
+import ../rules/prerequisites { Link, enforce, mend }
 import ../sheet
 import ../words { channel, marks, named, seconds, speed }
 
@@ -30,7 +30,7 @@ view Remedy(link: Link) {
   live marked = enforce(sheet.plan, link)
 
   if @marked is some(plan) {
-    <button class="small" on.click={sheet.change(job => job = plan.job)}>
+    <button class="small" on.click={sheet.change(job => mend(edit job, link))}>
       "Make {plan.job.operation(link.later)?.title() else ""} wait"
     </button>
   }
