@@ -29,7 +29,7 @@ pub live preview: Preview? = if @board.planned is some(move) {
 task forget_outdated_proposal {
   restart on sheet.job
 
-  if @asked?.original != sheet.job { @asked = none }
+  if @asked?.original.job != sheet.job { @asked = none }
 }
 
 fn plan_after(move: sortable.Move<Int>) -> Plan {
@@ -61,5 +61,5 @@ pub fn dismiss() { @asked = none }
 
 pub fn apply() {
   proposal = @asked.take() else return
-  sheet.change(job => if job == proposal.original { job = proposal.plan.job })
+  sheet.change(job => if job == proposal.original.job { job = proposal.plan.job })
 }

@@ -37,6 +37,8 @@ pub data Place { program: Int, index: Int }
 
 // A part that both spindles hold can be reached from either side.
 pub fn Reach.allows(self, drive: Drive) -> Bool {
+  claim result == ((self, drive) is not ((:main, :sub | :sub_live) | (:sub, :main | :main_live)))
+
   match self {
     :both => true
     :main => drive.uses_main or not drive.uses_sub

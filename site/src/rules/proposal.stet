@@ -1,64 +1,111 @@
 // The search for moves may try anything, since all that it offers has to become a Proposal here.
-import ./job { Job, Place, Step }
+import ./clashes { Clash, clashes, has_clash }
+import ./job { Job, Place, Program, Step, has_same_headings }
 import ./operation { Hundredths }
 import ./plan { Plan }
-import ./prerequisites { ends_before }
+import ./prerequisites { Link, is_assured, is_met, is_stated, links, standing }
 
 // The job as it would be with the operation `id` moved, and with any marks that the move needs.
 pub type Proposal {
-  pub readonly original: Job,
+  pub readonly original: Plan,
   pub readonly id: Int,
+  pub readonly from: Place,
   pub readonly to: Place,
   pub readonly plan: Plan,
   pub readonly cycle: Hundredths,
 }
   claim @plan.cycle() == @cycle
-  claim respects_prerequisites(@plan)
-  // Every other operation stays in its column, in its typed order.
-  claim operations_but(@plan.job, @id) == operations_but(@original, @id)
+  claim @original.job.has_place(@from) and @plan.job.has_place(@to)
+  // The operation goes unaltered to another column, which can reach its spindle.
+  claim @plan.job.step(@to) == @original.job.step(@from)
+    and @plan.job.step(@to).id == @id
+    and @to.program != @from.program
+    and @plan.job.step(@to).action is :run(operation)
+    and @plan.job.programs[@to.program].reach.allows(operation.drive)
+  claim keeps_the_rest(@original.job, @from, @plan.job, @to)
+  claim respects_prerequisites(@original.job, @plan)
+  claim adds_no_clash(@original, @plan)
 
-// Every prerequisite of every operation has ended by the time that operation starts.
-spec fn respects_prerequisites(plan: Plan) -> Bool {
+// Every other operation, and each of the setter's marks, stays in its column in its typed order.
+// All that's added is marks with new numbers.
+spec fn keeps_the_rest(original: Job, from: Place, job: Job, to: Place) -> Bool {
   opaque
-  every p, program in plan.job.programs {
-    every i, step in program.steps {
-      if step.action is :run(operation) {
-        every earlier in operation.after {
-          plan.job.place_of(earlier) is some(place)
-            and plan.timeline.times[place.program][place.index + 1] <= plan.timeline.times[p][i]
-        }
-      }
+  has_same_headings(original, job) and every p in 0..job.programs.size {
+    original.without_new_marks(job.steps_but(to, p)) == original.steps_but(from, p)
+  }
+}
+
+// Every prerequisite that was stated before the move holds after it, whatever the times.
+spec fn respects_prerequisites(original: Job, plan: Plan) -> Bool {
+  opaque
+  every link: Link {
+    if is_stated(original, link) { is_met(plan, link) and is_assured(plan.job, link) }
+  }
+}
+
+// Two operations only clash after the move if they did before it, and over the same spindle.
+spec fn adds_no_clash(original: Plan, plan: Plan) -> Bool {
+  opaque
+  every clash: Clash {
+    if has_clash(plan, clash) {
+      any known: Clash { has_clash(original, known) and known.pair() == clash.pair() }
     }
   }
 }
 
-pub fn Proposal.checked(original: Job, id: Int, take plan: Plan) -> Proposal? {
+pub fn Proposal.checked(original: Plan, from: Place, take plan: Plan) -> Proposal? {
   claim if result is some(made) {
-    made.original == original and respects_prerequisites(made.plan)
+    identical(made.original, original) and made.from == from and identical(made.plan, old plan)
   }
 
   cycle = try plan.cycle()
-  if operations_but(plan.job, id) != operations_but(original, id) { return none }
-  for p, program in plan.job.programs {
-    for index, step in program.steps {
-      for earlier in (step.operation() else continue).after {
-        if not ends_before(plan, try plan.job.place_of(earlier), Place { program: p, index }) {
-          return none
-        }
-      }
-    }
-  }
-
-  Proposal { original, id, to: try plan.job.place_of(id), plan, cycle }
+  step = original.job.step(from)
+  to = try plan.job.place_of(step.id)
+  is_sound = to.program != from.program
+    and plan.job.step(to) == step
+    and plan.job.programs[to.program].reach.allows((try step.operation()).drive)
+    and is_rest_kept(original.job, from, plan.job, to)
+    and not has_new_clash(original, plan)
+    and are_links_assured(original.job, plan)
+  if is_sound { Proposal { original, id: step.id, from, to, plan, cycle } } else { none }
 }
 
-fn operations_but(job: Job, id: Int) -> List<List<Step>> {
-  job.programs.map(
-    program => program.steps.filter(step => step.action is :run(_) and step.id != id)
-  )
+fn is_rest_kept(original: Job, from: Place, job: Job, to: Place) -> Bool {
+  require original.has_place(from) and job.has_place(to)
+  claim if result { keeps_the_rest(original, from, job, to) }
+
+  var before = copy original, after = copy job
+  _ = before.programs[from.program].steps.remove(from.index)
+  _ = after.programs[to.program].steps.remove(to.index)
+  after.programs = after.programs.map(program => Program {
+    ..program,
+    steps: drop_new_marks(original, program.steps),
+  })
+
+  before == after
+}
+
+fn drop_new_marks(original: Job, steps: [Step]) -> List<Step> {
+  claim result == original.without_new_marks(steps)
+
+  known = original.marks()
+  steps.filter(step => if step.action is :wait(mark) { known.has(mark) } else { true })
+}
+
+fn has_new_clash(original: Plan, plan: Plan) -> Bool {
+  claim result or adds_no_clash(original, plan)
+
+  known = clashes(original)
+  clashes(plan).any(clash => not known.any(other => other.pair() == clash.pair()))
+}
+
+fn are_links_assured(original: Job, plan: Plan) -> Bool {
+  claim if result { respects_prerequisites(original, plan) }
+
+  links(original).all(link => standing(plan, link) == :assured)
 }
 
 pub fn Proposal.new_marks(self) -> List<Int> {
-  before = @original.marks()
+  before = @original.job.marks()
   @plan.job.marks().filter(mark => not before.has(mark))
 }

@@ -1,6 +1,5 @@
 // Searches for moves of one operation to another column.
 import ./chain { critical_chain }
-import ./clashes { Clash, clashes }
 import ./editing
 import ./job { Job, Place }
 import ./operation { Hundredths }
@@ -10,21 +9,21 @@ import ./proposal { Proposal }
 import ./timeline { Timeline }
 
 // The operations that are worth trying. The cycle can't shrink while its chain is whole.
-pub fn candidates(plan: Plan) -> List<Place> {
-  critical_chain(plan.timeline)
-    .filter(place => plan.job.step(place).operation()?.is_pinned == false)
-}
+pub fn candidates(plan: Plan) -> List<Place> { critical_chain(plan.timeline) }
 
 // The best move for one operation, if any saves time.
 pub fn suggestion(plan: Plan, from: Place) -> Proposal? {
   claim if result is some(move) {
-    plan.cycle() is some(now) and move.cycle < now and move.original == plan.job
+    plan.cycle() is some(now) and move.cycle < now and is_move_of(move, plan, from)
   }
 
+  claim result is none or plan.job.step(from).operation()?.is_pinned == false
+
+  if plan.job.step(from).operation()?.is_pinned != false { return none }
   limit = (try plan.cycle()) - 1
   var best: Proposal? = none
   for program in 0..plan.job.programs.size {
-    if best_move(plan, from, program, limit: limit) is some(move) and beats(move, best) {
+    if best_move(plan, from, program, limit: limit) is some(move) and beats(move.plan, best) {
       best = move
     }
   }
@@ -39,32 +38,38 @@ pub fn best_move(
   program: Int,
   limit: Hundredths = Int.max_value(),
 ) -> Proposal? {
-  claim if result is some(move) { move.cycle <= limit and move.original == plan.job }
+  claim if result is some(move) { move.cycle <= limit and is_move_of(move, plan, from) }
 
   step = plan.job.step(from)
   drive = (try step.operation()).drive
   if program == from.program or not plan.job.programs[program].reach.allows(drive) { return none }
 
-  known_clashes = clashes(plan)
+  mark_count = plan.job.marks().size
   var best: Proposal? = none
   for (cycle, to) in placements(plan, from, program) {
-    invariant if best is some(move) { move.cycle <= limit and move.original == plan.job }
+    invariant if best is some(move) { move.cycle <= limit and is_move_of(move, plan, from) }
 
     // Marks never shorten a cycle, so no later placement can win either.
-    if cycle > (best?.cycle else limit) { break }
+    if cycle > limit or (best is some(move) and (cycle, mark_count) >= rank(move)) { break }
     marked = with_links_enforced(plan_after_move(copy plan.job, from, to), step.id) else continue
-    proposal = Proposal.checked(plan.job, step.id, marked) else continue
-    if proposal.cycle > limit or has_new_clash(proposal.plan, known_clashes) { continue }
-    if beats(proposal, best) { best = proposal }
+    if marked.timeline.end() > limit or not beats(marked, best) { continue }
+    best = Proposal.checked(plan, from, marked) else continue
   }
 
   best
 }
 
-pub fn rank(proposal: Proposal) -> (Hundredths, Int) { (proposal.cycle, proposal.new_marks().size) }
+spec fn is_move_of(move: Proposal, plan: Plan, from: Place) -> Bool {
+  identical(move.original, plan) and move.from == from
+}
 
-fn beats(proposal: Proposal, best: Proposal?) -> Bool {
-  if best is some(other) { rank(proposal) < rank(other) } else { true }
+// Of two moves in one job, the quicker is the better, and then the one that adds fewer marks.
+pub fn rank(proposal: Proposal) -> (Hundredths, Int) { cost(proposal.plan) }
+
+fn cost(plan: Plan) -> (Hundredths, Int) { (plan.timeline.end(), plan.job.marks().size) }
+
+fn beats(moved: Plan, best: Proposal?) -> Bool {
+  if best is some(other) { cost(moved) < rank(other) } else { true }
 }
 
 // Each place in the program, with the cycle if the operation went there, quickest first. That's the
@@ -101,8 +106,4 @@ fn with_links_enforced(take plan: Plan, moved_id: Int) -> Plan? {
   }
 
   marked
-}
-
-fn has_new_clash(plan: Plan, known: [Clash]) -> Bool {
-  clashes(plan).any(clash => not known.any(other => other.pair() == clash.pair()))
 }

@@ -1,3 +1,4 @@
+import ./clashes { clashes }
 import ./examples
 import ./helpers {
   Few, Sketch, clashes_seen, job_from, job_of, keeping, mark, outline, waits_for, work,
