@@ -9,6 +9,9 @@ import ./timeline { Meeting, Timeline }
 pub fn critical_chain(timeline: Timeline) -> List<Place> {
   claim result.sum(place => work_at(timeline, place)) == timeline.end()
 
+  // Each is work that ends just as the next one starts, and the last ends with the cycle.
+  claim every k in 0..result.size { leads_on(timeline, result, k) }
+
   var chain = List<Place>()
   end = timeline.end()
   last = timeline.times.find_where(times => times[times.size - 1] == end) else return chain
@@ -16,6 +19,8 @@ pub fn critical_chain(timeline: Timeline) -> List<Place> {
   while at.index > 0 {
     invariant is_reached(timeline, at)
     invariant chain.sum(place => work_at(timeline, place)) + time_at(timeline, at) == end
+    invariant every k in 0..chain.size { leads_on(timeline, chain, k) }
+    invariant start_of(timeline, chain.last()) == time_at(timeline, at)
 
     above = Place { ..at, index: at.index - 1 }
     match timeline.tracks[above.program][above.index] {
@@ -31,6 +36,19 @@ pub fn critical_chain(timeline: Timeline) -> List<Place> {
   }
 
   chain
+}
+
+spec fn leads_on(timeline: Timeline, chain: [Place], k: Int) -> Bool {
+  chain.get(k) is some(place)
+    and timeline.tracks.get(place.program)?.get(place.index) is some(:work(_))
+    and timeline.times[place.program].get(place.index + 1) is some(end)
+    and start_of(timeline, chain.get(k - 1)) == end
+}
+
+// After the chain's last operation comes the end of the cycle.
+spec fn start_of(timeline: Timeline, next: Place?) -> Hundredths? {
+  place = next else return timeline.end()
+  timeline.times.get(place.program)?.get(place.index)
 }
 
 spec fn work_at(timeline: Timeline, place: Place) -> Hundredths {

@@ -21,7 +21,7 @@ pub fn holds(timeline: Timeline) -> List<Hold> {
   found
 }
 
-spec fn is_true_of(timeline: Timeline, hold: Hold) -> Bool {
+pub spec fn is_true_of(timeline: Timeline, hold: Hold) -> Bool {
   0 <= hold.program < timeline.tracks.size
     and timeline.current_beat(hold.program) is some(:wait(meeting))
     and meeting.mark == hold.mark
@@ -47,7 +47,7 @@ fn hold_of(timeline: Timeline, program: Int) -> Hold {
 }
 
 // Whether this one both waits for one of the group, and keeps one of the group waiting.
-fn is_linked(hold: Hold, group: [Hold]) -> Bool {
+pub fn is_linked(hold: Hold, group: [Hold]) -> Bool {
   group.any(other => hold.missing.has(other.program))
     and group.any(other => other.missing.has(hold.program))
 }

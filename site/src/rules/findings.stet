@@ -1,8 +1,8 @@
 // Gathers all that's wrong with a plan, with the worst first.
-import ./clashes { Clash, clashes }
-import ./deadlock { Hold, circle, holds }
+import ./clashes { Clash, clashes, has_clash }
+import ./deadlock { Hold, circle, every_circle_is_reported, holds, is_linked, is_true_of }
 import ./plan { Plan }
-import ./prerequisites { Link, links, standing }
+import ./prerequisites { Link, is_assured, is_met, is_stated, links, standing }
 
 pub type Finding =
   | circular_wait(List<Hold>)
@@ -15,11 +15,92 @@ pub type Finding =
   | lone_mark(mark: Int, program: Int)
 
 pub fn findings(plan: Plan) -> List<Finding> {
-  found = about_marks(plan)
-    + clashes(plan).map(clash => Finding.clash(clash))
-    + about_prerequisites(plan)
-    + about_operations(plan)
-  found.sorted_by(finding => not finding.is_fault())
+  claim reports_holds(plan, result) and reports_circles(result)
+  claim reports_clashes(plan, result) and reports_links(plan, result)
+  claim every finding in result { is_real(plan, finding) }
+
+  // A job with no fault finishes, has no clash, and meets every prerequisite.
+  claim if every finding in result { not finding.is_fault() } {
+    plan.cycle() is not none
+      and (every clash: Clash { not has_clash(plan, clash) })
+      and every link: Link {
+        if is_stated(plan.job, link) { is_met(plan, link) }
+      }
+  }
+
+  var found =
+    about_marks(plan) + about_clashes(plan) + about_prerequisites(plan) + about_operations(plan)
+  found.sort_by(finding => not finding.is_fault())
+  prove every finding in about_marks(plan) { found.has(finding) }
+  prove every finding in about_clashes(plan) { found.has(finding) }
+  prove every finding in about_prerequisites(plan) { found.has(finding) }
+  prove every finding in found {
+    about_marks(plan).has(finding) or finding is not (:circular_wait(_) | :stuck(_))
+  }
+
+  found
+}
+
+spec fn holds_in(finding: Finding) -> [Hold] {
+  match finding {
+    :circular_wait(ring) => ring
+    :stuck(hold) => [hold]
+    else => []
+  }
+}
+
+// Every stuck program is named.
+spec fn reports_holds(plan: Plan, found: [Finding]) -> Bool {
+  every p in 0..plan.job.programs.size {
+    plan.timeline.is_finished(p) or any finding in found {
+      any hold in holds_in(finding) { hold.program == p }
+    }
+  }
+}
+
+// Programs that wait for each other are called a circular wait, and not merely stuck.
+spec fn reports_circles(found: [Finding]) -> Bool {
+  opaque
+  every ring: List<Hold> {
+    if every hold in ring {
+      is_linked(hold, ring) and any finding in found { holds_in(finding).has(hold) }
+    } {
+      every hold in ring { not found.has(:stuck(hold)) }
+    }
+  }
+}
+
+spec fn reports_clashes(plan: Plan, found: [Finding]) -> Bool {
+  every clash: Clash {
+    if has_clash(plan, clash) {
+      found.has(:clash(clash))
+        or found.has(:clash(Clash { ..clash, first: clash.second, second: clash.first }))
+    }
+  }
+}
+
+// If the job finishes, a prerequisite that gets no mention holds whatever the times.
+spec fn reports_links(plan: Plan, found: [Finding]) -> Bool {
+  every link: Link {
+    if plan.cycle() is not none and is_stated(plan.job, link) {
+      if is_met(plan, link) {
+        is_assured(plan.job, link) or found.has(:unenforced(link))
+      } else {
+        found.has(:too_early(link))
+      }
+    }
+  }
+}
+
+spec fn is_real(plan: Plan, finding: Finding) -> Bool {
+  match finding {
+    :circular_wait(ring) => not ring.is_empty()
+      and every hold in ring { is_true_of(plan.timeline, hold) and is_linked(hold, ring) }
+    :stuck(hold) => is_true_of(plan.timeline, hold)
+    :clash(clash) => has_clash(plan, clash)
+    :too_early(link) => is_stated(plan.job, link) and not is_met(plan, link)
+    else => true
+  }
 }
 
 // With a fault, the job can't run as it's shown. The rest are warnings.
@@ -46,6 +127,9 @@ pub fn Finding.faults_operation(self, id: Int) -> Bool {
 }
 
 fn about_marks(plan: Plan) -> List<Finding> {
+  claim reports_holds(plan, result) and reports_circles(result)
+  claim every finding in result { is_real(plan, finding) }
+
   var found = List<Finding>()
   stuck = holds(plan.timeline)
   ring = circle(stuck)
@@ -58,11 +142,36 @@ fn about_marks(plan: Plan) -> List<Finding> {
     if plan.job.partners(mark) is [only] { found.push(:lone_mark(mark, only)) }
   }
 
+  prove every finding in found {
+    every hold in holds_in(finding) { stuck.has(hold) }
+  }
+
+  prove every hold in ring { not found.has(:stuck(hold)) }
+  prove every group: List<Hold> {
+    if every hold in group { stuck.has(hold) and is_linked(hold, group) } {
+      every hold in group { ring.has(hold) }
+    }
+  } by {
+    every_circle_is_reported(stuck, group)
+  }
+
   found
+}
+
+fn about_clashes(plan: Plan) -> List<Finding> {
+  claim reports_clashes(plan, result)
+  claim every finding in result { is_real(plan, finding) and finding is :clash(_) }
+
+  clashes(plan).map(clash => Finding.clash(clash))
 }
 
 // While a program is stuck, there are no times to judge these by.
 fn about_prerequisites(plan: Plan) -> List<Finding> {
+  claim reports_links(plan, result)
+  claim every finding in result {
+    is_real(plan, finding) and finding is :too_early(_) | :unenforced(_)
+  }
+
   if plan.cycle() is none { return [] }
   links(plan.job).filter_map(link => match standing(plan, link) {
     :broken => some(Finding.too_early(link))
@@ -72,6 +181,8 @@ fn about_prerequisites(plan: Plan) -> List<Finding> {
 }
 
 fn about_operations(plan: Plan) -> List<Finding> {
+  claim every finding in result { finding is :untimed(_) | :out_of_reach(_) }
+
   var found = List<Finding>()
   for program in plan.job.programs {
     for step in program.steps {

@@ -1,0 +1,49 @@
+import ./helpers { Sketch, clashes_seen, job_from, job_of, mark, waits_for, work }
+import ./prerequisites
+
+test "a circle is one finding, and a program that's stuck behind it is another" {
+  job = job_of([[mark(1), mark(2), mark(3)], [mark(2), mark(1)], [mark(3)]])
+  expect findings(Plan(job)) == [
+    :circular_wait([
+      Hold { program: 0, mark: 1, missing: [1] },
+      Hold { program: 1, mark: 2, missing: [0] },
+    ]),
+    :stuck(Hold { program: 2, mark: 3, missing: [0] }),
+  ]
+}
+
+test "a clash is reported in a job that goes on to get stuck" {
+  job = job_of([[work(1, 2, rpm: 800), mark(1), mark(1)], [work(2, 2, rpm: 900), mark(1)]])
+  expect findings(Plan(job)) is [:stuck(_), :clash(_)]
+}
+
+test "faults come before warnings" {
+  job = job_of([[mark(1), work(1, 1, after: [2])], [work(2, 1)]])
+  expect findings(Plan(job)) == [:too_early(Link { earlier: 2, later: 1 }), :lone_mark(1, 0)]
+}
+
+test "the findings agree with plain ways of judging a job" (sketch: Sketch) {
+  plan = Plan(job_from(sketch))
+  found = findings(plan)
+  expect found.any(it => it is :circular_wait(_) | :stuck(_)) == (plan.cycle() is none)
+  expect found.count(it => it is :clash(_)) == clashes_seen(plan).size
+  if plan.cycle() is none { return }
+  for step in plan.job.steps() {
+    for earlier in (step.operation() else continue).after {
+      link = Link { earlier, later: step.id }
+      expect found.any(it => it == :too_early(link) or it == :unenforced(link))
+        != waits_for(plan.job, step.id, earlier)
+    }
+  }
+}
+
+test "a clash that's mended is gone" (sketch: Sketch) {
+  plan = Plan(job_from(sketch))
+  if plan.cycle() is none { return }
+  for finding in findings(plan) {
+    :clash(clash) = finding else continue
+    var job = copy plan.job
+    prerequisites.mend(edit job, finding.remedy() else panic("a clash has a remedy"))
+    expect Plan(job).cycle() is not none and not clashes_seen(Plan(job)).has(clash.pair())
+  }
+}
