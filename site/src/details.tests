@@ -44,3 +44,13 @@ test "a cutting speed and a diameter give the rpm" {
   tab.click("Done")
   expect tab.value("Speed of Face") == "3183"
 }
+
+test "the dialog doesn't pass to a new operation that takes a deleted one's id" {
+  tab = open_with(job_of([[work(1, 2), work(2, 4)]]))
+  tab.click("Prerequisites of A")
+  other = open_tab("/")
+  other.click("More for A")
+  other.click("Delete")
+  other.click("Add an operation to $1")
+  expect other.count(css("#step-1")) == 1 and not tab.is_visible("Done")
+}

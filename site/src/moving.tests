@@ -20,6 +20,11 @@ test "a suggestion is previewed, dismissed and applied" {
   tab.click(groove)
   tab.click("Apply")
   expect readout(tab) == ["34.50", "104 parts an hour"]
+  expect page_helpers.columns(tab).split_text(" | ").list() == [
+    "Feed bar Face M100 Rough turn M110 Finish turn M101 Thread M120 Mill flats M130 M140 Part off M150",
+    "M100 Spot Drill M110 Groove M101 M120 Cross drill M130",
+    "Back face Back drill Bore seat Tap Eject M130 Pick off M140 M150",
+  ]
 }
 
 test "a suggestion says which marks it adds, and adds them" {
@@ -51,6 +56,20 @@ test "any operation can be previewed in another column, even at a loss" {
   tab.click("More for A")
   tab.click("Preview a move to $2")
   expect readout(tab) == ["7.00", "A → $2", "Costs 2.00 s a part"]
+}
+
+test "a pinned operation can be previewed on request, but not in a column out of reach" {
+  var job = job_of([[work(1, 2, is_pinned: true), work(2, 5, is_pinned: true)], [], []])
+  job.programs[2].reach = :sub
+  tab = open_with(job)
+  expect tab.count(css(".suggestion")) == 0
+  tab.click("More for A")
+  tab.click("Preview a move to $2")
+  expect readout(tab) == ["5.00", "A → $2", "Saves 2.00 s a part"]
+  tab.click("More for A")
+  tab.click("Preview a move to $3")
+  expect tab.is_visible("No safe place for A was found in $3. Drag it there to see why.")
+  expect not tab.is_visible("Apply")
 }
 
 test "a move with no safe place is refused, and dragging it shows why" {
