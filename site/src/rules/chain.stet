@@ -17,9 +17,7 @@ pub fn critical_chain(timeline: Timeline) -> List<Place> {
   last = timeline.times.find_where(times => times[times.size - 1] == end) else return chain
   var at = Place { program: last, index: timeline.times[last].size - 1 }
   while at.index > 0 {
-    invariant is_reached(timeline, at)
     invariant chain.sum(place => work_at(timeline, place)) + time_at(timeline, at) == end
-    invariant every k in 0..chain.size { leads_on(timeline, chain, k) }
     invariant start_of(timeline, chain.last()) == time_at(timeline, at)
 
     above = Place { ..at, index: at.index - 1 }

@@ -38,10 +38,6 @@ proof fn either_comes_first(found: [Clash], runs: [Run], clash: Clash) {
   require runs.has(clash.first) and runs.has(clash.second)
   require is_clash(clash.spindle, clash.first, clash.second)
   claim lists(found, clash)
-
-  if runs.find(clash.first) is some(i) and runs.find(clash.second) is some(j) {
-    prove if i < j { runs[..j].has(clash.first) } else { runs[..i].has(clash.second) }
-  }
 }
 
 // Whether the plan runs both operations, and they clash. Here either may be the first to start.

@@ -123,17 +123,7 @@ pub fn Job.marks(self) -> List<Int> {
       }
     }
 
-    for index, step in program.steps {
-      invariant every q in 0..p {
-        every other in @programs[q].steps {
-          if other.action is :wait(mark) { marks.has(mark) }
-        }
-      }
-
-      invariant every other in program.steps[..index] {
-        if other.action is :wait(mark) { marks.has(mark) }
-      }
-
+    for step in program.steps {
       if step.mark() is some(mark) and not marks.has(mark) { marks.push(mark) }
     }
   }

@@ -1,5 +1,5 @@
 // A plan is a job together with the times at which everything in it happens.
-import ./job { Job, Mark, Place, Step, has_same_marks }
+import ./job { Job, Mark, Place, Step }
 import ./operation { Hundredths, Operation }
 import ./timeline { Beat, Meeting, Timeline, Track, is_partner }
 
@@ -56,21 +56,6 @@ pub proof fn times_ascend(plan: Plan, p: Int, i: Int, j: Int) {
   if i < j {
     time_never_runs_backward(plan, p, j - 1)
     times_ascend(plan, p, i, j - 1)
-  }
-}
-
-// Which marks meet doesn't depend on the operations between them.
-pub proof fn same_marks_meet_alike(plan: Plan, other: Plan, p: Int, i: Int) {
-  require has_same_marks(plan.job, other.job)
-  require 0 <= p < plan.job.programs.size and 0 <= i < plan.job.programs[p].steps.size
-  claim match plan.timeline.tracks[p][i] {
-    :wait(_) => other.timeline.tracks[p][i] == plan.timeline.tracks[p][i]
-    :work(_) => other.timeline.tracks[p][i] is :work(duration) and duration >= 0
-  }
-
-  (steps, others) = (plan.job.programs[p].steps, other.job.programs[p].steps)
-  if steps[i].action is :wait(mark) {
-    prove every n in 0..=i { uses_above(steps, n, mark) == uses_above(others, n, mark) }
   }
 }
 
@@ -140,8 +125,6 @@ pub fn Plan.runs(self) -> List<Run> {
 
   var runs = List<Run>()
   for p, program in @job.programs {
-    invariant every run: Run { runs.has(run) == (@has_run(run) and run.place.program < p) }
-
     for index, step in program.steps {
       invariant every run: Run {
         runs.has(run)

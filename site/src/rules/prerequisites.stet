@@ -2,7 +2,7 @@
 // safe if the order of a column or the wait marks enforce it.
 import ./editing
 import ./job { Job, Mark, Place, Step, has_same_headings, has_same_marks }
-import ./plan { Plan, no_mark_is_passed_early, same_marks_meet_alike, times_ascend }
+import ./plan { Plan, no_mark_is_passed_early, times_ascend }
 import ./timeline { Beat, Timeline, Track, arrival, is_partner }
 
 part proofs/prerequisites

@@ -50,17 +50,6 @@ proof fn probe_speaks_for_all_times(plan: Plan, probe: Timeline, earlier: Place,
 proof fn same_marks_share_a_probe(plan: Plan, other: Plan, probe: [Track], earlier: Place) {
   require has_same_marks(plan.job, other.job) and is_probe(probe, plan.timeline.tracks, earlier)
   claim is_probe(probe, other.timeline.tracks, earlier)
-
-  prove every p in 0..probe.size {
-    every i in 0..probe[p].size {
-      match plan.timeline.tracks[p][i] {
-        :wait(_) => other.timeline.tracks[p][i] == plan.timeline.tracks[p][i]
-        :work(_) => other.timeline.tracks[p][i] is :work(duration) and duration >= 0
-      }
-    }
-  } by {
-    same_marks_meet_alike(plan, other, p, i)
-  }
 }
 
 // Follows a delay in the probe back to `earlier`, by way of whichever partner came last to a mark.
@@ -166,17 +155,6 @@ proof fn step_is_still_found(before: Job, after: Job, inserted: Place, mark: Mar
       and now.index
         == was.index
           + if was.program == inserted.program and was.index >= inserted.index { 1 } else { 0 }
-  }
-
-  if before.place_of(id) is some(was) and after.place_of(id) is some(now) {
-    prove after.programs[was.program].steps[
-      was.index
-        + if was.program == inserted.program and was.index >= inserted.index { 1 } else { 0 }
-    ].id == id
-    prove now != inserted
-    prove before.programs[now.program].steps[
-      now.index - if now.program == inserted.program and now.index > inserted.index { 1 } else { 0 }
-    ].id == id
   }
 }
 
