@@ -11,6 +11,8 @@ pub fn Clash.span(self) -> Span {
 
 // This identifies a clash, whichever of its operations starts first.
 pub fn Clash.pair(self) -> (Spindle, Int, Int) {
+  claim result == (@spindle, @first.id, @second.id) or result == (@spindle, @second.id, @first.id)
+
   (@spindle, min(@first.id, @second.id), max(@first.id, @second.id))
 }
 

@@ -31,6 +31,8 @@ test "a move is refused if it drops, reorders or reuses the setter's marks" {
 
 test "a move is refused if it alters or copies the operation, or disturbs another" {
   expect not accepts([[a, c, own[0]], [slow, work(2, 4, rpm: 900), own[1]]])
+  quicker = work(2, 1, after: [1], rpm: 900)
+  expect not accepts([[a, added[0], c, own[0]], [slow, added[1], quicker, own[1]]])
   expect not accepts([[a, added[0], c, own[0]], [slow, added[1], b, b, own[1]]])
   expect not accepts([[c, a, added[0], own[0]], [slow, added[1], b, own[1]]])
 }
