@@ -21,7 +21,8 @@ test "a suggestion is previewed, dismissed and applied" {
   tab.click("Apply")
   expect readout(tab) == ["34.50", "104 parts an hour"]
   expect page_helpers.columns(tab).split_text(" | ").list() == [
-    "Feed bar Face M100 Rough turn M110 Finish turn M101 Thread M120 Mill flats M130 M140 Part off M150",
+    "Feed bar Face M100 Rough turn M110 Finish turn M101 Thread M120 "
+      + "Mill flats M130 M140 Part off M150",
     "M100 Spot Drill M110 Groove M101 M120 Cross drill M130",
     "Back face Back drill Bore seat Tap Eject M130 Pick off M140 M150",
   ]

@@ -121,6 +121,7 @@ spec fn only_adds_marks(before: Job, after: Job) -> Bool {
 // Adds a wait mark that enforces a link. If no mark can, the job is left alone.
 pub fn mend(edit job: Job, link: Link) {
   claim job == old job or (only_adds_marks(old job, job) and is_assured(job, link))
+  claim job == old job or any plan: Plan { plan.job == job and plan.cycle() is not none }
 
   if enforce(Plan(job), link) is some(marked) { job = marked.job }
 }
