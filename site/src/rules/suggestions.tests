@@ -65,6 +65,12 @@ test "a move may keep a clash, but not trade it for another" {
   expect suggested(job_of([[a, work(2, 4)], [c], []]))[0] == "A | C | B = 400"
 }
 
+test "a move may not save time by making a clash longer" {
+  // B and C clash for a second. With A out of the way, they'd clash for all ten.
+  (b, c) = (work(2, 10, rpm: 800, is_pinned: true), work(3, 10, rpm: 900, is_pinned: true))
+  expect suggested(job_of([[work(1, 9), b], [c], []])).is_empty()
+}
+
 // All that a setter relies on when applying a move.
 fn expect_harmless(plan: Plan, move: Proposal) {
   (before, after) = (plan.job, move.plan.job)
