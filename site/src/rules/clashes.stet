@@ -49,6 +49,12 @@ pub spec fn has_clash(plan: Plan, clash: Clash) -> Bool {
     and is_clash(clash.spindle, clash.first, clash.second)
 }
 
+// How long both operations are running, whichever starts first.
+pub spec fn overlap(clash: Clash) -> Int {
+  (a, b) = (clash.first.span, clash.second.span)
+  min(a.end, b.end) - max(a.start, b.start)
+}
+
 pub spec fn lists(found: [Clash], clash: Clash) -> Bool {
   found.has(clash) or found.has(Clash { ..clash, first: clash.second, second: clash.first })
 }
@@ -82,8 +88,8 @@ fn clashes_on(spindle: Spindle, runs: [Run]) -> List<Clash> {
     for first in runs[..index] {
       invariant every j in 0..index { has_clashes_with(found, spindle, runs[..j], runs[j]) }
 
-      overlap = min(first.span.end, second.span.end) - max(first.span.start, second.span.start)
-      if overlap > 0 and (first.operation.demand(spindle) else speed) != speed {
+      shared = min(first.span.end, second.span.end) - max(first.span.start, second.span.start)
+      if shared > 0 and (first.operation.demand(spindle) else speed) != speed {
         found.push(Clash { spindle, first, second })
       }
     }

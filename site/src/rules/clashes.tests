@@ -31,5 +31,9 @@ test "the clashes are those seen by watching the spindles, each listed once" (sk
   plan = Plan(job_from(sketch))
   seen = clashes_seen(plan)
   expect clashes(plan).size == seen.size
-  for pair in seen { expect clashes(plan).any(clash => clash.pair() == pair) }
+  for clash in clashes(plan) {
+    expect (seen.get(clash.pair()) else 0) * 100 == clash.span().length()
+  }
+
+  for pair, _ in seen { expect clashes(plan).any(clash => clash.pair() == pair) }
 }

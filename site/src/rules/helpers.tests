@@ -52,9 +52,9 @@ pub fn waits_for(take job: Job, later: Int, earlier: Int) -> Bool {
 }
 
 // A plain model of the spindles, which looks at them once a second. It gives each spindle and two
-// ids, the lower first, that ever want it at different speeds.
-pub fn clashes_seen(plan: Plan) -> Set<(Spindle, Int, Int)> {
-  var seen = Set<(Spindle, Int, Int)>()
+// ids, the lower first, that ever want it at different speeds, with the seconds for which they do.
+pub fn clashes_seen(plan: Plan) -> Map<(Spindle, Int, Int), Int> {
+  var seen = Map<(Spindle, Int, Int), Int>()
   for now in 0..plan.timeline.end() by 100 {
     var wanted = List<(Spindle, Int, Int)>()
     for p, times in plan.timeline.times {
@@ -73,7 +73,7 @@ pub fn clashes_seen(plan: Plan) -> Set<(Spindle, Int, Int)> {
 
     for (spindle, speed, id) in wanted {
       for other in wanted.filter(it => it.0 == spindle and it.1 != speed and it.2 > id) {
-        seen.add((spindle, id, other.2))
+        seen.get_or_insert((spindle, id, other.2), 0) += 1
       }
     }
   }

@@ -1,5 +1,5 @@
 // The search for moves may try anything, since all that it offers has to become a Proposal here.
-import ./clashes { Clash, clashes, has_clash }
+import ./clashes { Clash, clashes, has_clash, overlap }
 import ./job { Job, Place, Program, Step, has_same_headings }
 import ./operation { Hundredths }
 import ./plan { Plan }
@@ -43,12 +43,17 @@ spec fn respects_prerequisites(original: Job, plan: Plan) -> Bool {
   }
 }
 
-// Two operations only clash after the move if they did before it, and over the same spindle.
+// Two operations only clash after the move if they did before it, over the same spindle, and for at
+// least as long.
 spec fn adds_no_clash(original: Plan, plan: Plan) -> Bool {
   opaque
   every clash: Clash {
     if has_clash(plan, clash) {
-      any known: Clash { has_clash(original, known) and known.pair() == clash.pair() }
+      any known: Clash {
+        has_clash(original, known)
+          and known.pair() == clash.pair()
+          and overlap(clash) <= overlap(known)
+      }
     }
   }
 }

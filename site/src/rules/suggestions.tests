@@ -90,7 +90,7 @@ fn expect_harmless(plan: Plan, move: Proposal) {
   expect links(before).all(link => waits_for(after, link.later, link.earlier))
   expect links(before).all(link => standing(move.plan, link) == :assured)
   known = clashes_seen(plan)
-  for pair in clashes_seen(move.plan) { expect known.has(pair) }
+  for pair, seconds in clashes_seen(move.plan) { expect seconds <= (known.get(pair) else 0) }
 }
 
 test "a suggestion saves time, does no harm, and leaves a pinned operation" (sketch: Sketch) {
