@@ -6,7 +6,10 @@ import ./plan { Plan, Run, Span }
 pub data Clash { spindle: Spindle, first: Run, second: Run }
 
 pub fn Clash.span(self) -> Span {
-  Span { start: @second.span.start, end: min(@first.span.end, @second.span.end) }
+  claim result.end - result.start == overlap(self)
+
+  (a, b) = (@first.span, @second.span)
+  Span { start: max(a.start, b.start), end: min(a.end, b.end) }
 }
 
 // This identifies a clash, whichever of its operations starts first.
@@ -14,6 +17,13 @@ pub fn Clash.pair(self) -> (Spindle, Int, Int) {
   claim result == (@spindle, @first.id, @second.id) or result == (@spindle, @second.id, @first.id)
 
   (@spindle, min(@first.id, @second.id), max(@first.id, @second.id))
+}
+
+// Whether this is the same clash as one in another plan, and lasts no longer.
+pub fn Clash.is_no_worse_than(self, other: Clash) -> Bool {
+  claim result == (@pair() == other.pair() and overlap(self) <= overlap(other))
+
+  @pair() == other.pair() and @span().length() <= other.span().length()
 }
 
 pub fn clashes(plan: Plan) -> List<Clash> {

@@ -24,7 +24,7 @@ pub type Proposal {
     and @plan.job.programs[@to.program].reach.allows(operation.drive)
   claim keeps_the_rest(@original.job, @from, @plan.job, @to)
   claim respects_prerequisites(@original.job, @plan)
-  claim adds_no_clash(@original, @plan)
+  claim worsens_no_clash(@original, @plan)
 
 // Every other operation, and each of the setter's marks, stays in its column in its typed order.
 // All that's added is marks with new numbers.
@@ -45,7 +45,7 @@ spec fn respects_prerequisites(original: Job, plan: Plan) -> Bool {
 
 // Two operations only clash after the move if they did before it, over the same spindle, and for at
 // least as long.
-spec fn adds_no_clash(original: Plan, plan: Plan) -> Bool {
+spec fn worsens_no_clash(original: Plan, plan: Plan) -> Bool {
   opaque
   every clash: Clash {
     if has_clash(plan, clash) {
@@ -70,7 +70,7 @@ pub fn Proposal.checked(original: Plan, from: Place, take plan: Plan) -> Proposa
     and plan.job.step(to) == step
     and plan.job.programs[to.program].reach.allows((try step.operation()).drive)
     and is_rest_kept(original.job, from, plan.job, to)
-    and not has_new_clash(original, plan)
+    and not has_worse_clash(original, plan)
     and are_links_assured(original.job, plan)
   if is_sound { Proposal { original, id: step.id, from, to, plan, cycle } } else { none }
 }
@@ -97,11 +97,11 @@ fn drop_new_marks(original: Job, steps: [Step]) -> List<Step> {
   steps.filter(step => if step.action is :wait(mark) { known.has(mark) } else { true })
 }
 
-fn has_new_clash(original: Plan, plan: Plan) -> Bool {
-  claim result or adds_no_clash(original, plan)
+fn has_worse_clash(original: Plan, plan: Plan) -> Bool {
+  claim result or worsens_no_clash(original, plan)
 
   known = clashes(original)
-  clashes(plan).any(clash => not known.any(other => other.pair() == clash.pair()))
+  clashes(plan).any(clash => not known.any(other => clash.is_no_worse_than(other)))
 }
 
 fn are_links_assured(original: Job, plan: Plan) -> Bool {
