@@ -36,6 +36,13 @@ test "a clash and a broken prerequisite are each mended with a mark" {
   expect tab.is_visible(all_clear) and tab.texts(css(".cycle")) == ["16.00"]
 }
 
+test "a clash isn't mended by making a prerequisite wait for the operation that needs it" {
+  tab = open_with(job_of([[work(1, 2, after: [2], rpm: 800)], [work(2, 2, rpm: 900)]]))
+  expect tab.texts(css(".finding h3")) == ["Main spindle clash", "Prerequisite broken"]
+  tab.click(css(".finding:first-of-type button"))
+  expect columns(tab) == "M100 A | B M100" and tab.is_visible(all_clear)
+}
+
 test "mending keeps what was just typed, here or in another tab, and is undone in one step" {
   tab = open_with(examples.spindle_clash())
   enter(open_tab("/"), "Name of Face", "Skim")

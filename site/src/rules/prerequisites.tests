@@ -28,6 +28,12 @@ test "the enforcing mark goes where it costs least" {
   expect enforced_in([[work(1, 3), work(3, 3)], [work(4, 6), work(2, 1)]]) == "A C M100 | D M100 B"
 }
 
+test "the enforcing mark doesn't go where it would rule out another prerequisite" {
+  // It would cost least below C, but C has to wait for B.
+  (a, b, c, d) = (work(1, 3), work(2, 1), work(3, 3, after: [2]), work(4, 6))
+  expect enforced_in([[a, c], [d, b]]) == "A M100 C | D M100 B"
+}
+
 test "no mark is offered where the order is already the other way round" {
   expect enforced_in([[work(2, 1), work(1, 1)]]) is none
   expect enforced_in([[mark(1), work(1, 1)], [work(2, 1), mark(1)]]) is none
