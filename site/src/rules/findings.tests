@@ -1,4 +1,5 @@
-import ./helpers { Sketch, clashes_seen, job_from, job_of, mark, waits_for, work }
+import ./helpers { Sketch, clashes_seen, crowded_job, job_from, job_of, mark, waits_for, work }
+import ./job { Job }
 import ./prerequisites
 
 test "a circle is one finding, and a program that's stuck behind it is another" {
@@ -45,5 +46,39 @@ test "a clash that's mended is gone" (sketch: Sketch) {
     var job = copy plan.job
     prerequisites.mend(edit job, finding.remedy() else panic("a clash has a remedy"))
     expect Plan(job).cycle() is not none and not clashes_seen(Plan(job)).has(clash.pair())
+  }
+}
+
+// A plain model of a control that also holds an operation until its prerequisites are done. Marks
+// can enforce all the prerequisites at once just if it gets to the end.
+fn can_meet_prerequisites(job: Job) -> Bool {
+  var left = job.programs.map(program => program.steps)
+  for _ in job.steps() {
+    ready = left.filter_map(steps => copy steps.first()).first_where(step => match step.action {
+      :run(operation) => not left.any(steps => steps.any(other => operation.after.has(other.id)))
+      :wait(number) => job.partners(number).all(p => left[p].first()?.mark() == number)
+    })
+
+    step = ready else break
+    for edit steps in left {
+      if steps.first() is some(top) and (top == step or top.mark() == (step.mark() else 0)) {
+        _ = steps.remove(0)
+      }
+    }
+  }
+
+  left.all(steps => steps.is_empty())
+}
+
+test "mending in any order clears a job that can be cleared" (seed: u32, pick: u8) {
+  var job = crowded_job(seed)
+  expect can_meet_prerequisites(job)
+  loop {
+    open = findings(Plan(job)).filter(it => it is :clash(_) | :too_early(_) | :unenforced(_))
+    if open.is_empty() { break }
+    before = copy job
+    remedy = open[pick % open.size].remedy() else panic("each of these has a remedy")
+    prerequisites.mend(edit job, remedy)
+    expect job != before and can_meet_prerequisites(job)
   }
 }

@@ -1,4 +1,5 @@
 // Short ways to write a job in a test, and plain ways to judge one.
+import random
 import ./editing
 import ./job { Job, Mark, Program, Reach, Step, max_programs }
 import ./operation { Drive, Operation, Rpm, Seconds, Spindle }
@@ -136,6 +137,24 @@ pub fn job_from(sketch: Sketch) -> Job {
   var job = job_of(columns)
   for p, reach in reaches { job.programs[p].reach = reach }
   job
+}
+
+// A sketch seldom has a clash and a broken prerequisite at once, and many of these jobs do. Each
+// finishes, and marks could enforce all of its prerequisites.
+pub fn crowded_job(seed: u32) -> Job {
+  var rng = random.new(seed), strokes: Strokes = []
+  for _ in 0..4 + rng.below(8) {
+    (column, seconds, back) = (Few(rng.below(4)), Few(rng.below(4)), Few(rng.below(4)))
+    speed = Few(rng.below(2))
+    strokes.push(match rng.below(6) {
+      0 => :everywhere(back)
+      1 => :free_cut(column, seconds, [back])
+      2 | 3 => :cut(column, seconds, speed, :main, [back], false)
+      else => :cut(column, seconds, speed, :main, [], false)
+    })
+  }
+
+  job_from(Sketch { programs: Few(rng.below(3)), strokes })
 }
 
 fn earlier_ids(id: Int, needs: Needs) -> List<Int> {

@@ -1,7 +1,7 @@
 import ./clashes { clashes }
 import ./examples
 import ./helpers {
-  Few, Sketch, clashes_seen, job_from, job_of, keeping, mark, outline, waits_for, work,
+  Few, Sketch, clashes_seen, crowded_job, job_from, job_of, keeping, mark, outline, waits_for, work,
 }
 
 fn suggestions(plan: Plan) -> List<Proposal> {
@@ -101,6 +101,11 @@ test "a suggestion saves time, does no harm, and leaves a pinned operation" (ske
     expect plan.job.operation(move.id)?.is_pinned == false
     expect_harmless(plan, move)
   }
+}
+
+test "a suggestion does no harm in a job that already has faults" (seed: u32) {
+  plan = Plan(crowded_job(seed))
+  for move in suggestions(plan) { expect_harmless(plan, move) }
 }
 
 test "a move that the setter asks for does no harm" (sketch: Sketch, column: Few) {
