@@ -2,7 +2,7 @@
 import ./clashes { Clash, clashes, has_clash }
 import ./deadlock { Hold, circle, every_circle_is_reported, holds, is_linked, is_true_of }
 import ./plan { Plan }
-import ./prerequisites { Link, is_assured, is_met, is_stated, links, standing }
+import ./prerequisites { Link, enforce, is_assured, is_met, is_stated, links, standing }
 
 pub type Finding =
   | circular_wait(List<Hold>)
@@ -108,13 +108,19 @@ pub fn Finding.is_fault(self) -> Bool {
   self is not (:unenforced(_) | :out_of_reach(_) | :lone_mark(_, _))
 }
 
-// The order that a wait mark would have to enforce, if one could mend this.
-pub fn Finding.remedy(self) -> Link? {
-  match self {
-    :clash(clash) => Link { earlier: clash.first.id, later: clash.second.id }
-    :too_early(link) | :unenforced(link) => link
-    else => none
+// The order that a new wait mark can enforce to mend this. In a clash, the operation that starts
+// second is the one to wait, unless the prerequisites need it to go first.
+pub fn Finding.remedy(self, plan: Plan) -> Link? {
+  choices: List<Link> = match self {
+    :clash(clash) => {
+      (first, second) = (clash.first.id, clash.second.id)
+      [Link { earlier: first, later: second }, Link { earlier: second, later: first }]
+    }
+    :too_early(link) | :unenforced(link) => [link]
+    else => []
   }
+
+  choices.first_where(link => enforce(plan, link) is not none)
 }
 
 pub fn Finding.faults_operation(self, id: Int) -> Bool {

@@ -44,7 +44,7 @@ test "a clash that's mended is gone" (sketch: Sketch) {
   for finding in findings(plan) {
     :clash(clash) = finding else continue
     var job = copy plan.job
-    prerequisites.mend(edit job, finding.remedy() else panic("a clash has a remedy"))
+    prerequisites.mend(edit job, finding.remedy(plan) else panic("a clash has a remedy"))
     expect Plan(job).cycle() is not none and not clashes_seen(Plan(job)).has(clash.pair())
   }
 }
@@ -77,7 +77,7 @@ test "mending in any order clears a job that can be cleared" (seed: u32, pick: u
     open = findings(Plan(job)).filter(it => it is :clash(_) | :too_early(_) | :unenforced(_))
     if open.is_empty() { break }
     before = copy job
-    remedy = open[pick % open.size].remedy() else panic("each of these has a remedy")
+    remedy = open[pick % open.size].remedy(Plan(job)) else panic("each of these has a remedy")
     prerequisites.mend(edit job, remedy)
     expect job != before and can_meet_prerequisites(job)
   }

@@ -2,6 +2,7 @@
 // safe if the order of a column or the wait marks enforce it.
 import ./editing
 import ./job { Job, Mark, Place, Step, has_same_headings, has_same_marks }
+import ./order { Order }
 import ./plan { Plan, no_mark_is_passed_early, times_ascend }
 import ./timeline { Beat, Timeline, Track, arrival, is_partner }
 
@@ -126,8 +127,8 @@ pub fn mend(edit job: Job, link: Link) {
   if enforce(Plan(job), link) is some(marked) { job = marked.job }
 }
 
-// Adds the wait mark that enforces a link for the least time. It's none if no mark can, and
-// may be if none is needed.
+// Adds the wait mark that enforces a link for the least time. It's none if every such mark would
+// make a deadlock, or rule out a stated prerequisite.
 pub fn enforce(plan: Plan, link: Link) -> Plan? {
   claim if result is some(marked) {
     only_adds_marks(plan.job, marked.job)
@@ -139,31 +140,38 @@ pub fn enforce(plan: Plan, link: Link) -> Plan? {
   later = try plan.job.place_of(link.later)
   if earlier.program == later.program or plan.cycle() is none { return none }
 
-  // If a mark right between the two makes a circular wait, then either every other does, or the
-  // link is enforced already.
-  tightest = try with_mark(plan, link, Place { ..earlier, index: earlier.index + 1 }, later)
-  for (below, above) in gaps_by_cost(plan, earlier, later) {
-    if with_mark(plan, link, below, above) is some(marked) { return marked }
-  }
-
-  tightest
+  (below, above) = try cheapest(plan, open_gaps(plan, earlier, later))
+  with_mark(plan, link, below, above)
 }
 
-// Each pair of a gap below `earlier` and one above `later`, by the longest chain through a mark
-// there.
-fn gaps_by_cost(plan: Plan, earlier: Place, later: Place) -> List<(Place, Place)> {
+// Each pair of a gap below `earlier` and one above `later`, such that nothing above either of them
+// has to come after something below the other.
+fn open_gaps(plan: Plan, earlier: Place, later: Place) -> List<(Place, Place)> {
   claim every gap in result { is_between(earlier, later, gap.0, gap.1) }
 
+  order = Order(plan)
+  needed_by_later = List.filled_by(later.index + 1, index => {
+    order.steps_needed(Place { ..later, index })[earlier.program]
+  })
+
   var gaps = List<(Place, Place)>()
-  for below in earlier.index + 1..=plan.job.programs[earlier.program].steps.size {
-    for above in reverse 0..=later.index {
-      gaps.push((Place { ..earlier, index: below }, Place { ..later, index: above }))
+  for index in earlier.index + 1..=plan.job.programs[earlier.program].steps.size {
+    below = Place { ..earlier, index }
+    for above in reverse order.steps_needed(below)[later.program]..=later.index {
+      if needed_by_later[above] <= index { gaps.push((below, Place { ..later, index: above })) }
     }
   }
 
+  gaps
+}
+
+// The pair of gaps where the longest chain through a mark would be shortest.
+fn cheapest(plan: Plan, gaps: [(Place, Place)]) -> (Place, Place)? {
+  claim if result is some(pair) { gaps.has(pair) }
+
   reached = plan.timeline.times
   remaining = plan.timeline.remaining()
-  gaps.sorted_by(((a, b)) => {
+  gaps.min_by(((a, b)) => {
     max(reached[a.program][a.index], reached[b.program][b.index])
       + max(remaining[a.program][a.index], remaining[b.program][b.index])
   })

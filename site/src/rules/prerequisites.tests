@@ -39,6 +39,10 @@ test "no mark is offered where the order is already the other way round" {
   expect enforced_in([[mark(1), work(1, 1)], [work(2, 1), mark(1)]]) is none
 }
 
+test "no mark is offered for prerequisites that can't both hold until a column is reordered" {
+  expect enforced_in([[work(3, 1, after: [2]), work(1, 1)], [work(2, 1, after: [1])]]) is none
+}
+
 test "a link is assured just when it survives a very slow prerequisite" (sketch: Sketch) {
   plan = Plan(job_from(sketch))
   if plan.cycle() is none { return }
@@ -50,6 +54,22 @@ test "a link is assured just when it survives a very slow prerequisite" (sketch:
   }
 }
 
+// The operations that wait for this one, or need it from another column, however indirectly.
+fn followers(job: Job, id: Int) -> List<Int> {
+  var found: List<Int> = [id], next = 0
+  while found.get(next) is some(earlier) {
+    for step in job.steps().filter(it => not found.has(it.id)) {
+      needs_it = (step.operation() else continue).after.has(earlier)
+        and job.place_of(step.id)?.program != job.place_of(earlier)?.program
+      if needs_it or waits_for(job, step.id, earlier) { found.push(step.id) }
+    }
+
+    next += 1
+  }
+
+  found
+}
+
 test "an unenforced link is mended by one new mark, unless the order is fixed" (sketch: Sketch) {
   job = job_from(sketch)
   if Plan(job).cycle() is none { return }
@@ -57,7 +77,7 @@ test "an unenforced link is mended by one new mark, unless the order is fixed" (
     var mended = copy job
     mend(edit mended, link)
     is_fixed = job.place_of(link.earlier)?.program == job.place_of(link.later)?.program
-      or waits_for(job, link.earlier, link.later)
+      or followers(job, link.later).has(link.earlier)
     expect mended.steps().size == job.steps().size + if is_fixed { 0 } else { 2 }
     expect keeping(mended, step => job.steps().has(step)) == job
     expect is_fixed or waits_for(mended, link.later, link.earlier)

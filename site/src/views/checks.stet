@@ -4,7 +4,7 @@ import ../rules/clashes { Clash }
 import ../rules/deadlock { Hold }
 import ../rules/findings { Finding }
 import ../rules/plan { Plan }
-import ../rules/prerequisites { Link, enforce, mend }
+import ../rules/prerequisites { mend }
 import ../sheet
 import ../words { channel, marks, named, seconds, speed }
 
@@ -20,18 +20,18 @@ pub view Checks() {
       <article class="finding" class.is-fault={finding.is_fault()}>
         <h3>{headline(finding)}</h3>
         for line, sentence in explanation(sheet.plan, finding) key line { <p>{sentence}</p> }
-        if finding.remedy() is some(link) { <Remedy link={link}/> }
+        <Remedy finding={finding}/>
       </article>
     }
   </section>
 }
 
-view Remedy(link: Link) {
-  live marked = enforce(sheet.plan, link)
+view Remedy(finding: Finding) {
+  live remedy = finding.remedy(sheet.plan)
 
-  if @marked is some(plan) {
+  if @remedy is some(link) {
     <button class="small" on.click={sheet.change(job => mend(edit job, link))}>
-      "Make {plan.job.operation(link.later)?.title() else ""} wait"
+      "Make {sheet.job.operation(link.later)?.title() else ""} wait"
     </button>
   }
 }
