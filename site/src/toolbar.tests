@@ -1,7 +1,8 @@
 import json
 import test_tabs { BrowserTab, css, open_tab }
-import ./helpers as page_helpers { enter }
+import ./helpers as page_helpers { columns, enter, open_with }
 import ./rules/examples
+import ./rules/helpers as jobs { job_of, work }
 
 with test_tabs
 
@@ -33,6 +34,35 @@ test "two tabs keep each other's work, and Undo can't erase it" {
   expect one.is_disabled("Undo")
   one.press("enter")
   expect cycle(one) == "50.10" and cycle(other) == "50.10"
+}
+
+test "an edit keeps a save from another tab that this one hasn't heard of yet" {
+  tab = open_with(job_of([[work(1, 2)], []]))
+  tab.store(:local, "job", json.encode(job_of([[work(1, 2)], [work(2, 3)]])), is_heard: false)
+  enter(tab, "Name of A", "Turn")
+  expect columns(tab) == "Turn | B"
+}
+
+test "nor do Undo, Redo or Apply erase such a save" {
+  command = each("Undo", "Redo", "Apply")
+  tab = open_with(job_of([[work(1, 2), work(2, 4)], []]))
+  for name in ["One", "Two"] { enter(tab, "Job name", name) }
+  tab.click("Undo")
+  tab.click(css(".suggestion b", text: "A → $2"))
+  tab.store(:local, "job", json.encode(job_of([[work(3, 1)]])), is_heard: false)
+  tab.click(command)
+  expect columns(tab) == "C"
+}
+
+test "while the browser's storage is full, edits stay on the page" {
+  tab = open_with(job_of([[work(1, 2)]]))
+  tab.set_storage_full(true)
+  enter(tab, "Name of A", "Turn")
+  enter(tab, "Tool for Turn", "T11")
+  enter(tab, "Extra time of Turn", "30")
+  tab.click("Undo")
+  expect cycle(tab) == "2.00" and tab.value("Tool for Turn") == "T11"
+  expect tab.is_visible("Your changes couldn't be saved on this device.")
 }
 
 test "a new job asks before it replaces work that isn't in a file" {
