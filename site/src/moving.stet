@@ -38,8 +38,8 @@ fn plan_after(move: sortable.Move<Int>) -> Plan {
 }
 
 fn drop(move: sortable.Move<Int>) {
-  moved = plan_after(move)
-  sheet.change(job => job = moved.job)
+  (shown, moved) = (copy sheet.job, plan_after(move))
+  sheet.change(job => if job == shown { job = moved.job })
 }
 
 pub fn show(proposal: Proposal) {

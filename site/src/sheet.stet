@@ -24,9 +24,15 @@ pub live is_saved_job_unreadable = @saved.is_unreadable
 pub live plan = Plan(@job)
 pub live problems = findings(@plan)
 
+// Another tab may have saved a job that this one hasn't heard of yet.
+fn newest_job() -> Job {
+  @saved.read_again()
+  @job
+}
+
 // Makes a change as one step that can be undone.
 pub fn change(make_change: fn(edit Job)) {
-  var changed = copy @job
+  var changed = newest_job()
   @history.change(edit changed, make_change)
   @saved.set(changed)
 }
@@ -36,11 +42,11 @@ pub fn change_operation(id: Int, make_change: fn(edit Operation)) {
 }
 
 pub fn step_back() {
-  var restored = copy @job
+  var restored = newest_job()
   if @history.undo(edit restored) { @saved.set(restored) }
 }
 
 pub fn step_forward() {
-  var restored = copy @job
+  var restored = newest_job()
   if @history.redo(edit restored) { @saved.set(restored) }
 }

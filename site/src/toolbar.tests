@@ -54,6 +54,15 @@ test "nor do Undo, Redo or Apply erase such a save" {
   expect columns(tab) == "C"
 }
 
+test "nor does dropping a step" {
+  tab = open_with(job_of([[work(1, 2), work(2, 4)]]))
+  tab.click(css("li:has(#step-1) > button"))
+  tab.press("down")
+  tab.store(:local, "job", json.encode(job_of([[work(3, 1)]])), is_heard: false)
+  tab.press("enter")
+  expect columns(tab) == "C"
+}
+
 test "while the browser's storage is full, edits stay on the page" {
   tab = open_with(job_of([[work(1, 2)]]))
   tab.set_storage_full(true)

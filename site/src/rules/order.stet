@@ -1,5 +1,5 @@
-// The order that a job's columns, marks and prerequisites ask for between them. A new mark that went
-// against it would make a deadlock, or leave a prerequisite that no other mark could enforce.
+// The order that a job's columns, marks and prerequisites ask for between them. A new mark that
+// went against it would make a deadlock, or leave a prerequisite that no other mark could enforce.
 import ./job { Place }
 import ./plan { Plan }
 
@@ -20,12 +20,10 @@ fn ties_of(plan: Plan, place: Place) -> List<Place> {
   tracks = plan.timeline.tracks
   tied = match plan.job.step(place).action {
     :run(operation) => operation.after.filter_map(id => plan.job.place_of(id))
-    :wait(_) => List
-      .filled_by(tracks.size, program => program)
-      .filter_map(program => some(Place {
-        program,
-        index: try tracks[program].find(tracks[place.program][place.index]),
-      }))
+    :wait(_) => List.filled_by(tracks.size, program => program).filter_map(program => some(Place {
+      program,
+      index: try tracks[program].find(tracks[place.program][place.index]),
+    }))
   }
 
   tied.filter(other => other.program != place.program)
