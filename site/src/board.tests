@@ -32,6 +32,27 @@ test "a job that's typed in is timed, and is still there after a reload" {
   expect tab.texts(css(".cycle, .operation.critical .time")) == ["10.75", "1.50 s", "9.25 s"]
 }
 
+test "what's still being typed survives a reload, or closing the tab" {
+  (field, typed) = each(
+    ("Job name", "Pin"),
+    ("Name of $1", "Gang"),
+    ("Tool for Face", "T9"),
+    ("Feed of Face", "0.07"),
+    ("Speed of Face", "2500"),
+    ("Extra time of Face", "1.25"),
+  )
+  var tab = open_tab("/")
+  tab.type(field, typed)
+  if each(true, false) {
+    tab.reload()
+  } else {
+    tab.close()
+    tab = open_tab("/")
+  }
+
+  expect tab.value(field) == typed
+}
+
 test "a number that makes no sense changes nothing" {
   tab = open_tab("/")
   for field in ["Length of Face", "Speed of Face", "Extra time of Face", "Number of M100 in $1"] {
