@@ -1,3 +1,4 @@
+import browser
 import widgets/dialog
 import widgets/shortcuts
 import widgets/toasts
@@ -29,8 +30,18 @@ fn run(command: Command) {
   }
 }
 
+// A field is saved when it's left, and a browser doesn't leave it at a reload or when a tab closes.
+fn save_typing_on_leaving() {
+  window.on_pagehide(_ => if document.active_element?.as<HTMLInputElement>() is some(field) {
+    field.blur()
+  })
+}
+
 view Page() {
-  <main on.keydown={if @listener.press(event, commands) is some(command) { run(command) }}>
+  <main
+    on.mount={save_typing_on_leaving()}
+    on.keydown={if @listener.press(event, commands) is some(command) { run(command) }}
+  >
     <Toolbar/>
     if sheet.is_saved_job_unreadable {
       <p class="alert warning">
