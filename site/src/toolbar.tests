@@ -3,6 +3,7 @@ import test_tabs { BrowserTab, css, open_tab }
 import ./helpers as page_helpers { columns, enter, open_with }
 import ./rules/examples
 import ./rules/helpers as jobs { job_of, work }
+import ./rules/job { Unit }
 
 with test_tabs
 
@@ -91,6 +92,18 @@ test "a new job asks before it replaces work that isn't in a file" {
   tab.click("Add program")
   tab.click("Add program")
   expect tab.count(css(".column")) == 4 and tab.is_disabled("Add program")
+}
+
+test "a new job also asks if the old one is set up but has no steps yet" {
+  (field, typed) = each(("Job name", "Pin"), ("Name of $1", "Gang"), ("Reach of $2", "Sub only"))
+  tab = open_with(examples.blank(each(Unit.millimeter, Unit.inch)))
+  tab.click("New")
+  tab.click("Blank job in inches")
+  expect not tab.is_visible("Replace")
+  tab.type(field, typed)
+  tab.click("New")
+  tab.click("Blank job in inches")
+  expect tab.is_visible("Replace")
 }
 
 test "a job is opened from a file and saved to one, and other files are refused" {
