@@ -21,7 +21,7 @@ const example_jobs: List<(Text, Job)> = [
 var filed: Job? = none
 
 live has_unfiled_work = @filed != sheet.job
-  and not sheet.job.steps().is_empty()
+  and sheet.job != examples.blank(sheet.job.unit)
   and not example_jobs.any(example => example.1 == sheet.job)
 
 action replace_job(next: Job) {
