@@ -22,6 +22,11 @@ test "a circular wait names its marks, and goes when they're put in order" {
   expect tab.texts(css(".cycle")) == ["11.87"]  // That's 2.00 + 5.50 + 1.20 + 3.17.
 }
 
+test "a circular wait names a mark once, though two programs stand at it" {
+  tab = open_with(job_of([[mark(1), mark(2)], [mark(1), mark(2)], [mark(2), mark(1)]]))
+  expect tab.texts(css(".finding h3")) == ["Circular wait at M1 and M2"]
+}
+
 test "a clash and a broken prerequisite are each mended with a mark" {
   tab = open_with(examples.spindle_clash())
   expect tab.texts(css(".finding p")) == [
