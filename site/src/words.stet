@@ -19,7 +19,11 @@ pub fn named(job: Job, id: Int) -> Text {
   "{job.step(place).title()} ({channel(place.program)})"
 }
 
-pub fn marks(numbers: [Int]) -> Text { listed(numbers.map(mark => "M{mark}")) }
+pub fn marks(numbers: [Int]) -> Text {
+  var names = List<Text>()
+  for mark in numbers { names.push_unique("M{mark}") }
+  listed(names)
+}
 
 pub fn listed(items: [Text]) -> Text {
   if items.size < 2 { return items.join("") }
