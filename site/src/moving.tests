@@ -85,6 +85,14 @@ test "a move with no safe place is refused, and dragging it shows why" {
   expect readout(tab)[0] == "6.00" and page_helpers.columns(tab) == "A B | "
 }
 
+test "a drag shows what it breaks, and not a fault that was there before" {
+  (c, d) = (work(3, 5, rpm: 800), work(4, 5, rpm: 900))
+  tab = open_with(job_of([[work(1, 2), work(2, 2, after: [1])], [c], [d]]))
+  tab.click(css("li:has(#step-1) > button"))
+  tab.press("down")
+  expect readout(tab) == ["5.00", "A → $1", "No change", "Prerequisite broken"]
+}
+
 test "a drag shows a deadlock before the step is dropped" {
   tab = open_with(job_of([[mark(1), mark(2)], [mark(1), mark(2)]]))
   tab.click(css("li:has(#step-100) > button"))
