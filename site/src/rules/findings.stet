@@ -123,6 +123,22 @@ pub fn Finding.remedy(self, plan: Plan) -> Link? {
   choices.first_where(link => enforce(plan, link) is not none)
 }
 
+// The one finding that a preview has room for. What a move brings on comes before what was there.
+pub fn most_telling(before: [Finding], after: [Finding]) -> Finding? {
+  claim if result is some(shown) { after.has(shown) } else { after.is_empty() }
+  claim every finding in after {
+    if is_new(finding, before) { result is some(shown) and is_new(shown, before) }
+  }
+
+  after.first()
+}
+
+// A clash that only happens at another time isn't new, but one that lasts longer is.
+fn is_new(finding: Finding, before: [Finding]) -> Bool {
+  :clash(clash) = finding else return not before.has(finding)
+  not before.any(other => other is :clash(known) and clash.is_no_worse_than(known))
+}
+
 pub fn Finding.faults_operation(self, id: Int) -> Bool {
   match self {
     :clash(clash) => clash.first.id == id or clash.second.id == id

@@ -1,6 +1,6 @@
 // The time for a part, beside the chart that explains it.
 import ../moving
-import ../rules/findings { findings }
+import ../rules/findings { findings, most_telling }
 import ../rules/operation { Hundredths }
 import ../rules/plan { Plan }
 import ../sheet
@@ -59,8 +59,8 @@ view Comparison(preview: moving.Preview) {
     some(time) => <p class="difference fault">"Costs {seconds(-time)} s a part"</p>
     none => {}
   }
-  if @problems.first() is some(worst) {
-    <p class="note fault">{headline(worst)}</p>
+  if most_telling(sheet.problems, @problems) is some(finding) {
+    <p class="note fault">{headline(finding)}</p>
   }
   if not preview.new_marks.is_empty() {
     <p class="note">"Adds {marks(preview.new_marks)}"</p>
