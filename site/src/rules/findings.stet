@@ -130,7 +130,7 @@ pub fn most_telling(before: [Finding], after: [Finding]) -> Finding? {
     if is_new(finding, before) { result is some(shown) and is_new(shown, before) }
   }
 
-  after.first()
+  after.first_where(finding => is_new(finding, before)) else after.first()
 }
 
 // A clash that only happens at another time isn't new, but one that lasts longer is.
