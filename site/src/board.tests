@@ -1,4 +1,4 @@
-import test_tabs { BrowserTab, css, open_tab }
+import test_tabs { BrowserTab, css, open_tab, role, wait }
 import ./helpers { columns, enter, open_with }
 import ./rules/examples
 import ./rules/helpers as jobs { job_of, mark, work }
@@ -95,4 +95,11 @@ test "an operation's time gives its slack" {
   tab = open_with(job_of([[work(1, 2), work(2, 1)], [work(3, 7)]]))
   expect tab.attribute(css("#step-1 ~ .time"), "data-tip") == "4.00 s of slack"
   expect tab.attribute(css("#step-3 ~ .time"), "data-tip") == "0.00 s of slack"
+}
+
+test "an operation's slack can be read from the keyboard" {
+  tab = open_with(job_of([[work(1, 2)], [work(2, 7)]]))
+  tab.press_in("Prerequisites of A", "tab")
+  wait(1s)
+  expect tab.texts(role(:tooltip)) == ["5.00 s of slack"]
 }
