@@ -1,4 +1,6 @@
-import test_tabs { css, open_tab }
+import test_tabs { BrowserTab, css, open_tab }
+import ./helpers { open_with }
+import ./rules/helpers as jobs { job_of, mark, work }
 
 with test_tabs
 
@@ -33,4 +35,24 @@ test "a preview leaves the columns where they are, and Escape dismisses it" {
   expect tab.is_focused("Apply") and tab.bounding_box("Name of Part off").y == before
   tab.press("escape")
   expect not tab.is_visible("Apply")
+}
+
+test "the keyboard gets to everything that has a tooltip" {
+  (a, b) = (work(1, 2, rpm: 900), work(2, 4, after: [1], rpm: 800, drive: :sub))
+  tab = open_with(job_of([[a, mark(7), b], [work(3, 3, rpm: 700), mark(7)]]))
+  var reached = 0
+  tab.press_in("Job name", "tab")
+  while not tab.is_focused("Job name") {
+    reached += tab.count(css("[data-tip]:focus"))
+    before = focused_tip(tab)
+    if tab.count(css(".chart :focus, .chart:focus")) > 0 { tab.press("right") }
+    if focused_tip(tab) == before { tab.press("tab") }
+  }
+
+  expect reached == tab.count(css("[data-tip]:not(:disabled)"))
+}
+
+fn focused_tip(tab: BrowserTab) -> Text? {
+  if tab.count(css("[data-tip]:focus")) == 0 { return none }
+  tab.attribute(css("[data-tip]:focus"), "data-tip")
 }
