@@ -1,4 +1,6 @@
-.chart { --lane: 2.6rem; --names: 6.8rem; min-width: 44rem; padding: 1.8rem 1.3rem 0 0; print-color-adjust: exact }
+.chart { position: relative; outline-offset: -2px; --lane: 2.6rem; --names: 6.8rem; min-width: 44rem; padding: 1.8rem 1.3rem 0.3rem 0.5rem; print-color-adjust: exact }
+.keys { position: absolute; top: 0.3rem; left: 0.4rem; width: var(--names); font-size: 0.62rem; line-height: 1.1; color: var(--muted-foreground) }
+.chart:not(:focus-visible) .keys { display: none }
 .programs { position: relative }
 .lane { display: grid; grid-template-columns: var(--names) 1fr; align-items: center }
 .name { padding-right: 0.6rem; font-size: 0.78rem; color: var(--muted-foreground); overflow: hidden; white-space: nowrap; text-overflow: ellipsis }
@@ -50,5 +52,6 @@
   border-radius: 4px; background: var(--desk); box-shadow: inset 0 0 0 1px var(--panel);
 }
 .band.clash { background: var(--fault); color: var(--panel); font-weight: 700; min-width: 4px }
+.bar:focus-visible, .band:focus-visible { outline: 2px solid var(--foreground); outline-offset: -2px }
 
 @media (prefers-reduced-motion) { .bar, .mark { transition: none } }

@@ -1,4 +1,5 @@
 // The cycle against time, with a lane for each program and each spindle.
+import widgets/list_keys
 import ../rules/chain { critical_chain }
 import ../rules/lanes { Release, releases, spindle_bands, ticks }
 import ../rules/operation { Hundredths, Spindle }
@@ -8,7 +9,19 @@ import ./rows { go_to }
 
 // `scale` is the time at the right edge. In a preview, a step has been moved and may save time.
 pub view Chart(plan: Plan, scale: Hundredths, moved_id: Int?, saving: Hundredths?) {
-  <div class="chart" role="group" aria-label="Timing chart">
+  <div
+    class="chart"
+    role="group"
+    aria-label="Timing chart"
+    tabindex="0"
+    on.keydown={
+      if list_keys.move_for(event.key, :row) is some(move) {
+        event.prevent_default()
+        focus_piece(move)
+      }
+    }
+  >
+    <small class="keys">"← and → go through the bars and speeds"</small>
     <div class="programs">
       for p in 0..plan.job.programs.size {
         <ProgramLane plan={plan} program={p} scale={scale} moved_id={moved_id}/>
@@ -35,6 +48,16 @@ pub view Chart(plan: Plan, scale: Hundredths, moved_id: Int?, saving: Hundredths
       <SpindleLane plan={plan} spindle={spindle} scale={scale}/>
     }
   </div>
+}
+
+// The chart is one stop for Tab, and the arrows bring up the tooltips in it.
+fn focus_piece(move: list_keys.Move) {
+  selector = ".chart [data-tip]"
+  pieces = Window.find(selector, "data-tip")
+  current = pieces.find_where(((_, has_focus)) => has_focus)
+  if list_keys.item_after(move, current, pieces.size, :stop, _ => true) is some(index) {
+    Window.focus_match(selector, index)
+  }
 }
 
 fn share(time: Hundredths, scale: Hundredths) -> F64 { 100.0 * F64(time) / F64(max(scale, 1)) }
@@ -99,6 +122,7 @@ view SpindleLane(plan: Plan, spindle: Spindle, scale: Hundredths) {
         speeds = band.speeds.map(rpm => rpm.with_commas()).join(" ≠ ")
         <div
           class="band"
+          tabindex="-1"
           class.clash={band.speeds.size > 1}
           style.left="{share(band.span.start, scale)}%"
           style.width="{share(band.span.length(), scale)}%"

@@ -7,7 +7,7 @@
 .difference { font-weight: 700 }
 .note { font-size: 0.78rem; line-height: 1.2 }
 .decision { display: flex; gap: 0.4rem; margin-top: auto }
-.scroller { overflow-x: auto; padding: 0.1rem 0 0.5rem 1rem; align-self: center }
+.scroller { overflow-x: auto; padding: 0.1rem 0 0.2rem 0.5rem; align-self: center }
 
 .legend { display: grid; gap: 0.2rem; margin: auto 0 0; padding: 0; font-size: 0.76rem; color: var(--muted-foreground); print-color-adjust: exact }
 .legend li { display: flex; align-items: center; gap: 0.5rem; margin: 0 }

@@ -62,7 +62,11 @@ pub view OperationRow(id: Int, operation: Operation) {
         on.change={change(it => it.tool = value.trim())}
       />
       <PrerequisitesButton id={id} operation={operation}/>
-      <b class="time" data-tip={@slacks.get(id).map(room => "{seconds(room)} s of slack")}>
+      <b
+        class="time"
+        tabindex="0"
+        data-tip={@slacks.get(id).map(room => "{seconds(room)} s of slack")}
+      >
         if operation.is_incomplete() { "?" } else { "{seconds(operation.duration())} s" }
       </b>
       <StepMenu id={id} title={@title}>
