@@ -104,7 +104,19 @@ pub proof fn operations_take_their_time(plan: Plan, place: Place, operation: Ope
   claim if plan.span(place) is some(span) { span.end - span.start == operation.duration() }
 }
 
-pub fn Plan.cycle(self) -> Hundredths? { @timeline.cycle() }
+// There's a time for a part just if every program gets past its last step, and it's when the last
+// of them does.
+pub fn Plan.cycle(self) -> Hundredths? {
+  claim (result is not none)
+    == every p, program in @job.programs { @timeline.times[p].size == program.steps.size + 1 }
+
+  claim if result is some(cycle) {
+    (every times in @timeline.times { times[times.size - 1] <= cycle })
+      and (@job.programs.is_empty() or any times in @timeline.times { times.last() == cycle })
+  }
+
+  @timeline.cycle()
+}
 
 // From when a step is reached until it's left. It's none if the step is never left.
 pub fn Plan.span(self, place: Place) -> Span? {

@@ -102,6 +102,8 @@ pub fn Timeline.new(take tracks: List<Track>) -> Timeline {
 }
 
 pub fn Timeline.is_finished(self, program: Int) -> Bool {
+  claim result == (@times[program].size == @tracks[program].size + 1)
+
   @times[program].size > @tracks[program].size
 }
 
