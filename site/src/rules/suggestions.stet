@@ -51,7 +51,8 @@ pub fn best_move(
 
     // Marks never shorten a cycle, so no later placement can win either.
     if cycle > limit or (best is some(move) and (cycle, mark_count) >= rank(move)) { break }
-    marked = with_links_enforced(plan_after_move(copy plan.job, from, to), step.id) else continue
+    moved = plan_after_move(copy plan.job, from, to)
+    marked = with_links_enforced(moved, step.id, limit) else continue
     if marked.timeline.end() > limit or not beats(marked, best) { continue }
     best = Proposal.checked(plan, from, marked) else continue
   }
@@ -94,7 +95,8 @@ pub fn plan_after_move(take job: Job, from: Place, to: Place) -> Plan {
   Plan(job)
 }
 
-fn with_links_enforced(take plan: Plan, moved_id: Int) -> Plan? {
+// This gives up once the marks have taken the cycle past `limit`.
+fn with_links_enforced(take plan: Plan, moved_id: Int, limit: Hundredths) -> Plan? {
   stated = links(plan.job)
   var marked = plan
 
@@ -103,6 +105,7 @@ fn with_links_enforced(take plan: Plan, moved_id: Int) -> Plan? {
   // order.
   for link in stated.sorted_by(it => (it.later != moved_id, it.earlier != moved_id)) {
     if standing(marked, link) != :assured { marked = try enforce(marked, link) }
+    if marked.timeline.end() > limit { return none }
   }
 
   marked
