@@ -1,4 +1,6 @@
-import ./helpers { Sketch, clashes_seen, crowded_job, job_from, job_of, mark, waits_for, work }
+import ./helpers {
+  Sketch, clashes_seen, crowded_job, followers, job_from, job_of, mark, waits_for, work,
+}
 import ./job { Job }
 import ./prerequisites
 
@@ -38,13 +40,23 @@ test "the findings agree with plain ways of judging a job" (sketch: Sketch) {
   }
 }
 
+test "a clash has no remedy if either order would rule out a prerequisite" {
+  (a, b, c) = (work(1, 0, after: [3]), work(2, 1, rpm: 800), work(3, 1, after: [2], rpm: 900))
+  plan = Plan(job_of([[a, b], [c]]))
+  expect findings(plan).first() is some(:clash(_))
+  expect findings(plan).all(finding => finding.remedy(plan) is none)
+}
+
 test "a clash that's mended is gone" (sketch: Sketch) {
   plan = Plan(job_from(sketch))
   if plan.cycle() is none { return }
   for finding in findings(plan) {
     :clash(clash) = finding else continue
     var job = copy plan.job
-    prerequisites.mend(edit job, finding.remedy(plan) else panic("a clash has a remedy"))
+    (first, second) = (clash.first.id, clash.second.id)
+    is_knotted = followers(job, first).has(second) and followers(job, second).has(first)
+    expect (finding.remedy(plan) is none) == is_knotted
+    prerequisites.mend(edit job, finding.remedy(plan) else continue)
     expect Plan(job).cycle() is not none and not clashes_seen(Plan(job)).has(clash.pair())
   }
 }

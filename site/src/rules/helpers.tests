@@ -52,6 +52,22 @@ pub fn waits_for(take job: Job, later: Int, earlier: Int) -> Bool {
   runs.any(a => a.id == earlier and runs.any(b => b.id == later and a.span.end <= b.span.start))
 }
 
+// The operations that wait for this one, or need it from another column, however indirectly.
+pub fn followers(job: Job, id: Int) -> List<Int> {
+  var found: List<Int> = [id], next = 0
+  while found.get(next) is some(earlier) {
+    for step in job.steps().filter(it => not found.has(it.id)) {
+      needs_it = (step.operation() else continue).after.has(earlier)
+        and job.place_of(step.id)?.program != job.place_of(earlier)?.program
+      if needs_it or waits_for(job, step.id, earlier) { found.push(step.id) }
+    }
+
+    next += 1
+  }
+
+  found
+}
+
 // A plain model of the spindles, which looks at them once a second. It gives each spindle and two
 // ids, the lower first, that ever want it at different speeds, with the seconds for which they do.
 pub fn clashes_seen(plan: Plan) -> Map<(Spindle, Int, Int), Int> {

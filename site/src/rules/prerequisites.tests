@@ -1,4 +1,4 @@
-import ./helpers { Sketch, job_from, job_of, keeping, mark, outline, waits_for, work }
+import ./helpers { Sketch, followers, job_from, job_of, keeping, mark, outline, waits_for, work }
 import ./job { Step }
 
 const a_then_b = Link { earlier: 1, later: 2 }
@@ -52,22 +52,6 @@ test "a link is assured just when it survives a very slow prerequisite" (sketch:
     expect (standing(plan, link) == :assured) == (standing(Plan(slowed), link) != :broken)
     if enforce(plan, link) is some(marked) { expect standing(marked, link) == :assured }
   }
-}
-
-// The operations that wait for this one, or need it from another column, however indirectly.
-fn followers(job: Job, id: Int) -> List<Int> {
-  var found: List<Int> = [id], next = 0
-  while found.get(next) is some(earlier) {
-    for step in job.steps().filter(it => not found.has(it.id)) {
-      needs_it = (step.operation() else continue).after.has(earlier)
-        and job.place_of(step.id)?.program != job.place_of(earlier)?.program
-      if needs_it or waits_for(job, step.id, earlier) { found.push(step.id) }
-    }
-
-    next += 1
-  }
-
-  found
 }
 
 test "an unenforced link is mended by one new mark, unless the order is fixed" (sketch: Sketch) {
