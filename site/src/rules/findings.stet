@@ -168,6 +168,14 @@ fn about_marks(plan: Plan) -> List<Finding> {
     every hold in holds_in(finding) { stuck.has(hold) }
   }
 
+  prove every hold in stuck {
+    found.has(if ring.has(hold) { :circular_wait(ring) } else { :stuck(hold) })
+  }
+
+  prove every hold in stuck {
+    any finding in found { holds_in(finding).has(hold) }
+  }
+
   prove every hold in ring { not found.has(:stuck(hold)) }
   prove every group: List<Hold> {
     if every hold in group { stuck.has(hold) and is_linked(hold, group) } {
