@@ -68,6 +68,16 @@ test "a mark that's used once too often, or in one column alone, is reported" {
   ]
 }
 
+test "a mistyped mark is a fault, so there's a time but no parts an hour" {
+  tab = open_with(job_of([[work(1, 5), mark(100), work(2, 1)], [mark(101), work(3, 4)]]))
+  expect tab.texts(css(".cycle, .rate")) == ["6.00", "but the checks fail"]
+  expect tab.texts(css(".is-fault h3")) == ["M100 has no partner", "M101 has no partner"]
+  expect tab.count(css(".wait.faulty")) == 2
+  enter(tab, "Number of M101 in $2", "100")
+  expect tab.texts(css(".cycle, .rate")) == ["9.00", "400 parts an hour"]
+  expect tab.is_visible(all_clear) and tab.count(css(".wait.faulty")) == 0
+}
+
 test "a prerequisite that holds by luck gets a warning" {
   tab = open_with(job_of([[work(1, 1)], [work(2, 5), work(3, 1, after: [1])]]))
   expect tab.texts(css(".finding:not(.is-fault) p"))
