@@ -19,9 +19,10 @@ pub fn findings(plan: Plan) -> List<Finding> {
   claim reports_clashes(plan, result) and reports_links(plan, result)
   claim every finding in result { is_real(plan, finding) }
 
-  // A job with no fault finishes, has no clash, and meets every prerequisite.
+  // A job with no fault finishes, has no lone mark or clash, and meets every prerequisite.
   claim if every finding in result { not finding.is_fault() } {
     plan.cycle() is not none
+      and plan.job.are_marks_paired()
       and (every clash: Clash { not has_clash(plan, clash) })
       and every link: Link {
         if is_stated(plan.job, link) { is_met(plan, link) }

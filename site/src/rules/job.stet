@@ -137,6 +137,19 @@ pub spec fn Job.has_mark(self, mark: Mark) -> Bool {
   }
 }
 
+// Every mark has its number in another column too.
+pub spec fn Job.are_marks_paired(self) -> Bool {
+  every p, program in @programs {
+    every step in program.steps {
+      if step.action is :wait(mark) {
+        any q, other in @programs {
+          q != p and any partner in other.steps { partner.action == :wait(mark) }
+        }
+      }
+    }
+  }
+}
+
 // A program's steps, without the one at `place` if that's among them.
 pub spec fn Job.steps_but(self, place: Place, program: Int) -> [Step] {
   steps = @programs.get(program)?.steps else return []
