@@ -64,7 +64,7 @@ test "a mark that's used once too often, or in one column alone, is reported" {
     "$1 never passes M1",
     "$1 waits at M1 for $2, which ends without coming to it again.",
     "M2 has no partner",
-    "Only $2 has it, so nothing waits there.",
+    "Only $2 has it. The times here pass it, but a control may wait there for ever.",
   ]
 }
 

@@ -105,9 +105,7 @@ spec fn is_real(plan: Plan, finding: Finding) -> Bool {
 }
 
 // With a fault, the job can't run as it's shown. The rest are warnings.
-pub fn Finding.is_fault(self) -> Bool {
-  self is not (:unenforced(_) | :out_of_reach(_) | :lone_mark(_, _))
-}
+pub fn Finding.is_fault(self) -> Bool { self is not (:unenforced(_) | :out_of_reach(_)) }
 
 // The order that a new wait mark can enforce to mend this. In a clash, the operation that starts
 // second is the one to wait, unless the prerequisites need it to go first.
@@ -152,6 +150,7 @@ pub fn Finding.faults_operation(self, id: Int) -> Bool {
 fn about_marks(plan: Plan) -> List<Finding> {
   claim reports_holds(plan, result) and reports_circles(result)
   claim every finding in result { is_real(plan, finding) }
+  claim plan.job.are_marks_paired() or any finding in result { finding is :lone_mark(_, _) }
 
   var found = List<Finding>()
   stuck = holds(plan.timeline)
@@ -161,9 +160,7 @@ fn about_marks(plan: Plan) -> List<Finding> {
     if not ring.has(hold) { found.push(:stuck(hold)) }
   }
 
-  for mark in plan.job.marks() {
-    if plan.job.partners(mark) is [only] { found.push(:lone_mark(mark, only)) }
-  }
+  for (mark, program) in plan.job.lone_marks() { found.push(:lone_mark(mark, program)) }
 
   prove every finding in found {
     every hold in holds_in(finding) { stuck.has(hold) }

@@ -21,8 +21,12 @@ test "a clash is reported in a job that goes on to get stuck" {
 }
 
 test "faults come before warnings" {
-  job = job_of([[mark(1), work(1, 1, after: [2])], [work(2, 1)]])
-  expect findings(Plan(job)) == [:too_early(Link { earlier: 2, later: 1 }), :lone_mark(1, 0)]
+  job = job_of([[work(1, 1), work(2, 1, after: [3])], [work(3, 1, after: [1]), mark(1)]])
+  expect findings(Plan(job)) == [
+    :lone_mark(1, 1),
+    :too_early(Link { earlier: 1, later: 3 }),
+    :unenforced(Link { earlier: 3, later: 2 }),
+  ]
 }
 
 test "the findings agree with plain ways of judging a job" (sketch: Sketch) {

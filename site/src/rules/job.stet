@@ -66,6 +66,8 @@ pub fn Program.busy_time(self) -> Hundredths {
   @steps.sum(step => step.operation()?.duration() else 0)
 }
 
+fn Program.uses(self, mark: Int) -> Bool { @steps.any(step => step.mark() == mark) }
+
 pub fn Job.step(self, place: Place) -> read Step { @programs[place.program].steps[place.index] }
 
 pub fn Job.place_of(self, id: Int) -> Place? {
@@ -106,9 +108,28 @@ pub fn Job.steps(self) -> List<Step> { @programs.flat_map(program => program.ste
 
 // The programs that have this mark.
 pub fn Job.partners(self, mark: Int) -> List<Int> {
-  List
-    .filled_by(@programs.size, p => p)
-    .filter(p => @programs[p].steps.any(step => step.mark() == mark))
+  List.filled_by(@programs.size, p => p).filter(p => @programs[p].uses(mark))
+}
+
+// Each mark that only one program has, with that program.
+pub fn Job.lone_marks(self) -> List<(Int, Int)> {
+  claim result.is_empty() == @are_marks_paired()
+
+  lone = @marks().filter_map(mark => some((mark, try @sole_user(mark))))
+  prove if lone.first() is some((mark, p)) { @sole_user(mark) == p and @programs[p].uses(mark) }
+  lone
+}
+
+fn Job.sole_user(self, mark: Int) -> Int? {
+  claim every p, program in @programs {
+    (result == p)
+      == (program.uses(mark) and every q, other in @programs { q == p or not other.uses(mark) })
+  }
+
+  claim if result is some(p) { 0 <= p < @programs.size }
+
+  first = try @programs.find_where(program => program.uses(mark))
+  if @programs.find_last_where(program => program.uses(mark)) == first { first } else { none }
 }
 
 // Each mark that's used, once, from the lowest up.

@@ -63,7 +63,9 @@ fn explanation(plan: Plan, finding: Finding) -> List<Text> {
       "{named(job, link.later)} follows {named(job, link.earlier)} only by luck of timing.",
     ]
     :out_of_reach(id) => ["{named(job, id)} uses a spindle that its program can't get to."]
-    :lone_mark(_, program) => ["Only {channel(program)} has it, so nothing waits there."]
+    :lone_mark(_, program) => [
+      "Only {channel(program)} has it. The times here pass it, but a control may wait there for ever.",
+    ]
   }
 }
 

@@ -171,7 +171,9 @@ pub view MarkRow(id: Int, mark: Mark) {
 
   <div
     class="wait"
-    class.faulty={sheet.plan.timeline.times[place.program].size == place.index + 1}
+    class.faulty={
+      others.is_empty() or sheet.plan.timeline.times[place.program].size == place.index + 1
+    }
     class.idle={sheet.plan.span(place)?.length() != 0}
   >
     <div class="line">
