@@ -1,6 +1,8 @@
 import test_tabs { BrowserTab, css, open_tab, wait }
 import ./helpers as page_helpers { enter, open_with }
+import ./rules/editing
 import ./rules/helpers as jobs { job_of, mark, work }
+import ./rules/job { Job }
 
 with test_tabs
 
@@ -98,6 +100,58 @@ test "a drag shows a deadlock before the step is dropped" {
   tab.click(css("li:has(#step-100) > button"))
   tab.press("down")
   expect readout(tab) == ["Stuck", "M1 → $1", "Circular wait at M2 and M1"]
+}
+
+fn advice(tab: BrowserTab) -> List<Text> {
+  tab.texts(css("[aria-label='Suggested moves'] :is(.suggestion b, .first)"))
+}
+
+// A has a length, but no feed to cut it at.
+fn half_typed_job() -> Job {
+  var job = job_of([
+    [
+      work(1, 0, rpm: 1000, is_pinned: true),
+      work(2, 4, rpm: 2000),
+      work(3, 4, rpm: 2000, is_pinned: true),
+    ],
+    [],
+  ])
+  editing.change_operation(edit job, 1, it => it.length = 20)
+  job
+}
+
+fn mistyped_job() -> Job {
+  job_of([[work(1, 5), mark(100), work(2, 1)], [mark(101), work(3, 4)]])
+}
+
+test "nothing is suggested until every cut is timed" {
+  tab = open_with(half_typed_job())
+  expect advice(tab) == ["A cut needs timing before moves are suggested: A ($1)."]
+  enter(tab, "Feed of A", "0.2")
+  expect readout(tab)[0] == "14.00" and tab.count(css(".first")) == 0
+}
+
+test "nothing is suggested until every mark has a partner" {
+  tab = open_with(mistyped_job())
+  expect advice(tab) == ["A mark needs a partner before moves are suggested: M100 and M101."]
+  expect not tab.is_visible("No safe move was found that shortens the cycle.")
+  enter(tab, "Number of M101 in $2", "100")
+  expect tab.count(css(".first")) == 0
+  expect tab.is_visible("No safe move was found that shortens the cycle.")
+}
+
+test "a half-typed job can still be previewed and dragged" {
+  (job, previewed) = each((half_typed_job(), "4.00"), (mistyped_job(), "5.00"))
+  tab = open_with(job)
+  tab.click("More for B")
+  tab.click("Preview a move to $2")
+  expect readout(tab)[..2] == [previewed, "B → $2"]
+  tab.click("Dismiss")
+  tab.click(css("li:has(#step-2) > button"))
+  tab.press("right")
+  expect readout(tab)[..2] == [previewed, "B → $2"]
+  tab.press("enter")
+  expect page_helpers.columns(tab).split_text(" | ").list()[1].has('B')
 }
 
 test "a large job is searched in the background, and an edit starts the search again" {
