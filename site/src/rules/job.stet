@@ -158,6 +158,17 @@ pub spec fn Job.has_mark(self, mark: Mark) -> Bool {
   }
 }
 
+// Whatever has a length to cut has a feed and a speed to cut it at.
+pub spec fn Job.are_cuts_timed(self) -> Bool {
+  every program in @programs {
+    every step in program.steps {
+      if step.action is :run(cut) and cut.length is some(length) and length > 0 {
+        cut.feed is some(feed) and feed > 0 and cut.rpm is some(rpm) and rpm > 0
+      }
+    }
+  }
+}
+
 // Every mark has its number in another column too.
 pub spec fn Job.are_marks_paired(self) -> Bool {
   every p, program in @programs {

@@ -19,6 +19,9 @@ pub fn suggestion(plan: Plan, from: Place) -> Proposal? {
 
   claim result is none or plan.job.step(from).operation()?.is_pinned == false
 
+  // A saving is only offered if the times behind it can be trusted.
+  claim result is none or (plan.job.are_cuts_timed() and plan.job.are_marks_paired())
+
   if plan.job.step(from).operation()?.is_pinned != false { return none }
   limit = (try plan.cycle()) - 1
   var best: Proposal? = none
