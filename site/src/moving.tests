@@ -103,7 +103,7 @@ test "a drag shows a deadlock before the step is dropped" {
 }
 
 fn advice(tab: BrowserTab) -> List<Text> {
-  tab.texts(css("[aria-label='Suggested moves'] :is(.suggestion b, .first)"))
+  tab.texts(css("[aria-label='Suggested moves'] :is(.suggestion b, .obstacle)"))
 }
 
 // A has a length, but no feed to cut it at.
@@ -128,7 +128,7 @@ test "nothing is suggested until every cut is timed" {
   tab = open_with(half_typed_job())
   expect advice(tab) == ["A cut needs timing before moves are suggested: A ($1)."]
   enter(tab, "Feed of A", "0.2")
-  expect readout(tab)[0] == "14.00" and tab.count(css(".first")) == 0
+  expect readout(tab)[0] == "14.00" and tab.count(css(".obstacle")) == 0
 }
 
 test "nothing is suggested until every mark has a partner" {
@@ -136,8 +136,18 @@ test "nothing is suggested until every mark has a partner" {
   expect advice(tab) == ["A mark needs a partner before moves are suggested: M100 and M101."]
   expect not tab.is_visible("No safe move was found that shortens the cycle.")
   enter(tab, "Number of M101 in $2", "100")
-  expect tab.count(css(".first")) == 0
+  expect tab.count(css(".obstacle")) == 0
   expect tab.is_visible("No safe move was found that shortens the cycle.")
+}
+
+test "the list names all that has to be put right first" {
+  var job = half_typed_job()
+  job.programs += job_of([[mark(1), mark(2), mark(3)], [mark(2), mark(1)]]).programs
+  expect advice(open_with(job)) == [
+    "Moves are suggested once every program can finish.",
+    "A cut needs timing before moves are suggested: A ($1).",
+    "A mark needs a partner before moves are suggested: M3.",
+  ]
 }
 
 test "a half-typed job can still be previewed and dragged" {

@@ -106,6 +106,13 @@ pub fn Job.has_place(self, place: Place) -> Bool {
 
 pub fn Job.steps(self) -> List<Step> { @programs.flat_map(program => program.steps) }
 
+// The ids of the operations that have a length, but no feed or no speed.
+pub fn Job.untimed_cuts(self) -> List<Int> {
+  claim result.is_empty() == @are_cuts_timed()
+
+  @steps().filter(step => step.operation()?.is_incomplete() == true).map(step => step.id)
+}
+
 // The programs that have this mark.
 pub fn Job.partners(self, mark: Int) -> List<Int> {
   List.filled_by(@programs.size, p => p).filter(p => @programs[p].uses(mark))

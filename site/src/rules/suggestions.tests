@@ -126,6 +126,11 @@ test "the first example's suggestions do no harm" {
 test "no safe move that needs no new mark beats the first suggestion" (sketch: Sketch) {
   plan = Plan(job_from(sketch))
   cycle = plan.cycle() else return
+  if plan.job.marks().any(number => plan.job.partners(number).size == 1) {
+    expect suggestions(plan).is_empty()
+    return
+  }
+
   best = suggestions(plan).first()?.cycle else cycle
   for run in plan.runs() {
     for program in 0..plan.job.programs.size {

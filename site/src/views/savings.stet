@@ -1,9 +1,10 @@
 // The moves that would shorten the cycle.
 import ../moving
+import ../rules/plan { Plan }
 import ../rules/proposal { Proposal }
 import ../rules/suggestions { candidates, rank, suggestion }
 import ../sheet
-import ../words { channel, marks, seconds }
+import ../words { channel, listed, marks, named, seconds }
 
 // A job with more steps than this is searched a piece at a time, so that typing isn't held up.
 const most_steps_at_once = 40
@@ -31,10 +32,12 @@ task search {
 
 pub view Savings() {
   live moves: List<Proposal> = @found else []
+  live to_put_right = obstacles(sheet.plan)
 
   <section aria-label="Suggested moves">
     <h2>"Suggested moves"</h2>
-    if sheet.plan.cycle() is some(cycle) {
+    for index, obstacle in @to_put_right key index { <p class="obstacle">{obstacle}</p> }
+    if @to_put_right.is_empty() and sheet.plan.cycle() is some(cycle) {
       for move in @moves key move.id {
         is_shown = moving.preview?.plan.job == move.plan.job
         <button
@@ -56,11 +59,31 @@ pub view Savings() {
           "Pick one to see it on the chart. Each respects every prerequisite that you've stated."
         }
       </p>
+    }
+    if sheet.plan.cycle() is not none {
       <p>"To try your own, drag a step by its handle and watch the chart."</p>
-    } else {
-      <p>"Moves are suggested once every program can finish."</p>
     }
   </section>
+}
+
+// What has to be put right before any move is suggested.
+fn obstacles(plan: Plan) -> List<Text> {
+  untimed = plan.job.untimed_cuts().map(id => named(plan.job, id))
+  lone = plan.job.lone_marks().map(((mark, _)) => mark)
+  var sentences = List<Text>()
+  if plan.cycle() is none {
+    sentences.push("Moves are suggested once every program can finish.")
+  }
+
+  if not untimed.is_empty() {
+    sentences.push("A cut needs timing before moves are suggested: {listed(untimed)}.")
+  }
+
+  if not lone.is_empty() {
+    sentences.push("A mark needs a partner before moves are suggested: {marks(lone)}.")
+  }
+
+  sentences
 }
 
 // Says where a move goes, by a step that the setter can already see in that column.
