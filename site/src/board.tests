@@ -85,6 +85,30 @@ test "steps are inserted, moved and deleted" {
   expect columns(tab) == "B" and tab.is_disabled("Delete $1")
 }
 
+fn needs(tab: BrowserTab, name: Str) -> Text? {
+  tab.attribute("Prerequisites of {name}", "data-tip")
+}
+
+test "deleting an operation passes its prerequisites on, and one Undo puts them back" {
+  (a, b, c) = (work(1, 5, is_pinned: true), work(2, 1, after: [1]), work(3, 4, after: [2]))
+  tab = open_with(job_of([[a, b, c], []]))
+  tab.click("More for B")
+  tab.click("Delete")
+  expect tab.texts(css(".suggestion b")).is_empty() and tab.texts(css(".cycle")) == ["9.00"]
+  expect needs(tab, "C") == "After A ($1)"
+  tab.click("Undo")
+  expect needs(tab, "B") == "After A ($1)" and needs(tab, "C") == "After B ($1)"
+}
+
+test "so does deleting a program, and each is passed on once" {
+  (b, c, d) = (work(2, 1, after: [1]), work(3, 4, after: [2]), work(4, 1, after: [2, 3]))
+  tab = open_with(job_of([[work(1, 5), d], [b, c]]))
+  tab.click("Delete $2")
+  expect needs(tab, "D") == "After A ($1)"
+  tab.click("Undo")
+  expect needs(tab, "D") == "After B ($2) and C ($2)"
+}
+
 test "a mark is level with its partners" {
   tab = open_tab("/")
   tops = ["$1", "$2", "$3"].map(program => tab.bounding_box("Number of M130 in {program}").y)
