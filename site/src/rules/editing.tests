@@ -1,4 +1,5 @@
 import json
+import random
 import ./helpers { Few, Sketch, job_from, job_of, keeping, mark, outline, work }
 import ./job_file { read_job }
 
@@ -78,15 +79,63 @@ test "edits keep the typed order, and leave a job that reads back" (sketch: Sket
   }
 }
 
-test "deleting steps changes nothing else but the links to them" (sketch: Sketch, id: Few) {
-  var job = job_from(sketch)
-  var expected = keeping(job, step => step.id != id)
-  for edit program in expected.programs {
-    for edit step in program.steps {
-      if edit step.action is :run(operation) { operation.after.retain(other => other != id) }
+// A plain model, which takes out one id at a time and puts its prerequisites in its place.
+fn needs_without(job: Job, gone: [Int]) -> Map<Int, Set<Int>> {
+  var needs = Map.of(job.steps(), step => (step.id, Set.of(step.operation()?.after else [])))
+  for id in gone {
+    passed_on = needs.swap_remove(id) else continue
+    for other in needs.keys() {
+      edit own = needs.get_or_insert(other, Set<Int>())
+      if not own.has(id) { continue }
+      for earlier in passed_on {
+        if earlier != other { _ = own.add(earlier) }
+      }
+
+      _ = own.swap_remove(id)
     }
   }
 
-  remove_steps(edit job, step => step.id == id)
-  expect job == expected
+  needs
+}
+
+fn unlinked(take job: Job) -> Job {
+  for step in job.steps() { change_operation(edit job, step.id, it => it.after = []) }
+  job
+}
+
+// Any of six operations may need any other, so some need each other.
+fn tangled_job(seed: u32) -> Job {
+  var rng = random.new(seed), columns = List.filled(3, List<Step>())
+  for id in 1..=6 {
+    var after = List<Int>()
+    for other in 1..=6 {
+      if other != id and rng.below(4) == 0 { after.push(other) }
+    }
+
+    columns[rng.below(3)].push(work(id, 1, after: after))
+  }
+
+  job_of(columns)
+}
+
+test "deleting passes prerequisites on, each once, and changes nothing else" (
+  sketch: Sketch,
+  seed: u32,
+  picks: u8,
+) {
+  before = each(job_from(sketch), tangled_job(seed))
+  var job = copy before, expected = copy before
+  if each(true, false) {
+    remove_steps(edit job, step => (picks >> (step.id % 8)) & 1 == 1)
+    expected = keeping(before, step => (picks >> (step.id % 8)) & 1 == 0)
+  } else {
+    remove_program(edit job, picks % before.programs.size)
+    _ = expected.programs.remove(picks % before.programs.size)
+  }
+
+  expect unlinked(job) == unlinked(expected)
+  gone = before.steps().map(step => step.id).filter(id => job.place_of(id) is none)
+  for id, needs in needs_without(before, gone) {
+    expect (job.operation(id) else continue).after.sorted() == needs.keys().sorted()
+  }
 }
