@@ -1,7 +1,7 @@
 // The changes that can be made to a job's columns.
+import ./handover { keeps_every_order, pass_on_prerequisites }
 import ./job { Action, Job, Mark, Place, Step, has_same_headings }
 import ./operation { Operation }
-import ./prerequisites { Link, is_stated }
 
 const first_mark = 100
 
@@ -70,56 +70,17 @@ pub fn renumber_mark(edit job: Job, id: Int, mark: Mark) {
 pub fn remove_steps(edit job: Job, is_removed: fn(Step) -> Bool) {
   claim keeps_every_order(old job, job)
 
+  before = copy job
   for edit program in job.programs { program.steps.retain(step => not is_removed(step)) }
-  forget_removed_prerequisites(edit job)
+  pass_on_prerequisites(edit job, before)
 }
 
 pub fn remove_program(edit job: Job, program: Int) {
   claim keeps_every_order(old job, job)
 
+  before = copy job
   _ = job.programs.remove(program)
-  forget_removed_prerequisites(edit job)
-}
-
-// Two operations that remain keep any order that the prerequisites gave them, through however many
-// others.
-spec fn keeps_every_order(before: Job, after: Job) -> Bool {
-  opaque
-  every link: Link {
-    if link.earlier != link.later
-        and has_operation(after, link.earlier)
-        and has_operation(after, link.later)
-        and is_implied(before, link) {
-      is_implied(after, link)
-    }
-  }
-}
-
-spec fn has_operation(job: Job, id: Int) -> Bool {
-  any program in job.programs {
-    any step in program.steps { step.id == id and step.action is :run(_) }
-  }
-}
-
-spec fn is_implied(job: Job, link: Link) -> Bool {
-  any path: List<Int> {
-    is_path(job, path) and path.first() == link.earlier and path.last() == link.later
-  }
-}
-
-// Each of these operations is a prerequisite of the next.
-spec fn is_path(job: Job, path: [Int]) -> Bool {
-  every i in 1..path.size {
-    is_stated(job, Link { earlier: path[i - 1], later: path[i] })
-  }
-}
-
-// An id can be used again, so nothing may go on naming an operation that has gone.
-fn forget_removed_prerequisites(edit job: Job) {
-  ids = job.steps().map(step => step.id)
-  for id in ids {
-    change_operation(edit job, id, operation => operation.after.retain(other => ids.has(other)))
-  }
+  pass_on_prerequisites(edit job, before)
 }
 
 // The lowest number from 100 up that no program uses.

@@ -1,0 +1,122 @@
+// When an operation is deleted, those that needed it take over its prerequisites.
+import ./job { Job, Program, Step }
+import ./operation { Operation }
+import ./prerequisites { Link, is_stated, links }
+
+part proofs/handover
+
+// Two operations that remain keep any order that the prerequisites gave them, through however many
+// others.
+pub spec fn keeps_every_order(before: Job, after: Job) -> Bool {
+  opaque
+  every link: Link {
+    every hops: Int {
+      if has_operation(after, link.earlier)
+          and has_operation(after, link.later)
+          and leads_to(before, link.earlier, link.later, hops) {
+        leads_to(after, link.earlier, link.later, hops)
+      }
+    }
+  }
+}
+
+// Whether at most `hops` prerequisites lead from one operation to the other.
+spec fn leads_to(job: Job, earlier: Int, later: Int, hops: Int) -> Bool {
+  decreases max(hops, 0)
+
+  earlier == later
+    or (hops > 0 and any link: Link {
+      link.later == later
+        and is_stated(job, link)
+        and leads_to(job, earlier, link.earlier, hops - 1)
+    })
+}
+
+spec fn has_operation(job: Job, id: Int) -> Bool {
+  any program in job.programs {
+    any step in program.steps { step.id == id and step.action is :run(_) }
+  }
+}
+
+// `job` is `before` with some steps taken out. An id can be used again, so nothing may go on naming
+// an operation that has gone.
+pub fn pass_on_prerequisites(edit job: Job, before: Job) {
+  claim keeps_every_order(before, job)
+
+  stated = links(before)
+  kept = operation_ids(job)
+  job.programs = job.programs.map(program => Program {
+    ..program,
+    steps: program.steps.map(step => taking_over(step, stated, kept)),
+  })
+
+  proof orders_are_kept(before, job, stated, kept)
+}
+
+fn operation_ids(job: Job) -> List<Int> {
+  claim every id: Int { result.has(id) == has_operation(job, id) }
+
+  var ids = List<Int>()
+  for program in job.programs {
+    for step in program.steps {
+      if step.action is :run(_) { ids.push(step.id) }
+    }
+  }
+
+  ids
+}
+
+fn taking_over(step: Step, stated: [Link], kept: [Int]) -> Step {
+  claim result.id == step.id and (result.action is :run(_)) == (step.action is :run(_))
+  claim has_taken_over(result, stated, kept)
+
+  :run(operation) = step.action else return step
+  found = traced(stated, kept, step.id)
+  after = found.filter(other => other != step.id and kept.has(other))
+  Step { ..step, action: :run(Operation { ..operation, after }) }
+}
+
+// An operation and its prerequisites, and in turn the prerequisites of any that aren't kept.
+fn traced(stated: [Link], kept: [Int], id: Int) -> List<Int> {
+  claim is_trace(result, stated, kept, id)
+
+  var found: List<Int> = [id], next = 0
+  while found.get(next) is some(later) {
+    invariant 0 <= next <= found.size and found.has(id)
+    invariant every link in stated {
+      if found[..next].has(link.later) and (link.later == id or not kept.has(link.later)) {
+        found.has(link.earlier)
+      }
+    }
+
+    if later == id or not kept.has(later) {
+      for link in stated {
+        if link.later == later { found.push_unique(link.earlier) }
+      }
+    }
+
+    next += 1
+  }
+
+  found
+}
+
+spec fn is_trace(found: [Int], stated: [Link], kept: [Int], id: Int) -> Bool {
+  found.has(id) and every link in stated {
+    if found.has(link.later) and (link.later == id or not kept.has(link.later)) {
+      found.has(link.earlier)
+    }
+  }
+}
+
+spec fn has_taken_over(step: Step, stated: [Link], kept: [Int]) -> Bool {
+  if step.action is :run(operation) {
+    any found: List<Int> {
+      is_trace(found, stated, kept, step.id) and every other in found {
+        if other != step.id and kept.has(other) { operation.after.has(other) }
+      }
+    }
+  } else {
+    true
+  }
+}
