@@ -14,7 +14,7 @@ pub fn work(
   drive: Drive = :main,
   is_pinned: Bool = false,
 ) -> Step {
-  name = "{Char(u8(64 + id))}"
+  name = if id <= 26 { "{Char(u8(64 + id))}" } else { "Op {id}" }
   extra = Seconds.units(seconds * 100)
   Step { id, action: :run(Operation { name, extra, after, rpm, drive, is_pinned }) }
 }
@@ -171,6 +171,20 @@ pub fn crowded_job(seed: u32) -> Job {
   }
 
   job_from(Sketch { programs: Few(rng.below(3)), strokes })
+}
+
+// A hundred one-second operations that each need the one before, with no marks yet. The odd ones
+// are in $1, and the even ones are dealt to $3, $4 and $2.
+pub fn long_job(speed_of: fn(Int) -> Rpm) -> Job {
+  var columns = List.filled(4, List<Step>())
+  for id in 1..=100 {
+    after: List<Int> = if id == 1 { [] } else { [id - 1] }
+    columns[if id % 2 == 1 { 0 } else { 1 + id / 2 % 3 }].push(
+      work(id, 1, after: after, rpm: speed_of(id))
+    )
+  }
+
+  job_of(columns)
 }
 
 fn earlier_ids(id: Int, needs: Needs) -> List<Int> {

@@ -101,6 +101,8 @@ pub fn plan_after_move(take job: Job, from: Place, to: Place) -> Plan {
 
 // This gives up once the marks have taken the cycle past `limit`.
 fn with_links_enforced(take plan: Plan, moved_id: Int, limit: Hundredths) -> Plan? {
+  claim before enforce(so_far, _) { so_far.timeline.end() <= max(limit, plan.timeline.end()) }
+
   stated = links(plan.job)
   var marked = plan
 

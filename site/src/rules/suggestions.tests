@@ -1,7 +1,8 @@
 import ./clashes { clashes }
 import ./examples
 import ./helpers {
-  Few, Sketch, clashes_seen, crowded_job, job_from, job_of, keeping, mark, outline, waits_for, work,
+  Few, Sketch, clashes_seen, crowded_job, job_from, job_of, keeping, long_job, mark, outline,
+  waits_for, work,
 }
 
 fn suggestions(plan: Plan) -> List<Proposal> {
@@ -69,6 +70,18 @@ test "a move may not save time by making a clash longer" {
   // B and C clash for a second. With A out of the way, they'd clash for all ten.
   (b, c) = (work(2, 10, rpm: 800, is_pinned: true), work(3, 10, rpm: 900, is_pinned: true))
   expect suggested(job_of([[work(1, 9), b], [c], []])).is_empty()
+}
+
+test "marking up a move stops once its marks have used up the saving" {
+  // With both of its marks, this takes 6 s.
+  plan = Plan(job_of([[work(1, 2)], [work(2, 2, after: [1])], [work(3, 2, after: [2])]]))
+  expect with_links_enforced(plan, 2, 600)?.cycle() == 600
+  expect with_links_enforced(plan, 2, 599) is none
+}
+
+test "a long job that has no marks yet has no suggestion" {
+  plan = Plan(long_job(_ => 3000))
+  expect plan.cycle() == 5000 and suggestions(plan).is_empty()
 }
 
 // All that a setter relies on when applying a move.
