@@ -2,6 +2,7 @@ import test_tabs { css, open_tab }
 import ./helpers { columns, enter, open_with }
 import ./rules/examples
 import ./rules/helpers as jobs { job_of, mark, work }
+import ./rules/job { Step }
 
 with test_tabs
 
@@ -82,6 +83,38 @@ test "a prerequisite that holds by luck gets a warning" {
   tab = open_with(job_of([[work(1, 1)], [work(2, 5), work(3, 1, after: [1])]]))
   expect tab.texts(css(".finding:not(.is-fault) p"))
     == ["C ($2) follows A ($1) only by luck of timing."]
+}
+
+const a = work(1, 5, rpm: 1000, is_pinned: true)
+const b = work(2, 4, rpm: 2000)
+const c = work(3, 4, rpm: 2000, is_pinned: true)
+
+fn d(seconds: Int) -> Step { work(4, seconds, rpm: 3000, drive: :sub, is_pinned: true) }
+
+test "two speeds that miss each other by luck get a warning, and a button" {
+  tab = open_with(job_of([[a, c], [d(5), b]]))
+  expect tab.texts(css(".cycle, .rate")) == ["9.00", "400 parts an hour"]
+  expect tab.texts(css(".finding:not(.is-fault) > *")) == [
+    "Speeds not kept apart",
+    "Main spindle: A ($1) needs it at 1,000 rpm and B ($2) needs it at 2,000 rpm. "
+      + "They're 0.00 s apart, only by luck of timing.",
+    "Make B wait",
+  ]
+  tab.click("Make B wait")
+  expect columns(tab) == "A M100 C | D M100 B"
+  expect tab.is_visible(all_clear) and tab.texts(css(".cycle")) == ["9.00"]
+}
+
+test "only the closest such pair in two columns is shown, with how many more there are" {
+  tab = open_with(job_of([[a], [d(6), b, work(5, 1, rpm: 3000)]]))
+  expect tab.texts(css(".cycle, .finding p")) == [
+    "11.00",
+    "Main spindle: A ($1) needs it at 1,000 rpm and B ($2) needs it at 2,000 rpm. "
+      + "They're 1.00 s apart, only by luck of timing.",
+    "$1 and $2 have 1 more pair like this.",
+  ]
+  tab.click("Make B wait")
+  expect tab.is_visible(all_clear) and tab.texts(css(".cycle")) == ["11.00"]
 }
 
 test "a missing speed and a spindle out of reach are reported" {
