@@ -1,4 +1,5 @@
 // Catches tools that demand different speeds from one spindle at the same time.
+import ./job { Job, has_same_marks }
 import ./operation { Spindle }
 import ./plan { Plan, Run, Span }
 
@@ -57,6 +58,26 @@ pub spec fn has_clash(plan: Plan, clash: Clash) -> Bool {
   plan.has_run(clash.first)
     and plan.has_run(clash.second)
     and is_clash(clash.spindle, clash.first, clash.second)
+}
+
+// No spindle is asked for two speeds at once, however long the operations take.
+pub spec fn never_clashes(job: Job) -> Bool {
+  opaque
+  every other: Plan {
+    every clash: Clash {
+      if differs_only_in_times(job, other.job) { not has_clash(other, clash) }
+    }
+  }
+}
+
+pub spec fn differs_only_in_times(job: Job, other: Job) -> Bool {
+  has_same_marks(job, other) and every p, program in job.programs {
+    every i, step in program.steps {
+      if step.action is :run(one) and other.programs[p].steps[i].action is :run(retimed) {
+        one.demand(:main) == retimed.demand(:main) and one.demand(:sub) == retimed.demand(:sub)
+      }
+    }
+  }
 }
 
 // How long both operations are running, whichever starts first.

@@ -1,5 +1,5 @@
 // Gathers all that's wrong with a plan, with the worst first.
-import ./clashes { Clash, clashes, has_clash }
+import ./clashes { Clash, clashes, has_clash, never_clashes }
 import ./deadlock { Hold, circle, every_circle_is_reported, holds, is_linked, is_true_of }
 import ./plan { Plan }
 import ./prerequisites { Link, enforce, is_assured, is_met, is_stated, links, standing }
@@ -27,6 +27,11 @@ pub fn findings(plan: Plan) -> List<Finding> {
       and every link: Link {
         if is_stated(plan.job, link) { is_met(plan, link) }
       }
+  }
+
+  // If it finishes, and nothing is said of its speeds, then they're safe whatever the times.
+  claim if plan.cycle() is not none and every finding in result { finding is not :clash(_) } {
+    never_clashes(plan.job)
   }
 
   var found =
