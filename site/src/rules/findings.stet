@@ -105,6 +105,7 @@ spec fn is_real(plan: Plan, finding: Finding) -> Bool {
     :stuck(hold) => is_true_of(plan.timeline, hold)
     :clash(clash) => has_clash(plan, clash)
     :too_early(link) => is_stated(plan.job, link) and not is_met(plan, link)
+    :unenforced(link) => is_stated(plan.job, link) and not is_assured(plan.job, link)
     else => true
   }
 }

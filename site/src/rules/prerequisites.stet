@@ -4,7 +4,7 @@ import ./editing
 import ./job { Job, Mark, Place, Step, has_same_headings, has_same_marks }
 import ./order { Order }
 import ./plan { Plan, no_mark_is_passed_early, times_ascend }
-import ./timeline { Beat, Timeline, Track, arrival, is_partner }
+import ./precedence { always_precedes, is_enforced, precedes }
 
 part proofs/prerequisites
 
@@ -40,22 +40,6 @@ pub spec fn is_assured(job: Job, link: Link) -> Bool {
     and always_precedes(job, earlier, later)
 }
 
-spec fn always_precedes(job: Job, earlier: Place, later: Place) -> Bool {
-  opaque
-  every other: Plan {
-    if has_same_marks(job, other.job) { precedes(other.timeline, earlier, later) }
-  }
-}
-
-// If `later` is reached at all, `earlier` has been left by then.
-spec fn precedes(timeline: Timeline, earlier: Place, later: Place) -> Bool {
-  if timeline.times.get(later.program)?.get(later.index) is some(start) {
-    timeline.times.get(earlier.program)?.get(earlier.index + 1) is some(end) and end <= start
-  } else {
-    true
-  }
-}
-
 pub fn links(job: Job) -> List<Link> {
   claim every link: Link { result.has(link) == is_stated(job, link) }
 
@@ -73,7 +57,7 @@ pub fn links(job: Job) -> List<Link> {
 
 pub fn standing(plan: Plan, link: Link) -> Standing {
   claim (result != :broken) == is_met(plan, link)
-  claim if result == :assured { is_assured(plan.job, link) }
+  claim (result == :assured) == (is_met(plan, link) and is_assured(plan.job, link))
 
   earlier = plan.job.place_of(link.earlier) else return :broken
   later = plan.job.place_of(link.later) else return :broken
@@ -81,35 +65,13 @@ pub fn standing(plan: Plan, link: Link) -> Standing {
     return :broken
   }
 
-  if is_enforced(plan, earlier, later) { :assured } else { :by_luck }
+  if is_enforced(plan.job, earlier, later) { :assured } else { :by_luck }
 }
 
 pub fn ends_before(plan: Plan, earlier: Place, later: Place) -> Bool {
   plan.span(earlier) is some(first)
     and plan.span(later) is some(second)
     and first.end <= second.start
-}
-
-// If `earlier` is the only step that takes any time, whatever starts late must have waited for it.
-fn is_enforced(plan: Plan, earlier: Place, later: Place) -> Bool {
-  require plan.job.has_place(earlier) and plan.job.has_place(later)
-  require plan.job.step(earlier).action is :run(_)
-  claim if result { always_precedes(plan.job, earlier, later) }
-
-  if earlier.program == later.program {
-    proof column_order_holds(plan.job, earlier, later)
-    return earlier.index < later.index
-  }
-
-  var tracks = plan.timeline.tracks.map(track => track.map(made_instant))
-  tracks[earlier.program][earlier.index] = :work(1)
-  probe = Timeline(tracks)
-  proof probe_speaks_for_all_times(plan, probe, earlier, later)
-  probe.times[later.program].get(later.index) == 1
-}
-
-fn made_instant(beat: Beat) -> Beat {
-  if beat is :work(_) { :work(0) } else { beat }
 }
 
 // Every operation and mark is as it was, in its column and in order, among marks with new numbers.
