@@ -33,6 +33,8 @@ test "a clash and a broken prerequisite are each mended with a mark" {
   expect tab.texts(css(".finding p")) == [
     "Turn ($1) needs it at 6,000 rpm while Ream ($2) needs it at 1,500 rpm, from 3.60 to 7.90 s.",
     "Drill ($2) starts before Face ($1) has finished.",
+    "Main spindle: Face ($1) needs it at 6,000 rpm and Ream ($2) needs it at 1,500 rpm. "
+      + "They're 2.20 s apart, only by luck of timing.",
   ]
   expect tab.texts(css(".faulty .time")) == ["6.50 s", "3.60 s", "4.60 s"]
   expect tab.texts(css(".cycle, .rate")) == ["11.70", "but the checks fail"]
@@ -115,6 +117,13 @@ test "only the closest such pair in two columns is shown, with how many more the
   ]
   tab.click("Make B wait")
   expect tab.is_visible(all_clear) and tab.texts(css(".cycle")) == ["11.00"]
+}
+
+test "its button makes the earlier operation wait, if the prerequisites need that" {
+  tab = open_with(job_of([[work(1, 5, after: [2], rpm: 1000)], [d(6), b]]))
+  expect tab.texts(css(".finding h3")) == ["Prerequisite broken", "Speeds not kept apart"]
+  tab.click(css(".finding:last-of-type button"))
+  expect columns(tab) == "M100 A | D B M100" and tab.is_visible(all_clear)
 }
 
 test "a missing speed and a spindle out of reach are reported" {

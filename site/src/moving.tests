@@ -95,6 +95,18 @@ test "a drag shows what it breaks, and not a fault that was there before" {
   expect readout(tab) == ["5.00", "A → $1", "No change", "Prerequisite broken"]
 }
 
+test "a drag shows speeds that it leaves to luck, and not those that it only shifts" {
+  (a, b, c) = (work(1, 1, rpm: 800), work(2, 1, rpm: 900), work(3, 1, rpm: 900))
+  tab = open_with(job_of([[a, c, mark(7)], [work(4, 3), work(5, 1), b]]))
+  tab.click(css("li:has(#step-5) > button"))
+  tab.press("down")
+  expect readout(tab).last() == "M7 has no partner"
+  tab.press("escape")
+  tab.click(css("li:has(#step-3) > button"))
+  tab.press("right")
+  expect readout(tab).last() == "Speeds not kept apart"
+}
+
 test "a drag shows a deadlock before the step is dropped" {
   tab = open_with(job_of([[mark(1), mark(2)], [mark(1), mark(2)]]))
   tab.click(css("li:has(#step-100) > button"))

@@ -1,6 +1,7 @@
 // Gathers all that's wrong with a plan, with the worst first.
 import ./clashes { Clash, clashes, has_clash, never_clashes }
 import ./deadlock { Hold, circle, every_circle_is_reported, holds, is_linked, is_true_of }
+import ./near_misses { NearMiss, has_near_miss, near_misses, speeds_are_safe }
 import ./plan { Plan }
 import ./prerequisites { Link, enforce, is_assured, is_met, is_stated, links, standing }
 
@@ -11,6 +12,7 @@ pub type Finding =
   | too_early(Link)
   | untimed(id: Int)
   | unenforced(Link)
+  | near_miss(closest: NearMiss, others: List<NearMiss>)  // These are all in the same two programs.
   | out_of_reach(id: Int)
   | lone_mark(mark: Int, program: Int)
 
@@ -30,16 +32,24 @@ pub fn findings(plan: Plan) -> List<Finding> {
   }
 
   // If it finishes, and nothing is said of its speeds, then they're safe whatever the times.
-  claim if plan.cycle() is not none and every finding in result { finding is not :clash(_) } {
+  claim if plan.cycle() is not none
+      and every finding in result { finding is not (:clash(_) | :near_miss(_, _)) } {
     never_clashes(plan.job)
   }
 
-  var found =
-    about_marks(plan) + about_clashes(plan) + about_prerequisites(plan) + about_operations(plan)
+  var found = about_marks(plan)
+    + about_clashes(plan)
+    + about_prerequisites(plan)
+    + about_near_misses(plan)
+    + about_operations(plan)
   found.sort_by(finding => not finding.is_fault())
   prove every finding in about_marks(plan) { found.has(finding) }
   prove every finding in about_clashes(plan) { found.has(finding) }
   prove every finding in about_prerequisites(plan) { found.has(finding) }
+  prove if about_near_misses(plan).first() is some(finding) {
+    found.has(finding) and finding is :near_miss(_, _)
+  }
+
   prove every finding in found {
     about_marks(plan).has(finding) or finding is not (:circular_wait(_) | :stuck(_))
   }
@@ -106,26 +116,32 @@ spec fn is_real(plan: Plan, finding: Finding) -> Bool {
     :clash(clash) => has_clash(plan, clash)
     :too_early(link) => is_stated(plan.job, link) and not is_met(plan, link)
     :unenforced(link) => is_stated(plan.job, link) and not is_assured(plan.job, link)
+    :near_miss(closest, others) => has_near_miss(plan, closest)
+      and every other in others { has_near_miss(plan, other) }
     else => true
   }
 }
 
 // With a fault, the job can't run as it's shown. The rest are warnings.
-pub fn Finding.is_fault(self) -> Bool { self is not (:unenforced(_) | :out_of_reach(_)) }
+pub fn Finding.is_fault(self) -> Bool {
+  self is not (:unenforced(_) | :near_miss(_, _) | :out_of_reach(_))
+}
 
-// The order that a new wait mark can enforce to mend this. In a clash, the operation that starts
+// The order that a new wait mark can enforce to mend this. Of two speeds, the operation that starts
 // second is the one to wait, unless the prerequisites need it to go first.
 pub fn Finding.remedy(self, plan: Plan) -> Link? {
   choices: List<Link> = match self {
-    :clash(clash) => {
-      (first, second) = (clash.first.id, clash.second.id)
-      [Link { earlier: first, later: second }, Link { earlier: second, later: first }]
-    }
+    :clash(clash) => either_order(clash.first.id, clash.second.id)
+    :near_miss(closest, _) => either_order(closest.first.id, closest.second.id)
     :too_early(link) | :unenforced(link) => [link]
     else => []
   }
 
   choices.first_where(link => enforce(plan, link) is not none)
+}
+
+fn either_order(first: Int, second: Int) -> List<Link> {
+  [Link { earlier: first, later: second }, Link { earlier: second, later: first }]
 }
 
 // The one finding that a preview has room for. What a move brings on comes before what was there.
@@ -138,10 +154,23 @@ pub fn most_telling(before: [Finding], after: [Finding]) -> Finding? {
   after.first_where(finding => is_new(finding, before)) else after.first()
 }
 
-// A clash that only happens at another time isn't new, but one that lasts longer is.
+// A clash that only happens at another time isn't new, but one that lasts longer is. Speeds that
+// aren't kept apart are new if any pair of them is.
 fn is_new(finding: Finding, before: [Finding]) -> Bool {
-  :clash(clash) = finding else return not before.has(finding)
-  not before.any(other => other is :clash(known) and clash.is_no_worse_than(known))
+  match finding {
+    :clash(clash) =>
+      not before.any(other => other is :clash(known) and clash.is_no_worse_than(known))
+    :near_miss(_, _) => {
+      known = Set.of(before.flat_map(lucky_pairs))
+      lucky_pairs(finding).any(pair => not known.has(pair))
+    }
+    else => not before.has(finding)
+  }
+}
+
+fn lucky_pairs(finding: Finding) -> List<(Int, Int)> {
+  :near_miss(closest, others) = finding else return []
+  [closest.pair()] + others.map(miss => miss.pair())
 }
 
 pub fn Finding.faults_operation(self, id: Int) -> Bool {
@@ -212,6 +241,34 @@ fn about_prerequisites(plan: Plan) -> List<Finding> {
     :by_luck => some(Finding.unenforced(link))
     :assured => none
   })
+}
+
+// There's one finding for each two programs, so that a job without marks isn't flooded.
+fn about_near_misses(plan: Plan) -> List<Finding> {
+  claim every finding in result { is_real(plan, finding) and finding is :near_miss(_, _) }
+  claim if plan.cycle() is not none and result.is_empty() {
+    (any clash: Clash { has_clash(plan, clash) }) or never_clashes(plan.job)
+  }
+
+  if plan.cycle() is none { return [] }
+  var found = List<Finding>(), left = near_misses(plan)
+  prove if left.is_empty() and every clash: Clash { not has_clash(plan, clash) } {
+    never_clashes(plan.job)
+  } by {
+    speeds_are_safe(plan)
+  }
+
+  while not left.is_empty() {
+    invariant every miss in left { has_near_miss(plan, miss) }
+    invariant every finding in found { is_real(plan, finding) and finding is :near_miss(_, _) }
+
+    closest = left.remove(0)
+    others = left.filter(miss => miss.programs() == closest.programs())
+    left.retain(miss => miss.programs() != closest.programs())
+    found.push(:near_miss(closest, others))
+  }
+
+  found
 }
 
 fn about_operations(plan: Plan) -> List<Finding> {

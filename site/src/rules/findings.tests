@@ -1,7 +1,8 @@
 import ./helpers {
-  Sketch, clashes_seen, crowded_job, followers, job_from, job_of, mark, waits_for, work,
+  Sketch, clashes_seen, crowded_job, followers, job_from, job_of, mark, rival_pairs, waits_for,
+  work,
 }
-import ./job { Job }
+import ./job { Job, Step }
 import ./prerequisites
 
 test "a circle is one finding, and a program that's stuck behind it is another" {
@@ -44,6 +45,60 @@ test "the findings agree with plain ways of judging a job" (sketch: Sketch) {
   }
 }
 
+// Each warning's two ids, the hundredths between them, and how many more pairs there are.
+fn near_misses_in(columns: List<List<Step>>) -> List<(Int, Int, Int, Int)> {
+  findings(Plan(job_of(columns))).filter_map(finding => {
+    :near_miss(miss, others) = finding else return none
+    some((miss.first.id, miss.second.id, miss.gap().length(), others.size))
+  })
+}
+
+const slow = work(1, 2, rpm: 800)
+const fast = work(2, 2, rpm: 900)
+
+test "speeds are kept apart by a column or by marks, and aren't judged while a program is stuck" {
+  expect near_misses_in([[slow], [work(3, 3), fast]]) == [(1, 2, 100, 0)]
+  expect near_misses_in([[slow, fast], []]).is_empty()
+  expect near_misses_in([[slow, mark(1)], [mark(2), fast], [mark(1), mark(2)]]).is_empty()
+  expect near_misses_in([[slow], [work(3, 3), fast, mark(1), mark(1)], [mark(1)]]).is_empty()
+}
+
+test "of pairs that are equally close, the earliest is shown" {
+  again = work(5, 2, rpm: 800)
+  expect near_misses_in([[slow, work(3, 2), again], [work(4, 2), fast]]) == [(1, 2, 0, 1)]
+}
+
+test "an operation that takes no time yet isn't kept apart from one that it falls inside" {
+  expect near_misses_in([[slow], [work(3, 1), work(2, 0, rpm: 900)]]) == [(1, 2, 0, 0)]
+}
+
+test "a pair that differs over both spindles counts once" {
+  (one, other) = (work(1, 2, rpm: 800, drive: :both), work(2, 2, rpm: 900, drive: :both))
+  expect near_misses_in([[one], [work(3, 2), other]]) == [(1, 2, 0, 0)]
+}
+
+test "each two columns get their closest lucky pair, and a count of the rest" (
+  sketch: Sketch,
+  seed: u32,
+) {
+  plan = Plan(each(job_from(sketch), crowded_job(seed)))
+  var lucky = Map<(Int, Int), List<(Int, Int)>>()
+  for (a, b) in rival_pairs(plan) {
+    (start, end) = (max(a.span.start, b.span.start), min(a.span.end, b.span.end))
+    if plan.cycle() is none or start < end { continue }
+    if waits_for(plan.job, a.id, b.id) or waits_for(plan.job, b.id, a.id) { continue }
+    lucky.get_or_insert((a.place.program, b.place.program), []).push((start - end, end))
+  }
+
+  warnings = findings(plan).filter_map(finding => {
+    :near_miss(miss, others) = finding else return none
+    some((miss.programs(), some((miss.gap().length(), miss.gap().start)), others.size + 1))
+  })
+
+  expect warnings.sorted_by(it => it.0)
+    == lucky.map((programs, gaps) => (programs, gaps.min(), gaps.size)).sorted_by(it => it.0)
+}
+
 test "a clash has no remedy if either order would rule out a prerequisite" {
   (a, b, c) = (work(1, 0, after: [3]), work(2, 1, rpm: 800), work(3, 1, after: [2], rpm: 900))
   plan = Plan(job_of([[a, b], [c]]))
@@ -51,8 +106,8 @@ test "a clash has no remedy if either order would rule out a prerequisite" {
   expect findings(plan).all(finding => finding.remedy(plan) is none)
 }
 
-test "a clash that's mended is gone" (sketch: Sketch) {
-  plan = Plan(job_from(sketch))
+test "a clash that's mended is gone" (sketch: Sketch, seed: u32) {
+  plan = Plan(each(job_from(sketch), crowded_job(seed)))
   if plan.cycle() is none { return }
   for finding in findings(plan) {
     :clash(clash) = finding else continue
@@ -90,7 +145,8 @@ test "mending in any order clears a job that can be cleared" (seed: u32, pick: u
   var job = crowded_job(seed)
   expect can_meet_prerequisites(job)
   loop {
-    open = findings(Plan(job)).filter(it => it is :clash(_) | :too_early(_) | :unenforced(_))
+    open = findings(Plan(job))
+      .filter(it => it is :clash(_) | :too_early(_) | :unenforced(_) | :near_miss(_, _))
     if open.is_empty() { break }
     before = copy job
     remedy = open[pick % open.size].remedy(Plan(job)) else panic("each of these has a remedy")

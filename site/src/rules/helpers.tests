@@ -3,7 +3,7 @@ import random
 import ./editing
 import ./job { Job, Mark, Program, Reach, Step, max_programs }
 import ./operation { Drive, Operation, Rpm, Seconds, Spindle }
-import ./plan { Plan }
+import ./plan { Plan, Run }
 
 // An operation that takes a whole number of seconds. Its name is a letter, so id 1 is "A".
 pub fn work(
@@ -96,6 +96,23 @@ pub fn clashes_seen(plan: Plan) -> Map<(Spindle, Int, Int), Int> {
   }
 
   seen
+}
+
+// Each two operations that want a spindle at different speeds, with the leftmost first.
+pub fn rival_pairs(plan: Plan) -> List<(Run, Run)> {
+  var pairs = List<(Run, Run)>()
+  runs = plan.runs()
+  for index, b in runs {
+    for a in runs[..index] {
+      are_rivals = Spindle.all.any(spindle => {
+        Set.of([a, b].filter_map(run => run.operation.demand(spindle))).size == 2
+      })
+
+      if are_rivals { pairs.push((a, b)) }
+    }
+  }
+
+  pairs
 }
 
 // A sketch is a small job in a form that's easy to generate. Most of its marks are put in several

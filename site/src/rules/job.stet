@@ -104,6 +104,10 @@ pub fn Job.has_place(self, place: Place) -> Bool {
   0 <= place.program < @programs.size and 0 <= place.index < @programs[place.program].steps.size
 }
 
+pub fn Job.has_operation_at(self, place: Place) -> Bool {
+  @has_place(place) and @step(place).action is :run(_)
+}
+
 pub fn Job.steps(self) -> List<Step> { @programs.flat_map(program => program.steps) }
 
 // The ids of the operations that have a length, but no feed or no speed.

@@ -23,12 +23,40 @@ pub spec fn precedes(timeline: Timeline, earlier: Place, later: Place) -> Bool {
   }
 }
 
-pub spec fn has_operation_at(job: Job, place: Place) -> Bool {
-  job.has_place(place) and job.step(place).action is :run(_)
+// One of the two always ends before the other starts.
+pub spec fn are_kept_apart(job: Job, one: Place, other: Place) -> Bool {
+  always_precedes(job, one, other) or always_precedes(job, other, one)
 }
 
+// This answers for any pair of a job's operations, at the cost of one probe for each program.
+pub type Precedence { pub readonly job: Job, probes: List<Plan> }
+  claim @probes.size == @job.programs.size
+  claim every p, probe in @probes { is_probe(probe, @job, p) }
+
+pub fn Precedence.new(job: Job) -> Precedence {
+  claim identical(result.job, job)
+
+  Precedence { job, probes: List.filled_by(job.programs.size, program => probe_of(job, program)) }
+}
+
+pub fn Precedence.holds(self, earlier: Place, later: Place) -> Bool {
+  proved require @job.has_operation_at(earlier) and @job.has_place(later)
+  claim result == always_precedes(@job, earlier, later)
+
+  proof probe_speaks_for_all_times(@job, @probes[earlier.program], earlier, later)
+  shows_order(@probes[earlier.program], earlier, later)
+}
+
+pub fn Precedence.keeps_apart(self, one: Place, other: Place) -> Bool {
+  proved require @job.has_operation_at(one) and @job.has_operation_at(other)
+  claim result == are_kept_apart(@job, one, other)
+
+  @holds(one, other) or @holds(other, one)
+}
+
+// This is quicker than a Precedence for a single pair.
 pub fn is_enforced(job: Job, earlier: Place, later: Place) -> Bool {
-  require job.has_place(earlier) and job.has_place(later) and job.step(earlier).action is :run(_)
+  require job.has_operation_at(earlier) and job.has_place(later)
   claim result == always_precedes(job, earlier, later)
 
   probe = probe_of(job, earlier.program)

@@ -3,10 +3,12 @@ import icons { Icon }
 import ../rules/clashes { Clash }
 import ../rules/deadlock { Hold }
 import ../rules/findings { Finding }
-import ../rules/plan { Plan }
+import ../rules/near_misses { NearMiss }
+import ../rules/operation { Spindle }
+import ../rules/plan { Plan, Run }
 import ../rules/prerequisites { mend }
 import ../sheet
-import ../words { channel, marks, named, seconds, speed }
+import ../words { channel, channels, marks, named, seconds, speed }
 
 pub view Checks() {
   <section aria-label="Checks" tabindex="-1">
@@ -44,6 +46,7 @@ pub fn headline(finding: Finding) -> Text {
     :too_early(_) => "Prerequisite broken"
     :untimed(_) => "Cut not timed"
     :unenforced(_) => "Prerequisite not enforced"
+    :near_miss(_, _) => "Speeds not kept apart"
     :out_of_reach(_) => "Spindle out of reach"
     :lone_mark(mark, _) => "M{mark} has no partner"
   }
@@ -62,6 +65,7 @@ fn explanation(plan: Plan, finding: Finding) -> List<Text> {
     :unenforced(link) => [
       "{named(job, link.later)} follows {named(job, link.earlier)} only by luck of timing.",
     ]
+    :near_miss(closest, others) => about_near_miss(plan, closest, others.size)
     :out_of_reach(id) => ["{named(job, id)} uses a spindle that its program can't get to."]
     :lone_mark(_, program) => [
       "Only {channel(program)} has it. The times here pass it, but a control may wait there for ever.",
@@ -79,9 +83,19 @@ fn about_hold(plan: Plan, hold: Hold) -> Text {
 }
 
 fn about_clash(plan: Plan, clash: Clash) -> List<Text> {
-  needs = [clash.first, clash.second].map(run => {
-    "{named(plan.job, run.id)} needs it {speed(run.operation.demand(clash.spindle) else 0)}"
-  })
-
+  needs = [clash.first, clash.second].map(run => need(plan, run, clash.spindle))
   ["{needs.join(" while ")}, from {seconds(clash.span().start)} to {seconds(clash.span().end)} s."]
+}
+
+fn about_near_miss(plan: Plan, miss: NearMiss, more: Int) -> List<Text> {
+  needs = [miss.first, miss.second].map(run => need(plan, run, miss.spindle))
+  closest = "{miss.spindle.label}: {needs.join(" and ")}. "
+    + "They're {seconds(miss.gap().length())} s apart, only by luck of timing."
+  if more == 0 { return [closest] }
+  (one, other) = miss.programs()
+  [closest, "{channels([one, other])} have {more.with_noun("more pair", "more pairs")} like this."]
+}
+
+fn need(plan: Plan, run: Run, spindle: Spindle) -> Text {
+  "{named(plan.job, run.id)} needs it {speed(run.operation.demand(spindle) else 0)}"
 }

@@ -29,7 +29,7 @@ spec fn has_same_waits(probe: Timeline, real: Timeline) -> Bool {
 }
 
 proof fn probe_speaks_for_all_times(job: Job, probe: Plan, earlier: Place, later: Place) {
-  require has_operation_at(job, earlier) and job.has_place(later)
+  require job.has_operation_at(earlier) and job.has_place(later)
   require is_probe(probe, job, earlier.program)
   claim precedes(probe.timeline, earlier, later) == always_precedes(job, earlier, later)
 
