@@ -2,7 +2,7 @@ import test_tabs { BrowserTab, css, open_tab, wait }
 import ./helpers as page_helpers { enter, open_with }
 import ./rules/editing
 import ./rules/helpers as jobs { job_of, mark, work }
-import ./rules/job { Job }
+import ./rules/job { Job, Step }
 
 with test_tabs
 
@@ -38,6 +38,37 @@ test "a suggestion says which marks it adds, and adds them" {
   expect tab.texts(css(".suggestion > *")) == ["B → $2", "−4.00 s", "At the top, adding M100"]
   tab.click(css(".suggestion"))
   expect tab.is_visible("Adds M100")
+  tab.click("Apply")
+  expect page_helpers.columns(tab) == "A M100 C | M100 B"
+}
+
+fn two_speeds(beside: List<Step>) -> Job {
+  (a, c) = (work(1, 5, rpm: 1000, is_pinned: true), work(3, 4, rpm: 2000, is_pinned: true))
+  job_of([[a, work(2, 4, rpm: 2000), c], beside])
+}
+
+const on_sub = work(4, 5, rpm: 3000, drive: :sub, is_pinned: true)
+
+test "a move adds the mark that keeps two speeds apart" {
+  tab = open_with(two_speeds([on_sub]))
+  expect readout(tab)[0] == "13.00"
+  expect tab.texts(css(".suggestion > *")) == ["B → $2", "−4.00 s", "After D, adding M100"]
+  if each(true, false) {
+    tab.click(css(".suggestion"))
+  } else {
+    tab.click("More for B")
+    tab.click("Preview a move to $2")
+  }
+
+  tab.click("Apply")
+  expect page_helpers.columns(tab) == "A M100 C | D M100 B"
+  expect readout(tab) == ["9.00", "400 parts an hour"] and tab.count(css(".finding")) == 0
+}
+
+test "a move that would make a clash gets a mark, and isn't dropped" {
+  tab = open_with(two_speeds([]))
+  expect tab.texts(css(".suggestion b")) == ["B → $2", "−4.00 s"]
+  tab.click(css(".suggestion"))
   tab.click("Apply")
   expect page_helpers.columns(tab) == "A M100 C | M100 B"
 }
@@ -140,7 +171,7 @@ test "nothing is suggested until every cut is timed" {
   tab = open_with(half_typed_job())
   expect advice(tab) == ["A cut needs timing before moves are suggested: A ($1)."]
   enter(tab, "Feed of A", "0.2")
-  expect readout(tab)[0] == "14.00" and tab.count(css(".obstacle")) == 0
+  expect readout(tab)[0] == "14.00" and advice(tab) == ["B → $2", "−4.00 s"]
 }
 
 test "nothing is suggested until every mark has a partner" {
