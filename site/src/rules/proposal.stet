@@ -3,6 +3,7 @@ import ./clashes { Clash, clashes, has_clash, overlap }
 import ./job { Job, Place, Program, Step, has_same_headings }
 import ./operation { Hundredths }
 import ./plan { Plan }
+import ./precedence { are_kept_apart }
 import ./prerequisites { Link, is_assured, is_met, is_stated, links, standing }
 
 // The job as it would be with the operation `id` moved, and with any marks that the move needs.
@@ -25,6 +26,7 @@ pub type Proposal {
   claim keeps_the_rest(@original.job, @from, @plan.job, @to)
   claim respects_prerequisites(@original.job, @plan)
   claim worsens_no_clash(@original, @plan)
+  claim keeps_speeds_apart(@original.job, @plan.job)
 
 // Every other operation, and each of the setter's marks, stays in its column in its typed order.
 // All that's added is marks with new numbers.
@@ -56,6 +58,29 @@ spec fn worsens_no_clash(original: Plan, plan: Plan) -> Bool {
       }
     }
   }
+}
+
+// Two operations that need different speeds, and were kept apart, still are. Either may go first.
+spec fn keeps_speeds_apart(original: Job, job: Job) -> Bool {
+  opaque
+  every one: Place {
+    every other: Place {
+      if were_kept_apart(original, one, other) {
+        job.place_of(original.step(one).id) is some(a)
+          and job.place_of(original.step(other).id) is some(b)
+          and are_kept_apart(job, a, b)
+      }
+    }
+  }
+}
+
+spec fn were_kept_apart(original: Job, one: Place, other: Place) -> Bool {
+  original.has_place(one)
+    and original.has_place(other)
+    and original.step(one).action is :run(a)
+    and original.step(other).action is :run(b)
+    and (a.differs_on(:main, b) or a.differs_on(:sub, b))
+    and are_kept_apart(original, one, other)
 }
 
 pub fn Proposal.checked(original: Plan, from: Place, take plan: Plan) -> Proposal? {

@@ -2,7 +2,7 @@ import ./clashes { clashes }
 import ./examples
 import ./helpers {
   Few, Sketch, clashes_seen, crowded_job, job_from, job_of, keeping, long_job, mark, outline,
-  waits_for, work,
+  rival_pairs, waits_for, work,
 }
 
 fn suggestions(plan: Plan) -> List<Proposal> {
@@ -84,6 +84,13 @@ test "a long job that has no marks yet has no suggestion" {
   expect plan.cycle() == 5000 and suggestions(plan).is_empty()
 }
 
+fn leaves_no_speeds_to_luck(plan: Plan, moved: Job) -> Bool {
+  rival_pairs(plan)
+    .all(((a, b)) => are_apart(moved, a.id, b.id) or not are_apart(plan.job, a.id, b.id))
+}
+
+fn are_apart(job: Job, a: Int, b: Int) -> Bool { waits_for(job, a, b) or waits_for(job, b, a) }
+
 // All that a setter relies on when applying a move.
 fn expect_harmless(plan: Plan, move: Proposal) {
   (before, after) = (plan.job, move.plan.job)
@@ -102,6 +109,7 @@ fn expect_harmless(plan: Plan, move: Proposal) {
 
   expect links(before).all(link => waits_for(after, link.later, link.earlier))
   expect links(before).all(link => standing(move.plan, link) == :assured)
+  expect leaves_no_speeds_to_luck(plan, after)
   known = clashes_seen(plan)
   for pair, seconds in clashes_seen(move.plan) { expect seconds <= (known.get(pair) else 0) }
 }
