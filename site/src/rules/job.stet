@@ -108,6 +108,34 @@ pub fn Job.has_operation_at(self, place: Place) -> Bool {
   @has_place(place) and @step(place).action is :run(_)
 }
 
+pub fn Job.operation_places(self) -> List<Place> {
+  claim every place: Place { result.has(place) == @has_operation_at(place) }
+
+  var places = List<Place>()
+  for p, program in @programs {
+    for index, step in program.steps {
+      invariant every place: Place {
+        places.has(place)
+          == (@has_operation_at(place)
+            and (place.program < p or (place.program == p and place.index < index)))
+      }
+
+      if step.action is :run(_) { places.push(Place { program: p, index }) }
+    }
+  }
+
+  places
+}
+
+// Whether there's an operation in each place, and they need a spindle at different speeds.
+pub fn Job.has_rivals_at(self, one: Place, other: Place) -> Bool {
+  @has_place(one)
+    and @has_place(other)
+    and @step(one).action is :run(a)
+    and @step(other).action is :run(b)
+    and a.disputed_spindle(b) is not none
+}
+
 pub fn Job.steps(self) -> List<Step> { @programs.flat_map(program => program.steps) }
 
 // The ids of the operations that have a length, but no feed or no speed.

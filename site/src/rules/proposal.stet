@@ -3,7 +3,7 @@ import ./clashes { Clash, clashes, has_clash, overlap }
 import ./job { Job, Place, Program, Step, has_same_headings }
 import ./operation { Hundredths }
 import ./plan { Plan }
-import ./precedence { are_kept_apart }
+import ./precedence { Precedence, are_kept_apart }
 import ./prerequisites { Link, is_assured, is_met, is_stated, links, standing }
 
 // The job as it would be with the operation `id` moved, and with any marks that the move needs.
@@ -96,6 +96,7 @@ pub fn Proposal.checked(original: Plan, from: Place, take plan: Plan) -> Proposa
     and plan.job.programs[to.program].reach.allows((try step.operation()).drive)
     and is_rest_kept(original.job, from, plan.job, to)
     and not has_worse_clash(original, plan)
+    and are_speeds_kept_apart(original.job, plan.job)
     and are_links_assured(original.job, plan)
   if is_sound { Proposal { original, id: step.id, from, to, plan, cycle } } else { none }
 }
@@ -127,6 +128,22 @@ fn has_worse_clash(original: Plan, plan: Plan) -> Bool {
 
   known = clashes(original)
   clashes(plan).any(clash => not known.any(other => clash.is_no_worse_than(other)))
+}
+
+fn are_speeds_kept_apart(original: Job, job: Job) -> Bool {
+  claim if result { keeps_speeds_apart(original, job) }
+
+  (before, after) = (Precedence(original), Precedence(job))
+
+  // Each operation's place before the move, and after it.
+  places = original.operation_places().map(was => (was, job.place_of(original.step(was).id)))
+  places.all(((one, a)) => places.all(((other, b)) => {
+    if not original.has_rivals_at(one, other) or not before.keeps_apart(one, other) { return true }
+    a is some(first)
+      and b is some(second)
+      and job.has_rivals_at(first, second)
+      and after.keeps_apart(first, second)
+  }))
 }
 
 fn are_links_assured(original: Job, plan: Plan) -> Bool {

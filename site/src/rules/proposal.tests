@@ -42,6 +42,14 @@ test "a move is refused if a prerequisite is broken, or holds only by luck" {
   expect not accepts([[a, c, own[0]], [slow, b, own[1]]])
 }
 
+test "a move is refused if it leaves two speeds to luck, but may change their order" {
+  (first, last) = (work(1, 2, rpm: 800), work(2, 4, rpm: 900))
+  before = job_of([[first, last], [slow]])
+  expect not accepts([[first], [slow, last]], before: before)
+  expect accepts([[first, added[0]], [slow, added[1], last]], before: before)
+  expect accepts([[added[0], first], [last, added[1], slow]], before: before)
+}
+
 test "a move is refused if it gets stuck, stays in its column or changes a program's reach" {
   expect not accepts([[a, c, own[0], added[0]], [slow, added[1], b, own[1]]])
   expect not accepts([[a, c, b, own[0]], [slow, own[1]]])

@@ -161,6 +161,7 @@ test "no safe move that needs no new mark beats the first suggestion" (sketch: S
         expect moved.cycle() == time
         if time >= best or not clashes(moved).is_empty() or run.operation.is_pinned { continue }
         if not plan.job.programs[program].reach.allows(run.operation.drive) { continue }
+        if not leaves_no_speeds_to_luck(plan, moved.job) { continue }
         expect links(plan.job).any(link => standing(moved, link) != :assured)
       }
     }
