@@ -107,10 +107,21 @@ test "a pinned operation can be previewed on request, but not in a column out of
 }
 
 test "a move with no safe place is refused, and dragging it shows why" {
-  tab = open_with(job_of([[work(1, 2, rpm: 800), work(2, 4, rpm: 900)], []]))
+  tab = open_with(job_of([[work(1, 2), work(2, 4, after: [3]), work(3, 1)], []]))
   tab.click("More for A")
   tab.click("Preview a move to $2")
   expect tab.is_visible("No safe place for A was found in $2. Drag it there to see why.")
+  tab.click(css("li:has(#step-1) > button"))
+  tab.press("right")
+  expect readout(tab) == ["5.00", "A → $2", "Saves 2.00 s a part", "Prerequisite broken"]
+}
+
+test "a preview counts the mark that two speeds need, and a drag shows their clash" {
+  tab = open_with(job_of([[work(1, 2, rpm: 800), work(2, 4, rpm: 900)], []]))
+  tab.click("More for A")
+  tab.click("Preview a move to $2")
+  expect readout(tab) == ["6.00", "A → $2", "No change", "Adds M100"]
+  tab.click("Dismiss")
   tab.click(css("li:has(#step-1) > button"))
   tab.press("right")
   expect readout(tab) == ["4.00", "A → $2", "Saves 2.00 s a part", "Main spindle clash"]

@@ -4,7 +4,7 @@ import ./editing
 import ./job { Job, Mark, Place, Step, has_same_headings, has_same_marks }
 import ./order { Order }
 import ./plan { Plan, no_mark_is_passed_early, times_ascend }
-import ./precedence { always_precedes, is_enforced, precedes }
+import ./precedence { Precedence, always_precedes, is_enforced, precedes }
 
 part proofs/prerequisites
 
@@ -66,6 +66,12 @@ pub fn standing(plan: Plan, link: Link) -> Standing {
   }
 
   if is_enforced(plan.job, earlier, later) { :assured } else { :by_luck }
+}
+
+pub fn is_assured_by(precedence: Precedence, link: Link) -> Bool {
+  earlier = precedence.job.place_of(link.earlier) else return false
+  later = precedence.job.place_of(link.later) else return false
+  precedence.job.has_operation_at(earlier) and precedence.holds(earlier, later)
 }
 
 pub fn ends_before(plan: Plan, earlier: Place, later: Place) -> Bool {

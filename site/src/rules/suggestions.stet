@@ -4,9 +4,14 @@ import ./editing
 import ./job { Job, Place }
 import ./operation { Hundredths }
 import ./plan { Plan }
-import ./prerequisites { enforce, links, standing }
+import ./prerequisites { Link, enforce, standing }
 import ./proposal { Proposal }
+import ./stakes { Queue, Rival, Stakes }
 import ./timeline { Timeline }
+
+// In a long job with few marks, each mark that ends one clash shifts others into new ones, and
+// following that from every place would hang the page. This is for one operation and one column.
+const most_marks_tried_for_clashes = 16
 
 // The operations that are worth trying. The cycle can't shrink while its chain is whole.
 pub fn candidates(plan: Plan) -> List<Place> { critical_chain(plan.timeline) }
@@ -48,17 +53,35 @@ pub fn best_move(
   drive = (try step.operation()).drive
   if program == from.program or not plan.job.programs[program].reach.allows(drive) { return none }
 
+  stakes = Stakes(plan, from)
   mark_count = plan.job.marks().size
-  var best: Proposal? = none
-  for (cycle, to) in placements(plan, from, program) {
+  var best: Proposal? = none, clashing = List<(Int, Draft)>()
+  for (cycle, to) in placements(plan, from, program, stakes.rivals) {
     invariant if best is some(move) { move.cycle <= limit and is_move_of(move, plan, from) }
 
     // Marks never shorten a cycle, so no later placement can win either.
-    if cycle > limit or (best is some(move) and (cycle, mark_count) >= rank(move)) { break }
+    goal = cost_to_beat(best, limit)
+    if (cycle, mark_count) >= goal { break }
     moved = plan_after_move(copy plan.job, from, to)
-    marked = with_links_enforced(moved, step.id, limit) else continue
-    if marked.timeline.end() > limit or not beats(marked, best) { continue }
-    best = Proposal.checked(plan, from, marked) else continue
+    linked = with_links_enforced(moved, stakes.links, step.id, goal.0) else continue
+    draft = with_rivals_apart(Draft { to, plan: linked }, stakes, goal) else continue
+    count = stakes.new_clashes(draft.plan).size
+    if count > 0 {
+      clashing.push((count, draft))
+    } else {
+      best = finished(plan, from, draft, stakes) else continue
+    }
+  }
+
+  // Then marks are tried in the places that made clashes, with the fewest clashes first.
+  var tries_left: Size = most_marks_tried_for_clashes
+  for (_, crowded) in clashing.sorted_by(((count, _)) => count) {
+    invariant if best is some(move) { move.cycle <= limit and is_move_of(move, plan, from) }
+
+    if tries_left == 0 { break }
+    draft =
+      with_clashes_ended(crowded, stakes, cost_to_beat(best, limit), edit tries_left) else continue
+    best = finished(plan, from, draft, stakes) else continue
   }
 
   best
@@ -69,27 +92,34 @@ spec fn is_move_of(move: Proposal, plan: Plan, from: Place) -> Bool {
 }
 
 // Of two moves in one job, the quicker is the better, and then the one that adds fewer marks.
-pub fn rank(proposal: Proposal) -> (Hundredths, Int) { cost(proposal.plan) }
+pub type Cost = (Hundredths, Int)
 
-fn cost(plan: Plan) -> (Hundredths, Int) { (plan.timeline.end(), plan.job.marks().size) }
+pub fn rank(proposal: Proposal) -> Cost { cost(proposal.plan) }
+
+fn cost(plan: Plan) -> Cost { (plan.timeline.end(), plan.job.marks().size) }
+
+fn cost_to_beat(best: Proposal?, limit: Hundredths) -> Cost {
+  if best is some(move) { rank(move) } else { (limit, Int.max_value()) }
+}
 
 fn beats(moved: Plan, best: Proposal?) -> Bool {
   if best is some(other) { cost(moved) < rank(other) } else { true }
 }
 
-// Each place in the program, with the cycle if the operation went there, quickest first. That's the
-// longer of the cycle without the operation, and the chain through its new place.
-fn placements(plan: Plan, from: Place, program: Int) -> List<(Hundredths, Place)> {
+// Each place in the program, with the least cycle if the operation went there, quickest first. It's
+// the longer of the cycle without the operation, and the chain through it among its rivals.
+fn placements(plan: Plan, from: Place, program: Int, rivals: [Rival]) -> List<(Hundredths, Place)> {
   if plan.cycle() is none { return [] }
   duration = plan.job.step(from).operation()?.duration() else return []
   var tracks = copy plan.timeline.tracks
   tracks[from.program][from.index] = :work(0)
   without = Timeline(tracks)
   remaining = without.remaining()
+  queue = Queue(rivals, without, remaining)
   List
     .filled_by(without.times[program].size, index => {
-      through = without.times[program][index] + duration + remaining[program][index]
-      (max(without.end(), through), Place { program, index })
+      (around, _) = queue.best_turn(without.times[program][index], remaining[program][index])
+      (max(without.end(), around + duration), Place { program, index })
     })
     .sorted_by(((cycle, _)) => cycle)
 }
@@ -100,19 +130,86 @@ pub fn plan_after_move(take job: Job, from: Place, to: Place) -> Plan {
 }
 
 // This gives up once the marks have taken the cycle past `limit`.
-fn with_links_enforced(take plan: Plan, moved_id: Int, limit: Hundredths) -> Plan? {
+fn with_links_enforced(take plan: Plan, wanted: [Link], moved_id: Int, limit: Hundredths) -> Plan? {
   claim before enforce(so_far, _) { so_far.timeline.end() <= max(limit, plan.timeline.end()) }
 
-  stated = links(plan.job)
   var marked = plan
 
   // The moved operation's own links go first, since they're the likeliest to rule a place out.
   // Those that lead to it come before those that lead from it, so that new marks are numbered in
   // order.
-  for link in stated.sorted_by(it => (it.later != moved_id, it.earlier != moved_id)) {
+  for link in wanted.sorted_by(it => (it.later != moved_id, it.earlier != moved_id)) {
     if standing(marked, link) != :assured { marked = try enforce(marked, link) }
     if marked.timeline.end() > limit { return none }
   }
 
   marked
+}
+
+// A move that's being marked up. `links` are those that it's been given for speeds, newest first.
+data Draft { to: Place, plan: Plan, links: List<Link> = [] }
+
+// It's none if the mark would come too late to beat the goal.
+fn Draft.marked_for(take self, link: Link, goal: Cost) -> Draft? {
+  claim before enforce(so_far, _) { so_far.timeline.end() <= goal.0 }
+
+  (cycle, mark_count) = cost(@plan)
+  if (cycle, mark_count + 1) >= goal { return none }
+  Draft { to: @to, plan: try enforce(@plan, link), links: [link] + @links }
+}
+
+// This loop ends because each mark keeps one more pair apart.
+fn with_rivals_apart(take draft: Draft, stakes: Stakes, goal: Cost) -> Draft? {
+  claim if result is some(done) { done.plan.timeline.end() <= goal.0 }
+
+  var marked = draft
+  while cost(marked.plan) < goal {
+    link = stakes.link_to_rival(marked.plan) else return marked
+    marked = try marked.marked_for(link, goal)
+  }
+
+  none
+}
+
+fn with_clashes_ended(
+  take draft: Draft,
+  stakes: Stakes,
+  goal: Cost,
+  edit tries_left: Size,
+) -> Draft? {
+  claim Draft.marked_for.calls.size <= old tries_left
+  claim if result is some(done) { done.plan.timeline.end() <= goal.0 }
+
+  var marked = draft
+  while cost(marked.plan) < goal {
+    link = stakes.link_in_clash(marked.plan) else return marked
+    tries_left = try Size.of(tries_left - 1)
+    marked = try marked.marked_for(link, goal)
+  }
+
+  none
+}
+
+// A mark for speeds can make an earlier one needless, so the move is also marked newest first.
+fn finished(original: Plan, from: Place, draft: Draft, stakes: Stakes) -> Proposal? {
+  claim if result is some(move) {
+    move.cycle <= draft.plan.timeline.end() and is_move_of(move, original, from)
+  }
+
+  if not draft.links.is_empty() {
+    moved = plan_after_move(copy original.job, from, draft.to)
+    tidier = with_links_enforced(
+      moved,
+      draft.links + stakes.links,
+      original.job.step(from).id,
+      draft.plan.timeline.end(),
+    )
+    if tidier is some(plan)
+        and cost(plan) < cost(draft.plan)
+        and Proposal.checked(original, from, plan) is some(move) {
+      return move
+    }
+  }
+
+  Proposal.checked(original, from, draft.plan)
 }

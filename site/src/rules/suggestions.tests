@@ -4,6 +4,9 @@ import ./helpers {
   Few, Sketch, clashes_seen, crowded_job, job_from, job_of, keeping, long_job, mark, outline,
   rival_pairs, waits_for, work,
 }
+import ./job { Step }
+import ./operation { Rpm }
+import ./prerequisites { links }
 
 fn suggestions(plan: Plan) -> List<Proposal> {
   candidates(plan).filter_map(from => suggestion(plan, from)).sorted_by(rank)
@@ -72,15 +75,67 @@ test "a move may not save time by making a clash longer" {
   expect suggested(job_of([[work(1, 9), b], [c], []])).is_empty()
 }
 
+// Only B may be moved, in the jobs that use this.
+fn fixed(id: Int, seconds: Int, rpm: Rpm?) -> Step { work(id, seconds, rpm: rpm, is_pinned: true) }
+
+test "a move gets one mark on each side, however many speeds it's kept apart from" {
+  (a, c, d) = (fixed(1, 1, 800), fixed(3, 1, 700), fixed(4, 4, 900))
+  job = job_of([[a, c, work(2, 4, rpm: 900), d, fixed(5, 1, 800), fixed(6, 1, 700)], []])
+  expect suggested(job) == ["A C M100 D M101 E F | M100 B M101 = 800"]
+}
+
+test "a move keeps the order of two speeds, unless another is quicker" {
+  (a, b, c, d) = (fixed(1, 5, 800), work(2, 4, rpm: 900), fixed(3, 4, 900), fixed(4, 4, 900))
+  expect suggested(job_of([[d, a, b, c], []])) == ["D A M100 C | M100 B = 1300"]
+  expect suggested(job_of([[d, a, b], []])) == ["D M100 A | B M100 = 900"]
+}
+
+test "a mark for speeds does for a prerequisite too" {
+  (a, b) = (fixed(1, 5, 800), work(2, 4, after: [4], rpm: 900))
+  job = job_of([[fixed(4, 1, 900), a, b, fixed(3, 4, 900)], []])
+  expect suggested(job) == ["D A M100 C | M100 B = 1000"]
+}
+
+test "a move gets a mark where it would make two other operations clash" {
+  // With B gone, A would start at once, while C is still cutting.
+  job = job_of([[work(2, 5), fixed(1, 4, 800)], [fixed(3, 2, 900)], []])
+  expect suggested(job) == ["M100 A | C M100 | B = 600"]
+}
+
 test "marking up a move stops once its marks have used up the saving" {
   // With both of its marks, this takes 6 s.
   plan = Plan(job_of([[work(1, 2)], [work(2, 2, after: [1])], [work(3, 2, after: [2])]]))
-  expect with_links_enforced(plan, 2, 600)?.cycle() == 600
-  expect with_links_enforced(plan, 2, 599) is none
+  expect with_links_enforced(plan, links(plan.job), 2, 600)?.cycle() == 600
+  expect with_links_enforced(plan, links(plan.job), 2, 599) is none
+}
+
+test "so does marking it up for speeds, and marks for clashes also stop when their tries run out" {
+  before = Plan(job_of([[fixed(1, 5, 800), work(2, 4, rpm: 900)], []]))
+  (from, to) = (Place { program: 0, index: 1 }, Place { program: 1, index: 0 })
+  stakes = Stakes(before, from)
+  draft = Draft { to, plan: plan_after_move(before.job, from, to) }
+  for (limit, cycle) in [(900, some(900)), (899, none)] {
+    var tries_left: Size = 1
+    goal = cost_to_beat(none, limit)
+    expect with_rivals_apart(draft, stakes, goal)?.plan.cycle() == cycle
+    expect with_clashes_ended(draft, stakes, goal, edit tries_left)?.plan.cycle() == cycle
+    expect with_clashes_ended(draft, stakes, goal, edit tries_left) is none
+  }
+}
+
+// Without a limit on its tries, the search would chase this job's clashes for over a minute.
+test "a long job with mixed speeds and no marks still gets its suggestions" {
+  var job = long_job(id => Rpm(1000 + id % 2 * 1000))
+  for id in 1..=100 { editing.change_operation(edit job, id, it => it.after = []) }
+  plan = Plan(job)
+  moves = suggestions(plan)
+  expect moves.first()?.cycle == 4900
+  expect best_move(plan, Place { program: 0, index: 0 }, 1) is none
 }
 
 test "a long job that has no marks yet has no suggestion" {
-  plan = Plan(long_job(_ => 3000))
+  speeds = each(1, 2, 3)
+  plan = Plan(long_job(id => Rpm(3000 - id % speeds * 1000)))
   expect plan.cycle() == 5000 and suggestions(plan).is_empty()
 }
 
@@ -129,8 +184,8 @@ test "a suggestion does no harm in a job that already has faults" (seed: u32) {
   for move in suggestions(plan) { expect_harmless(plan, move) }
 }
 
-test "a move that the setter asks for does no harm" (sketch: Sketch, column: Few) {
-  plan = Plan(job_from(sketch))
+test "a move that the setter asks for does no harm" (sketch: Sketch, seed: u32, column: Few) {
+  plan = Plan(each(job_from(sketch), crowded_job(seed)))
   for run in plan.runs() {
     move = best_move(plan, run.place, column % plan.job.programs.size) else continue
     expect move.id == run.id
@@ -144,8 +199,8 @@ test "the first example's suggestions do no harm" {
   for move in suggestions(plan) { expect_harmless(plan, move) }
 }
 
-test "no safe move that needs no new mark beats the first suggestion" (sketch: Sketch) {
-  plan = Plan(job_from(sketch))
+test "no safe move that needs no new mark beats the first suggestion" (sketch: Sketch, seed: u32) {
+  plan = Plan(each(job_from(sketch), crowded_job(seed)))
   cycle = plan.cycle() else return
   if plan.job.marks().any(number => plan.job.partners(number).size == 1) {
     expect suggestions(plan).is_empty()
@@ -156,7 +211,7 @@ test "no safe move that needs no new mark beats the first suggestion" (sketch: S
   for run in plan.runs() {
     for program in 0..plan.job.programs.size {
       if program == run.place.program { continue }
-      for (time, to) in placements(plan, run.place, program) {
+      for (time, to) in placements(plan, run.place, program, []) {
         moved = plan_after_move(plan.job, run.place, to)
         expect moved.cycle() == time
         if time >= best or not clashes(moved).is_empty() or run.operation.is_pinned { continue }
