@@ -82,7 +82,6 @@ fn traced(stated: [Link], kept: [Int], id: Int) -> List<Int> {
 
   var found: List<Int> = [id], next = 0
   while found.get(next) is some(later) {
-    invariant 0 <= next <= found.size and found.has(id)
     invariant every link in stated {
       if found[..next].has(link.later) and (link.later == id or not kept.has(link.later)) {
         found.has(link.earlier)

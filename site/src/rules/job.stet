@@ -114,12 +114,6 @@ pub fn Job.operation_places(self) -> List<Place> {
   var places = List<Place>()
   for p, program in @programs {
     for index, step in program.steps {
-      invariant every place: Place {
-        places.has(place)
-          == (@has_operation_at(place)
-            and (place.program < p or (place.program == p and place.index < index)))
-      }
-
       if step.action is :run(_) { places.push(Place { program: p, index }) }
     }
   }

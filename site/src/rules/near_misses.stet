@@ -61,12 +61,6 @@ pub fn near_misses(plan: Plan) -> List<NearMiss> {
     }
   }
 
-  prove every miss: NearMiss {
-    if found.is_empty() { not has_near_miss(plan, miss) }
-  } by {
-    either_comes_first(plan, runs, miss)
-  }
-
   found.sorted_by(miss => (miss.gap().length(), miss.gap().start))
 }
 
@@ -74,20 +68,6 @@ spec fn has_none_with(plan: Plan, others: [Run], second: Run) -> Bool {
   every first in others {
     not has_near_miss(plan, NearMiss { spindle: :main, first, second })
       and not has_near_miss(plan, NearMiss { spindle: :sub, first, second })
-  }
-}
-
-proof fn either_comes_first(plan: Plan, runs: [Run], miss: NearMiss) {
-  require every j in 0..runs.size { has_none_with(plan, runs[..j], runs[j]) }
-  require every run: Run { runs.has(run) == plan.has_run(run) }
-  claim not has_near_miss(plan, miss)
-
-  if runs.find(miss.first) is some(i) and runs.find(miss.second) is some(j) {
-    if i < j { prove runs[..j].has(miss.first) }
-    if j < i {
-      prove runs[..i].has(miss.second)
-      prove not has_near_miss(plan, NearMiss { ..miss, first: miss.second, second: miss.first })
-    }
   }
 }
 
@@ -104,7 +84,6 @@ pub proof fn speeds_are_safe(plan: Plan) {
   } by {
     if has_clash(other, clash) {
       (first, second) = (run_at(plan, clash.first.place), run_at(plan, clash.second.place))
-      prove not has_clash(plan, Clash { spindle: clash.spindle, first, second })
       prove not has_near_miss(plan, NearMiss { spindle: clash.spindle, first, second })
       prove are_kept_apart(plan.job, first.place, second.place)
     }

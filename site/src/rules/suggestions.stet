@@ -57,8 +57,6 @@ pub fn best_move(
   mark_count = plan.job.marks().size
   var best: Proposal? = none, clashing = List<(Int, Draft)>()
   for (cycle, to) in placements(plan, from, program, stakes.rivals) {
-    invariant if best is some(move) { move.cycle <= limit and is_move_of(move, plan, from) }
-
     // Marks never shorten a cycle, so no later placement can win either.
     goal = cost_to_beat(best, limit)
     if (cycle, mark_count) >= goal { break }

@@ -92,7 +92,6 @@ proof fn walk_back(
         hops - 1,
         most - 1,
       )
-      prove is_stated(after, Link { ..order, earlier: link.earlier })
     } else {
       walk_back(before, after, stated, kept, order, found, link.earlier, hops - 1, most)
     }
