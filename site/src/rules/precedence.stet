@@ -59,6 +59,11 @@ pub fn is_enforced(job: Job, earlier: Place, later: Place) -> Bool {
   require job.has_operation_at(earlier) and job.has_place(later)
   claim result == always_precedes(job, earlier, later)
 
+  if earlier.program == later.program and earlier.index < later.index {
+    proof column_order_holds(job, earlier, later)
+    return true
+  }
+
   probe = probe_of(job, earlier.program)
   proof probe_speaks_for_all_times(job, probe, earlier, later)
   shows_order(probe, earlier, later)

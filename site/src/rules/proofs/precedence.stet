@@ -1,5 +1,21 @@
-// Why one run, in which only one program's operations take any time, speaks for all possible times.
+// Why a column's order, or one run in which only one program's operations take any time, speaks for
+// all possible times.
 part of precedence
+
+proof fn column_order_holds(job: Job, earlier: Place, later: Place) {
+  require job.has_place(earlier) and job.has_place(later) and earlier.program == later.program
+  claim if earlier.index < later.index { always_precedes(job, earlier, later) }
+
+  prove every other: Plan {
+    if earlier.index < later.index
+        and has_same_marks(job, other.job)
+        and later.index < other.timeline.times[later.program].size {
+      precedes(other.timeline, earlier, later)
+    }
+  } by {
+    times_ascend(other, later.program, earlier.index + 1, later.index)
+  }
+}
 
 spec fn is_probe(probe: Plan, job: Job, timed: Int) -> Bool {
   has_same_marks(job, probe.job)
