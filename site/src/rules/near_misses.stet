@@ -29,7 +29,9 @@ pub spec fn has_near_miss(plan: Plan, miss: NearMiss) -> Bool {
   NearMiss { spindle, first, second } = miss
   plan.has_run(first)
     and plan.has_run(second)
-    and first.operation.differs_on(spindle, second.operation)
+    and first.operation.demand(spindle) is some(speed)
+    and second.operation.demand(spindle) is some(wanted)
+    and speed != wanted
     and not has_clash(plan, Clash { spindle, first, second })
     and not are_kept_apart(plan.job, first.place, second.place)
 }
