@@ -6,7 +6,7 @@ import ./rules/job { Step }
 
 with test_tabs
 
-const all_clear = "No deadlocks, spindle clashes or broken prerequisites."
+const all_clear = "No deadlocks, clashes or broken prerequisites."
 
 test "a circular wait names its marks, and goes when they're put in order" {
   tab = open_with(examples.crossed_waits())
@@ -135,4 +135,20 @@ test "a missing speed and a spindle out of reach are reported" {
     "Tap ($3) has a length, so it needs a feed and a speed above zero.",
     "Eject ($3) uses a spindle that its program can't get to.",
   ]
+}
+
+test "one tool can't run from two columns at once" {
+  tab = open_with(job_of([[work(1, 5, tool: "T1")], [work(2, 4, tool: "t1")]]))
+  expect tab.texts(css(".cycle, .rate")) == ["5.00", "but the checks fail"]
+  expect tab.texts(css(".finding > *"))
+    == ["Tool clash", "A ($1) needs T1 while B ($2) needs t1, from 0.00 to 4.00 s.", "Make B wait"]
+  tab.click("Make B wait")
+  expect columns(tab) == "A M100 | M100 B" and tab.is_visible(all_clear)
+  expect tab.texts(css(".cycle, .rate")) == ["9.00", "400 parts an hour"]
+}
+
+test "different tools can, and so can blank ones" {
+  (one, other) = each(("T1", "T11"), ("", ""))
+  tab = open_with(job_of([[work(1, 5, tool: one)], [work(2, 4, tool: other)]]))
+  expect tab.is_visible(all_clear) and tab.texts(css(".cycle")) == ["5.00"]
 }

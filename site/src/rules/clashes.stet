@@ -1,10 +1,10 @@
-// Catches tools that demand different speeds from one spindle at the same time.
+// Catches operations that conflict over something, and run at the same time.
+import ./conflicts { Resource, conflict_over, disputes }
 import ./job { Job, has_same_marks }
-import ./operation { Spindle }
 import ./plan { Plan, Run, Span }
 
 // `first` starts no later than `second`.
-pub data Clash { spindle: Spindle, first: Run, second: Run }
+pub data Clash { over: Resource, first: Run, second: Run }
 
 pub fn Clash.span(self) -> Span {
   claim result.end - result.start == overlap(self)
@@ -14,10 +14,10 @@ pub fn Clash.span(self) -> Span {
 }
 
 // This identifies a clash, whichever of its operations starts first.
-pub fn Clash.pair(self) -> (Spindle, Int, Int) {
-  claim result == (@spindle, @first.id, @second.id) or result == (@spindle, @second.id, @first.id)
+pub fn Clash.pair(self) -> (Resource, Int, Int) {
+  claim result == (@over, @first.id, @second.id) or result == (@over, @second.id, @first.id)
 
-  (@spindle, min(@first.id, @second.id), max(@first.id, @second.id))
+  (@over, min(@first.id, @second.id), max(@first.id, @second.id))
 }
 
 // Whether this is the same clash as one in another plan, and lasts no longer.
@@ -34,22 +34,20 @@ pub fn clashes(plan: Plan) -> List<Clash> {
   }
 
   runs = plan.runs().sorted_by(run => run.span.start)
-  (on_main, on_sub) = (clashes_on(:main, runs), clashes_on(:sub, runs))
+  found = clashes_among(runs)
   prove every clash: Clash {
-    if has_clash(plan, clash) {
-      lists(if clash.spindle == :main { on_main } else { on_sub }, clash)
-    }
+    if has_clash(plan, clash) { lists(found, clash) }
   } by {
-    either_comes_first(if clash.spindle == :main { on_main } else { on_sub }, runs, clash)
+    either_comes_first(found, runs, clash)
   }
 
-  on_main + on_sub
+  found.sorted_by(clash => clash.over.rank())
 }
 
 proof fn either_comes_first(found: [Clash], runs: [Run], clash: Clash) {
-  require every j in 0..runs.size { has_clashes_with(found, clash.spindle, runs[..j], runs[j]) }
+  require every j in 0..runs.size { has_clashes_with(found, runs[..j], runs[j]) }
   require runs.has(clash.first) and runs.has(clash.second)
-  require is_clash(clash.spindle, clash.first, clash.second)
+  require is_clash(clash.over, clash.first, clash.second)
   claim lists(found, clash)
 }
 
@@ -57,7 +55,7 @@ proof fn either_comes_first(found: [Clash], runs: [Run], clash: Clash) {
 pub spec fn has_clash(plan: Plan, clash: Clash) -> Bool {
   plan.has_run(clash.first)
     and plan.has_run(clash.second)
-    and is_clash(clash.spindle, clash.first, clash.second)
+    and is_clash(clash.over, clash.first, clash.second)
 }
 
 // No spindle is asked for two speeds at once, however long the operations take.
@@ -65,7 +63,9 @@ pub spec fn never_clashes(job: Job) -> Bool {
   opaque
   every other: Plan {
     every clash: Clash {
-      if differs_only_in_times(job, other.job) { not has_clash(other, clash) }
+      if differs_only_in_times(job, other.job) and clash.over is :spindle(_) {
+        not has_clash(other, clash)
+      }
     }
   }
 }
@@ -90,38 +90,36 @@ pub spec fn lists(found: [Clash], clash: Clash) -> Bool {
   found.has(clash) or found.has(Clash { ..clash, first: clash.second, second: clash.first })
 }
 
-spec fn is_clash(spindle: Spindle, a: Run, b: Run) -> Bool {
+spec fn is_clash(over: Resource, a: Run, b: Run) -> Bool {
   moment = max(a.span.start, b.span.start)
-  moment < a.span.end
+  a.place != b.place
+    and moment < a.span.end
     and moment < b.span.end
-    and a.operation.demand(spindle) is some(one)
-    and b.operation.demand(spindle) is some(other)
-    and one != other
+    and conflict_over(over, a.operation, b.operation)
 }
 
-spec fn has_clashes_with(found: [Clash], spindle: Spindle, others: [Run], second: Run) -> Bool {
+spec fn has_clashes_with(found: [Clash], others: [Run], second: Run) -> Bool {
   every first in others {
-    if is_clash(spindle, first, second) { found.has(Clash { spindle, first, second }) }
+    every over: Resource {
+      if is_clash(over, first, second) { found.has(Clash { over, first, second }) }
+    }
   }
 }
 
-fn clashes_on(spindle: Spindle, runs: [Run]) -> List<Clash> {
-  claim every clash in result {
-    clash.spindle == spindle and is_clash(spindle, clash.first, clash.second)
-  }
-
+fn clashes_among(runs: [Run]) -> List<Clash> {
+  claim every clash in result { is_clash(clash.over, clash.first, clash.second) }
   claim every clash in result { runs.has(clash.first) and runs.has(clash.second) }
-  claim every j in 0..runs.size { has_clashes_with(result, spindle, runs[..j], runs[j]) }
+  claim every j in 0..runs.size { has_clashes_with(result, runs[..j], runs[j]) }
 
   var found = List<Clash>()
   for index, second in runs {
-    speed = second.operation.demand(spindle) else continue
     for first in runs[..index] {
-      invariant every j in 0..index { has_clashes_with(found, spindle, runs[..j], runs[j]) }
+      invariant every j in 0..index { has_clashes_with(found, runs[..j], runs[j]) }
 
       shared = min(first.span.end, second.span.end) - max(first.span.start, second.span.start)
-      if shared > 0 and (first.operation.demand(spindle) else speed) != speed {
-        found.push(Clash { spindle, first, second })
+      if shared <= 0 or first.place == second.place { continue }
+      for over in disputes(first.operation, second.operation) {
+        found.push(Clash { over, first, second })
       }
     }
   }

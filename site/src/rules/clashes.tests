@@ -1,9 +1,16 @@
-import ./helpers { Sketch, clashes_seen, job_from, job_of, work }
+import ./helpers { Sketch, clashes_seen, each_job, job_of, work }
 import ./job { Step }
 
 fn found(columns: List<List<Step>>) -> List<Text> {
   clashes(Plan(job_of(columns)))
-    .map(it => "{it.spindle.name} {it.first.id}+{it.second.id} {it.span().start}-{it.span().end}")
+    .map(it => "{name_of(it.over)} {it.first.id}+{it.second.id} {it.span().start}-{it.span().end}")
+}
+
+fn name_of(resource: Resource) -> Text {
+  match resource {
+    :spindle(spindle) => "{spindle.name}"
+    :tool(key) => key
+  }
 }
 
 test "different speeds clash for as long as they overlap" {
@@ -27,8 +34,32 @@ test "a part held by both spindles clashes with work on either" {
   expect found([[parting], [work(2, 4, rpm: 800, drive: :sub)]]) == ["sub 1+2 0-400"]
 }
 
-test "the clashes are those seen by watching the spindles, each listed once" (sketch: Sketch) {
-  plan = Plan(job_from(sketch))
+test "tools match whatever their case and outer spaces, and a blank matches nothing" {
+  for (a, b) in [("T1", "t1"), (" T1", "T1\u{a0}"), ("Fräser", "FRÄSER")] {
+    expect found([[work(1, 5, tool: a)], [work(2, 4, tool: b)]]).size == 1
+  }
+
+  for (a, b) in [("T1", "T11"), ("T1", "T 1"), ("T1", ""), ("", ""), (" ", " ")] {
+    expect found([[work(1, 5, tool: a)], [work(2, 4, tool: b)]]).is_empty()
+  }
+}
+
+test "a tool doesn't clash with itself, or when it's handed on at once" {
+  expect found([[work(1, 5, tool: "T1")], [work(2, 5), work(3, 4, tool: "T1")]]).is_empty()
+}
+
+test "the main spindle's clashes are listed first, then the sub's and then the tools'" {
+  (a, b) = (work(1, 1, tool: "T1"), work(2, 1, tool: "T1"))
+  (c, d) = (work(3, 1, rpm: 800, drive: :sub), work(4, 1, rpm: 900, drive: :sub))
+  expect found([[a, c, work(5, 1, rpm: 800)], [b, d, work(6, 1, rpm: 900)]])
+    == ["main 5+6 200-300", "sub 3+4 100-200", "t1 1+2 0-100"]
+}
+
+test "the clashes are those seen by watching the lathe, each listed once" (
+  sketch: Sketch,
+  seed: u32,
+) {
+  plan = Plan(each_job(sketch, seed))
   seen = clashes_seen(plan)
   expect clashes(plan).size == seen.size
   for clash in clashes(plan) {

@@ -1,6 +1,6 @@
 import ./helpers {
-  Sketch, clashes_seen, crowded_job, followers, job_from, job_of, mark, rival_pairs, waits_for,
-  work,
+  Sketch, clashes_seen, crowded_job, each_job, followers, job_from, job_of, mark, rival_pairs,
+  waits_for, work,
 }
 import ./job { Job, Step }
 import ./prerequisites
@@ -107,7 +107,7 @@ test "a clash has no remedy if either order would rule out a prerequisite" {
 }
 
 test "a clash that's mended is gone" (sketch: Sketch, seed: u32) {
-  plan = Plan(each(job_from(sketch), crowded_job(seed)))
+  plan = Plan(each_job(sketch, seed))
   if plan.cycle() is none { return }
   for finding in findings(plan) {
     :clash(clash) = finding else continue

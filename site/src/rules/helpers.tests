@@ -1,5 +1,6 @@
 // Short ways to write a job in a test, and plain ways to judge one.
 import random
+import ./conflicts { Resource }
 import ./editing
 import ./job { Job, Mark, Program, Reach, Step, max_programs }
 import ./operation { Drive, Operation, Rpm, Seconds, Spindle }
@@ -13,10 +14,11 @@ pub fn work(
   rpm: Rpm? = none,
   drive: Drive = :main,
   is_pinned: Bool = false,
+  tool: Str = "",
 ) -> Step {
   name = if id <= 26 { "{Char(u8(64 + id))}" } else { "Op {id}" }
   extra = Seconds.units(seconds * 100)
-  Step { id, action: :run(Operation { name, extra, after, rpm, drive, is_pinned }) }
+  Step { id, action: :run(Operation { name, extra, after, rpm, drive, is_pinned, tool }) }
 }
 
 // `job_of` gives the mark its id.
@@ -68,29 +70,48 @@ pub fn followers(job: Job, id: Int) -> List<Int> {
   found
 }
 
-// A plain model of the spindles, which looks at them once a second. It gives each spindle and two
-// ids, the lower first, that ever want it at different speeds, with the seconds for which they do.
-pub fn clashes_seen(plan: Plan) -> Map<(Spindle, Int, Int), Int> {
-  var seen = Map<(Spindle, Int, Int), Int>()
+// A plain model of what two operations conflict over. Generated tools are all in ASCII.
+pub fn conflicts_between(a: Operation, b: Operation) -> List<Resource> {
+  var found = List<Resource>()
+  for (spindle, speed) in speeds_wanted(a) {
+    if speeds_wanted(b).any(it => it.0 == spindle and it.1 != speed) {
+      found.push(:spindle(spindle))
+    }
+  }
+
+  if not a.tool.is_blank() and a.tool.trim().equals_no_case_ascii(b.tool.trim()) {
+    found.push(:tool(a.tool.trim().lower_ascii()))
+  }
+
+  found
+}
+
+fn speeds_wanted(operation: Operation) -> List<(Spindle, Int)> {
+  match (operation.drive, operation.rpm) {
+    (:main_live, _) => [(:main, 0)]
+    (:sub_live, _) => [(:sub, 0)]
+    (:main, some(rpm)) => [(:main, rpm)]
+    (:sub, some(rpm)) => [(:sub, rpm)]
+    (:both, some(rpm)) => [(:main, rpm), (:sub, rpm)]
+    else => []
+  }
+}
+
+// A plain model of the lathe, which looks at it once a second. It gives each resource and two ids,
+// the lower first, that are ever seen in conflict over it, with the seconds for which they are.
+pub fn clashes_seen(plan: Plan) -> Map<(Resource, Int, Int), Int> {
+  var seen = Map<(Resource, Int, Int), Int>()
   for now in 0..plan.timeline.end() by 100 {
-    var wanted = List<(Spindle, Int, Int)>()
+    var running = List<(Int, Operation)>()
     for p, times in plan.timeline.times {
       index = times.find_last_where(time => time <= now) else continue
       step = plan.job.programs[p].steps.get(index) else continue
-      operation = step.operation() else continue
-      match (operation.drive, operation.rpm) {
-        (:main_live, _) => wanted.push((:main, 0, step.id))
-        (:sub_live, _) => wanted.push((:sub, 0, step.id))
-        (:main, some(rpm)) => wanted.push((:main, rpm, step.id))
-        (:sub, some(rpm)) => wanted.push((:sub, rpm, step.id))
-        (:both, some(rpm)) => wanted.extend([(:main, rpm, step.id), (:sub, rpm, step.id)])
-        else => {}
-      }
+      running.push((step.id, step.operation() else continue))
     }
 
-    for (spindle, speed, id) in wanted {
-      for other in wanted.filter(it => it.0 == spindle and it.1 != speed and it.2 > id) {
-        seen.get_or_insert((spindle, id, other.2), 0) += 1
+    for (id, a) in running {
+      for (other, b) in running.filter(it => it.0 > id) {
+        for over in conflicts_between(a, b) { seen.get_or_insert((over, id, other), 0) += 1 }
       }
     }
   }
@@ -188,6 +209,24 @@ pub fn crowded_job(seed: u32) -> Job {
   }
 
   job_from(Sketch { programs: Few(rng.below(3)), strokes })
+}
+
+const tools: List<Text> = ["", " ", "T1", " t1 ", "T11", "T2"]
+
+// The job with tools dealt to its operations.
+pub fn equipped(take job: Job, seed: u32) -> Job {
+  var rng = random.new(seed)
+  for step in job.steps() {
+    editing.change_operation(edit job, step.id, it => it.tool = tools[rng.below(tools.size)])
+  }
+
+  job
+}
+
+// A generated job of each kind, as it comes and with tools.
+pub fn each_job(sketch: Sketch, seed: u32) -> Job {
+  job = each(job_from(sketch), crowded_job(seed))
+  if each(false, true) { equipped(job, seed) } else { job }
 }
 
 // A hundred one-second operations that each need the one before, with no marks yet. The odd ones

@@ -32,7 +32,7 @@ pub spec fn has_near_miss(plan: Plan, miss: NearMiss) -> Bool {
     and first.operation.demand(spindle) is some(speed)
     and second.operation.demand(spindle) is some(wanted)
     and speed != wanted
-    and not has_clash(plan, Clash { spindle, first, second })
+    and not has_clash(plan, Clash { over: :spindle(spindle), first, second })
     and not are_kept_apart(plan.job, first.place, second.place)
 }
 
@@ -81,12 +81,14 @@ pub proof fn speeds_are_safe(plan: Plan) {
 
   prove every other: Plan {
     every clash: Clash {
-      if differs_only_in_times(plan.job, other.job) { not has_clash(other, clash) }
+      if differs_only_in_times(plan.job, other.job) and clash.over is :spindle(_) {
+        not has_clash(other, clash)
+      }
     }
   } by {
-    if has_clash(other, clash) {
+    if has_clash(other, clash) and clash.over is :spindle(spindle) {
       (first, second) = (run_at(plan, clash.first.place), run_at(plan, clash.second.place))
-      prove not has_near_miss(plan, NearMiss { spindle: clash.spindle, first, second })
+      prove not has_near_miss(plan, NearMiss { spindle, first, second })
       prove are_kept_apart(plan.job, first.place, second.place)
     }
   }

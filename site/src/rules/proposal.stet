@@ -45,7 +45,7 @@ spec fn respects_prerequisites(original: Job, plan: Plan) -> Bool {
   }
 }
 
-// Two operations only clash after the move if they did before it, over the same spindle, and for at
+// Two operations only clash after the move if they did before it, over the same thing, and for at
 // least as long.
 spec fn worsens_no_clash(original: Plan, plan: Plan) -> Bool {
   opaque

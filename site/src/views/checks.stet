@@ -1,10 +1,10 @@
 // Says what's wrong with the job, and offers a wait mark where that would mend it.
 import icons { Icon }
 import ../rules/clashes { Clash }
+import ../rules/conflicts { Resource }
 import ../rules/deadlock { Hold }
 import ../rules/findings { Finding }
 import ../rules/near_misses { NearMiss }
-import ../rules/operation { Spindle }
 import ../rules/plan { Plan, Run }
 import ../rules/prerequisites { mend }
 import ../sheet
@@ -15,7 +15,7 @@ pub view Checks() {
     <h2>"Checks"</h2>
     if sheet.problems.is_empty() {
       <p class="clear">
-        <Icon name={icons.circle_check}/>"No deadlocks, spindle clashes or broken prerequisites."
+        <Icon name={icons.circle_check}/>"No deadlocks, clashes or broken prerequisites."
       </p>
     }
     for index, finding in sheet.problems key index {
@@ -42,7 +42,10 @@ pub fn headline(finding: Finding) -> Text {
   match finding {
     :circular_wait(ring) => "Circular wait at {marks(ring.map(hold => hold.mark))}"
     :stuck(hold) => "{channel(hold.program)} never passes M{hold.mark}"
-    :clash(clash) => "{clash.spindle.label} clash"
+    :clash(clash) => match clash.over {
+      :spindle(spindle) => "{spindle.label} clash"
+      :tool(_) => "Tool clash"
+    }
     :too_early(_) => "Prerequisite broken"
     :untimed(_) => "Cut not timed"
     :unenforced(_) => "Prerequisite not enforced"
@@ -83,12 +86,12 @@ fn about_hold(plan: Plan, hold: Hold) -> Text {
 }
 
 fn about_clash(plan: Plan, clash: Clash) -> List<Text> {
-  needs = [clash.first, clash.second].map(run => need(plan, run, clash.spindle))
+  needs = [clash.first, clash.second].map(run => need(plan, run, clash.over))
   ["{needs.join(" while ")}, from {seconds(clash.span().start)} to {seconds(clash.span().end)} s."]
 }
 
 fn about_near_miss(plan: Plan, miss: NearMiss, more: Int) -> List<Text> {
-  needs = [miss.first, miss.second].map(run => need(plan, run, miss.spindle))
+  needs = [miss.first, miss.second].map(run => need(plan, run, :spindle(miss.spindle)))
   closest = "{miss.spindle.label}: {needs.join(" and ")}. "
     + "They're {seconds(miss.gap().length())} s apart, only by luck of timing."
   if more == 0 { return [closest] }
@@ -96,6 +99,11 @@ fn about_near_miss(plan: Plan, miss: NearMiss, more: Int) -> List<Text> {
   [closest, "{channels([one, other])} have {more.with_noun("more pair", "more pairs")} like this."]
 }
 
-fn need(plan: Plan, run: Run, spindle: Spindle) -> Text {
-  "{named(plan.job, run.id)} needs it {speed(run.operation.demand(spindle) else 0)}"
+fn need(plan: Plan, run: Run, resource: Resource) -> Text {
+  needed = match resource {
+    :spindle(spindle) => "it {speed(run.operation.demand(spindle) else 0)}"
+    :tool(_) => "{run.operation.tool.trim()}"
+  }
+
+  "{named(plan.job, run.id)} needs {needed}"
 }

@@ -1,0 +1,41 @@
+// What two operations can't share, and so mustn't use at the same time.
+import unicode
+import ./operation { Operation, Spindle }
+
+// A tool is known by its `tool_key`.
+pub type Resource = spindle(Spindle) | tool(key: Text)
+
+// The rule itself, which all the claims about clashes rest on.
+pub spec fn conflict_over(resource: Resource, a: Operation, b: Operation) -> Bool {
+  match resource {
+    :spindle(spindle) =>
+      a.demand(spindle) is some(speed) and b.demand(spindle) is some(wanted) and speed != wanted
+    :tool(key) => key != "" and unicode.name_key(a.tool) == key and unicode.name_key(b.tool) == key
+  }
+}
+
+// All that the two conflict over, each once.
+pub fn disputes(a: Operation, b: Operation) -> List<Resource> {
+  claim every resource: Resource { result.has(resource) == conflict_over(resource, a, b) }
+
+  var found = List<Resource>()
+  if a.differs_on(:main, b) { found.push(:spindle(:main)) }
+  if a.differs_on(:sub, b) { found.push(:spindle(:sub)) }
+  if tool_key(a) is some(key) and tool_key(b) == key { found.push(:tool(key)) }
+  found
+}
+
+// This leaves out case and outer spaces. It's none for a blank, which matches nothing.
+pub fn tool_key(operation: Operation) -> Text? {
+  key = unicode.name_key(operation.tool)
+  if key == "" { none } else { key }
+}
+
+// The order in which clashes are listed.
+pub fn Resource.rank(self) -> Int {
+  match self {
+    :spindle(:main) => 0
+    :spindle(:sub) => 1
+    :tool(_) => 2
+  }
+}
