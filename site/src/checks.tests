@@ -152,3 +152,15 @@ test "different tools can, and so can blank ones" {
   tab = open_with(job_of([[work(1, 5, tool: one)], [work(2, 4, tool: other)]]))
   expect tab.is_visible(all_clear) and tab.texts(css(".cycle")) == ["5.00"]
 }
+
+test "a tool that's only free by luck gets a warning, and a button" {
+  tab = open_with(job_of([[work(1, 5, tool: "T1")], [work(4, 6), work(2, 4, tool: "T1")]]))
+  expect tab.texts(css(".cycle, .rate")) == ["10.00", "360 parts an hour"]
+  expect tab.texts(css(".finding:not(.is-fault) > *")) == [
+    "T1 not kept apart",
+    "A ($1) needs T1 and B ($2) needs T1. They're 1.00 s apart, only by luck of timing.",
+    "Make B wait",
+  ]
+  tab.click("Make B wait")
+  expect columns(tab) == "A M100 | D M100 B" and tab.is_visible(all_clear)
+}

@@ -58,23 +58,19 @@ pub spec fn has_clash(plan: Plan, clash: Clash) -> Bool {
     and is_clash(clash.over, clash.first, clash.second)
 }
 
-// No spindle is asked for two speeds at once, however long the operations take.
-pub spec fn never_clashes(job: Job) -> Bool {
+// No two of the job's operations that conflict over this ever run at once, however long the
+// operations take.
+pub spec fn never_clashes(job: Job, over: Resource) -> Bool {
   opaque
-  every other: Plan {
-    every clash: Clash {
-      if differs_only_in_times(job, other.job) and clash.over is :spindle(_) {
-        not has_clash(other, clash)
-      }
-    }
-  }
-}
-
-pub spec fn differs_only_in_times(job: Job, other: Job) -> Bool {
-  has_same_marks(job, other) and every p, program in job.programs {
-    every i, step in program.steps {
-      if step.action is :run(one) and other.programs[p].steps[i].action is :run(retimed) {
-        one.demand(:main) == retimed.demand(:main) and one.demand(:sub) == retimed.demand(:sub)
+  every retimed: Plan {
+    every a: Run {
+      every b: Run {
+        if has_same_marks(job, retimed.job)
+            and retimed.has_run(a)
+            and retimed.has_run(b)
+            and job.has_conflict_at(over, a.place, b.place) {
+          min(a.span.end, b.span.end) <= max(a.span.start, b.span.start)
+        }
       }
     }
   }

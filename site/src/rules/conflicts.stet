@@ -31,6 +31,11 @@ pub fn tool_key(operation: Operation) -> Text? {
   if key == "" { none } else { key }
 }
 
+// Speeds are judged over both spindles together, and anything else by itself.
+pub fn Resource.is_judged_with(self, other: Resource) -> Bool {
+  self == other or (self is :spindle(_) and other is :spindle(_))
+}
+
 // The order in which clashes are listed.
 pub fn Resource.rank(self) -> Int {
   match self {

@@ -1,7 +1,8 @@
 // Gathers all that's wrong with a plan, with the worst first.
 import ./clashes { Clash, clashes, has_clash, never_clashes }
+import ./conflicts { Resource }
 import ./deadlock { Hold, circle, every_circle_is_reported, holds, is_linked, is_true_of }
-import ./near_misses { NearMiss, has_near_miss, near_misses, speeds_are_safe }
+import ./near_misses { NearMiss, conflicts_are_safe, has_near_miss, mentions, near_misses }
 import ./plan { Plan }
 import ./prerequisites { Link, enforce, is_assured, is_met, is_stated, links, standing }
 
@@ -12,7 +13,7 @@ pub type Finding =
   | too_early(Link)
   | untimed(id: Int)
   | unenforced(Link)
-  | near_miss(closest: NearMiss, others: List<NearMiss>)  // These are all in the same two programs.
+  | near_miss(closest: NearMiss, others: List<NearMiss>)  // Each is grouped with the closest.
   | out_of_reach(id: Int)
   | lone_mark(mark: Int, program: Int)
 
@@ -31,10 +32,10 @@ pub fn findings(plan: Plan) -> List<Finding> {
       }
   }
 
-  // If it finishes, and nothing is said of its speeds, then they're safe whatever the times.
-  claim if plan.cycle() is not none
-      and every finding in result { finding is not (:clash(_) | :near_miss(_, _)) } {
-    never_clashes(plan.job)
+  // If it finishes, and nothing is said of its speeds, or of a tool or an axis, then that's safe
+  // whatever the times.
+  claim every over: Resource {
+    if plan.cycle() is not none and not speaks_of(result, over) { never_clashes(plan.job, over) }
   }
 
   var found = about_marks(plan)
@@ -46,15 +47,22 @@ pub fn findings(plan: Plan) -> List<Finding> {
   prove every finding in about_marks(plan) { found.has(finding) }
   prove every finding in about_clashes(plan) { found.has(finding) }
   prove every finding in about_prerequisites(plan) { found.has(finding) }
-  prove if about_near_misses(plan).first() is some(finding) {
-    found.has(finding) and finding is :near_miss(_, _)
-  }
-
+  prove every finding in about_near_misses(plan) { found.has(finding) }
   prove every finding in found {
     about_marks(plan).has(finding) or finding is not (:circular_wait(_) | :stuck(_))
   }
 
   found
+}
+
+spec fn speaks_of(found: [Finding], over: Resource) -> Bool {
+  any finding in found {
+    match finding {
+      :clash(clash) => clash.over == over
+      :near_miss(closest, _) => closest.over.is_judged_with(over)
+      else => false
+    }
+  }
 }
 
 spec fn holds_in(finding: Finding) -> [Hold] {
@@ -127,8 +135,8 @@ pub fn Finding.is_fault(self) -> Bool {
   self is not (:unenforced(_) | :near_miss(_, _) | :out_of_reach(_))
 }
 
-// The order that a new wait mark can enforce to mend this. Of two speeds, the operation that starts
-// second is the one to wait, unless the prerequisites need it to go first.
+// The order that a new wait mark can enforce to mend this. Of two that conflict, the one that
+// starts second is the one to wait, unless the prerequisites need it to go first.
 pub fn Finding.remedy(self, plan: Plan) -> Link? {
   choices: List<Link> = match self {
     :clash(clash) => either_order(clash.first.id, clash.second.id)
@@ -154,8 +162,8 @@ pub fn most_telling(before: [Finding], after: [Finding]) -> Finding? {
   after.first_where(finding => is_new(finding, before)) else after.first()
 }
 
-// A clash that only happens at another time isn't new, but one that lasts longer is. Speeds that
-// aren't kept apart are new if any pair of them is.
+// A clash that only happens at another time isn't new, but one that lasts longer is. A warning of
+// pairs that aren't kept apart is new if any of them is.
 fn is_new(finding: Finding, before: [Finding]) -> Bool {
   match finding {
     :clash(clash) =>
@@ -168,7 +176,7 @@ fn is_new(finding: Finding, before: [Finding]) -> Bool {
   }
 }
 
-fn lucky_pairs(finding: Finding) -> List<(Int, Int)> {
+fn lucky_pairs(finding: Finding) -> List<(Resource, Int, Int)> {
   :near_miss(closest, others) = finding else return []
   [closest.pair()] + others.map(miss => miss.pair())
 }
@@ -243,28 +251,39 @@ fn about_prerequisites(plan: Plan) -> List<Finding> {
   })
 }
 
-// There's one finding for each two programs, so that a job without marks isn't flooded.
+// Each two programs get one finding for their speeds, and one for each tool or axis, so that a job
+// without marks isn't flooded.
 fn about_near_misses(plan: Plan) -> List<Finding> {
   claim every finding in result { is_real(plan, finding) and finding is :near_miss(_, _) }
-  claim if plan.cycle() is not none and result.is_empty() {
-    (any clash: Clash { has_clash(plan, clash) }) or never_clashes(plan.job)
+  claim every over: Resource {
+    if plan.cycle() is not none and not speaks_of(result, over) {
+      (any clash: Clash { clash.over == over and has_clash(plan, clash) })
+        or never_clashes(plan.job, over)
+    }
   }
 
   if plan.cycle() is none { return [] }
   var found = List<Finding>(), left = near_misses(plan)
-  prove if left.is_empty() and every clash: Clash { not has_clash(plan, clash) } {
-    never_clashes(plan.job)
+  spec all = left
+  prove every over: Resource {
+    if not mentions(all, over)
+        and every clash: Clash { clash.over != over or not has_clash(plan, clash) } {
+      never_clashes(plan.job, over)
+    }
   } by {
-    speeds_are_safe(plan)
+    conflicts_are_safe(plan, over)
   }
 
   while not left.is_empty() {
     invariant every miss in left { has_near_miss(plan, miss) }
     invariant every finding in found { is_real(plan, finding) and finding is :near_miss(_, _) }
+    invariant every over: Resource {
+      if mentions(all, over) { mentions(left, over) or speaks_of(found, over) }
+    }
 
     closest = left.remove(0)
-    others = left.filter(miss => miss.programs() == closest.programs())
-    left.retain(miss => miss.programs() != closest.programs())
+    others = left.filter(miss => miss.is_grouped_with(closest))
+    left.retain(miss => not miss.is_grouped_with(closest))
     found.push(:near_miss(closest, others))
   }
 

@@ -1,6 +1,6 @@
 import ./helpers {
-  Sketch, clashes_seen, crowded_job, each_job, followers, job_from, job_of, mark, rival_pairs,
-  waits_for, work,
+  Sketch, clashes_seen, conflicts_between, crowded_job, each_job, equipped, followers, job_from,
+  job_of, mark, rival_pairs, waits_for, work,
 }
 import ./job { Job, Step }
 import ./prerequisites
@@ -77,26 +77,42 @@ test "a pair that differs over both spindles counts once" {
   expect near_misses_in([[one], [work(3, 2), other]]) == [(1, 2, 0, 0)]
 }
 
+test "each tool gets its own warning, apart from the one for speeds" {
+  (a, b) = (work(1, 2, rpm: 800, tool: "T1"), work(2, 2, tool: "T2"))
+  (c, d) = (work(3, 1, rpm: 900, tool: "t1"), work(4, 1, rpm: 900, tool: "T2"))
+  expect near_misses_in([[a, b], [work(5, 4), c, d]])
+    == [(2, 4, 100, 0), (1, 3, 200, 1), (1, 3, 200, 0)]
+  expect near_misses_in([[a, b], [work(5, 4), c, d, mark(1), mark(1)], [mark(1)]]).is_empty()
+}
+
+// A warning is about one resource, or else about speeds, and this is none.
+fn subject(over: Resource) -> Resource? {
+  if over is :spindle(_) { none } else { over }
+}
+
 test "each two columns get their closest lucky pair, and a count of the rest" (
   sketch: Sketch,
   seed: u32,
 ) {
-  plan = Plan(each(job_from(sketch), crowded_job(seed)))
-  var lucky = Map<(Int, Int), List<(Int, Int)>>()
+  plan = Plan(each_job(sketch, seed))
+  var lucky = Map<(Resource?, (Int, Int)), List<(Int, Int)>>()
   for (a, b) in rival_pairs(plan) {
     (start, end) = (max(a.span.start, b.span.start), min(a.span.end, b.span.end))
     if plan.cycle() is none or start < end { continue }
     if waits_for(plan.job, a.id, b.id) or waits_for(plan.job, b.id, a.id) { continue }
-    lucky.get_or_insert((a.place.program, b.place.program), []).push((start - end, end))
+    for about in Set.of(conflicts_between(a.operation, b.operation).map(subject)) {
+      lucky.get_or_insert((about, (a.place.program, b.place.program)), []).push((start - end, end))
+    }
   }
 
   warnings = findings(plan).filter_map(finding => {
     :near_miss(miss, others) = finding else return none
-    some((miss.programs(), some((miss.gap().length(), miss.gap().start)), others.size + 1))
+    group = (subject(miss.over), miss.programs())
+    some((group, some((miss.gap().length(), miss.gap().start)), others.size + 1))
   })
 
-  expect warnings.sorted_by(it => it.0)
-    == lucky.map((programs, gaps) => (programs, gaps.min(), gaps.size)).sorted_by(it => it.0)
+  expect warnings.size == lucky.size
+  for group, gaps in lucky { expect warnings.has((group, gaps.min(), gaps.size)) }
 }
 
 test "a clash has no remedy if either order would rule out a prerequisite" {
@@ -142,7 +158,7 @@ fn can_meet_prerequisites(job: Job) -> Bool {
 }
 
 test "mending in any order clears a job that can be cleared" (seed: u32, pick: u8) {
-  var job = crowded_job(seed)
+  var job = each(crowded_job(seed), equipped(crowded_job(seed), seed))
   expect can_meet_prerequisites(job)
   loop {
     open = findings(Plan(job))

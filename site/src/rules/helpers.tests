@@ -119,17 +119,13 @@ pub fn clashes_seen(plan: Plan) -> Map<(Resource, Int, Int), Int> {
   seen
 }
 
-// Each two operations that want a spindle at different speeds, with the leftmost first.
+// Each two operations that conflict over anything, with the leftmost first.
 pub fn rival_pairs(plan: Plan) -> List<(Run, Run)> {
   var pairs = List<(Run, Run)>()
   runs = plan.runs()
   for index, b in runs {
     for a in runs[..index] {
-      are_rivals = Spindle.all.any(spindle => {
-        Set.of([a, b].filter_map(run => run.operation.demand(spindle))).size == 2
-      })
-
-      if are_rivals { pairs.push((a, b)) }
+      if not conflicts_between(a.operation, b.operation).is_empty() { pairs.push((a, b)) }
     }
   }
 

@@ -1,5 +1,6 @@
 // A job is what the setter types: a column of operations and wait marks for each program.
 import json { Json }
+import ./conflicts { Resource, conflict_over }
 import ./operation { Drive, Hundredths, Operation }
 
 // A Swiss lathe has two or three tool systems, and the largest have four.
@@ -189,6 +190,16 @@ pub spec fn Job.has_mark(self, mark: Mark) -> Bool {
   any program in @programs {
     any step in program.steps { step.action == :wait(mark) }
   }
+}
+
+// There's an operation in each of two places, and they conflict over this.
+pub spec fn Job.has_conflict_at(self, over: Resource, one: Place, other: Place) -> Bool {
+  one != other
+    and @has_place(one)
+    and @has_place(other)
+    and @step(one).action is :run(a)
+    and @step(other).action is :run(b)
+    and conflict_over(over, a, b)
 }
 
 // Whatever has a length to cut has a feed and a speed to cut it at.

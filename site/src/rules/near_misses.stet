@@ -1,21 +1,22 @@
-// Catches tools that demand different speeds from one spindle, and only miss each other by luck.
-import ./clashes { Clash, differs_only_in_times, has_clash, never_clashes }
+// Catches operations that conflict over something, and only miss each other by luck.
+import ./clashes { Clash, has_clash, never_clashes }
+import ./conflicts { Resource, conflict_over, disputes }
 import ./job { Place }
-import ./operation { Operation, Spindle }
+import ./operation { Operation }
 import ./plan { Plan, Run, Span }
 import ./precedence { Precedence, are_kept_apart }
 
 // `first` starts no later than `second`.
-pub data NearMiss { spindle: Spindle, first: Run, second: Run }
+pub data NearMiss { over: Resource, first: Run, second: Run }
 
 // One that takes no time can fall inside the other, and then there's no time between them.
 pub fn NearMiss.gap(self) -> Span {
   Span { start: min(@first.span.end, @second.span.start), end: @second.span.start }
 }
 
-// These two say which operations and which programs it's between, whichever goes first.
-pub fn NearMiss.pair(self) -> (Int, Int) {
-  (min(@first.id, @second.id), max(@first.id, @second.id))
+// These two say which conflict it is and which programs it's between, whichever goes first.
+pub fn NearMiss.pair(self) -> (Resource, Int, Int) {
+  (@over, min(@first.id, @second.id), max(@first.id, @second.id))
 }
 
 pub fn NearMiss.programs(self) -> (Int, Int) {
@@ -23,42 +24,45 @@ pub fn NearMiss.programs(self) -> (Int, Int) {
   (min(one, other), max(one, other))
 }
 
-// The plan runs both operations, they need different speeds, and they neither clash nor are kept
+// Whether one warning covers both.
+pub fn NearMiss.is_grouped_with(self, other: NearMiss) -> Bool {
+  @over.is_judged_with(other.over) and @programs() == other.programs()
+}
+
+// The plan runs both operations, they conflict over this, and they neither clash nor are kept
 // apart. Here either may be the first to start.
 pub spec fn has_near_miss(plan: Plan, miss: NearMiss) -> Bool {
-  NearMiss { spindle, first, second } = miss
+  NearMiss { over, first, second } = miss
   plan.has_run(first)
     and plan.has_run(second)
-    and first.operation.demand(spindle) is some(speed)
-    and second.operation.demand(spindle) is some(wanted)
-    and speed != wanted
-    and not has_clash(plan, Clash { over: :spindle(spindle), first, second })
+    and first.place != second.place
+    and conflict_over(over, first.operation, second.operation)
+    and not has_clash(plan, Clash { over, first, second })
     and not are_kept_apart(plan.job, first.place, second.place)
 }
 
-// The closest come first, and of those the earliest. A pair that differs over both spindles is only
-// listed once.
+// The closest come first, and of those the earliest.
 pub fn near_misses(plan: Plan) -> List<NearMiss> {
   claim every miss in result { has_near_miss(plan, miss) }
-  claim if result.is_empty() {
-    every miss: NearMiss { not has_near_miss(plan, miss) }
+  claim every miss: NearMiss {
+    if has_near_miss(plan, miss) { mentions(result, miss.over) }
   }
 
   precedence = Precedence(plan.job)
   runs = plan.runs().sorted_by(run => (run.span.start, run.span.end))
   var found = List<NearMiss>()
   for index, second in runs {
-    invariant found.is_empty() == (every j in 0..index { has_none_with(plan, runs[..j], runs[j]) })
+    invariant every j in 0..index { has_misses_with(found, plan, runs[..j], runs[j]) }
 
     for at, first in runs[..index] {
-      invariant found.is_empty()
-        == ((every j in 0..index { has_none_with(plan, runs[..j], runs[j]) })
-          and has_none_with(plan, runs[..at], second))
+      invariant every j in 0..index { has_misses_with(found, plan, runs[..j], runs[j]) }
+      invariant has_misses_with(found, plan, runs[..at], second)
 
-      spindle = first.operation.disputed_spindle(second.operation) else continue
       shared = min(first.span.end, second.span.end) - max(first.span.start, second.span.start)
-      if shared <= 0 and not precedence.keeps_apart(first.place, second.place) {
-        found.push(NearMiss { spindle, first, second })
+      if shared > 0 or first.place == second.place { continue }
+      if precedence.keeps_apart(first.place, second.place) { continue }
+      for over in counted_disputes(first.operation, second.operation) {
+        found.push(NearMiss { over, first, second })
       }
     }
   }
@@ -66,30 +70,45 @@ pub fn near_misses(plan: Plan) -> List<NearMiss> {
   found.sorted_by(miss => (miss.gap().length(), miss.gap().start))
 }
 
-spec fn has_none_with(plan: Plan, others: [Run], second: Run) -> Bool {
+// A pair that differs over both spindles counts once, under the main one.
+fn counted_disputes(a: Operation, b: Operation) -> List<Resource> {
+  claim every over in result { conflict_over(over, a, b) }
+  claim every over: Resource {
+    if conflict_over(over, a, b) {
+      any counted in result { counted.is_judged_with(over) }
+    }
+  }
+
+  disputes(a, b).filter(over => over != :spindle(:sub) or not a.differs_on(:main, b))
+}
+
+pub spec fn mentions(found: [NearMiss], over: Resource) -> Bool {
+  any miss in found { miss.over.is_judged_with(over) }
+}
+
+spec fn has_misses_with(found: [NearMiss], plan: Plan, others: [Run], second: Run) -> Bool {
   every first in others {
-    not has_near_miss(plan, NearMiss { spindle: :main, first, second })
-      and not has_near_miss(plan, NearMiss { spindle: :sub, first, second })
+    every over: Resource {
+      if has_near_miss(plan, NearMiss { over, first, second }) { mentions(found, over) }
+    }
   }
 }
 
-pub proof fn speeds_are_safe(plan: Plan) {
+pub proof fn conflicts_are_safe(plan: Plan, over: Resource) {
   require plan.cycle() is not none
-  require every clash: Clash { not has_clash(plan, clash) }
-  require every miss: NearMiss { not has_near_miss(plan, miss) }
-  claim never_clashes(plan.job)
+  require every clash: Clash { clash.over != over or not has_clash(plan, clash) }
+  require every miss: NearMiss { miss.over != over or not has_near_miss(plan, miss) }
+  claim never_clashes(plan.job, over)
 
-  prove every other: Plan {
-    every clash: Clash {
-      if differs_only_in_times(plan.job, other.job) and clash.over is :spindle(_) {
-        not has_clash(other, clash)
-      }
+  prove every one: Place {
+    every other: Place {
+      if plan.job.has_conflict_at(over, one, other) { are_kept_apart(plan.job, one, other) }
     }
   } by {
-    if has_clash(other, clash) and clash.over is :spindle(spindle) {
-      (first, second) = (run_at(plan, clash.first.place), run_at(plan, clash.second.place))
-      prove not has_near_miss(plan, NearMiss { spindle, first, second })
-      prove are_kept_apart(plan.job, first.place, second.place)
+    if plan.job.has_conflict_at(over, one, other) {
+      (first, second) = (run_at(plan, one), run_at(plan, other))
+      prove not has_clash(plan, Clash { over, first, second })
+      prove not has_near_miss(plan, NearMiss { over, first, second })
     }
   }
 }

@@ -49,7 +49,10 @@ pub fn headline(finding: Finding) -> Text {
     :too_early(_) => "Prerequisite broken"
     :untimed(_) => "Cut not timed"
     :unenforced(_) => "Prerequisite not enforced"
-    :near_miss(_, _) => "Speeds not kept apart"
+    :near_miss(closest, _) => match closest.over {
+      :spindle(_) => "Speeds not kept apart"
+      :tool(_) => "{closest.first.operation.tool.trim()} not kept apart"
+    }
     :out_of_reach(_) => "Spindle out of reach"
     :lone_mark(mark, _) => "M{mark} has no partner"
   }
@@ -91,8 +94,9 @@ fn about_clash(plan: Plan, clash: Clash) -> List<Text> {
 }
 
 fn about_near_miss(plan: Plan, miss: NearMiss, more: Int) -> List<Text> {
-  needs = [miss.first, miss.second].map(run => need(plan, run, :spindle(miss.spindle)))
-  closest = "{miss.spindle.label}: {needs.join(" and ")}. "
+  needs = [miss.first, miss.second].map(run => need(plan, run, miss.over))
+  heading = if miss.over is :spindle(spindle) { "{spindle.label}: " } else { "" }
+  closest = "{heading}{needs.join(" and ")}. "
     + "They're {seconds(miss.gap().length())} s apart, only by luck of timing."
   if more == 0 { return [closest] }
   (one, other) = miss.programs()
