@@ -73,6 +73,43 @@ test "a move that would make a clash gets a mark, and isn't dropped" {
   expect page_helpers.columns(tab) == "A M100 C | M100 B"
 }
 
+fn one_tool_twice() -> Job {
+  (a, c) = (work(1, 5, is_pinned: true, tool: "T1"), work(3, 4, is_pinned: true, tool: "T2"))
+  job_of([[a, work(2, 4, tool: "T1"), c], []])
+}
+
+test "a move keeps a tool's uses apart, and says which columns would then use it" {
+  tab = open_with(one_tool_twice())
+  note = "T1 would be used from $1 and $2"
+  expect tab.texts(css(".suggestion > *")) == ["B → $2", "−4.00 s", "At the top, adding M100", note]
+  if each(true, false) {
+    tab.click(css(".suggestion"))
+  } else {
+    tab.click("More for B")
+    tab.click("Preview a move to $2")
+  }
+
+  expect readout(tab) == ["9.00", "B → $2", "Saves 4.00 s a part", "Adds M100", note]
+  tab.click("Apply")
+  expect page_helpers.columns(tab) == "A M100 C | M100 B" and tab.count(css(".finding")) == 0
+}
+
+test "nothing is said of a tool that goes with its only operation" {
+  tab = open_with(one_tool_twice())
+  tab.click("More for C")
+  tab.click("Preview a move to $2")
+  expect readout(tab) == ["9.00", "C → $2", "Saves 4.00 s a part"]
+}
+
+test "a drag is free to make a tool clash, and names it" {
+  tab = open_with(one_tool_twice())
+  tab.click(css("li:has(#step-2) > button"))
+  tab.press("right")
+  expect readout(tab) == ["9.00", "B → $2", "Saves 4.00 s a part", "Tool clash"]
+  tab.press("enter")
+  expect page_helpers.columns(tab) == "A C | B"
+}
+
 test "an edit ends a preview, whether it's made here or in another tab" {
   tab = open_tab("/")
   groove = css(".suggestion b", text: "Groove → $2")

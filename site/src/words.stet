@@ -19,6 +19,13 @@ pub fn named(job: Job, id: Int) -> Text {
   "{job.step(place).title()} ({channel(place.program)})"
 }
 
+// A tool sits on one post, so the setter has to know if a move would need it on another as well.
+pub fn shared_tool(job: Job, id: Int) -> Text? {
+  users = job.tool_users(id)
+  if users.size < 2 { return none }
+  "{(try job.operation(id)).tool.trim()} would be used from {channels(users)}"
+}
+
 pub fn marks(numbers: [Int]) -> Text {
   var names = List<Text>()
   for mark in numbers { names.push_unique("M{mark}") }

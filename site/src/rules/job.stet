@@ -1,6 +1,6 @@
 // A job is what the setter types: a column of operations and wait marks for each program.
 import json { Json }
-import ./conflicts { Resource, conflict_over }
+import ./conflicts { Resource, conflict_over, disputes, tool_key }
 import ./operation { Drive, Hundredths, Operation }
 
 // A Swiss lathe has two or three tool systems, and the largest have four.
@@ -122,13 +122,16 @@ pub fn Job.operation_places(self) -> List<Place> {
   places
 }
 
-// Whether there's an operation in each place, and they need a spindle at different speeds.
+// Whether there's an operation in each of two places, and they conflict over anything.
 pub fn Job.has_rivals_at(self, one: Place, other: Place) -> Bool {
-  @has_place(one)
+  claim result == any over: Resource { @has_conflict_at(over, one, other) }
+
+  one != other
+    and @has_place(one)
     and @has_place(other)
     and @step(one).action is :run(a)
     and @step(other).action is :run(b)
-    and a.disputed_spindle(b) is not none
+    and not disputes(a, b).is_empty()
 }
 
 pub fn Job.steps(self) -> List<Step> { @programs.flat_map(program => program.steps) }
@@ -143,6 +146,14 @@ pub fn Job.untimed_cuts(self) -> List<Int> {
 // The programs that have this mark.
 pub fn Job.partners(self, mark: Int) -> List<Int> {
   List.filled_by(@programs.size, p => p).filter(p => @programs[p].uses(mark))
+}
+
+// The programs that use this operation's tool. There are none for a blank.
+pub fn Job.tool_users(self, id: Int) -> List<Int> {
+  key = tool_key(@operation(id) else return []) else return []
+  List.filled_by(@programs.size, p => p).filter(p => {
+    @programs[p].steps.any(step => step.action is :run(other) and tool_key(other) == key)
+  })
 }
 
 // Each mark that only one program has, with that program.

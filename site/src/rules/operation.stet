@@ -87,14 +87,6 @@ pub fn Operation.demand(self, spindle: Spindle) -> Rpm? {
   if @drive.is_live { 0 } else { @rpm }
 }
 
-// A spindle that the two need at different speeds. If they differ over both, it's the main one.
-pub fn Operation.disputed_spindle(self, other: Operation) -> Spindle? {
-  claim if result is some(spindle) { @differs_on(spindle, other) }
-  claim (result is none) == not (@differs_on(:main, other) or @differs_on(:sub, other))
-
-  if @differs_on(:main, other) { :main } else if @differs_on(:sub, other) { :sub } else { none }
-}
-
 pub fn Operation.differs_on(self, spindle: Spindle, other: Operation) -> Bool {
   @demand(spindle) is some(speed) and other.demand(spindle) is some(wanted) and speed != wanted
 }

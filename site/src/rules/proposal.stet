@@ -1,5 +1,6 @@
 // The search for moves may try anything, since all that it offers has to become a Proposal here.
 import ./clashes { Clash, clashes, has_clash, overlap }
+import ./conflicts { Resource }
 import ./job { Job, Place, Program, Step, has_same_headings }
 import ./operation { Hundredths }
 import ./plan { Plan }
@@ -26,7 +27,7 @@ pub type Proposal {
   claim keeps_the_rest(@original.job, @from, @plan.job, @to)
   claim respects_prerequisites(@original.job, @plan)
   claim worsens_no_clash(@original, @plan)
-  claim keeps_speeds_apart(@original.job, @plan.job)
+  claim keeps_conflicts_apart(@original.job, @plan.job)
 
 // Every other operation, and each of the setter's marks, stays in its column in its typed order.
 // All that's added is marks with new numbers.
@@ -60,8 +61,8 @@ spec fn worsens_no_clash(original: Plan, plan: Plan) -> Bool {
   }
 }
 
-// Two operations that need different speeds, and were kept apart, still are. Either may go first.
-spec fn keeps_speeds_apart(original: Job, job: Job) -> Bool {
+// Two operations that conflict over anything, and were kept apart, still are. Either may go first.
+spec fn keeps_conflicts_apart(original: Job, job: Job) -> Bool {
   opaque
   every one: Place {
     every other: Place {
@@ -75,11 +76,7 @@ spec fn keeps_speeds_apart(original: Job, job: Job) -> Bool {
 }
 
 spec fn were_kept_apart(original: Job, one: Place, other: Place) -> Bool {
-  original.has_place(one)
-    and original.has_place(other)
-    and original.step(one).action is :run(a)
-    and original.step(other).action is :run(b)
-    and (a.differs_on(:main, b) or a.differs_on(:sub, b))
+  (any over: Resource { original.has_conflict_at(over, one, other) })
     and are_kept_apart(original, one, other)
 }
 
@@ -96,7 +93,7 @@ pub fn Proposal.checked(original: Plan, from: Place, take plan: Plan) -> Proposa
     and plan.job.programs[to.program].reach.allows((try step.operation()).drive)
     and is_rest_kept(original.job, from, plan.job, to)
     and not has_worse_clash(original, plan)
-    and are_speeds_kept_apart(original.job, plan.job)
+    and are_conflicts_kept_apart(original.job, plan.job)
     and are_links_assured(original.job, plan)
   if is_sound { Proposal { original, id: step.id, from, to, plan, cycle } } else { none }
 }
@@ -130,19 +127,23 @@ fn has_worse_clash(original: Plan, plan: Plan) -> Bool {
   clashes(plan).any(clash => not known.any(other => clash.is_no_worse_than(other)))
 }
 
-fn are_speeds_kept_apart(original: Job, job: Job) -> Bool {
-  claim if result { keeps_speeds_apart(original, job) }
+fn are_conflicts_kept_apart(original: Job, job: Job) -> Bool {
+  claim if result { keeps_conflicts_apart(original, job) }
 
   (before, after) = (Precedence(original), Precedence(job))
 
   // Each operation's place before the move, and after it.
   places = original.operation_places().map(was => (was, job.place_of(original.step(was).id)))
   places.all(((one, a)) => places.all(((other, b)) => {
-    if not original.has_rivals_at(one, other) or not before.keeps_apart(one, other) { return true }
-    a is some(first)
+    if not before.keeps_apart(one, other) { return true }
+    is_still_apart = a is some(first)
       and b is some(second)
-      and job.has_rivals_at(first, second)
+      and job.has_operation_at(first)
+      and job.has_operation_at(second)
       and after.keeps_apart(first, second)
+
+    // This is the slowest to find out, and seldom matters.
+    is_still_apart or not original.has_rivals_at(one, other)
   }))
 }
 

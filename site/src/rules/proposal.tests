@@ -50,6 +50,14 @@ test "a move is refused if it leaves two speeds to luck, but may change their or
   expect accepts([[added[0], first], [last, added[1], slow]], before: before)
 }
 
+test "a move is refused if it makes a tool clash, or leaves the tool to luck" {
+  (first, last) = (work(1, 2, tool: "T1"), work(2, 4, tool: "t1"))
+  before = job_of([[first, last], [slow]])
+  expect not accepts([[first], [last, slow]], before: before)
+  expect not accepts([[first], [slow, last]], before: before)
+  expect accepts([[first, added[0]], [slow, added[1], last]], before: before)
+}
+
 test "a move is refused if it gets stuck, stays in its column or changes a program's reach" {
   expect not accepts([[a, c, own[0], added[0]], [slow, added[1], b, own[1]]])
   expect not accepts([[a, c, b, own[0]], [slow, own[1]]])

@@ -18,7 +18,7 @@ pub type Stakes {
   starts: Map<Int, Hundredths>,  // This is when each operation started, by its id.
 }
 
-// An operation that needs a spindle at another speed.
+// An operation that conflicts with it, over a spindle, a tool or an axis.
 pub data Rival { id: Int, place: Place, went_first: Bool }
 
 pub fn Stakes.new(plan: Plan, from: Place) -> Stakes {

@@ -144,7 +144,8 @@ fn with_links_enforced(take plan: Plan, wanted: [Link], moved_id: Int, limit: Hu
   marked
 }
 
-// A move that's being marked up. `links` are those that it's been given for speeds, newest first.
+// A move that's being marked up. `links` are those that it's been given for conflicts, newest
+// first.
 data Draft { to: Place, plan: Plan, links: List<Link> = [] }
 
 // It's none if the mark would come too late to beat the goal.
@@ -188,7 +189,7 @@ fn with_clashes_ended(
   none
 }
 
-// A mark for speeds can make an earlier one needless, so the move is also marked newest first.
+// A mark for a conflict can make an earlier one needless, so the move is also marked newest first.
 fn finished(original: Plan, from: Place, draft: Draft, stakes: Stakes) -> Proposal? {
   claim if result is some(move) {
     move.cycle <= draft.plan.timeline.end() and is_move_of(move, original, from)

@@ -1,8 +1,8 @@
 import ./clashes { clashes }
 import ./examples
 import ./helpers {
-  Few, Sketch, clashes_seen, crowded_job, job_from, job_of, keeping, long_job, mark, outline,
-  rival_pairs, waits_for, work,
+  Few, Sketch, clashes_seen, crowded_job, each_job, equipped, job_from, job_of, keeping, long_job,
+  mark, outline, rival_pairs, waits_for, work,
 }
 import ./job { Step }
 import ./operation { Rpm }
@@ -75,6 +75,12 @@ test "a move may not save time by making a clash longer" {
   expect suggested(job_of([[work(1, 9), b], [c], []])).is_empty()
 }
 
+test "nor by making a tool's clash longer, though it may leave one as it is" {
+  (b, c) = (work(2, 10, is_pinned: true, tool: "T1"), work(3, 10, is_pinned: true, tool: "T1"))
+  expect suggested(job_of([[work(1, 9), b], [c], []])).is_empty()
+  expect suggested(job_of([[b, work(1, 9)], [c], []])) == ["B | C | A = 1000"]
+}
+
 // Only B may be moved, in the jobs that use this.
 fn fixed(id: Int, seconds: Int, rpm: Rpm?) -> Step { work(id, seconds, rpm: rpm, is_pinned: true) }
 
@@ -139,7 +145,7 @@ test "a long job that has no marks yet has no suggestion" {
   expect plan.cycle() == 5000 and suggestions(plan).is_empty()
 }
 
-fn leaves_no_speeds_to_luck(plan: Plan, moved: Job) -> Bool {
+fn leaves_no_conflict_to_luck(plan: Plan, moved: Job) -> Bool {
   rival_pairs(plan)
     .all(((a, b)) => are_apart(moved, a.id, b.id) or not are_apart(plan.job, a.id, b.id))
 }
@@ -164,13 +170,16 @@ fn expect_harmless(plan: Plan, move: Proposal) {
 
   expect links(before).all(link => waits_for(after, link.later, link.earlier))
   expect links(before).all(link => standing(move.plan, link) == :assured)
-  expect leaves_no_speeds_to_luck(plan, after)
+  expect leaves_no_conflict_to_luck(plan, after)
   known = clashes_seen(plan)
   for pair, seconds in clashes_seen(move.plan) { expect seconds <= (known.get(pair) else 0) }
 }
 
-test "a suggestion saves time, does no harm, and leaves a pinned operation" (sketch: Sketch) {
-  plan = Plan(job_from(sketch))
+test "a suggestion saves time, does no harm, and leaves a pinned operation" (
+  sketch: Sketch,
+  seed: u32,
+) {
+  plan = Plan(each(job_from(sketch), equipped(job_from(sketch), seed)))
   cycle = plan.cycle() else 0
   for move in suggestions(plan) {
     expect move.cycle < cycle and Plan(move.plan.job).cycle() == move.cycle
@@ -180,12 +189,12 @@ test "a suggestion saves time, does no harm, and leaves a pinned operation" (ske
 }
 
 test "a suggestion does no harm in a job that already has faults" (seed: u32) {
-  plan = Plan(crowded_job(seed))
+  plan = Plan(each(crowded_job(seed), equipped(crowded_job(seed), seed)))
   for move in suggestions(plan) { expect_harmless(plan, move) }
 }
 
 test "a move that the setter asks for does no harm" (sketch: Sketch, seed: u32, column: Few) {
-  plan = Plan(each(job_from(sketch), crowded_job(seed)))
+  plan = Plan(each_job(sketch, seed))
   for run in plan.runs() {
     move = best_move(plan, run.place, column % plan.job.programs.size) else continue
     expect move.id == run.id
@@ -200,7 +209,7 @@ test "the first example's suggestions do no harm" {
 }
 
 test "no safe move that needs no new mark beats the first suggestion" (sketch: Sketch, seed: u32) {
-  plan = Plan(each(job_from(sketch), crowded_job(seed)))
+  plan = Plan(each_job(sketch, seed))
   cycle = plan.cycle() else return
   if plan.job.marks().any(number => plan.job.partners(number).size == 1) {
     expect suggestions(plan).is_empty()
@@ -216,7 +225,7 @@ test "no safe move that needs no new mark beats the first suggestion" (sketch: S
         expect moved.cycle() == time
         if time >= best or not clashes(moved).is_empty() or run.operation.is_pinned { continue }
         if not plan.job.programs[program].reach.allows(run.operation.drive) { continue }
-        if not leaves_no_speeds_to_luck(plan, moved.job) { continue }
+        if not leaves_no_conflict_to_luck(plan, moved.job) { continue }
         expect links(plan.job).any(link => standing(moved, link) != :assured)
       }
     }

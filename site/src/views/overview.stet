@@ -4,7 +4,7 @@ import ../rules/findings { findings, most_telling }
 import ../rules/operation { Hundredths }
 import ../rules/plan { Plan }
 import ../sheet
-import ../words { channel, marks, seconds }
+import ../words { channel, marks, seconds, shared_tool }
 import ./chart { Chart }
 import ./checks { headline }
 
@@ -66,6 +66,7 @@ view Comparison(preview: moving.Preview) {
     <p class="note">"Adds {marks(preview.new_marks)}"</p>
   }
   if preview.can_apply {
+    if shared_tool(job, preview.id) is some(note) { <p class="note">{note}</p> }
     <div class="decision">
       <button id="apply-move" class="primary small" on.click={moving.apply()}>"Apply"</button>
       <button class="small" on.click={moving.dismiss()}>"Dismiss"</button>

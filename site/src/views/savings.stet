@@ -4,7 +4,7 @@ import ../rules/plan { Plan }
 import ../rules/proposal { Proposal }
 import ../rules/suggestions { candidates, rank, suggestion }
 import ../sheet
-import ../words { channel, listed, marks, named, seconds }
+import ../words { channel, listed, marks, named, seconds, shared_tool }
 
 // A job with more steps than this is searched a piece at a time, so that typing isn't held up.
 const most_steps_at_once = 40
@@ -48,6 +48,7 @@ pub view Savings() {
           <b>"{move.plan.job.step(move.to).title()} → {channel(move.to.program)}"</b>
           <b class="gain">"−{seconds(cycle - move.cycle)} s"</b>
           <small>{placement(move)}</small>
+          if shared_tool(move.plan.job, move.id) is some(note) { <small>{note}</small> }
         </button>
       }
       <p>
