@@ -2,9 +2,11 @@
 import random
 import ./conflicts { Resource }
 import ./editing
-import ./job { Job, Mark, Program, Reach, Step, max_programs }
-import ./operation { Drive, Operation, Rpm, Seconds, Spindle }
+import ./job { Axis, Job, Mark, Program, Reach, Step, max_programs }
+import ./operation { AxisUse, Drive, Operation, Rpm, Seconds, Spindle }
 import ./plan { Plan, Run }
+
+pub const z_id = 1
 
 // An operation that takes a whole number of seconds. Its name is a letter, so id 1 is "A".
 pub fn work(
@@ -15,10 +17,13 @@ pub fn work(
   drive: Drive = :main,
   is_pinned: Bool = false,
   tool: Str = "",
+  z: AxisUse? = none,
 ) -> Step {
   name = if id <= 26 { "{Char(u8(64 + id))}" } else { "Op {id}" }
   extra = Seconds.units(seconds * 100)
-  Step { id, action: :run(Operation { name, extra, after, rpm, drive, is_pinned, tool }) }
+  var operation = Operation { name, extra, after, rpm, drive, is_pinned, tool }
+  if z is some(use) { operation.uses[z_id] = use }
+  Step { id, action: :run(operation) }
 }
 
 // `job_of` gives the mark its id.
@@ -34,6 +39,11 @@ pub fn job_of(take columns: List<List<Step>>) -> Job {
   }
 
   Job { programs: columns.map(steps => Program { steps }) }
+}
+
+// A job with one axis.
+pub fn job_with_z(take columns: List<List<Step>>) -> Job {
+  Job { ..job_of(columns), axes: [Axis { id: z_id, name: "Z" }] }
 }
 
 // The columns as text, such as "A M1 | M1 B".

@@ -32,7 +32,15 @@ pub Unit is Json
 
 pub data Program is Json { name: Text = "", reach: Reach = :both, steps: List<Step> = [] }
 
-pub data Job is Json { name: Text = "", unit: Unit = :millimeter, programs: List<Program> }
+// An axis that the programs share, such as a sliding headstock's Z.
+pub data Axis is Json { key id: Int, name: Text }
+
+pub data Job is Json {
+  name: Text = "",
+  unit: Unit = :millimeter,
+  axes: List<Axis> = [],
+  programs: List<Program>,
+}
 
 pub data Place { program: Int, index: Int }
 
@@ -256,6 +264,7 @@ pub spec fn Job.without_new_marks(self, steps: [Step]) -> [Step] {
 pub spec fn has_same_headings(job: Job, other: Job) -> Bool {
   job.name == other.name
     and job.unit == other.unit
+    and job.axes == other.axes
     and job.programs.size == other.programs.size
     and every p, program in job.programs {
       program.name == other.programs[p].name and program.reach == other.programs[p].reach

@@ -1,5 +1,6 @@
 // Reads a job from a file or from the browser's storage, either of which may have been edited.
 import json
+import ./axes { has_sound_axes }
 import ./job { Job, max_programs }
 import ./prerequisites { links }
 
@@ -14,11 +15,14 @@ pub fn read_job(text: Str) -> Job? {
     }
   }
 
+  claim if result is some(job) { has_sound_axes(job) }
+
   job = try json.try_decode<Job>(text)
   ids = job.steps().map(step => step.id)
   is_sound = 1 <= job.programs.size <= max_programs
     and Set.of(ids).size == ids.size
     and ids.all(id => 0 <= id <= max_id)
     and links(job).all(link => job.operation(link.earlier) is not none)
+    and axes.are_sound(job)
   if is_sound { job } else { none }
 }

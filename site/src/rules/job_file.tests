@@ -19,3 +19,29 @@ test "a job that the page couldn't have written is refused" {
   expect read_job(`{"programs":[{"steps":[{"id":1,"action":{"run":{"rpm":5}}}]}]}`) is not none
   expect read_job(`{"programs":[{"steps":[{"id":1,"action":{"run":{"rpm":-5}}}]}]}`) is none
 }
+
+// A job whose one operation has these uses.
+fn with_axes(named: Str, uses: Str = "") -> Job? {
+  step = `{"id":1,"action":{"run":{"uses":[` + uses + `]}}}`
+  read_job(`{"axes":[` + named + `],"programs":[{"steps":[` + step + `]}]}`)
+}
+
+test "an older job opens with no axes" {
+  job = read_job(`{"programs":[{"steps":[{"id":1,"action":{"run":{"name":"A","extra":1}}}]}]}`)
+  expect job == job_of([[work(1, 1)]])
+}
+
+test "a job is refused if it uses an axis that it doesn't have, or breaks the rules on them" {
+  z = `{"id":1,"name":"Z"}`
+  expect with_axes(z, `[1,"holds"]`)?.operation(1)?.uses.get(1) == :holds
+  expect with_axes(z, `[2,"holds"]`) is none
+  expect with_axes("", `[1,"holds"]`) is none
+  expect with_axes(z, `[1,"spins"]`) is none
+  expect with_axes(z, `[1,"holds"],[1,"moves"]`) is none
+  expect with_axes(`{"id":1,"name":" "}`) is none
+  expect with_axes(z + `,{"id":2,"name":"X"}`) is not none
+  expect with_axes(z + `,{"id":2,"name":" z"}`) is none
+  expect with_axes(z + `,{"id":1,"name":"X"}`) is none
+  nine = List.filled_by(9, id => "\{\"id\":{id},\"name\":\"Z{id}\"}")
+  expect with_axes(nine[..8].join(",")) is not none and with_axes(nine.join(",")) is none
+}

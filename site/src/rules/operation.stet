@@ -35,6 +35,15 @@ pub fn Drive.uses(self, spindle: Spindle) -> Bool {
   }
 }
 
+// What an operation does with an axis, for all of its time.
+pub table AxisUse | label: Str {
+  holds           | "Holds"
+  feeds           | "Feeds"
+  moves           | "Moves"
+}
+
+pub AxisUse is Json
+
 pub data Operation is Json {
   name: Text = "",
   tool: Text = "",
@@ -43,8 +52,9 @@ pub data Operation is Json {
   rpm: Rpm? = none,
   extra: Seconds? = none,  // This covers indexing, rapids and dwells.
   drive: Drive = :main,
-  after: List<Int> = [],    // These are the ids of its prerequisites.
-  is_pinned: Bool = false,  // A pinned operation is never suggested for another column.
+  after: List<Int> = [],            // These are the ids of its prerequisites.
+  is_pinned: Bool = false,          // A pinned operation is never suggested for another column.
+  uses: Map<Int, AxisUse> = Map(),  // This is by the axis's id, and it leaves the others alone.
 }
 
 pub fn Operation.title(self) -> Text {
