@@ -1,8 +1,10 @@
-import test_tabs { css, open_tab }
+import test_tabs { BrowserTab, css, open_tab }
 import ./helpers { columns, enter, open_with }
+import ./rules/editing
 import ./rules/examples
-import ./rules/helpers as jobs { job_of, mark, work }
-import ./rules/job { Step }
+import ./rules/helpers as jobs { job_of, job_with_z, mark, work }
+import ./rules/job { Job, Step }
+import ./rules/operation { AxisUse }
 
 with test_tabs
 
@@ -163,4 +165,87 @@ test "a tool that's only free by luck gets a warning, and a button" {
   ]
   tab.click("Make B wait")
   expect columns(tab) == "A M100 | D M100 B" and tab.is_visible(all_clear)
+}
+
+// A cuts 20 mm and B cuts 10 mm, both at a feed of 0.1 and 3,000 rpm.
+fn two_cuts(first: AxisUse?, second: AxisUse?) -> Job {
+  var job = job_with_z([[work(1, 0, rpm: 3000, z: first)], [work(2, 0, rpm: 3000, z: second)]])
+  for id in [1, 2] {
+    editing.change_operation(edit job, id, it => {
+      it.length = if id == 1 { 20 } else { 10 }
+      it.feed = 0.1
+    })
+  }
+
+  job
+}
+
+fn said(tab: BrowserTab) -> List<Text> { tab.texts(css(".finding :is(h3, p)")) }
+
+test "two cuts can feed an axis together, or hold it, or one can leave it alone" {
+  tab = open_with(each(two_cuts(:feeds, :feeds), two_cuts(:holds, :holds), two_cuts(:moves, none)))
+  expect tab.is_visible(all_clear) and tab.texts(css(".cycle")) == ["4.00"]
+}
+
+test "any other two uses of it clash" {
+  (job, first, second) = each(
+    (two_cuts(:feeds, :holds), "fed at 300 mm/min", "held still"),
+    (two_cuts(:feeds, :moves), "fed at 300 mm/min", "moved"),
+    (two_cuts(:moves, :moves), "moved", "moved"),
+  )
+  tab = open_with(job)
+  expect tab.texts(css(".cycle, .rate")) == ["4.00", "but the checks fail"]
+  expect said(tab)
+    == ["Axis clash", "A ($1) needs Z {first} while B ($2) needs Z {second}, from 0.00 to 2.00 s."]
+}
+
+test "two feeds are judged by feed × rpm, apart from their spindle" {
+  tab = open_with(two_cuts(:feeds, :feeds))
+  enter(tab, "Feed of B", "0.05")
+  expect said(tab) == [
+    "Axis clash",
+    "A ($1) needs Z fed at 300 mm/min while B ($2) needs Z fed at 150 mm/min, from 0.00 to 4.00 s.",
+  ]
+  enter(tab, "Speed of B", "6000")
+  expect tab.texts(css(".finding h3")) == ["Main spindle clash"]
+  tab.type("Spindle for B", "None")
+  expect tab.is_visible(all_clear)
+}
+
+test "two blank feeds clash" {
+  expect said(open_with(job_with_z([[work(1, 5, z: :feeds)], [work(2, 4, z: :feeds)]]))) == [
+    "Axis clash",
+    "A ($1) needs Z fed at no set rate while B ($2) needs Z fed at no set rate, from 0.00 to 4.00 s.",
+  ]
+}
+
+test "an axis that's only free by luck gets one warning, and a button" {
+  (held, held_again) = (work(2, 4, z: :holds), work(5, 1, z: :holds))
+  tab = open_with(job_with_z([[work(1, 5, z: :moves)], [work(4, 6), held, held_again]]))
+  expect tab.texts(css(".cycle, .rate")) == ["11.00", "327 parts an hour"]
+  expect said(tab) == [
+    "Z not kept apart",
+    "A ($1) needs Z moved and B ($2) needs Z held still. They're 1.00 s apart, only by luck of timing.",
+    "$1 and $2 have 1 more pair like this.",
+  ]
+  tab.click("Make B wait")
+  expect columns(tab) == "A M100 | D M100 B E"
+  expect tab.is_visible(all_clear) and tab.texts(css(".cycle")) == ["11.00"]
+}
+
+const slow_mover = work(1, 5, rpm: 1000, tool: "T1", z: :moves)
+const fast_mover = work(2, 4, rpm: 2000, tool: "T1", z: :moves)
+
+test "a speed, a tool and an axis each get a fault, and any one button clears them all" {
+  tab = open_with(job_with_z([[slow_mover], [fast_mover]]))
+  expect tab.texts(css(".is-fault h3")) == ["Main spindle clash", "Tool clash", "Axis clash"]
+  tab.click(css(".finding:nth-of-type({each(1, 2, 3)}) button"))
+  expect tab.is_visible(all_clear) and tab.texts(css(".cycle")) == ["9.00"]
+}
+
+test "and they each get a warning" {
+  tab = open_with(job_with_z([[slow_mover], [work(4, 6), fast_mover]]))
+  expect tab.texts(css(".finding h3"))
+    == ["Speeds not kept apart", "T1 not kept apart", "Z not kept apart"]
+  expect tab.texts(css(".cycle, .rate")) == ["10.00", "360 parts an hour"]
 }

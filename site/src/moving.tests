@@ -1,8 +1,9 @@
 import test_tabs { BrowserTab, css, open_tab, wait }
 import ./helpers as page_helpers { enter, open_with }
 import ./rules/editing
-import ./rules/helpers as jobs { job_of, mark, work }
+import ./rules/helpers as jobs { job_of, job_with_z, mark, work }
 import ./rules/job { Job, Step }
+import ./rules/operation { AxisUse }
 
 with test_tabs
 
@@ -108,6 +109,40 @@ test "a drag is free to make a tool clash, and names it" {
   expect readout(tab) == ["9.00", "B → $2", "Saves 4.00 s a part", "Tool clash"]
   tab.press("enter")
   expect page_helpers.columns(tab) == "A C | B"
+}
+
+// A moves Z, B holds it, and C has this use of it.
+fn three_on_z(use: AxisUse) -> Job {
+  (a, c) = (work(1, 5, is_pinned: true, z: :moves), work(3, 4, is_pinned: true, z: use))
+  job_with_z([[a, work(2, 4, z: :holds), c], []])
+}
+
+test "a move may run beside another that holds the axis, but waits for one that moves it" {
+  tab = open_with(three_on_z(:holds))
+  expect readout(tab)[0] == "13.00"
+  expect tab.texts(css(".suggestion > *")) == ["B → $2", "−4.00 s", "At the top, adding M100"]
+  tab.click(css(".suggestion"))
+  tab.click("Apply")
+  expect page_helpers.columns(tab) == "A M100 C | M100 B" and tab.count(css(".finding")) == 0
+}
+
+test "a saving that an axis rules out isn't suggested, and its preview counts the marks" {
+  tab = open_with(three_on_z(:moves))
+  expect tab.is_visible("No safe move was found that shortens the cycle.")
+  tab.click("More for B")
+  tab.click("Preview a move to $2")
+  expect readout(tab)[..3] == ["13.00", "B → $2", "No change"]
+  tab.click("Apply")
+  expect page_helpers.columns(tab) == "A M100 M101 C | M100 B M101"
+  expect tab.count(css(".finding")) == 0
+}
+
+test "a drag names an axis that it leaves to luck, and not speeds that already were" {
+  (a, b) = (work(1, 1, rpm: 800, z: :moves), work(2, 1, z: :holds))
+  tab = open_with(job_with_z([[a, b], [work(3, 3), work(4, 1, rpm: 900)]]))
+  tab.click(css("li:has(#step-2) > button"))
+  tab.press("right")
+  expect readout(tab).last() == "Z not kept apart"
 }
 
 test "an edit ends a preview, whether it's made here or in another tab" {

@@ -10,6 +10,7 @@ fn name_of(resource: Resource) -> Text {
   match resource {
     :spindle(spindle) => "{spindle.name}"
     :tool(key) => key
+    :axis(id) => "axis {id}"
   }
 }
 

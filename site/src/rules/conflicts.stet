@@ -2,8 +2,8 @@
 import unicode
 import ./operation { Operation, Spindle }
 
-// A tool is known by its `tool_key`.
-pub type Resource = spindle(Spindle) | tool(key: Text)
+// A tool is known by its `tool_key`, and an axis by its id.
+pub type Resource = spindle(Spindle) | tool(key: Text) | axis(id: Int)
 
 // The rule itself, which all the claims about clashes rest on.
 pub spec fn conflict_over(resource: Resource, a: Operation, b: Operation) -> Bool {
@@ -11,7 +11,18 @@ pub spec fn conflict_over(resource: Resource, a: Operation, b: Operation) -> Boo
     :spindle(spindle) =>
       a.demand(spindle) is some(speed) and b.demand(spindle) is some(wanted) and speed != wanted
     :tool(key) => key != "" and unicode.name_key(a.tool) == key and unicode.name_key(b.tool) == key
+    :axis(id) => a.uses.get(id) is some(one)
+      and b.uses.get(id) is some(other)
+      and match (one, other) {
+        (:holds, :holds) => false
+        (:feeds, :feeds) => not (feed_rate(a) == feed_rate(b) and feed_rate(a) > 0)
+        else => true
+      }
   }
+}
+
+spec fn feed_rate(operation: Operation) -> Int {
+  (operation.feed?.units else 0) * (operation.rpm else 0)
 }
 
 // All that the two conflict over, each once.
@@ -22,6 +33,14 @@ pub fn disputes(a: Operation, b: Operation) -> List<Resource> {
   if a.differs_on(:main, b) { found.push(:spindle(:main)) }
   if a.differs_on(:sub, b) { found.push(:spindle(:sub)) }
   if tool_key(a) is some(key) and tool_key(b) == key { found.push(:tool(key)) }
+  for id in a.uses.keys().sorted() {
+    if a.axis_demand(id) is some(one)
+        and b.axis_demand(id) is some(other)
+        and (one != other or not one.is_shareable()) {
+      found.push(:axis(id))
+    }
+  }
+
   found
 }
 
@@ -42,5 +61,6 @@ pub fn Resource.rank(self) -> Int {
     :spindle(:main) => 0
     :spindle(:sub) => 1
     :tool(_) => 2
+    :axis(_) => 3
   }
 }

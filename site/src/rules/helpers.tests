@@ -3,7 +3,7 @@ import random
 import ./conflicts { Resource }
 import ./editing
 import ./job { Axis, Job, Mark, Program, Reach, Step, max_programs }
-import ./operation { AxisUse, Drive, Operation, Rpm, Seconds, Spindle }
+import ./operation { AxisUse, Distance, Drive, Operation, Rpm, Seconds, Spindle }
 import ./plan { Plan, Run }
 
 pub const z_id = 1
@@ -91,6 +91,15 @@ pub fn conflicts_between(a: Operation, b: Operation) -> List<Resource> {
 
   if not a.tool.is_blank() and a.tool.trim().equals_no_case_ascii(b.tool.trim()) {
     found.push(:tool(a.tool.trim().lower_ascii()))
+  }
+
+  rates = [a, b].map(it => (it.feed?.units else 0) * (it.rpm else 0))
+  for id, use in a.uses {
+    match (use, b.uses.get(id) else continue) {
+      (:holds, :holds) => {}
+      (:feeds, :feeds) if rates[0] == rates[1] and rates[0] != 0 => {}
+      else => found.push(:axis(id))
+    }
   }
 
   found
@@ -218,18 +227,27 @@ pub fn crowded_job(seed: u32) -> Job {
 }
 
 const tools: List<Text> = ["", " ", "T1", " t1 ", "T11", "T2"]
+const feeds: List<Distance?> = [none, 0.05, 0.1, 0.1]
+const uses: List<AxisUse?> = [none, none, :holds, :feeds, :feeds, :moves]
 
-// The job with tools dealt to its operations.
+// The job with tools, feeds and uses of two axes dealt to its operations. Some seeds deal no tools,
+// so that fewer pairs conflict.
 pub fn equipped(take job: Job, seed: u32) -> Job {
   var rng = random.new(seed)
+  job.axes = [Axis { id: z_id, name: "Z" }, Axis { id: 5, name: "X" }]
   for step in job.steps() {
-    editing.change_operation(edit job, step.id, it => it.tool = tools[rng.below(tools.size)])
+    editing.change_operation(edit job, step.id, it => {
+      if seed % 3 != 1 { it.tool = tools[rng.below(tools.size)] }
+      it.feed = feeds[rng.below(feeds.size)]
+      if uses[rng.below(uses.size)] is some(use) { it.uses[z_id] = use }
+      if rng.below(3) == 0 { it.uses[5] = AxisUse.all[rng.below(3)] }
+    })
   }
 
   job
 }
 
-// A generated job of each kind, as it comes and with tools.
+// A generated job of each kind, as it comes and with tools and axes.
 pub fn each_job(sketch: Sketch, seed: u32) -> Job {
   job = each(job_from(sketch), crowded_job(seed))
   if each(false, true) { equipped(job, seed) } else { job }

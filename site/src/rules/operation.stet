@@ -1,4 +1,4 @@
-// One operation of a tool: how long it takes, and what it asks of the spindles.
+// One operation of a tool: how long it takes, and what it asks of the spindles and the axes.
 import json { Json }
 
 // Times are whole hundredths of a second, so the figures on the page always add up exactly.
@@ -43,6 +43,12 @@ pub table AxisUse | label: Str {
 }
 
 pub AxisUse is Json
+
+// A rate is feed × rpm, in hundred-thousandths of the job's unit a minute.
+pub type AxisDemand = held | fed(rate: Int) | moved
+
+// Whether two operations that both demand just this can run together.
+pub fn AxisDemand.is_shareable(self) -> Bool { self is :held or (self is :fed(rate) and rate > 0) }
 
 pub data Operation is Json {
   name: Text = "",
@@ -95,6 +101,15 @@ pub fn Operation.demand(self, spindle: Spindle) -> Rpm? {
 
   if not @drive.uses(spindle) { return none }
   if @drive.is_live { 0 } else { @rpm }
+}
+
+// It's none if this leaves the axis alone.
+pub fn Operation.axis_demand(self, axis: Int) -> AxisDemand? {
+  match try @uses.get(axis) {
+    :holds => :held
+    :feeds => :fed(@units_a_minute())
+    :moves => :moved
+  }
 }
 
 pub fn Operation.differs_on(self, spindle: Spindle, other: Operation) -> Bool {

@@ -1,10 +1,11 @@
 import ./clashes { clashes }
 import ./examples
+import ./findings { findings }
 import ./helpers {
   Few, Sketch, clashes_seen, crowded_job, each_job, equipped, job_from, job_of, keeping, long_job,
   mark, outline, rival_pairs, waits_for, work,
 }
-import ./job { Step }
+import ./job { Axis, Step }
 import ./operation { Rpm }
 import ./prerequisites { links }
 
@@ -200,6 +201,27 @@ test "a move that the setter asks for does no harm" (sketch: Sketch, seed: u32, 
     expect move.id == run.id
     expect_harmless(plan, move)
   }
+}
+
+test "tools and axes that nothing conflicts over change no time, check or suggestion" (
+  sketch: Sketch,
+  seed: u32,
+) {
+  plain = each(job_from(sketch), crowded_job(seed))
+  var job = Job { ..plain, axes: [Axis { id: 1, name: "Z" }] }
+  for step in plain.steps() {
+    editing.change_operation(edit job, step.id, it => {
+      it.tool = "T{step.id}"
+      it.uses[1] = :holds
+    })
+  }
+
+  expect Plan(job).timeline.times == Plan(plain).timeline.times
+  expect checks_of(Plan(job)) == checks_of(Plan(plain)) and suggested(job) == suggested(plain)
+}
+
+fn checks_of(plan: Plan) -> List<(Bool, Link?)> {
+  findings(plan).map(finding => (finding.is_fault(), finding.remedy(plan)))
 }
 
 test "the first example's suggestions do no harm" {

@@ -4,11 +4,12 @@ import ../rules/clashes { Clash }
 import ../rules/conflicts { Resource }
 import ../rules/deadlock { Hold }
 import ../rules/findings { Finding }
+import ../rules/job { Job }
 import ../rules/near_misses { NearMiss }
 import ../rules/plan { Plan, Run }
 import ../rules/prerequisites { mend }
 import ../sheet
-import ../words { channel, channels, marks, named, seconds, speed }
+import ../words { axis_name, channel, channels, marks, motion, named, seconds, speed }
 
 pub view Checks() {
   <section aria-label="Checks" tabindex="-1">
@@ -20,7 +21,7 @@ pub view Checks() {
     }
     for index, finding in sheet.problems key index {
       <article class="finding" class.is-fault={finding.is_fault()}>
-        <h3>{headline(finding)}</h3>
+        <h3>{headline(sheet.job, finding)}</h3>
         for line, sentence in explanation(sheet.plan, finding) key line { <p>{sentence}</p> }
         <Remedy finding={finding}/>
       </article>
@@ -38,13 +39,14 @@ view Remedy(finding: Finding) {
   }
 }
 
-pub fn headline(finding: Finding) -> Text {
+pub fn headline(job: Job, finding: Finding) -> Text {
   match finding {
     :circular_wait(ring) => "Circular wait at {marks(ring.map(hold => hold.mark))}"
     :stuck(hold) => "{channel(hold.program)} never passes M{hold.mark}"
     :clash(clash) => match clash.over {
       :spindle(spindle) => "{spindle.label} clash"
       :tool(_) => "Tool clash"
+      :axis(_) => "Axis clash"
     }
     :too_early(_) => "Prerequisite broken"
     :untimed(_) => "Cut not timed"
@@ -52,6 +54,7 @@ pub fn headline(finding: Finding) -> Text {
     :near_miss(closest, _) => match closest.over {
       :spindle(_) => "Speeds not kept apart"
       :tool(_) => "{closest.first.operation.tool.trim()} not kept apart"
+      :axis(id) => "{axis_name(job, id)} not kept apart"
     }
     :out_of_reach(_) => "Spindle out of reach"
     :lone_mark(mark, _) => "M{mark} has no partner"
@@ -107,6 +110,10 @@ fn need(plan: Plan, run: Run, resource: Resource) -> Text {
   needed = match resource {
     :spindle(spindle) => "it {speed(run.operation.demand(spindle) else 0)}"
     :tool(_) => "{run.operation.tool.trim()}"
+    :axis(id) => {
+      demand = run.operation.axis_demand(id) else panic("a conflict is between two that use it")
+      "{axis_name(plan.job, id)} {motion(demand, plan.job.unit)}"
+    }
   }
 
   "{named(plan.job, run.id)} needs {needed}"

@@ -60,7 +60,7 @@ view Comparison(preview: moving.Preview) {
     none => {}
   }
   if most_telling(sheet.problems, @problems) is some(finding) {
-    <p class="note fault">{headline(finding)}</p>
+    <p class="note fault">{headline(job, finding)}</p>
   }
   if not preview.new_marks.is_empty() {
     <p class="note">"Adds {marks(preview.new_marks)}"</p>
