@@ -30,8 +30,8 @@ fn newest_job() -> Job {
   @job
 }
 
-// Makes a change as one step that can be undone.
-pub fn change(make_change: fn(edit Job)) {
+// Makes a change as one step that can be undone. If it fails, the job is left alone.
+pub fn change<E>(make_change: fn(edit Job) fails E) fails E {
   var changed = newest_job()
   @history.change(edit changed, make_change)
   @saved.set(changed)

@@ -1,6 +1,6 @@
 import json
 import test_tabs { BrowserTab, css, open_tab }
-import ./helpers as page_helpers { columns, enter, open_with }
+import ./helpers as page_helpers { choose_file, columns, enter, open_with }
 import ./rules/examples
 import ./rules/helpers as jobs { job_of, work }
 import ./rules/job { Unit }
@@ -8,11 +8,6 @@ import ./rules/job { Unit }
 with test_tabs
 
 fn cycle(tab: BrowserTab) -> Text { tab.texts(css(".cycle")).join("") }
-
-fn choose_file(tab: BrowserTab, name: Str, text: Str) {
-  tab.add_file(name, "application/json", text.bytes)
-  tab.type(css("input[type=file]"), name)
-}
 
 test "a change is undone and redone, by the buttons and by the keys" {
   tab = open_tab("/")

@@ -11,9 +11,13 @@ import ./rows { MarkRow, OperationRow, add_mark, add_operation }
 
 // These are in quarters of a rem.
 const operation_height = 16
+const axis_line_height = 7
 const mark_height = 8
 
-live heights = row_heights(sheet.plan, operation_height, mark_height)
+live axis_lines = sheet.job.axes.size.ceil_div(rows.axes_a_line)
+
+live heights =
+  row_heights(sheet.plan, operation_height + @axis_lines * axis_line_height, mark_height)
 
 pub view Board() {
   <div class="board">

@@ -9,7 +9,9 @@
 button.links { width: 2rem; gap: 2px; font-size: 0.72rem }
 .unlinked:not(:hover, :focus) { opacity: 0.5 }
 .time { flex: none; min-width: 3.2rem; text-align: right; white-space: nowrap }
-.numbers .quiet:not(:focus) { background-color: color-mix(in srgb, var(--foreground) 4.5%, transparent) }
+:is(.numbers, .uses) .quiet:not(:focus) { background-color: color-mix(in srgb, var(--foreground) 4.5%, transparent) }
+.uses { display: grid; grid-auto-rows: 1.75rem; align-items: end; column-gap: 2px }
+.unused:not(:hover, :focus) { color: var(--muted-foreground); opacity: 0.7 }
 
 /* A mark sits at the bottom of a row that is stretched to end level with its partners. */
 .wait { display: flex; flex-direction: column; justify-content: end; height: 100% }

@@ -2,10 +2,11 @@
 import icons { Icon }
 import widgets/menus
 import ../moving
+import ../rules/axes
 import ../rules/chain { critical_chain, slack }
 import ../rules/editing
 import ../rules/job { Mark, Place, Step }
-import ../rules/operation { Distance, Drive, FineDecimal, Operation }
+import ../rules/operation { AxisUse, Distance, Drive, FineDecimal, Operation }
 import ../sheet
 import ../words { channel, channels, listed, named, seconds }
 import ./details { open_details }
@@ -17,6 +18,13 @@ live chain_ids: List<Int> = if sheet.plan.cycle() is none {
 }
 
 live slacks = slack(sheet.plan)
+
+// A row has its axes side by side, as far as their names leave room.
+pub live axes_a_line: Int = match sheet.job.axes.map(axis => axis.name.char_count()).max() else 0 {
+  0..=2 => 3
+  3..=9 => 2
+  else => 1
+}
 
 // Puts the cursor in a step's first field.
 pub fn go_to(id: Int) { Window.focus("step-{id}") }
@@ -113,6 +121,30 @@ pub view OperationRow(id: Int, operation: Operation) {
         for drive in Drive.all { <option value={drive.name}>{drive.label}</option> }
       </select>
     </div>
+    if not sheet.job.axes.is_empty() { <AxisUses id={id} operation={operation}/> }
+  </div>
+}
+
+view AxisUses(id: Int, operation: Operation) {
+  <div
+    class="uses"
+    style.grid-template-columns="repeat({min(@axes_a_line, sheet.job.axes.size)}, minmax(0, 1fr))"
+  >
+    for axis in sheet.job.axes {
+      use: AxisUse? = operation.uses.get(axis.id)
+      <select
+        class="quiet"
+        class.unused={use is none}
+        aria-label="Use of {axis.name} by {operation.title()}"
+        value={use}
+        on.change={sheet.change(job => axes.set_use(edit job, id, axis.id, value))}
+      >
+        <option value="">"No {axis.name}"</option>
+        for choice in AxisUse.all {
+          <option value={choice.name}>"{choice.label} {axis.name}"</option>
+        }
+      </select>
+    }
   </div>
 }
 
