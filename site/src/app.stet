@@ -40,6 +40,7 @@ fn save_typing_on_leaving() {
 
 view Page() {
   <main
+    style.--axes={sheet.job.axes.size}
     on.mount={save_typing_on_leaving()}
     on.keydown={if @listener.press(event, commands) is some(command) { run(command) }}
   >

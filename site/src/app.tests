@@ -1,6 +1,9 @@
 import test_tabs { BrowserTab, css, open_tab }
 import ./helpers { open_with }
+import ./rules/axes
+import ./rules/examples
 import ./rules/helpers as jobs { job_of, mark, work }
+import ./rules/job { Program }
 
 with test_tabs
 
@@ -16,7 +19,13 @@ test "the page fits a phone" {
 }
 
 test "a bar leads to its row, which the chart doesn't cover" {
-  tab = open_tab("/")
+  var job = examples.valve_stem()
+  if each(false, true) {
+    job.programs.push(Program {})
+    while job.axes.size < axes.max_axes { axes.add(edit job, "X{job.axes.size}") }
+  }
+
+  tab = open_with(job)
   tab.resize(1280, 800)
   for name in ["Part off", "Finish turn", "Rough turn", "Face"] {
     tab.click(css(".bar[data-tip^='{name}']"))

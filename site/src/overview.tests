@@ -1,7 +1,7 @@
 import test_tabs { css, open_tab }
 import ./helpers { open_with }
 import ./rules/examples
-import ./rules/helpers as jobs { job_of, mark, work }
+import ./rules/helpers as jobs { job_of, job_with_z, mark, work }
 
 with test_tabs
 
@@ -26,6 +26,18 @@ test "bars, marks and clashes are drawn at their times" {
   expect (tab.attribute(css(".mark"), "style") else "").contains("left: 40%")
   expect tab.attribute(css(".band.clash"), "data-tip") == "800 ≠ 900 rpm: 0.00 to 2.00 s"
   expect tab.texts(css(".axis .track span")).last() == "10 s"
+}
+
+test "an axis has a band under the spindles', for when it's held, fed or moved, or clashes" {
+  tab = open_with(job_with_z([
+    [work(1, 2, z: :holds), work(2, 2), work(3, 2, z: :feeds), work(4, 4, z: :moves)],
+    [work(5, 3, z: :holds), work(6, 6), work(7, 1, z: :moves)],
+  ]))
+  expect tab.texts(css(".shared .name")) == ["Main spindle", "Sub spindle", "Z axis"]
+  expect tab.texts(css("[data-axis] .band")) == ["held", "fed", "moved", "moved ≠ moved"]
+  expect tab.attribute(css("[data-axis] .band:first-child"), "data-tip")
+    == "Z held still: 0.00 to 3.00 s"
+  expect tab.attribute(css(".band.clash"), "data-tip") == "Z moved and moved: 9.00 to 10.00 s"
 }
 
 test "a deadlock has no cycle time and no chain" {

@@ -1,23 +1,43 @@
 // Cuts a plan into the pieces that the chart draws.
 import ./job { Place }
-import ./operation { Hundredths, Spindle }
+import ./operation { AxisDemand, Hundredths, Spindle }
 import ./plan { Plan, Span }
 
-// A stretch of time in which the same speeds are demanded of a spindle. More than one is a clash.
-pub data Band { span: Span, speeds: List<Int> }
+// A stretch of time in which the same is demanded of a spindle or an axis. Demands that can share
+// it are listed once, so more than one is a clash.
+pub data Band<T> { span: Span, demands: List<T> }
 
-pub fn spindle_bands(plan: Plan, spindle: Spindle) -> List<Band> {
+pub fn spindle_bands(plan: Plan, spindle: Spindle) -> List<Band<Int>> {
   demands =
     plan.runs().filter_map(run => run.operation.demand(spindle).map(rpm => (run.span, Int(rpm))))
-  edges = distinct(demands.map(it => it.0.start) + demands.map(it => it.0.end))
-  var bands = List<Band>()
+  bands_of(demands, speeds => distinct(speeds))
+}
+
+pub fn axis_bands(plan: Plan, axis: Int) -> List<Band<AxisDemand>> {
+  demands = plan.runs().filter_map(run => some((run.span, try run.operation.axis_demand(axis))))
+  bands_of(demands, at_once => {
+    var apart = List<AxisDemand>()
+    for demand in at_once {
+      if not (demand.is_shareable() and apart.has(demand)) { apart.push(demand) }
+    }
+
+    apart
+  })
+}
+
+fn bands_of<T: Equal + Copy + Owned>(
+  timed: [(Span, T)],
+  merged: fn([T]) -> List<T>,
+) -> List<Band<T>> {
+  edges = distinct(timed.map(it => it.0.start) + timed.map(it => it.0.end))
+  var bands = List<Band<T>>()
   for index in 1..edges.size {
     span = Span { start: edges[index - 1], end: edges[index] }
-    speeds = distinct(demands.filter(it => it.0.start <= span.start < it.0.end).map(it => it.1))
-    if bands.last() is some(last) and last.span.end == span.start and last.speeds == speeds {
+    demands = merged(timed.filter(it => it.0.start <= span.start < it.0.end).map(it => it.1))
+    if bands.last() is some(last) and last.span.end == span.start and last.demands == demands {
       bands[bands.size - 1].span.end = span.end
-    } else if not speeds.is_empty() {
-      bands.push(Band { span, speeds })
+    } else if not demands.is_empty() {
+      bands.push(Band { span, demands })
     }
   }
 

@@ -45,8 +45,8 @@
 .axis .track { height: 1.4rem; margin-top: 0.15rem; border-top: 1px solid var(--border) }
 .axis .track span { translate: -50%; font-size: 0.68rem; line-height: 1.2rem; color: var(--muted-foreground); white-space: nowrap }
 
-.spindle { height: 1.35rem }
-.spindle .track { height: 1.2rem }
+.shared { height: 1.35rem }
+.shared .track { height: 1.2rem }
 .band {
   overflow: hidden; white-space: nowrap; text-overflow: ellipsis; text-align: center; font-size: 0.68rem; line-height: 1.2rem;
   border-radius: 4px; background: var(--desk); box-shadow: inset 0 0 0 1px var(--panel);

@@ -1,10 +1,11 @@
-// The cycle against time, with a lane for each program and each spindle.
+// The cycle against time, with a lane for each program, spindle and axis.
 import widgets/list_keys
 import ../rules/chain { critical_chain }
-import ../rules/lanes { Release, releases, spindle_bands, ticks }
-import ../rules/operation { Hundredths, Spindle }
-import ../rules/plan { Plan }
-import ../words { channel, seconds }
+import ../rules/job { Axis }
+import ../rules/lanes { Release, axis_bands, releases, spindle_bands, ticks }
+import ../rules/operation { AxisDemand, Hundredths, Spindle }
+import ../rules/plan { Plan, Span }
+import ../words { channel, motion, seconds }
 import ./rows { go_to }
 
 // `scale` is the time at the right edge. In a preview, a step has been moved and may save time.
@@ -21,7 +22,7 @@ pub view Chart(plan: Plan, scale: Hundredths, moved_id: Int?, saving: Hundredths
       }
     }
   >
-    <small class="keys">"← and → go through the bars and speeds"</small>
+    <small class="keys">"← and → go through the bars and bands"</small>
     <div class="programs">
       for p in 0..plan.job.programs.size {
         <ProgramLane plan={plan} program={p} scale={scale} moved_id={moved_id}/>
@@ -47,6 +48,7 @@ pub view Chart(plan: Plan, scale: Hundredths, moved_id: Int?, saving: Hundredths
     for spindle in Spindle.all {
       <SpindleLane plan={plan} spindle={spindle} scale={scale}/>
     }
+    for axis in plan.job.axes { <AxisLane plan={plan} axis={axis} scale={scale}/> }
   </div>
 }
 
@@ -115,22 +117,55 @@ view Marks(marks: List<Release>, scale: Hundredths) {
 }
 
 view SpindleLane(plan: Plan, spindle: Spindle, scale: Hundredths) {
-  <div class="lane spindle" data-spindle={spindle.name}>
+  <div class="lane shared" data-spindle={spindle.name}>
     <span class="name">{spindle.label}</span>
     <div class="track">
       for index, band in spindle_bands(plan, spindle) key index {
-        speeds = band.speeds.map(rpm => rpm.with_commas()).join(" ≠ ")
-        <div
-          class="band"
-          tabindex="-1"
-          class.clash={band.speeds.size > 1}
-          style.left="{share(band.span.start, scale)}%"
-          style.width="{share(band.span.length(), scale)}%"
-          data-tip="{speeds} rpm: {seconds(band.span.start)} to {seconds(band.span.end)} s"
-        >
-          "{speeds} rpm"
-        </div>
+        speeds = "{band.demands.map(rpm => rpm.with_commas()).join(" ≠ ")} rpm"
+        <Stretch
+          span={band.span}
+          scale={scale}
+          label={speeds}
+          tip={speeds}
+          is_clash={band.demands.size > 1}
+        />
       }
     </div>
+  </div>
+}
+
+view AxisLane(plan: Plan, axis: Axis, scale: Hundredths) {
+  <div class="lane shared" data-axis={axis.id}>
+    <span class="name">"{axis.name} axis"</span>
+    <div class="track">
+      for index, band in axis_bands(plan, axis.id) key index {
+        <Stretch
+          span={band.span}
+          scale={scale}
+          label={band.demands.map(in_a_word).join(" ≠ ")}
+          tip="{axis.name} {band.demands.map(it => motion(it, plan.job.unit)).join(" and ")}"
+          is_clash={band.demands.size > 1}
+        />
+      }
+    </div>
+  </div>
+}
+
+table in_a_word(demand: AxisDemand) -> Text {
+  :held   => "held"
+  :fed(_) => "fed"
+  :moved  => "moved"
+}
+
+view Stretch(span: Span, scale: Hundredths, label: Str, tip: Str, is_clash: Bool) {
+  <div
+    class="band"
+    tabindex="-1"
+    class.clash={is_clash}
+    style.left="{share(span.start, scale)}%"
+    style.width="{share(span.length(), scale)}%"
+    data-tip="{tip}: {seconds(span.start)} to {seconds(span.end)} s"
+  >
+    {label}
   </div>
 }

@@ -19,6 +19,9 @@
 /* Where there's room, the chart stays in sight while the columns are edited. */
 @media screen and (width >= 70rem) and (height >= 42rem) {
   .overview { position: sticky; top: 0.5rem; z-index: 5; box-shadow: 0 0 0 0.5rem var(--desk) }
+
+  /* With many axes in a short window, the chart scrolls so as to leave room for them. */
+  .scroller { max-height: calc(60dvh - 1.25rem) }
 }
 
 @media (width < 50rem) {
