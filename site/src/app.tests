@@ -40,7 +40,7 @@ test "a preview leaves the columns where they are, and Escape dismisses it" {
   tab.resize(1280, 800)
   tab.click(css(".bar[data-tip^='Part off']"))
   before = tab.bounding_box("Name of Part off").y
-  tab.click(css(".suggestion b", text: "Groove → $2"))
+  tab.click(css(".suggestion b", text: "Cross drill → $2"))
   expect tab.is_focused("Apply") and tab.bounding_box("Name of Part off").y == before
   tab.press("escape")
   expect not tab.is_visible("Apply")

@@ -59,14 +59,14 @@ test "a number that makes no sense changes nothing" {
     for typed in ["abc", "-1", "999999999"] { enter(tab, field, typed) }
   }
 
-  expect tab.texts(css(".cycle")) == ["38.10"]
+  expect tab.texts(css(".cycle")) == ["39.59"]
 }
 
 test "a cut with its feed left out isn't passed off as timed" {
   tab = open_tab("/")
   enter(tab, "Feed of Face", "")
   expect tab.texts(css(".time"))[1] == "?"
-  expect tab.texts(css(".cycle, .rate")) == ["35.93", "or more: a cut isn't timed"]
+  expect tab.texts(css(".cycle, .rate")) == ["37.42", "or more: a cut isn't timed"]
 }
 
 test "steps are inserted, moved and deleted" {
@@ -111,7 +111,7 @@ test "so does deleting a program, and each is passed on once" {
 
 test "a mark is level with its partners" {
   tab = open_tab("/")
-  tops = ["$1", "$2", "$3"].map(program => tab.bounding_box("Number of M130 in {program}").y)
+  tops = ["$1", "$2", "$3"].map(program => tab.bounding_box("Number of M120 in {program}").y)
   expect tops.all(top => top == tops[0])
 }
 

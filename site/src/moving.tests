@@ -11,24 +11,33 @@ fn readout(tab: BrowserTab) -> List<Text> { tab.texts(css(".readout p")) }
 
 test "a suggestion is previewed, dismissed and applied" {
   tab = open_tab("/")
-  groove = css(".suggestion b", text: "Groove → $2")
-  expect tab.texts(css(".suggestion .gain"))[0] == "−3.60 s"
-  tab.click(groove)
+  cross_drill = css(".suggestion b", text: "Cross drill → $2")
+  expect tab.texts(css(".suggestion .gain"))[0] == "−3.57 s"
+  tab.click(cross_drill)
 
-  // Thread needs the groove, and would now be in another column, so the move needs a mark.
-  expect readout(tab) == ["34.50", "Groove → $2", "Saves 3.60 s a part", "Adds M101"]
-  expect tab.texts(css(".lane:nth-child(2) .moved span, .saving")) == ["Groove", "−3.60 s"]
+  // It can hold Z with Mill flats, but not while Thread moves it, so the move needs a mark.
+  expect readout(tab) == ["36.02", "Cross drill → $2", "Saves 3.57 s a part", "Adds M101"]
+  expect tab.texts(css(".lane:nth-child(2) .moved span, .saving")) == ["Cross drill", "−3.57 s"]
   tab.click("Dismiss")
-  expect readout(tab) == ["38.10", "94 parts an hour"]
-  tab.click(groove)
+  expect readout(tab) == ["39.59", "90 parts an hour"]
+  tab.click(cross_drill)
   tab.click("Apply")
-  expect readout(tab) == ["34.50", "104 parts an hour"]
+  expect readout(tab) == ["36.02", "99 parts an hour"]
   expect page_helpers.columns(tab).split_text(" | ").list() == [
-    "Feed bar Face M100 Rough turn M110 Finish turn M101 Thread M120 "
-      + "Mill flats M130 M140 Part off M150",
-    "M100 Spot Drill M110 Groove M101 M120 Cross drill M130",
-    "Back face Back drill Bore seat Tap Eject M130 Pick off M140 M150",
+    "Feed bar Face M100 Rough turn M110 Finish turn Groove Thread M101 "
+      + "Mill flats M120 M130 Part off M140",
+    "M100 Spot Drill M110 M101 Cross drill M120",
+    "Back face Back drill Bore seat Tap Eject M120 Pick off M130 M140",
   ]
+  expect tab.count(css(".finding")) == 0
+}
+
+test "the first example no longer offers to cut its groove during the finish turn" {
+  tab = open_tab("/")
+  expect tab.texts(css(".suggestion b:first-child")) == ["Cross drill → $2", "Mill flats → $2"]
+  tab.click("More for Groove")
+  tab.click("Preview a move to $2")
+  expect readout(tab)[..3] == ["39.59", "Groove → $2", "No change"]
 }
 
 test "a suggestion says which marks it adds, and adds them" {
@@ -147,11 +156,11 @@ test "a drag names an axis that it leaves to luck, and not speeds that already w
 
 test "an edit ends a preview, whether it's made here or in another tab" {
   tab = open_tab("/")
-  groove = css(".suggestion b", text: "Groove → $2")
-  tab.click(groove)
+  cross_drill = css(".suggestion b", text: "Cross drill → $2")
+  tab.click(cross_drill)
   enter(tab, "Speed of Tap", "600")
   expect not tab.is_visible("Apply")
-  tab.click(groove)
+  tab.click(cross_drill)
   expect tab.is_visible("Apply")
   enter(open_tab("/"), "Speed of Tap", "700")
   expect not tab.is_visible("Apply") and tab.value("Speed of Tap") == "700"

@@ -5,15 +5,19 @@ import ./rules/helpers as jobs { job_of, job_with_z, mark, work }
 
 with test_tabs
 
-// By hand, the chain is 1.80 + 2.57 + 1.43 + 7.57 + 7.50 + 3.60 + 4.28 + 4.40 + 1.20 + 3.75.
+// By hand, the chain is 1.80 + 2.57 + 1.02 + 5.90 + 7.50 + 3.60 + 4.28 + 4.40 + 3.57 + 1.20
+// + 3.75.
 test "the first screen times the valve stem, and highlights its chain" {
   tab = open_tab("/")
-  expect tab.texts(css(".cycle, .rate")) == ["38.10", "94 parts an hour"]
+  expect tab.texts(css(".cycle, .rate")) == ["39.59", "90 parts an hour"]
   expect tab.texts(css(".bar.critical span")).join(", ")
-    == "Feed bar, Face, Finish turn, Groove, Thread, Mill flats, Part off, Spot, Drill, Pick off"
+    == "Feed bar, Face, Finish turn, Groove, Thread, Mill flats, Cross drill, Part off, "
+      + "Spot, Drill, Pick off"
   expect tab.texts(css("[data-spindle=main] .band"))
     == ["3,600 rpm", "4,800 rpm", "1,500 rpm", "0 rpm", "3,000 rpm"]
-  expect tab.texts(css(".mark")) == ["M100", "M110", "M120", "M130", "M140", "M150"]
+  expect tab.texts(css(".mark")) == ["M100", "M110", "M120", "M130", "M140"]
+  expect tab.texts(css("[data-axis] .band"))
+    == ["moved", "held", "fed", "fed", "held", "moved", "held"]
 }
 
 test "bars, marks and clashes are drawn at their times" {

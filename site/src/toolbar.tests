@@ -14,11 +14,11 @@ test "a change is undone and redone, by the buttons and by the keys" {
   expect tab.is_disabled("Undo")
   enter(tab, "Extra time of Feed bar", "2.8")
   tab.click("Undo")
-  expect cycle(tab) == "38.10" and tab.value("Extra time of Feed bar") == "1.80"
+  expect cycle(tab) == "39.59" and tab.value("Extra time of Feed bar") == "1.80"
   tab.click("Redo")
-  expect cycle(tab) == "39.10"
+  expect cycle(tab) == "40.59"
   tab.press("ctrl+z")
-  expect cycle(tab) == "38.10"
+  expect cycle(tab) == "39.59"
 }
 
 test "two tabs keep each other's work, and Undo can't erase it" {
@@ -29,7 +29,7 @@ test "two tabs keep each other's work, and Undo can't erase it" {
   enter(other, "Extra time of Face", "10.4")
   expect one.is_disabled("Undo")
   one.press("enter")
-  expect cycle(one) == "50.10" and cycle(other) == "50.10"
+  expect cycle(one) == "51.59" and cycle(other) == "51.59"
 }
 
 test "an edit keeps a save from another tab that this one hasn't heard of yet" {
@@ -105,7 +105,7 @@ test "a job is opened from a file and saved to one, and other files are refused"
   tab = open_tab("/")
   choose_file(tab, "other.json", `{"programs":[]}`)
   expect tab.is_visible("That file isn't a job that was saved from this page.")
-  expect cycle(tab) == "38.10"
+  expect cycle(tab) == "39.59"
   text = json.encode(examples.spindle_clash())
   choose_file(tab, "bushing.json", text)
   expect cycle(tab) == "11.70"

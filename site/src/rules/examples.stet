@@ -1,37 +1,43 @@
 // Jobs to start from. The first is sound, and the others each show a mistake.
-import ./job { Job, Mark, Program, Step, Unit }
-import ./operation { Distance, Drive, Operation, Rpm, Seconds }
+import ./job { Axis, Job, Mark, Program, Step, Unit }
+import ./operation { AxisUse, Distance, Drive, Operation, Rpm, Seconds }
 
 // These are a length, a feed and a speed.
 type Cut = (Distance, Distance, Rpm)
 
 pub fn blank(unit: Unit) -> Job { Job { unit, programs: [Program {}, Program {}] } }
 
+const headstock = Axis { id: 1, name: "Z" }
+
+// The headstock feeds the bar for turning and drilling alike, so those share a feed and a speed. It
+// goes to and fro for a thread and to grip new bar, and is held for all that cuts across the bar.
 pub fn valve_stem() -> Job {
   gang: List<Step> = [
-    handle(1, "Feed bar", 1.8),
-    cut(2, "T11", "Face", (6.5, 0.05, 3600), 0.4, after: [1]),
+    with_z(:moves, handle(1, "Feed bar", 1.8)),
+    with_z(:holds, cut(2, "T11", "Face", (6.5, 0.05, 3600), 0.4, after: [1])),
     wait(21, 100),
-    cut(3, "T12", "Rough turn", (28, 0.08, 3600), 0.5, after: [2]),
+    with_z(:feeds, cut(3, "T12", "Rough turn", (28, 0.08, 3600), 0.5, after: [2])),
     wait(22, 110),
-    cut(4, "T13", "Finish turn", (28, 0.05, 4800), 0.5, after: [3]),
-    cut(5, "T14", "Groove", (2.4, 0.01, 4800), 0.6, after: [3]),
-    cut(6, "T15", "Thread", (72, 1, 1500), 1.4, after: [4, 5]),
-    wait(23, 120),
-    cut(7, "T16", "Mill flats", (18, 0.06, 5000), 0.8, drive: :main_live, after: [4]),
-    wait(24, 130),
-    wait(25, 140),
-    cut(8, "T10", "Part off", (6.5, 0.04, 3000), 0.5, drive: :both, after: [18]),
-    wait(26, 150),
+    with_z(:feeds, cut(4, "T13", "Finish turn", (28, 0.05, 4800), 0.5, after: [3])),
+    with_z(:holds, cut(5, "T14", "Groove", (2.4, 0.01, 4800), 0.6, after: [3])),
+    with_z(:moves, cut(6, "T15", "Thread", (72, 1, 1500), 1.4, after: [4, 5])),
+    with_z(:holds, cut(7, "T16", "Mill flats", (18, 0.06, 5000), 0.8, drive: :main_live, after: [
+      4,
+    ])),
+    with_z(:holds, cut(11, "T17", "Cross drill", (8, 0.03, 6000), 0.9, drive: :main_live, after: [
+      10,
+    ])),
+    wait(24, 120),
+    wait(25, 130),
+    with_z(:holds, cut(8, "T10", "Part off", (6.5, 0.04, 3000), 0.5, drive: :both, after: [18])),
+    wait(26, 140),
   ]
   turret: List<Step> = [
     wait(27, 100),
-    cut(9, "T21", "Spot", (2, 0.04, 3600), 0.6, after: [2]),
-    cut(10, "T22", "Drill", (24, 0.06, 3600), 0.9, after: [9]),
+    with_z(:feeds, cut(9, "T21", "Spot", (2, 0.08, 3600), 0.6, after: [2])),
+    with_z(:feeds, cut(10, "T22", "Drill", (24, 0.08, 3600), 0.9, after: [9])),
     wait(28, 110),
-    wait(29, 120),
-    cut(11, "T23", "Cross drill", (8, 0.03, 6000), 0.9, drive: :main_live, after: [10]),
-    wait(30, 130),
+    wait(30, 120),
   ]
   back: List<Step> = [
     cut(12, "T31", "Back face", (6, 0.04, 4000), 0.5, drive: :sub),
@@ -39,13 +45,14 @@ pub fn valve_stem() -> Job {
     cut(14, "T33", "Bore seat", (12, 0.03, 3200), 0.6, drive: :sub, after: [13]),
     cut(15, "T34", "Tap", (24, 1, 500), 1.2, drive: :sub, after: [14]),
     handle(17, "Eject", 1.5, drive: :sub, after: [15]),
-    wait(31, 130),
-    handle(18, "Pick off", 1.2, drive: :both, rpm: 3000, after: [6, 7, 11, 17]),
-    wait(32, 140),
-    wait(33, 150),
+    wait(31, 120),
+    with_z(:holds, handle(18, "Pick off", 1.2, drive: :both, rpm: 3000, after: [6, 7, 11, 17])),
+    wait(32, 130),
+    wait(33, 140),
   ]
   Job {
     name: "Valve stem, 303 stainless",
+    axes: [headstock],
     programs: [
       Program { name: "Gang slide", reach: :main, steps: gang },
       Program { name: "Turret", steps: turret },
@@ -123,6 +130,11 @@ fn handle(
   after: List<Int> = [],
 ) -> Step {
   Step { id, action: :run(Operation { name, rpm, extra, drive, after, is_pinned: true }) }
+}
+
+fn with_z(use: AxisUse, take step: Step) -> Step {
+  if edit step.action is :run(operation) { operation.uses[headstock.id] = use }
+  step
 }
 
 fn wait(id: Int, mark: Mark) -> Step { Step { id, action: :wait(mark) } }
