@@ -21,9 +21,9 @@
 
 /* This is how far down the window the chart reaches when it sticks to the top. */
 @media screen and (width >= 70rem) and (height >= 42rem) {
-  main { --without-axes: 16.25rem; --below-chart: min(var(--without-axes) + var(--axes) * 1.35rem, 60dvh) }
+  main { --without-axes: 17.85rem; --below-chart: min(var(--without-axes) + var(--axes) * 1.35rem, 60dvh) }
   .board :is(input, select, button) { scroll-margin-top: calc(var(--below-chart) + 1rem) }
-  main:has(.lane.program:nth-child(4)) { --without-axes: 18.5rem }
+  main:has(.lane.program:nth-child(4)) { --without-axes: 20.45rem }
 }
 
 html, body { background: var(--desk); font-variant-numeric: tabular-nums }

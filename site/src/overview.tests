@@ -20,6 +20,16 @@ test "the first screen times the valve stem, and highlights its chain" {
     == ["moved", "held", "fed", "fed", "held", "moved", "held"]
 }
 
+test "the chain is spelled out in order, so that its shortest bars have names too" {
+  tab = open_tab("/")
+  tab.resize(1280, 800)
+  expect tab.texts(css(".chain li")).join(", ")
+    == "$1 Feed bar, Face, $2 Spot, Drill, $1 Finish turn, Groove, Thread, Mill flats, "
+      + "Cross drill, $3 Pick off, $1 Part off"
+  (line, last) = (tab.bounding_box(css(".chain ol")), tab.bounding_box(css(".chain li:last-child")))
+  expect last.x + last.width <= line.x + line.width
+}
+
 test "bars, marks and clashes are drawn at their times" {
   tab = open_with(job_of([
     [work(1, 2, rpm: 900), mark(7), work(2, 6)],
@@ -47,7 +57,7 @@ test "an axis has a band under the spindles', for when it's held, fed or moved, 
 test "a deadlock has no cycle time and no chain" {
   tab = open_with(examples.crossed_waits())
   expect tab.texts(css(".cycle, .stuck")) == ["Stuck", "Stuck at M100", "Stuck at M110"]
-  expect tab.count(css(".bar.critical")) == 0
+  expect tab.count(css(".bar.critical, .chain li")) == 0
 }
 
 test "idle time runs to the end of the cycle, and a mark touches only its partners" {

@@ -26,6 +26,12 @@
 /* A screen reader still reads the words of a bar that is too narrow to show them. */
 @container (width < 2.2rem) { .bar > * { opacity: 0 } }
 
+/* A short bar on the chain gives both of its lines to its name, which begins above any mark. */
+@container (1.3rem <= width < 3rem) {
+  .bar.critical span { height: 2.4em; padding: 0; opacity: 1; white-space: normal; text-align: center; font-size: 0.6rem; letter-spacing: -0.02em }
+  .bar.critical small { position: absolute; opacity: 0 }
+}
+
 .saving {
   position: absolute; inset: 0.2rem 0 0.2rem auto; display: grid; place-content: center; overflow: hidden; white-space: nowrap;
   border: 1px dashed var(--gain); border-radius: 5px; background: var(--gain-wash); color: var(--gain); font-size: 0.8rem; font-weight: 700;
@@ -53,5 +59,11 @@
 }
 .band.clash { background: var(--fault); color: var(--panel); font-weight: 700; min-width: 4px }
 .bar:focus-visible, .band:focus-visible { outline: 2px solid var(--foreground); outline-offset: -2px }
+
+.chain { height: 1.75rem; align-items: start; margin-top: 0.35rem; line-height: 1.2rem }
+.chain ol { display: flex; min-width: 0; margin: 0; padding: 0; overflow-x: auto; scrollbar-width: thin; list-style: none; font-size: 0.72rem; white-space: nowrap }
+.chain li { margin: 0 }
+.chain li + li::before { content: "›"; padding-inline: 0.35rem; color: var(--muted-foreground) }
+.chain b { font-family: var(--mono) }
 
 @media (prefers-reduced-motion) { .bar, .mark { transition: none } }

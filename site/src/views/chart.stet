@@ -1,7 +1,7 @@
 // The cycle against time, with a lane for each program, spindle and axis.
 import widgets/list_keys
 import ../rules/chain { critical_chain }
-import ../rules/job { Axis }
+import ../rules/job { Axis, Place }
 import ../rules/lanes { Release, axis_bands, releases, spindle_bands, ticks }
 import ../rules/operation { AxisDemand, Hundredths, Spindle }
 import ../rules/plan { Plan, Span }
@@ -10,6 +10,8 @@ import ./rows { go_to }
 
 // `scale` is the time at the right edge. In a preview, a step has been moved and may save time.
 pub view Chart(plan: Plan, scale: Hundredths, moved_id: Int?, saving: Hundredths?) {
+  live chain = if plan.cycle() is none { [] } else { critical_chain(plan.timeline).reversed() }
+
   <div
     class="chart"
     role="group"
@@ -25,7 +27,7 @@ pub view Chart(plan: Plan, scale: Hundredths, moved_id: Int?, saving: Hundredths
     <small class="keys">"← and → go through the bars and bands"</small>
     <div class="programs">
       for p in 0..plan.job.programs.size {
-        <ProgramLane plan={plan} program={p} scale={scale} moved_id={moved_id}/>
+        <ProgramLane plan={plan} program={p} chain={@chain} scale={scale} moved_id={moved_id}/>
       }
       if saving is some(time) and time > 0 {
         <div
@@ -49,6 +51,7 @@ pub view Chart(plan: Plan, scale: Hundredths, moved_id: Int?, saving: Hundredths
       <SpindleLane plan={plan} spindle={spindle} scale={scale}/>
     }
     for axis in plan.job.axes { <AxisLane plan={plan} axis={axis} scale={scale}/> }
+    <ChainNames plan={plan} chain={@chain}/>
   </div>
 }
 
@@ -64,8 +67,7 @@ fn focus_piece(move: list_keys.Move) {
 
 fn share(time: Hundredths, scale: Hundredths) -> F64 { 100.0 * F64(time) / F64(max(scale, 1)) }
 
-view ProgramLane(plan: Plan, program: Int, scale: Hundredths, moved_id: Int?) {
-  live chain = if plan.cycle() is none { [] } else { critical_chain(plan.timeline) }
+view ProgramLane(plan: Plan, program: Int, chain: List<Place>, scale: Hundredths, moved_id: Int?) {
   live stopped_at = plan.timeline.times[program].last() else 0
 
   <div class="lane program">
@@ -78,7 +80,7 @@ view ProgramLane(plan: Plan, program: Int, scale: Hundredths, moved_id: Int?) {
           tabindex="-1"
           on.click={go_to(run.id)}
           class.moved={run.id == moved_id}
-          class.critical={@chain.has(run.place)}
+          class.critical={chain.has(run.place)}
           style.left="{share(run.span.start, scale)}%"
           style.width="{share(run.span.length(), scale)}%"
           data-tip="{run.operation.title()}: {seconds(run.span.start)} to {seconds(run.span.end)} s"
@@ -93,6 +95,22 @@ view ProgramLane(plan: Plan, program: Int, scale: Hundredths, moved_id: Int?) {
         </div>
       }
     </div>
+  </div>
+}
+
+// A bar can be too short for any name, so the chain is also spelled out. It keeps to one line, so
+// that a preview doesn't shift the columns.
+view ChainNames(plan: Plan, chain: List<Place>) {
+  <div class="lane chain">
+    <span class="name">"Chain"</span>
+    <ol aria-label="The chain that sets the cycle time">
+      for index, place in chain key index {
+        <li>
+          if chain.get(index - 1)?.program != place.program { <b>"{channel(place.program)} "</b> }
+          {plan.job.step(place).title()}
+        </li>
+      }
+    </ol>
   </div>
 }
 

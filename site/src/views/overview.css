@@ -1,4 +1,4 @@
-.overview { display: grid; grid-template-columns: 13.5rem minmax(0, 1fr); min-height: 15rem; overflow: hidden; outline: none }
+.overview { display: grid; grid-template-columns: 13.5rem minmax(0, 1fr); min-height: 16.6rem; overflow: hidden; outline: none }
 .previewing { border-color: var(--gain) }
 .readout { display: flex; flex-direction: column; gap: 0.2rem; padding: 1rem 1.1rem; border-right: 1px solid var(--border) }
 .cycle { font-size: 3.2rem; font-weight: 700; line-height: 1.05; letter-spacing: -0.03em; overflow-wrap: anywhere }
@@ -28,6 +28,6 @@
   .overview { grid-template-columns: minmax(0, 1fr) }
 
   /* This is as tall as a preview, so that the columns stay put when a drag begins. */
-  .readout { min-height: 12rem; border-right: 0; border-bottom: 1px solid var(--border) }
+  .readout { min-height: 15rem; border-right: 0; border-bottom: 1px solid var(--border) }
   .legend { display: flex; flex-wrap: wrap; column-gap: 0.8rem; margin-top: auto }
 }
