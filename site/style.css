@@ -22,7 +22,7 @@
 /* This is how far down the window the chart reaches when it sticks to the top. */
 @media screen and (width >= 70rem) and (height >= 42rem) {
   main { --without-axes: 17.85rem; --below-chart: min(var(--without-axes) + var(--axes) * 1.35rem, 60dvh) }
-  .board :is(input, select, button) { scroll-margin-top: calc(var(--below-chart) + 1rem) }
+  .board :is(input, select, button, header, .step) { scroll-margin-top: calc(var(--below-chart) + 1rem) }
   main:has(.lane.program:nth-child(4)) { --without-axes: 20.45rem }
 }
 
@@ -49,5 +49,5 @@ select.quiet { padding-right: 1.1rem; background-position: right 9px center, rig
 button.tiny { flex: none; width: 1.5rem; height: 1.5rem; min-height: 0; padding: 0; color: var(--muted-foreground) }
 
 /* An operation's numbers share this grid with the captions at the top of their column. */
-.numbers { display: grid; grid-template-columns: minmax(0, 1fr) minmax(0, 1.25fr) minmax(0, 1.1fr) minmax(0, 0.9fr) 4.6rem; gap: 2px }
-.numbers input { padding-right: 0 }
+.numbers { display: grid; grid-template-columns: minmax(0, 1fr) minmax(0, 1.25fr) minmax(0, 1.1fr) minmax(0, 0.95fr) 4.6rem; gap: 2px }
+.numbers input { padding-inline: 0.2rem 0 }

@@ -5,7 +5,6 @@ import widgets/toasts
 import widgets/tooltips
 import ./moving
 import ./sheet
-import ./views/axis_list { AxisList }
 import ./views/board { Board }
 import ./views/checks { Checks }
 import ./views/details { Details }
@@ -51,7 +50,6 @@ view Page() {
       </p>
     }
     <Overview/>
-    <AxisList/>
     <div class="workspace">
       <Board/>
       <aside class="panel"><Checks/><Savings/></aside>

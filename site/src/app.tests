@@ -18,6 +18,33 @@ test "the page fits a phone" {
   expect not tab.overflows_horizontally(css("html"))
 }
 
+// How much of a column's width is in sight.
+fn width_in_sight(tab: BrowserTab, program: Str) -> F64 {
+  board = tab.bounding_box(css(".board"))
+  column = tab.bounding_box(css("[aria-label='Program {program}']"))
+  min(column.x + column.width, board.x + board.width) - max(column.x, board.x)
+}
+
+test "a fourth column shows at the edge of a window 1,280 wide, and a button brings it in" {
+  tab = open_tab("/")
+  tab.resize(1280, 800)
+  expect not tab.is_visible("Go to $4")
+  tab.click("Add program")
+  expect width_in_sight(tab, "$4") > 40.0
+  for program in ["$4", "$1"] {
+    tab.click("Go to {program}")
+    expect width_in_sight(tab, program) > 285.0
+  }
+
+  tab.click("Add an operation to $4")
+  tab.click("Go to $1")
+  tab.focus(css(".bar[data-tip^='Unnamed']"))
+  tab.press("enter")
+  expect tab.is_focused("Name of Unnamed operation") and width_in_sight(tab, "$4") > 285.0
+  tab.resize(1536, 800)
+  expect not tab.is_visible("Go to $4") and width_in_sight(tab, "$4") > 285.0
+}
+
 test "a bar leads to its row, which the chart doesn't cover" {
   var job = examples.valve_stem()
   if each(false, true) {

@@ -1,13 +1,19 @@
-.board { position: relative; display: grid; grid-auto-flow: column; grid-auto-columns: minmax(19rem, 1fr); gap: 0.5rem; overflow-x: auto }
+.above { display: flex; flex-wrap: wrap; justify-content: space-between; gap: 0.4rem 1rem; margin-bottom: 0.6rem }
+.column-links { display: flex; align-items: center; gap: 0.3rem; margin-left: auto; font-size: 0.8rem; color: var(--muted-foreground) }
+.column-links button { font-family: var(--mono); font-weight: 700; background: var(--panel); border: 1px solid var(--border) }
+@media print, (width >= 96rem) { .column-links { display: none } }
+
+/* In a window 1,280 wide, this leaves a fourth column's heading and handles in sight. */
+.board { position: relative; display: grid; grid-auto-flow: column; grid-auto-columns: minmax(18rem, 1fr); gap: 0.5rem; overflow-x: auto }
 .column { outline: none }
-header { padding: 0.5rem 0.35rem 0.3rem; border-bottom: 1px solid var(--border) }
+header { padding: 0.5rem 0.35rem 0.3rem; border-bottom: 1px solid var(--border); outline-offset: -2px }
 .title { display: flex; align-items: center; gap: 0.15rem }
 .title b { padding: 0.1rem 0.3rem; border-radius: 5px; background: var(--foreground); color: var(--panel); font: 700 0.8rem/1.2rem var(--mono) }
 .title input { font-size: 0.95rem; font-weight: 700 }
 .title select { flex: none; width: 6.5rem; color: var(--muted-foreground) }
 .load { padding: 0 0 0.4rem 2.05rem; font-size: 0.76rem; color: var(--muted-foreground) }
 .captions { padding-left: 1.15rem; font-size: 0.68rem; font-weight: 600; line-height: 1.2; color: var(--muted-foreground) }
-.captions span { padding-left: 0.35rem }
+.captions span { padding-left: 0.25rem }
 .captions small { display: block; font-size: inherit; font-weight: 400 }
 
 .steps { gap: 0; min-height: 1rem; margin: 0; padding: 0 }

@@ -4,9 +4,10 @@ import extra/sortable
 import ../moving
 import ../rules/alignment { row_heights }
 import ../rules/editing
-import ../rules/job { Place, Program, Reach }
+import ../rules/job { Place, Program, Reach, max_programs }
 import ../sheet
 import ../words { channel, seconds }
+import ./axis_list { AxisList }
 import ./rows { MarkRow, OperationRow, add_mark, add_operation }
 
 // These are in quarters of a rem.
@@ -20,6 +21,33 @@ live heights =
   row_heights(sheet.plan, operation_height + @axis_lines * axis_line_height, mark_height)
 
 pub view Board() {
+  <div>
+    <div class="above"><AxisList/><ColumnLinks/></div>
+    <Columns/>
+  </div>
+}
+
+// Four columns only fit beside the checks in a wide window.
+view ColumnLinks() {
+  if sheet.job.programs.size < max_programs { return }
+
+  <div class="column-links" role="group" aria-label="Programs">
+    "{max_programs} programs"
+    for p in 0..max_programs {
+      <button class="small" aria-label="Go to {channel(p)}" on.click={go_to_column(p)}>
+        {channel(p)}
+        if p == max_programs - 1 { <Icon name={icons.arrow_right}/> }
+      </button>
+    }
+  </div>
+}
+
+fn go_to_column(program: Int) {
+  Window.focus("heading-{program}")
+  Window.scroll_into_view("heading-{program}")
+}
+
+view Columns() {
   <div class="board">
     for p, program in sheet.job.programs key p {
       end = Place { program: p, index: program.steps.size }
@@ -33,7 +61,11 @@ pub view Board() {
           class="steps"
         >
           view row(step) {
-            <div class="step" style.height="{F64(@heights.get(step.id) else mark_height) / 4.0}rem">
+            <div
+              id="row-{step.id}"
+              class="step"
+              style.height="{F64(@heights.get(step.id) else mark_height) / 4.0}rem"
+            >
               match step.action {
                 :run(operation) => <OperationRow id={step.id} operation={operation}/>
                 :wait(mark) => <MarkRow id={step.id} mark={mark}/>
@@ -66,7 +98,7 @@ pub view Board() {
 view Heading(index: Int, program: Program) {
   busy = program.busy_time()
 
-  <header>
+  <header id="heading-{index}" tabindex="-1">
     <div class="title">
       <b>{channel(index)}</b>
       <input

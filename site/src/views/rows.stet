@@ -26,8 +26,12 @@ pub live axes_a_line: Int = match sheet.job.axes.map(axis => axis.name.char_coun
   else => 1
 }
 
-// Puts the cursor in a step's first field.
-pub fn go_to(id: Int) { Window.focus("step-{id}") }
+// Puts the cursor in a step's first field. That alone wouldn't scroll to a row that's partly in
+// sight.
+pub fn go_to(id: Int) {
+  Window.focus("step-{id}")
+  Window.scroll_into_view("row-{id}")
+}
 
 pub fn add_operation(place: Place) {
   drive: Drive = if sheet.job.programs[place.program].reach == :sub { :sub } else { :main }
