@@ -22,7 +22,7 @@
 /* This is how far down the window the chart reaches when it sticks to the top. */
 @media screen and (width >= 70rem) and (height >= 42rem) {
   main { --without-axes: 17.85rem; --below-chart: min(var(--without-axes) + var(--axes) * 1.35rem, 60dvh) }
-  .board :is(input, select, button, header, .step) { scroll-margin-top: calc(var(--below-chart) + 1rem) }
+  :is(.board, .above) :is(input, select, button, header, .step) { scroll-margin-top: calc(var(--below-chart) + 1rem) }
   main:has(.lane.program:nth-child(4)) { --without-axes: 20.45rem }
 }
 
