@@ -140,6 +140,25 @@ test "a long job with mixed speeds and no marks still gets its suggestions" {
   expect best_move(plan, Place { program: 0, index: 0 }, 1) is none
 }
 
+test "a long job with three axes and ten tools is checked and searched" {
+  set_time_limit(120s)
+  var job = long_job(_ => 3000)
+  job.axes = [1, 2, 3].map(id => Axis { id, name: "Z{id}" })
+  for id in 1..=100 {
+    editing.change_operation(edit job, id, it => {
+      it.after = []
+      it.tool = "T{id % 10}"
+      it.uses[1 + id % 3] = if id % 7 == 0 { :moves } else { :holds }
+    })
+  }
+
+  plan = Plan(job)
+  expect findings(plan).count(it => it is :clash(_)) == clashes_seen(plan).size
+  best = suggestions(plan).first() else panic("the last operations of $1 can go elsewhere")
+  expect best.cycle == 4900
+  expect_harmless(plan, best)
+}
+
 test "a long job that has no marks yet has no suggestion" {
   speeds = each(1, 2, 3)
   plan = Plan(long_job(id => Rpm(3000 - id % speeds * 1000)))
