@@ -19,7 +19,9 @@ pub spec fn are_well_named(axes: [Axis]) -> Bool {
 
 pub spec fn is_used(job: Job, id: Int) -> Bool {
   any program in job.programs {
-    any step in program.steps { step.action is :run(operation) and operation.uses.has(id) }
+    any step in program.steps {
+      step.action is :run(operation) and operation.use_of(id) is not none
+    }
   }
 }
 
@@ -46,7 +48,7 @@ pub fn are_sound(job: Job) -> Bool {
 
   job.programs.all(program => program.steps.all(step => {
     :run(operation) = step.action else return true
-    operation.uses.all((id, _) => has_axis(job.axes, id))
+    operation.uses.all(usage => has_axis(job.axes, usage.axis))
   }))
 }
 
@@ -100,15 +102,12 @@ pub fn remove(edit job: Job, id: Int) {
 }
 
 fn leaving_alone(take step: Step, id: Int) -> Step {
-  if edit step.action is :run(operation) { _ = operation.uses.swap_remove(id) }
+  if edit step.action is :run(operation) { operation.set_use(id, none) }
   step
 }
 
 // Another tab may have just deleted the axis, and a job that used it then wouldn't read back.
 pub fn set_use(edit job: Job, step_id: Int, axis_id: Int, use: AxisUse?) {
   if not has_axis(job.axes, axis_id) { return }
-  editing.change_operation(edit job, step_id, operation => match use {
-    some(chosen) => operation.uses[axis_id] = chosen
-    none => _ = operation.uses.swap_remove(axis_id)
-  })
+  editing.change_operation(edit job, step_id, it => it.set_use(axis_id, use))
 }

@@ -71,9 +71,8 @@ test "edits agree with a plain list of axes, and leave a job that reads back" (e
       else => {}
     }
 
-    expect model == job.axes.map(
-      axis => (axis.name, job.steps().map(it => copy it.operation()?.uses.get(axis.id)))
-    )
+    expect model
+      == job.axes.map(axis => (axis.name, job.steps().map(it => it.operation()?.use_of(axis.id))))
     expect read_job(json.encode(job)) == job
   }
 }

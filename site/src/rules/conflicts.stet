@@ -11,13 +11,11 @@ pub spec fn conflict_over(resource: Resource, a: Operation, b: Operation) -> Boo
     :spindle(spindle) =>
       a.demand(spindle) is some(speed) and b.demand(spindle) is some(wanted) and speed != wanted
     :tool(key) => key != "" and unicode.name_key(a.tool) == key and unicode.name_key(b.tool) == key
-    :axis(id) => a.uses.get(id) is some(one)
-      and b.uses.get(id) is some(other)
-      and match (one, other) {
-        (:holds, :holds) => false
-        (:feeds, :feeds) => not (feed_rate(a) == feed_rate(b) and feed_rate(a) > 0)
-        else => true
-      }
+    :axis(id) => a.use_of(id) is some(one) and b.use_of(id) is some(other) and match (one, other) {
+      (:holds, :holds) => false
+      (:feeds, :feeds) => not (feed_rate(a) == feed_rate(b) and feed_rate(a) > 0)
+      else => true
+    }
   }
 }
 
@@ -33,7 +31,8 @@ pub fn disputes(a: Operation, b: Operation) -> List<Resource> {
   if a.differs_on(:main, b) { found.push(:spindle(:main)) }
   if a.differs_on(:sub, b) { found.push(:spindle(:sub)) }
   if tool_key(a) is some(key) and tool_key(b) == key { found.push(:tool(key)) }
-  for id in a.uses.keys().sorted() {
+  for usage in a.uses {
+    id = usage.axis
     if a.axis_demand(id) is some(one)
         and b.axis_demand(id) is some(other)
         and (one != other or not one.is_shareable()) {

@@ -2,7 +2,7 @@ import ./operation { AxisUse, Distance, Rpm }
 
 fn using(use: AxisUse?, feed: Distance? = 0.1, rpm: Rpm? = 3000) -> Operation {
   var operation = Operation { feed, rpm, drive: :neither }
-  if use is some(chosen) { operation.uses[1] = chosen }
+  operation.set_use(1, use)
   operation
 }
 
@@ -22,7 +22,7 @@ test "two feeds only go together at exactly the same feed × rpm, above zero" {
 
 test "each axis is judged by itself" {
   var a = using(:holds), b = using(:holds)
-  for id in [4, 3, 2] { a.uses[id] = :moves }
-  for id in [3, 4, 5] { b.uses[id] = :holds }
+  for id in [4, 3, 2] { a.set_use(id, :moves) }
+  for id in [3, 4, 5] { b.set_use(id, :holds) }
   expect disputes(a, b) == [:axis(3), :axis(4)]
 }

@@ -133,7 +133,7 @@ fn handle(
 }
 
 fn with_z(use: AxisUse, take step: Step) -> Step {
-  if edit step.action is :run(operation) { operation.uses[headstock.id] = use }
+  if edit step.action is :run(operation) { operation.set_use(headstock.id, use) }
   step
 }
 

@@ -22,7 +22,7 @@ pub fn work(
   name = if id <= 26 { "{Char(u8(64 + id))}" } else { "Op {id}" }
   extra = Seconds.units(seconds * 100)
   var operation = Operation { name, extra, after, rpm, drive, is_pinned, tool }
-  if z is some(use) { operation.uses[z_id] = use }
+  operation.set_use(z_id, z)
   Step { id, action: :run(operation) }
 }
 
@@ -94,8 +94,9 @@ pub fn conflicts_between(a: Operation, b: Operation) -> List<Resource> {
   }
 
   rates = [a, b].map(it => (it.feed?.units else 0) * (it.rpm else 0))
-  for id, use in a.uses {
-    match (use, b.uses.get(id) else continue) {
+  for usage in a.uses {
+    (id, use) = (usage.axis, usage.use)
+    match (use, b.use_of(id) else continue) {
       (:holds, :holds) => {}
       (:feeds, :feeds) if rates[0] == rates[1] and rates[0] != 0 => {}
       else => found.push(:axis(id))
@@ -239,8 +240,8 @@ pub fn equipped(take job: Job, seed: u32) -> Job {
     editing.change_operation(edit job, step.id, it => {
       if seed % 3 != 1 { it.tool = tools[rng.below(tools.size)] }
       it.feed = feeds[rng.below(feeds.size)]
-      if uses[rng.below(uses.size)] is some(use) { it.uses[z_id] = use }
-      if rng.below(3) == 0 { it.uses[5] = AxisUse.all[rng.below(3)] }
+      it.set_use(z_id, uses[rng.below(uses.size)])
+      if rng.below(3) == 0 { it.set_use(5, AxisUse.all[rng.below(3)]) }
     })
   }
 

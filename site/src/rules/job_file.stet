@@ -1,7 +1,7 @@
 // Reads a job from a file or from the browser's storage, either of which may have been edited.
 import json
 import ./axes { has_sound_axes }
-import ./job { Job, max_programs }
+import ./job { Job, Step, max_programs }
 import ./prerequisites { links }
 
 // The page never gives out an id that's anywhere near this.
@@ -24,5 +24,11 @@ pub fn read_job(text: Str) -> Job? {
     and ids.all(id => 0 <= id <= max_id)
     and links(job).all(link => job.operation(link.earlier) is not none)
     and axes.are_sound(job)
+    and not job.steps().any(uses_an_axis_twice)
   if is_sound { job } else { none }
+}
+
+fn uses_an_axis_twice(step: Step) -> Bool {
+  uses = (step.operation() else return false).uses
+  Set.of(uses.map(usage => usage.axis)).size < uses.size
 }

@@ -33,11 +33,11 @@ test "an older job opens with no axes" {
 
 test "a job is refused if it uses an axis that it doesn't have, or breaks the rules on them" {
   z = `{"id":1,"name":"Z"}`
-  expect with_axes(z, `[1,"holds"]`)?.operation(1)?.uses.get(1) == :holds
-  expect with_axes(z, `[2,"holds"]`) is none
-  expect with_axes("", `[1,"holds"]`) is none
-  expect with_axes(z, `[1,"spins"]`) is none
-  expect with_axes(z, `[1,"holds"],[1,"moves"]`) is none
+  expect with_axes(z, `{"axis":1,"use":"holds"}`)?.operation(1)?.use_of(1) == :holds
+  expect with_axes(z, `{"axis":2,"use":"holds"}`) is none
+  expect with_axes("", `{"axis":1,"use":"holds"}`) is none
+  expect with_axes(z, `{"axis":1,"use":"spins"}`) is none
+  expect with_axes(z, `{"axis":1,"use":"holds"},{"axis":1,"use":"moves"}`) is none
   expect with_axes(`{"id":1,"name":" "}`) is none
   expect with_axes(z + `,{"id":2,"name":"X"}`) is not none
   expect with_axes(z + `,{"id":2,"name":" z"}`) is none

@@ -6,8 +6,9 @@ test "an axis has a band just while it's used, which shows a clash just while th
 ) {
   plan = Plan(each_job(sketch, seed))
   for now in 0..plan.timeline.end() by 100 {
-    users = plan.runs()
-      .filter(run => run.span.start <= now < run.span.end and run.operation.uses.has(z_id))
+    users = plan.runs().filter(
+      run => run.span.start <= now < run.span.end and run.operation.use_of(z_id) is not none
+    )
     is_clash = users.any(a => users.any(b => {
       a.id != b.id and conflicts_between(a.operation, b.operation).has(:axis(z_id))
     }))

@@ -44,6 +44,9 @@ pub table AxisUse | label: Str {
 
 pub AxisUse is Json
 
+// `axis` is the id of one of the job's axes.
+pub data Usage is Json { axis: Int, use: AxisUse }
+
 // A rate is feed × rpm, in hundred-thousandths of the job's unit a minute.
 pub type AxisDemand = held | fed(rate: Int) | moved
 
@@ -58,9 +61,9 @@ pub data Operation is Json {
   rpm: Rpm? = none,
   extra: Seconds? = none,  // This covers indexing, rapids and dwells.
   drive: Drive = :main,
-  after: List<Int> = [],            // These are the ids of its prerequisites.
-  is_pinned: Bool = false,          // A pinned operation is never suggested for another column.
-  uses: Map<Int, AxisUse> = Map(),  // This is by the axis's id, and it leaves the others alone.
+  after: List<Int> = [],    // These are the ids of its prerequisites.
+  is_pinned: Bool = false,  // A pinned operation is never suggested for another column.
+  uses: List<Usage> = [],   // It leaves any other axis alone.
 }
 
 pub fn Operation.title(self) -> Text {
@@ -104,8 +107,19 @@ pub fn Operation.demand(self, spindle: Spindle) -> Rpm? {
 }
 
 // It's none if this leaves the axis alone.
+pub fn Operation.use_of(self, axis: Int) -> AxisUse? {
+  @uses.first_where(it => it.axis == axis)?.use
+}
+
+pub fn Operation.set_use(edit self, axis: Int, use: AxisUse?) {
+  @uses.retain(it => it.axis != axis)
+  if use is some(chosen) {
+    @uses.insert(@uses.count(it => it.axis < axis), Usage { axis, use: chosen })
+  }
+}
+
 pub fn Operation.axis_demand(self, axis: Int) -> AxisDemand? {
-  match try @uses.get(axis) {
+  match try @use_of(axis) {
     :holds => :held
     :feeds => :fed(@units_a_minute())
     :moves => :moved

@@ -148,7 +148,7 @@ test "a long job with three axes and ten tools is checked and searched" {
     editing.change_operation(edit job, id, it => {
       it.after = []
       it.tool = "T{id % 10}"
-      it.uses[1 + id % 3] = if id % 7 == 0 { :moves } else { :holds }
+      it.set_use(1 + id % 3, if id % 7 == 0 { :moves } else { :holds })
     })
   }
 
@@ -231,7 +231,7 @@ test "tools and axes that nothing conflicts over change no time, check or sugges
   for step in plain.steps() {
     editing.change_operation(edit job, step.id, it => {
       it.tool = "T{step.id}"
-      it.uses[1] = :holds
+      it.set_use(1, :holds)
     })
   }
 

@@ -135,7 +135,7 @@ view AxisUses(id: Int, operation: Operation) {
     style.grid-template-columns="repeat({min(@axes_a_line, sheet.job.axes.size)}, minmax(0, 1fr))"
   >
     for axis in sheet.job.axes {
-      use: AxisUse? = operation.uses.get(axis.id)
+      use = operation.use_of(axis.id)
       <select
         class="quiet"
         class.unused={use is none}
