@@ -20,7 +20,7 @@ pub spec fn are_well_named(axes: [Axis]) -> Bool {
 pub spec fn is_used(job: Job, id: Int) -> Bool {
   any program in job.programs {
     any step in program.steps {
-      step.action is :run(operation) and operation.use_of(id) is not none
+      step.action is :run(operation) and any usage in operation.uses { usage.axis == id }
     }
   }
 }
@@ -37,19 +37,28 @@ pub spec fn has_sound_axes(job: Job) -> Bool {
 pub fn are_sound(job: Job) -> Bool {
   claim result == has_sound_axes(job)
 
+  if job.axes.size > max_axes { return false }
   for index, axis in job.axes {
     invariant are_well_named(job.axes[..index])
 
     above = job.axes[..index]
-    if index == max_axes or has_axis(above, axis.id) or refusal_of(axis.name, above) is not none {
+    if has_axis(above, axis.id) or refusal_of(axis.name, above) is not none {
+      prove not are_well_named(job.axes)
       return false
     }
   }
 
-  job.programs.all(program => program.steps.all(step => {
-    :run(operation) = step.action else return true
-    operation.uses.all(usage => has_axis(job.axes, usage.axis))
-  }))
+  for program in job.programs {
+    for step in program.steps {
+      operation = step.operation() else continue
+      if operation.uses.first_where(usage => not has_axis(job.axes, usage.axis)) is some(stray) {
+        prove is_used(job, stray.axis)
+        return false
+      }
+    }
+  }
+
+  true
 }
 
 fn has_axis(axes: [Axis], id: Int) -> Bool { axes.any(axis => axis.id == id) }
@@ -60,8 +69,14 @@ fn refusal_of(name: Str, others: [Axis]) -> Refusal? {
   if others.any(other => unicode.name_key(other.name) == key) { :taken } else { none }
 }
 
+spec fn is_free(typed: Str, axes: [Axis]) -> Bool {
+  key = unicode.name_key(unicode.trim(typed))
+  key != "" and every axis in axes { unicode.name_key(axis.name) != key }
+}
+
 pub fn add(edit job: Job, typed: Str) {
   claim if has_sound_axes(old job) { has_sound_axes(job) }
+  claim succeeds == ((old job).axes.size < 8 and is_free(typed, (old job).axes))
   claim job.programs == (old job).programs
   claim if has_sound_axes(old job) and succeeds {
     job.axes.last() is some(added) and not is_used(job, added.id)

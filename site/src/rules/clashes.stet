@@ -53,6 +53,7 @@ proof fn either_comes_first(found: [Clash], runs: [Run], clash: Clash) {
 
 // Whether the plan runs both operations, and they clash. Here either may be the first to start.
 pub spec fn has_clash(plan: Plan, clash: Clash) -> Bool {
+  opaque
   plan.has_run(clash.first)
     and plan.has_run(clash.second)
     and is_clash(clash.over, clash.first, clash.second)
@@ -109,14 +110,16 @@ fn clashes_among(runs: [Run]) -> List<Clash> {
 
   var found = List<Clash>()
   for index, second in runs {
-    for first in runs[..index] {
+    invariant every j in 0..index { has_clashes_with(found, runs[..j], runs[j]) }
+
+    for at, first in runs[..index] {
       invariant every j in 0..index { has_clashes_with(found, runs[..j], runs[j]) }
+      invariant has_clashes_with(found, runs[..at], second)
 
       shared = min(first.span.end, second.span.end) - max(first.span.start, second.span.start)
       if shared <= 0 or first.place == second.place { continue }
-      for over in disputes(first.operation, second.operation) {
-        found.push(Clash { over, first, second })
-      }
+      found += disputes(first.operation, second.operation)
+        .map(over => Clash { over, first, second })
     }
   }
 

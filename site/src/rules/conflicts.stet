@@ -7,6 +7,7 @@ pub type Resource = spindle(Spindle) | tool(key: Text) | axis(id: Int)
 
 // The rule itself, which all the claims about clashes rest on.
 pub spec fn conflict_over(resource: Resource, a: Operation, b: Operation) -> Bool {
+  opaque
   match resource {
     :spindle(spindle) =>
       a.demand(spindle) is some(speed) and b.demand(spindle) is some(wanted) and speed != wanted
@@ -51,6 +52,8 @@ pub fn tool_key(operation: Operation) -> Text? {
 
 // Speeds are judged over both spindles together, and anything else by itself.
 pub fn Resource.is_judged_with(self, other: Resource) -> Bool {
+  claim result == if self is :spindle(_) { other is :spindle(_) } else { self == other }
+
   self == other or (self is :spindle(_) and other is :spindle(_))
 }
 

@@ -48,6 +48,14 @@ pub fn findings(plan: Plan) -> List<Finding> {
   prove every finding in about_clashes(plan) { found.has(finding) }
   prove every finding in about_prerequisites(plan) { found.has(finding) }
   prove every finding in about_near_misses(plan) { found.has(finding) }
+  prove every over: Resource {
+    if speaks_of(about_near_misses(plan), over) { speaks_of(found, over) }
+  }
+
+  prove every clash: Clash {
+    if has_clash(plan, clash) { speaks_of(found, clash.over) }
+  }
+
   prove every finding in found {
     about_marks(plan).has(finding) or finding is not (:circular_wait(_) | :stuck(_))
   }

@@ -132,7 +132,7 @@ pub fn Job.operation_places(self) -> List<Place> {
 
 // Whether there's an operation in each of two places, and they conflict over anything.
 pub fn Job.has_rivals_at(self, one: Place, other: Place) -> Bool {
-  claim result == any over: Resource { @has_conflict_at(over, one, other) }
+  claim result == @are_rivals(one, other)
 
   one != other
     and @has_place(one)
@@ -219,6 +219,11 @@ pub spec fn Job.has_conflict_at(self, over: Resource, one: Place, other: Place) 
     and @step(one).action is :run(a)
     and @step(other).action is :run(b)
     and conflict_over(over, a, b)
+}
+
+pub spec fn Job.are_rivals(self, one: Place, other: Place) -> Bool {
+  opaque
+  any over: Resource { @has_conflict_at(over, one, other) }
 }
 
 // Whatever has a length to cut has a feed and a speed to cut it at.

@@ -32,6 +32,7 @@ pub fn NearMiss.is_grouped_with(self, other: NearMiss) -> Bool {
 // The plan runs both operations, they conflict over this, and they neither clash nor are kept
 // apart. Here either may be the first to start.
 pub spec fn has_near_miss(plan: Plan, miss: NearMiss) -> Bool {
+  opaque
   NearMiss { over, first, second } = miss
   plan.has_run(first)
     and plan.has_run(second)
@@ -58,16 +59,26 @@ pub fn near_misses(plan: Plan) -> List<NearMiss> {
       invariant every j in 0..index { has_misses_with(found, plan, runs[..j], runs[j]) }
       invariant has_misses_with(found, plan, runs[..at], second)
 
-      shared = min(first.span.end, second.span.end) - max(first.span.start, second.span.start)
-      if shared > 0 or first.place == second.place { continue }
-      if precedence.keeps_apart(first.place, second.place) { continue }
-      for over in counted_disputes(first.operation, second.operation) {
-        found.push(NearMiss { over, first, second })
-      }
+      found += misses_between(plan, precedence, first, second)
     }
   }
 
   found.sorted_by(miss => (miss.gap().length(), miss.gap().start))
+}
+
+fn misses_between(plan: Plan, precedence: Precedence, first: Run, second: Run) -> List<NearMiss> {
+  proved require identical(precedence.job, plan.job)
+    and plan.has_run(first)
+    and plan.has_run(second)
+  claim every miss in result { has_near_miss(plan, miss) }
+  claim every over: Resource {
+    if has_near_miss(plan, NearMiss { over, first, second }) { mentions(result, over) }
+  }
+
+  shared = min(first.span.end, second.span.end) - max(first.span.start, second.span.start)
+  if shared > 0 or first.place == second.place { return [] }
+  if precedence.keeps_apart(first.place, second.place) { return [] }
+  counted_disputes(first.operation, second.operation).map(over => NearMiss { over, first, second })
 }
 
 // A pair that differs over both spindles counts once, under the main one.

@@ -108,6 +108,11 @@ pub fn Operation.demand(self, spindle: Spindle) -> Rpm? {
 
 // It's none if this leaves the axis alone.
 pub fn Operation.use_of(self, axis: Int) -> AxisUse? {
+  claim match result {
+    some(use) => @uses.has(Usage { axis, use })
+    none => every usage in @uses { usage.axis != axis }
+  }
+
   @uses.first_where(it => it.axis == axis)?.use
 }
 

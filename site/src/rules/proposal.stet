@@ -1,6 +1,5 @@
 // The search for moves may try anything, since all that it offers has to become a Proposal here.
 import ./clashes { Clash, clashes, has_clash, overlap }
-import ./conflicts { Resource }
 import ./job { Job, Place, Program, Step, has_same_headings }
 import ./operation { Hundredths }
 import ./plan { Plan }
@@ -66,18 +65,24 @@ spec fn keeps_conflicts_apart(original: Job, job: Job) -> Bool {
   opaque
   every one: Place {
     every other: Place {
-      if were_kept_apart(original, one, other) {
-        job.place_of(original.step(one).id) is some(a)
-          and job.place_of(original.step(other).id) is some(b)
-          and are_kept_apart(job, a, b)
+      if original.has_operation_at(one) and original.has_operation_at(other) {
+        stays_apart(original, job, one, other)
       }
     }
   }
 }
 
-spec fn were_kept_apart(original: Job, one: Place, other: Place) -> Bool {
-  (any over: Resource { original.has_conflict_at(over, one, other) })
-    and are_kept_apart(original, one, other)
+spec fn stays_apart(original: Job, job: Job, one: Place, other: Place) -> Bool {
+  opaque
+  if original.are_rivals(one, other) and are_kept_apart(original, one, other) {
+    original.has_place(one)
+      and original.has_place(other)
+      and job.place_of(original.step(one).id) is some(a)
+      and job.place_of(original.step(other).id) is some(b)
+      and are_kept_apart(job, a, b)
+  } else {
+    true
+  }
 }
 
 pub fn Proposal.checked(original: Plan, from: Place, take plan: Plan) -> Proposal? {
@@ -131,20 +136,47 @@ fn are_conflicts_kept_apart(original: Job, job: Job) -> Bool {
   claim if result { keeps_conflicts_apart(original, job) }
 
   (before, after) = (Precedence(original), Precedence(job))
+  places =
+    original.operation_places().map(was => Placed { was, now: job.place_of(original.step(was).id) })
+  prove every was: Place {
+    if original.has_operation_at(was) {
+      any placed in places { placed.was == was }
+    }
+  }
 
-  // Each operation's place before the move, and after it.
-  places = original.operation_places().map(was => (was, job.place_of(original.step(was).id)))
-  places.all(((one, a)) => places.all(((other, b)) => {
-    if not before.keeps_apart(one, other) { return true }
-    is_still_apart = a is some(first)
-      and b is some(second)
-      and job.has_operation_at(first)
-      and job.has_operation_at(second)
-      and after.keeps_apart(first, second)
+  for one in places {
+    for other in places {
+      if not is_pair_kept_apart(before, after, one, other) { return false }
+    }
+  }
 
-    // This is the slowest to find out, and seldom matters.
-    is_still_apart or not original.has_rivals_at(one, other)
-  }))
+  prove every one in places {
+    every other in places { stays_apart(original, job, one.was, other.was) }
+  }
+
+  true
+}
+
+// An operation's place before the move, and after it.
+data Placed { was: Place, now: Place? }
+
+spec fn is_placed(original: Job, job: Job, placed: Placed) -> Bool {
+  original.has_operation_at(placed.was) and placed.now == job.place_of(original.step(placed.was).id)
+}
+
+fn is_pair_kept_apart(before: Precedence, after: Precedence, one: Placed, other: Placed) -> Bool {
+  proved require is_placed(before.job, after.job, one) and is_placed(before.job, after.job, other)
+  claim if result { stays_apart(before.job, after.job, one.was, other.was) }
+
+  if not before.keeps_apart(one.was, other.was) { return true }
+  is_still_apart = one.now is some(a)
+    and other.now is some(b)
+    and after.job.has_operation_at(a)
+    and after.job.has_operation_at(b)
+    and after.keeps_apart(a, b)
+
+  // Whether they conflict is the slowest to find out, and seldom matters.
+  is_still_apart or not before.job.has_rivals_at(one.was, other.was)
 }
 
 fn are_links_assured(original: Job, plan: Plan) -> Bool {
