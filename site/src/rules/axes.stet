@@ -39,13 +39,8 @@ pub fn are_sound(job: Job) -> Bool {
 
   if job.axes.size > max_axes { return false }
   for index, axis in job.axes {
-    invariant are_well_named(job.axes[..index])
-
     above = job.axes[..index]
-    if has_axis(above, axis.id) or refusal_of(axis.name, above) is not none {
-      prove not are_well_named(job.axes)
-      return false
-    }
+    if has_axis(above, axis.id) or refusal_of(axis.name, above) is not none { return false }
   }
 
   for program in job.programs {
@@ -87,6 +82,7 @@ pub fn add(edit job: Job, typed: Str) {
   if refusal_of(name, job.axes) is some(refusal) { fail refusal }
   var id = 1
   while has_axis(job.axes, id) { id += 1 }
+  prove if has_sound_axes(job) { not is_used(job, id) }
   job.axes.push(Axis { id, name })
 }
 

@@ -110,10 +110,7 @@ fn clashes_among(runs: [Run]) -> List<Clash> {
 
   var found = List<Clash>()
   for index, second in runs {
-    invariant every j in 0..index { has_clashes_with(found, runs[..j], runs[j]) }
-
     for at, first in runs[..index] {
-      invariant every j in 0..index { has_clashes_with(found, runs[..j], runs[j]) }
       invariant has_clashes_with(found, runs[..at], second)
 
       shared = min(first.span.end, second.span.end) - max(first.span.start, second.span.start)

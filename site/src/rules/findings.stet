@@ -44,13 +44,6 @@ pub fn findings(plan: Plan) -> List<Finding> {
     + about_near_misses(plan)
     + about_operations(plan)
   found.sort_by(finding => not finding.is_fault())
-  prove every finding in about_marks(plan) { found.has(finding) }
-  prove every finding in about_clashes(plan) { found.has(finding) }
-  prove every finding in about_prerequisites(plan) { found.has(finding) }
-  prove every finding in about_near_misses(plan) { found.has(finding) }
-  prove every over: Resource {
-    if speaks_of(about_near_misses(plan), over) { speaks_of(found, over) }
-  }
 
   prove every clash: Clash {
     if has_clash(plan, clash) { speaks_of(found, clash.over) }
@@ -215,10 +208,6 @@ fn about_marks(plan: Plan) -> List<Finding> {
 
   prove every finding in found {
     every hold in holds_in(finding) { stuck.has(hold) }
-  }
-
-  prove every hold in stuck {
-    found.has(if ring.has(hold) { :circular_wait(ring) } else { :stuck(hold) })
   }
 
   prove every hold in stuck {

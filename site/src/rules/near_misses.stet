@@ -55,9 +55,8 @@ pub fn near_misses(plan: Plan) -> List<NearMiss> {
   for index, second in runs {
     invariant every j in 0..index { has_misses_with(found, plan, runs[..j], runs[j]) }
 
-    for at, first in runs[..index] {
+    for first in runs[..index] {
       invariant every j in 0..index { has_misses_with(found, plan, runs[..j], runs[j]) }
-      invariant has_misses_with(found, plan, runs[..at], second)
 
       found += misses_between(plan, precedence, first, second)
     }

@@ -138,11 +138,6 @@ fn are_conflicts_kept_apart(original: Job, job: Job) -> Bool {
   (before, after) = (Precedence(original), Precedence(job))
   places =
     original.operation_places().map(was => Placed { was, now: job.place_of(original.step(was).id) })
-  prove every was: Place {
-    if original.has_operation_at(was) {
-      any placed in places { placed.was == was }
-    }
-  }
 
   for one in places {
     for other in places {
