@@ -55,7 +55,7 @@ test "deleting an axis removes its uses, and one Undo puts it all back" {
   tab = open_with(lucky)
   tab.click("Delete axis Z")
   expect headlines(tab).is_empty() and tab.count(css(".uses")) == 0
-  tab.click("Undo")
+  if each(true, false) { tab.click("Undo") } else { tab.press("ctrl+z") }
   expect headlines(tab) == ["Z not kept apart"] and tab.value("Use of Z by E") == "holds"
   tab.click("Delete axis Z")
   add_axis(tab, "Z")

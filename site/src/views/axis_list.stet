@@ -25,12 +25,11 @@ pub view AxisList() {
     @name = ""
   }
 
-  <section aria-label="Shared axes">
+  <section aria-label="Shared axes" tabindex="-1">
     <h2>"Shared axes"</h2>
     for axis in sheet.job.axes { <AxisChip axis={axis}/> }
     <form on.submit={add()}>
       <input
-        id="new-axis"
         class="quiet"
         aria-label="Name of a new axis"
         placeholder={if @is_full { "Eight at most" } else { "Name, such as Z" }}
@@ -46,11 +45,6 @@ view AxisChip(axis: Axis) {
     sheet.change(job => axes.rename(edit job, axis.id, typed)) catch refusal { refuse(refusal) }
   }
 
-  fn remove() {
-    sheet.change(job => axes.remove(edit job, axis.id))
-    Window.focus("new-axis")
-  }
-
   <div class="axis-chip panel">
     <input
       class="quiet"
@@ -58,7 +52,7 @@ view AxisChip(axis: Axis) {
       value={axis.name}
       on.change={rename(value)}
     />
-    <button class="ghost tiny" aria-label="Delete axis {axis.name}" on.click={remove()}>
+    <button class="ghost tiny" aria-label="Delete axis {axis.name}" on.click={sheet.change(job => axes.remove(edit job, axis.id))}>
       <Icon name={icons.trash_2}/>
     </button>
   </div>
