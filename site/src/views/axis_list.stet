@@ -52,7 +52,11 @@ view AxisChip(axis: Axis) {
       value={axis.name}
       on.change={rename(value)}
     />
-    <button class="ghost tiny" aria-label="Delete axis {axis.name}" on.click={sheet.change(job => axes.remove(edit job, axis.id))}>
+    <button
+      class="ghost tiny"
+      aria-label="Delete axis {axis.name}"
+      on.click={sheet.change(job => axes.remove(edit job, axis.id))}
+    >
       <Icon name={icons.trash_2}/>
     </button>
   </div>
