@@ -6,12 +6,16 @@ import ./timeline { Meeting, Timeline }
 
 // Returns operations that run back to back from the start of the cycle to its end, last first. It
 // walks back from the end, and at each mark that held it, crosses to the partner that came last.
-pub fn critical_chain(timeline: Timeline) -> List<Place> {
-  claim result.sum(place => work_at(timeline, place)) == timeline.end()
+pub fn critical_chain(plan: Plan) -> List<Place> {
+  claim result.sum(place => work_at(plan.timeline, place)) == plan.timeline.end()
+  claim every place in result {
+    plan.job.has_place(place) and not plan.job.step(place).is_off()
+  }
 
   // Each is work that ends just as the next one starts, and the last ends with the cycle.
-  claim every k in 0..result.size { leads_on(timeline, result, k) }
+  claim every k in 0..result.size { leads_on(plan.timeline, result, k) }
 
+  timeline = plan.timeline
   var chain = List<Place>()
   end = timeline.end()
   last = timeline.times.find_where(times => times[times.size - 1] == end) else return chain
@@ -27,7 +31,7 @@ pub fn critical_chain(timeline: Timeline) -> List<Place> {
       }
       :wait(_) => at = above
       :work(_) => {
-        chain.push(above)
+        if not plan.job.step(above).is_off() { chain.push(above) }
         at = above
       }
     }

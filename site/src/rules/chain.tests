@@ -5,20 +5,20 @@ import ./operation { Seconds }
 
 test "the chain crosses at a mark to the program that came last" {
   plan = Plan(job_of([[work(1, 3), mark(7), work(2, 4)], [work(3, 5), mark(7), work(4, 1)]]))
-  expect critical_chain(plan.timeline).map(place => plan.job.step(place).id) == [2, 3]
+  expect critical_chain(plan).map(place => plan.job.step(place).id) == [2, 3]
   expect slack(plan).values() == [200, 0, 0, 300]
 }
 
 test "of two chains that tie, one is given, and neither has slack" {
   plan = Plan(job_of([[work(1, 3)], [work(2, 3)]]))
-  expect critical_chain(plan.timeline).size == 1
+  expect critical_chain(plan).size == 1
   expect slack(plan).values() == [0, 0]
 }
 
 test "the chain has no gap and no slack" (sketch: Sketch) {
   plan = Plan(job_from(sketch))
   var time = plan.cycle() else return
-  for place in critical_chain(plan.timeline) {
+  for place in critical_chain(plan) {
     expect plan.span(place)?.end == time
     expect slack(plan).get(plan.job.step(place).id) == 0
     time = time_at(plan.timeline, place)

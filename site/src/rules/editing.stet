@@ -62,6 +62,23 @@ pub fn change_operation(edit job: Job, id: Int, change: fn(edit Operation)) {
   }
 }
 
+// A wait mark can't be switched off.
+pub fn switch(edit job: Job, id: Int, is_off: Bool) {
+  claim job.operation(id)?.is_off == (old job).operation(id).map(_ => is_off)
+
+  change_operation(edit job, id, it => it.is_off = is_off)
+}
+
+pub proof fn off_and_on_again_changes_nothing(job: Job, id: Int) {
+  claim if job.operation(id)?.is_off != true { switched(switched(job, id, true), id, false) == job }
+}
+
+spec fn switched(job: Job, id: Int, is_off: Bool) -> Job {
+  var changed = job
+  switch(edit changed, id, is_off)
+  changed
+}
+
 pub fn renumber_mark(edit job: Job, id: Int, mark: Mark) {
   place = job.place_of(id) else return
   job.programs[place.program].steps[place.index].action = :wait(mark)

@@ -1,6 +1,6 @@
 import json
 import random
-import ./helpers { Few, Sketch, job_from, job_of, keeping, mark, outline, work }
+import ./helpers { Few, Sketch, job_from, job_of, keeping, mark, off, outline, thinned, work }
 import ./job_file { read_job }
 
 test "a step moves within its column, or to another" {
@@ -137,5 +137,19 @@ test "deleting passes prerequisites on, each once, and changes nothing else" (
   gone = before.steps().map(step => step.id).filter(id => job.place_of(id) is none)
   for id, needs in needs_without(before, gone) {
     expect (job.operation(id) else continue).after.sorted() == needs.keys().sorted()
+  }
+}
+
+test "switching changes one operation, and switching it back gives the job that there was" (
+  sketch: Sketch,
+  seed: u32,
+) {
+  before = thinned(job_from(sketch), seed)
+  for step in before.steps().filter(it => not it.is_off()) {
+    var job = copy before
+    switch(edit job, step.id, true)
+    expect job.steps() == before.steps().map(it => if it == step { off(it) } else { it })
+    switch(edit job, step.id, false)
+    expect job == before
   }
 }

@@ -26,6 +26,11 @@ pub fn work(
   Step { id, action: :run(operation) }
 }
 
+pub fn off(take step: Step) -> Step {
+  if edit step.action is :run(operation) { operation.is_off = true }
+  step
+}
+
 // `job_of` gives the mark its id.
 pub fn mark(number: Mark) -> Step { Step { id: 0, action: :wait(number) } }
 
@@ -245,6 +250,19 @@ pub fn equipped(take job: Job, seed: u32) -> Job {
     })
   }
 
+  job
+}
+
+// The job with about a third of its operations switched off.
+pub fn thinned(take job: Job, seed: u32) -> Job {
+  var rng = random.new(Int(seed) + 1)
+  for step in job.steps() { editing.switch(edit job, step.id, rng.below(3) == 0) }
+  job
+}
+
+// The job as it would be if the setter had deleted the operations that are off.
+pub fn with_off_deleted(take job: Job) -> Job {
+  editing.remove_steps(edit job, step => step.operation()?.is_off == true)
   job
 }
 

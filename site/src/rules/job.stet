@@ -59,6 +59,8 @@ pub fn Step.operation(self) -> read Operation? {
   if @action is :run(operation) { operation } else { none }
 }
 
+pub fn Step.is_off(self) -> Bool { @action is :run(operation) and operation.is_off }
+
 pub fn Step.mark(self) -> Mark? {
   if @action is :wait(mark) { mark } else { none }
 }

@@ -1,5 +1,5 @@
 import ./examples
-import ./helpers { job_of, work }
+import ./helpers { job_of, off, work }
 
 test "every example reads back as it was written" {
   for job in [
@@ -29,6 +29,13 @@ fn with_axes(named: Str, uses: Str = "") -> Job? {
 test "an older job opens with no axes" {
   job = read_job(`{"programs":[{"steps":[{"id":1,"action":{"run":{"name":"A","extra":1}}}]}]}`)
   expect job == job_of([[work(1, 1)]])
+}
+
+test "a file keeps which operations are off, and those of an older one are on" {
+  job = job_of([[work(1, 1), off(work(2, 1))]])
+  expect read_job(json.encode(job)) == job
+  older = read_job(`{"programs":[{"steps":[{"id":1,"action":{"run":{"is_pinned":true}}}]}]}`)
+  expect older?.operation(1)?.is_off == false
 }
 
 test "a job is refused if it uses an axis that it doesn't have, or breaks the rules on them" {

@@ -64,6 +64,7 @@ pub data Operation is Json {
   after: List<Int> = [],    // These are the ids of its prerequisites.
   is_pinned: Bool = false,  // A pinned operation is never suggested for another column.
   uses: List<Usage> = [],   // It leaves any other axis alone.
+  is_off: Bool = false,     // One that's off is skipped, and keeps all that was typed.
 }
 
 pub fn Operation.title(self) -> Text {
@@ -89,8 +90,13 @@ pub fn Operation.cutting_time(self) -> Hundredths {
 
 pub fn Operation.duration(self) -> Hundredths {
   claim result >= 0
-  claim result - @cutting_time() == if @extra is some(seconds) { seconds.units } else { 0 }
+  claim if @is_off {
+    result == 0
+  } else {
+    result - @cutting_time() == if @extra is some(seconds) { seconds.units } else { 0 }
+  }
 
+  if @is_off { return 0 }
   @cutting_time() + (@extra?.units else 0)
 }
 

@@ -98,10 +98,11 @@ pub proof fn no_mark_is_passed_early(plan: Plan, place: Place, mark: Mark, partn
   }
 }
 
-// An operation is given just its duration.
+// An operation is given just its duration, and one that's off holds its program up for no time.
 pub proof fn operations_take_their_time(plan: Plan, place: Place, operation: Operation) {
   require plan.job.has_place(place) and plan.job.step(place).action == :run(operation)
   claim if plan.span(place) is some(span) { span.end - span.start == operation.duration() }
+  claim if operation.is_off and plan.span(place) is some(span) { span.end == span.start }
 }
 
 // There's a time for a part just if every program gets past its last step, and it's when the last
@@ -128,6 +129,7 @@ pub fn Plan.span(self, place: Place) -> Span? {
 pub spec fn Plan.has_run(self, run: Run) -> Bool {
   Place { program, index } = run.place
   @job.programs.get(program)?.steps.get(index) == Step { id: run.id, action: :run(run.operation) }
+    and not run.operation.is_off
     and @timeline.times[program].get(index) == run.span.start
     and @timeline.times[program].get(index + 1) == run.span.end
 }
@@ -146,6 +148,7 @@ pub fn Plan.runs(self) -> List<Run> {
 
       place = Place { program: p, index }
       span = @span(place) else break
+      if step.is_off() { continue }
       runs.push(Run { id: step.id, place, operation: step.operation() else continue, span })
     }
   }

@@ -14,7 +14,7 @@ import ./timeline { Timeline }
 const most_marks_tried_for_clashes = 16
 
 // The operations that are worth trying. The cycle can't shrink while its chain is whole.
-pub fn candidates(plan: Plan) -> List<Place> { critical_chain(plan.timeline) }
+pub fn candidates(plan: Plan) -> List<Place> { critical_chain(plan) }
 
 // The best move for one operation, if any saves time.
 pub fn suggestion(plan: Plan, from: Place) -> Proposal? {

@@ -10,7 +10,7 @@ import ./rows { go_to }
 
 // `scale` is the time at the right edge. In a preview, a step has been moved and may save time.
 pub view Chart(plan: Plan, scale: Hundredths, moved_id: Int?, saving: Hundredths?) {
-  live chain = if plan.cycle() is none { [] } else { critical_chain(plan.timeline).reversed() }
+  live chain = if plan.cycle() is none { [] } else { critical_chain(plan).reversed() }
 
   <div
     class="chart"

@@ -14,7 +14,7 @@ import ./details { open_details }
 live chain_ids: List<Int> = if sheet.plan.cycle() is none {
   []
 } else {
-  critical_chain(sheet.plan.timeline).map(place => sheet.plan.job.step(place).id)
+  critical_chain(sheet.plan).map(place => sheet.plan.job.step(place).id)
 }
 
 live slacks = slack(sheet.plan)
