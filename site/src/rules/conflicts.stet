@@ -8,7 +8,7 @@ pub type Resource = spindle(Spindle) | tool(key: Text) | axis(id: Int)
 // The rule itself, which all the claims about clashes rest on.
 pub spec fn conflict_over(resource: Resource, a: Operation, b: Operation) -> Bool {
   opaque
-  match resource {
+  not a.is_off and not b.is_off and match resource {
     :spindle(spindle) =>
       a.demand(spindle) is some(speed) and b.demand(spindle) is some(wanted) and speed != wanted
     :tool(key) => key != "" and unicode.name_key(a.tool) == key and unicode.name_key(b.tool) == key
@@ -28,6 +28,7 @@ spec fn feed_rate(operation: Operation) -> Int {
 pub fn disputes(a: Operation, b: Operation) -> List<Resource> {
   claim every resource: Resource { result.has(resource) == conflict_over(resource, a, b) }
 
+  if a.is_off or b.is_off { return [] }
   var found = List<Resource>()
   if a.differs_on(:main, b) { found.push(:spindle(:main)) }
   if a.differs_on(:sub, b) { found.push(:spindle(:sub)) }

@@ -127,7 +127,8 @@ spec fn is_real(plan: Plan, finding: Finding) -> Bool {
     :unenforced(link) => is_stated(plan.job, link) and not is_assured(plan.job, link)
     :near_miss(closest, others) => has_near_miss(plan, closest)
       and every other in others { has_near_miss(plan, other) }
-    else => true
+    :untimed(id) | :out_of_reach(id) => plan.job.has_step_on(id)
+    :lone_mark(_, _) => true
   }
 }
 
@@ -288,12 +289,15 @@ fn about_near_misses(plan: Plan) -> List<Finding> {
 }
 
 fn about_operations(plan: Plan) -> List<Finding> {
-  claim every finding in result { finding is :untimed(_) | :out_of_reach(_) }
+  claim every finding in result {
+    is_real(plan, finding) and finding is :untimed(_) | :out_of_reach(_)
+  }
 
   var found = List<Finding>()
   for program in plan.job.programs {
     for step in program.steps {
       operation = step.operation() else continue
+      if operation.is_off { continue }
       if operation.is_incomplete() { found.push(:untimed(step.id)) }
       if not program.reach.allows(operation.drive) { found.push(:out_of_reach(step.id)) }
     }

@@ -87,6 +87,7 @@ pub fn followers(job: Job, id: Int) -> List<Int> {
 
 // A plain model of what two operations conflict over. Generated tools are all in ASCII.
 pub fn conflicts_between(a: Operation, b: Operation) -> List<Resource> {
+  if a.is_off or b.is_off { return [] }
   var found = List<Resource>()
   for (spindle, speed) in speeds_wanted(a) {
     if speeds_wanted(b).any(it => it.0 == spindle and it.1 != speed) {

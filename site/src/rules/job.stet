@@ -228,11 +228,17 @@ pub spec fn Job.are_rivals(self, one: Place, other: Place) -> Bool {
   any over: Resource { @has_conflict_at(over, one, other) }
 }
 
-// Whatever has a length to cut has a feed and a speed to cut it at.
+pub spec fn Job.has_step_on(self, id: Int) -> Bool {
+  any program in @programs {
+    any step in program.steps { step.id == id and not step.is_off() }
+  }
+}
+
+// Whatever is on and has a length to cut has a feed and a speed to cut it at.
 pub spec fn Job.are_cuts_timed(self) -> Bool {
   every program in @programs {
     every step in program.steps {
-      if step.action is :run(cut) and cut.length is some(length) and length > 0 {
+      if step.action is :run(cut) and not cut.is_off and cut.length is some(length) and length > 0 {
         cut.feed is some(feed) and feed > 0 and cut.rpm is some(rpm) and rpm > 0
       }
     }

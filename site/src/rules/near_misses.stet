@@ -125,6 +125,7 @@ pub proof fn conflicts_are_safe(plan: Plan, over: Resource) {
 
 spec fn run_at(plan: Plan, place: Place) -> Run {
   require plan.cycle() is not none and plan.job.has_operation_at(place)
+  require not plan.job.step(place).is_off()
   claim plan.has_run(result) and result.place == place
 
   step = plan.job.step(place)

@@ -71,8 +71,10 @@ pub fn Operation.title(self) -> Text {
   if @name.is_blank() { "Unnamed operation" } else { @name }
 }
 
-// Whether there's a length to cut, but no feed or no speed to cut it at.
-pub fn Operation.is_incomplete(self) -> Bool { units(@length) > 0 and @units_a_minute() == 0 }
+// Whether there's a length to cut, but no feed or no speed to cut it at. One that's off cuts none.
+pub fn Operation.is_incomplete(self) -> Bool {
+  not @is_off and units(@length) > 0 and @units_a_minute() == 0
+}
 
 // This is length ÷ (feed × rpm), to the nearest hundredth of a second.
 pub fn Operation.cutting_time(self) -> Hundredths {

@@ -1,6 +1,9 @@
 // A job with operations off is compared with the same job after deleting them.
 import ./chain { critical_chain, slack }
+import ./editing
+import ./findings { Finding, findings }
 import ./helpers { Sketch, each_job, job_of, mark, off, thinned, with_off_deleted, work, z_id }
+import ./job { Job }
 import ./lanes { axis_bands, releases, spindle_bands }
 import ./plan { Plan, Span }
 
@@ -27,4 +30,40 @@ test "the times and the chart are those of the part without what's off" (
   expect spindle_bands(plan, :main) == spindle_bands(part, :main)
   expect spindle_bands(plan, :sub) == spindle_bands(part, :sub)
   expect axis_bands(plan, z_id) == axis_bands(part, z_id)
+}
+
+test "an operation that's off needs no feed, no reach and nothing that another has" {
+  cut = work(1, 5, rpm: 800, drive: :both, tool: "T1", z: :moves)
+  var job = job_of([[cut, work(3, 1, drive: :sub)], [work(2, 4, rpm: 900, tool: "T1", z: :moves)]])
+  job.programs[0].reach = :main
+  editing.change_operation(edit job, 1, it => it.length = 10)
+  expect findings(Plan(job)) is [:clash(_), :clash(_), :clash(_), :untimed(1), :out_of_reach(3)]
+  for id in [1, 3] { editing.switch(edit job, id, true) }
+  expect findings(Plan(job)).is_empty() and job.untimed_cuts().is_empty()
+}
+
+// A finding's runs have their places, which deleting shifts, so these leave those out.
+fn checks_of(job: Job) -> List<Text> { findings(Plan(job)).map(finding => gist(finding)) }
+
+fn gist(finding: Finding) -> Text {
+  match finding {
+    :circular_wait(ring) => "circle of {ring.map(hold => "{hold.program} {hold.mark}").join(" ")}"
+    :stuck(hold) => "{hold.program} stuck at {hold.mark}"
+    :clash(it) => "clash {it.over.rank()} {it.first.id} {it.second.id} {it.span().length()}"
+    :too_early(link) => "{link.later} before {link.earlier}"
+    :untimed(id) => "{id} untimed"
+    :unenforced(link) => "{link.later} by luck after {link.earlier}"
+    :near_miss(it, others) => "miss {it.over.rank()} {it.first.id} {it.second.id} {others.size}"
+    :out_of_reach(id) => "{id} out of reach"
+    :lone_mark(number, program) => "{number} only in {program}"
+  }
+}
+
+test "the checks are those of the part without what's off" (sketch: Sketch, seed: u32) {
+  var job = thinned(each_job(sketch, seed), seed)
+  for step in job.steps() {
+    editing.change_operation(edit job, step.id, it => it.after = [])
+  }
+
+  expect checks_of(job) == checks_of(with_off_deleted(job))
 }
