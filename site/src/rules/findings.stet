@@ -2,9 +2,10 @@
 import ./clashes { Clash, clashes, has_clash, never_clashes }
 import ./conflicts { Resource }
 import ./deadlock { Hold, circle, every_circle_is_reported, holds, is_linked, is_true_of }
+import ./handover { is_in_force, links_in_force }
 import ./near_misses { NearMiss, conflicts_are_safe, has_near_miss, mentions, near_misses }
 import ./plan { Plan }
-import ./prerequisites { Link, enforce, is_assured, is_met, is_stated, links, standing }
+import ./prerequisites { Link, enforce, is_assured, is_met, standing }
 
 pub type Finding =
   | circular_wait(List<Hold>)
@@ -22,13 +23,14 @@ pub fn findings(plan: Plan) -> List<Finding> {
   claim reports_clashes(plan, result) and reports_links(plan, result)
   claim every finding in result { is_real(plan, finding) }
 
-  // A job with no fault finishes, has no lone mark or clash, and meets every prerequisite.
+  // A job with no fault finishes, has no lone mark or clash, and meets every prerequisite that's
+  // in force.
   claim if every finding in result { not finding.is_fault() } {
     plan.cycle() is not none
       and plan.job.are_marks_paired()
       and (every clash: Clash { not has_clash(plan, clash) })
       and every link: Link {
-        if is_stated(plan.job, link) { is_met(plan, link) }
+        if is_in_force(plan.job, link) { is_met(plan, link) }
       }
   }
 
@@ -104,10 +106,10 @@ spec fn reports_clashes(plan: Plan, found: [Finding]) -> Bool {
   }
 }
 
-// If the job finishes, a prerequisite that gets no mention holds whatever the times.
+// If the job finishes, a prerequisite in force that gets no mention holds whatever the times.
 spec fn reports_links(plan: Plan, found: [Finding]) -> Bool {
   every link: Link {
-    if plan.cycle() is not none and is_stated(plan.job, link) {
+    if plan.cycle() is not none and is_in_force(plan.job, link) {
       if is_met(plan, link) {
         is_assured(plan.job, link) or found.has(:unenforced(link))
       } else {
@@ -123,8 +125,8 @@ spec fn is_real(plan: Plan, finding: Finding) -> Bool {
       and every hold in ring { is_true_of(plan.timeline, hold) and is_linked(hold, ring) }
     :stuck(hold) => is_true_of(plan.timeline, hold)
     :clash(clash) => has_clash(plan, clash)
-    :too_early(link) => is_stated(plan.job, link) and not is_met(plan, link)
-    :unenforced(link) => is_stated(plan.job, link) and not is_assured(plan.job, link)
+    :too_early(link) => is_in_force(plan.job, link) and not is_met(plan, link)
+    :unenforced(link) => is_in_force(plan.job, link) and not is_assured(plan.job, link)
     :near_miss(closest, others) => has_near_miss(plan, closest)
       and every other in others { has_near_miss(plan, other) }
     :untimed(id) | :out_of_reach(id) => plan.job.has_step_on(id)
@@ -242,7 +244,7 @@ fn about_prerequisites(plan: Plan) -> List<Finding> {
   }
 
   if plan.cycle() is none { return [] }
-  links(plan.job).filter_map(link => match standing(plan, link) {
+  links_in_force(plan.job).filter_map(link => match standing(plan, link) {
     :broken => some(Finding.too_early(link))
     :by_luck => some(Finding.unenforced(link))
     :assured => none

@@ -1,6 +1,6 @@
 import ./helpers {
   Sketch, clashes_seen, conflicts_between, crowded_job, each_job, equipped, followers, job_from,
-  job_of, mark, rival_pairs, waits_for, work,
+  job_of, mark, rival_pairs, thinned, waits_for, work,
 }
 import ./job { Job, Step }
 import ./prerequisites
@@ -159,6 +159,7 @@ fn can_meet_prerequisites(job: Job) -> Bool {
 
 test "mending in any order clears a job that can be cleared" (seed: u32, pick: u8) {
   var job = each(crowded_job(seed), equipped(crowded_job(seed), seed))
+  if each(false, true) { job = thinned(job, seed) }
   expect can_meet_prerequisites(job)
   loop {
     open = findings(Plan(job))

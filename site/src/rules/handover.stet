@@ -1,4 +1,5 @@
-// When an operation is deleted, those that needed it take over its prerequisites.
+// When an operation is deleted, those that needed it take over its prerequisites. The checks take
+// them to do so while it's off, too.
 import ./job { Job, Program, Step }
 import ./operation { Operation }
 import ./prerequisites { Link, is_stated, links }
@@ -51,6 +52,47 @@ pub fn pass_on_prerequisites(edit job: Job, before: Job) {
   })
 
   proof orders_are_kept(before, job, stated, kept)
+}
+
+// Both operations are on, and one needs the other, directly or by way of some that are off.
+pub spec fn is_in_force(job: Job, link: Link) -> Bool {
+  opaque
+  Link { earlier, later } = link
+  not job.is_off(earlier)
+    and not job.is_off(later)
+    and (is_stated(job, link)
+      or (earlier != later and any hops: Int { leads_past_off(job, earlier, later, hops) }))
+}
+
+// Whether prerequisites lead from one operation to the other, past at most `hops` that are all off.
+spec fn leads_past_off(job: Job, earlier: Int, later: Int, hops: Int) -> Bool {
+  decreases max(hops, 0)
+
+  is_stated(job, Link { earlier, later })
+    or (hops > 0 and any link: Link {
+      link.earlier == earlier
+        and is_stated(job, link)
+        and job.is_off(link.later)
+        and leads_past_off(job, link.later, later, hops - 1)
+    })
+}
+
+// The prerequisites of the part without the operations that are off.
+pub fn links_in_force(job: Job) -> List<Link> {
+  claim every link: Link { result.has(link) == is_in_force(job, link) }
+
+  (stated, off) = (links(job), job.off_ids())
+  if off.is_empty() { return stated }
+  kept = operation_ids(job).filter(id => not off.has(id))
+  var found = List<Link>()
+  for later in kept {
+    for earlier in traced(stated, kept, later) {
+      link = Link { earlier, later }
+      if not off.has(earlier) and (earlier != later or stated.has(link)) { found.push(link) }
+    }
+  }
+
+  found
 }
 
 fn operation_ids(job: Job) -> List<Int> {

@@ -153,6 +153,12 @@ pub fn Job.untimed_cuts(self) -> List<Int> {
   @steps().filter(step => step.operation()?.is_incomplete() == true).map(step => step.id)
 }
 
+pub fn Job.off_ids(self) -> List<Int> {
+  claim every id: Int { result.has(id) == @is_off(id) }
+
+  @steps().filter(step => step.is_off()).map(step => step.id)
+}
+
 // The programs that have this mark.
 pub fn Job.partners(self, mark: Int) -> List<Int> {
   List.filled_by(@programs.size, p => p).filter(p => @programs[p].uses(mark))
@@ -226,6 +232,12 @@ pub spec fn Job.has_conflict_at(self, over: Resource, one: Place, other: Place) 
 pub spec fn Job.are_rivals(self, one: Place, other: Place) -> Bool {
   opaque
   any over: Resource { @has_conflict_at(over, one, other) }
+}
+
+pub spec fn Job.is_off(self, id: Int) -> Bool {
+  any program in @programs {
+    any step in program.steps { step.id == id and step.is_off() }
+  }
 }
 
 pub spec fn Job.has_step_on(self, id: Int) -> Bool {

@@ -2,10 +2,13 @@
 import ./chain { critical_chain, slack }
 import ./editing
 import ./findings { Finding, findings }
-import ./helpers { Sketch, each_job, job_of, mark, off, thinned, with_off_deleted, work, z_id }
+import ./helpers {
+  Sketch, each_job, job_of, mark, off, outline, thinned, with_off_deleted, work, z_id,
+}
 import ./job { Job }
 import ./lanes { axis_bands, releases, spindle_bands }
 import ./plan { Plan, Span }
+import ./prerequisites { Link, mend }
 
 fn bars(plan: Plan) -> List<(Int, Span)> { plan.runs().map(run => (run.id, run.span)) }
 
@@ -42,6 +45,29 @@ test "an operation that's off needs no feed, no reach and nothing that another h
   expect findings(Plan(job)).is_empty() and job.untimed_cuts().is_empty()
 }
 
+test "the checks pass prerequisites on, past any number of operations that are off" {
+  (a, d) = (work(1, 5), work(4, 1, after: [3]))
+  (b, c) = (off(work(2, 1, after: [1])), off(work(3, 1, after: [2])))
+  a_then_d = Link { earlier: 1, later: 4 }
+  expect findings(Plan(job_of([[a, b], [c, d]]))) == [:too_early(a_then_d)]
+  expect findings(Plan(job_of([[a, b], [work(5, 6), c, d]]))) == [:unenforced(a_then_d)]
+  expect findings(Plan(job_of([[c, a, d], [b]]))).is_empty()
+  expect findings(Plan(job_of([[off(a), b], [c, d]]))).is_empty()
+}
+
+test "prerequisites that go round through one that's off don't make an operation need itself" {
+  (b, c) = (off(work(2, 1, after: [1, 3])), off(work(3, 1, after: [2])))
+  expect findings(Plan(job_of([[work(1, 1, after: [2]), b, c]]))).is_empty()
+}
+
+test "a mending mark leaves the prerequisites of an operation that's off possible" {
+  // With B deleted, A would be the one to wait. But C needs B, which is below A.
+  var job = job_of([[work(3, 4, after: [2], rpm: 900)], [work(1, 5, rpm: 800), off(work(2, 1))]])
+  remedy = findings(Plan(job))[0].remedy(Plan(job)) else panic("C can wait")
+  mend(edit job, remedy)
+  expect outline(job) == "M100 C | A M100 B" and findings(Plan(job)).is_empty()
+}
+
 // A finding's runs have their places, which deleting shifts, so these leave those out.
 fn checks_of(job: Job) -> List<Text> { findings(Plan(job)).map(finding => gist(finding)) }
 
@@ -60,10 +86,6 @@ fn gist(finding: Finding) -> Text {
 }
 
 test "the checks are those of the part without what's off" (sketch: Sketch, seed: u32) {
-  var job = thinned(each_job(sketch, seed), seed)
-  for step in job.steps() {
-    editing.change_operation(edit job, step.id, it => it.after = [])
-  }
-
+  job = thinned(each_job(sketch, seed), seed)
   expect checks_of(job) == checks_of(with_off_deleted(job))
 }
