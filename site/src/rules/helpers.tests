@@ -62,8 +62,9 @@ pub fn keeping(take job: Job, is_kept: fn(Step) -> Bool) -> Job {
   job
 }
 
-// Whether `later` still starts after `earlier` ends, when that takes an hour.
+// Whether `later` still starts after `earlier` ends, when both are on and that takes an hour.
 pub fn waits_for(take job: Job, later: Int, earlier: Int) -> Bool {
+  for id in [earlier, later] { editing.switch(edit job, id, false) }
   editing.change_operation(edit job, earlier, it => it.extra = 3600)
   runs = Plan(job).runs()
   runs.any(a => a.id == earlier and runs.any(b => b.id == later and a.span.end <= b.span.start))

@@ -17,11 +17,12 @@ pub type Proposal {
 }
   claim @plan.cycle() == @cycle
   claim @original.job.has_place(@from) and @plan.job.has_place(@to)
-  // The operation goes unaltered to another column, which can reach its spindle.
+  // The operation is on, and goes unaltered to another column, which can reach its spindle.
   claim @plan.job.step(@to) == @original.job.step(@from)
     and @plan.job.step(@to).id == @id
     and @to.program != @from.program
     and @plan.job.step(@to).action is :run(operation)
+    and not operation.is_off
     and @plan.job.programs[@to.program].reach.allows(operation.drive)
   claim keeps_the_rest(@original.job, @from, @plan.job, @to)
   claim respects_prerequisites(@original.job, @plan)
@@ -37,7 +38,8 @@ spec fn keeps_the_rest(original: Job, from: Place, job: Job, to: Place) -> Bool 
   }
 }
 
-// Every prerequisite that was stated before the move holds after it, whatever the times.
+// Every prerequisite that was stated before the move holds after it, whatever the times. That
+// includes those of an operation that's off, and those that name it, since it may be switched on.
 spec fn respects_prerequisites(original: Job, plan: Plan) -> Bool {
   opaque
   every link: Link {
@@ -95,6 +97,7 @@ pub fn Proposal.checked(original: Plan, from: Place, take plan: Plan) -> Proposa
   to = try plan.job.place_of(step.id)
   is_sound = to.program != from.program
     and plan.job.step(to) == step
+    and not step.is_off()
     and plan.job.programs[to.program].reach.allows((try step.operation()).drive)
     and is_rest_kept(original.job, from, plan.job, to)
     and not has_worse_clash(original, plan)

@@ -1,4 +1,4 @@
-import ./helpers { job_of, work }
+import ./helpers { job_of, off, work }
 import ./job { Mark, Step }
 
 fn wait(id: Int, number: Mark) -> Step { Step { id, action: :wait(number) } }
@@ -64,4 +64,12 @@ test "a move is refused if it gets stuck, stays in its column or changes a progr
   var narrowed = copy original
   narrowed.programs[1].reach = :sub
   expect not accepts(sound, before: narrowed)
+}
+
+test "a move is refused if its operation is off, or if it ignores a prerequisite that's off" {
+  before = job_of([[a, off(b)], [slow]])
+  expect not accepts([[a, added[0]], [slow, added[1], off(b)]], before: before)
+  skipping_a = job_of([[off(a), b], [slow]])
+  expect not accepts([[off(a)], [slow, b]], before: skipping_a)
+  expect accepts([[off(a), added[0]], [slow, added[1], b]], before: skipping_a)
 }

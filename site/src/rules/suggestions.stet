@@ -50,6 +50,7 @@ pub fn best_move(
   claim if result is some(move) { move.cycle <= limit and is_move_of(move, plan, from) }
 
   step = plan.job.step(from)
+  if step.is_off() { return none }
   drive = (try step.operation()).drive
   if program == from.program or not plan.job.programs[program].reach.allows(drive) { return none }
 

@@ -3,7 +3,7 @@ import ./examples
 import ./findings { findings }
 import ./helpers {
   Few, Sketch, clashes_seen, crowded_job, each_job, equipped, job_from, job_of, keeping, long_job,
-  mark, outline, rival_pairs, waits_for, work,
+  mark, off, outline, rival_pairs, thinned, waits_for, with_off_deleted, work,
 }
 import ./job { Axis, Step }
 import ./operation { Rpm }
@@ -107,6 +107,30 @@ test "a move gets a mark where it would make two other operations clash" {
   // With B gone, A would start at once, while C is still cutting.
   job = job_of([[work(2, 5), fixed(1, 4, 800)], [fixed(3, 2, 900)], []])
   expect suggested(job) == ["M100 A | C M100 | B = 600"]
+}
+
+test "an operation that's off is never moved, and its speed, tool and cut hold up no other" {
+  var job = job_of([
+    [fixed(1, 5, none), work(2, 4, rpm: 900, tool: "T1"), off(work(3, 9, rpm: 800, tool: "T1"))],
+    [],
+  ])
+  editing.change_operation(edit job, 3, it => it.length = 10)
+  expect suggested(job) == ["A C | B = 500"]
+  expect suggestions(Plan(job))[0].plan.job.tool_users(2) == [1]
+  expect best_move(Plan(job), Place { program: 0, index: 2 }, 1) is none
+}
+
+test "a move respects the prerequisites that go through an operation that's off" {
+  (a, b, c) = (fixed(1, 5, none), off(work(2, 3, after: [1])), work(3, 4, after: [2]))
+  expect suggested(job_of([[a, b, c], []])).is_empty()
+  expect suggested(job_of([[a, b, c, fixed(4, 4, none)], []])) == ["A B M100 D | M100 C = 900"]
+}
+
+test "and those that begin or end at one, so that it can be switched on again" {
+  (a, c) = (fixed(1, 5, none), work(3, 4, after: [2]))
+  expect suggested(job_of([[off(work(2, 3)), a, c], []])) == ["B M100 A | M100 C = 500"]
+  expect suggested(job_of([[a, off(work(2, 3)), c], []])).is_empty()
+  expect suggested(job_of([[a, work(2, 4), off(c)], []])) == ["A M100 C | B M100 = 500"]
 }
 
 test "marking up a move stops once its marks have used up the saving" {
@@ -220,6 +244,40 @@ test "a move that the setter asks for does no harm" (sketch: Sketch, seed: u32, 
     expect move.id == run.id
     expect_harmless(plan, move)
   }
+}
+
+test "with operations off, a move does no harm, and its saving is that of the part without them" (
+  sketch: Sketch,
+  seed: u32,
+) {
+  plan = Plan(thinned(each_job(sketch, seed), seed))
+  for move in suggestions(plan) {
+    expect plan.job.operation(move.id)?.is_off == false
+    expect Plan(with_off_deleted(move.plan.job)).cycle() == move.cycle
+    expect findings(move.plan).all(it => it is not (:too_early(_) | :unenforced(_)))
+    expect_harmless(plan, move)
+  }
+}
+
+fn savings(job: Job) -> List<(Int, Hundredths)> {
+  suggestions(Plan(job)).map(move => (move.id, move.cycle))
+}
+
+test "operations that are off, and in no prerequisite, cost no suggestion" (
+  sketch: Sketch,
+  seed: u32,
+) {
+  var job = thinned(each_job(sketch, seed), seed)
+  skipped = job.off_ids()
+  for step in job.steps() {
+    editing.change_operation(
+      edit job,
+      step.id,
+      it => it.after.retain(id => not step.is_off() and not skipped.has(id)),
+    )
+  }
+
+  expect savings(job) == savings(with_off_deleted(job))
 }
 
 test "tools and axes that nothing conflicts over change no time, check or suggestion" (
