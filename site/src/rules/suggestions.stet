@@ -4,7 +4,7 @@ import ./editing
 import ./job { Job, Place }
 import ./operation { Hundredths }
 import ./plan { Plan }
-import ./prerequisites { Link, enforce, standing }
+import ./prerequisites { Link, enforce, links, standing }
 import ./proposal { Proposal }
 import ./stakes { Queue, Rival, Stakes }
 import ./timeline { Timeline }
@@ -120,7 +120,15 @@ fn placements(plan: Plan, from: Place, program: Int, rivals: [Rival]) -> List<(H
       (around, _) = queue.best_turn(without.times[program][index], remaining[program][index])
       (max(without.end(), around + duration), Place { program, index })
     })
+    .filter(((_, to)) => not repeats_place_above(plan.job, to))
     .sorted_by(((cycle, _)) => cycle)
+}
+
+// Below an operation that's off and in no prerequisite is the same as above it, and trying both
+// would use up the tries for clashes.
+fn repeats_place_above(job: Job, to: Place) -> Bool {
+  above = job.programs[to.program].steps.get(to.index - 1) else return false
+  above.is_off() and not links(job).any(link => link.earlier == above.id or link.later == above.id)
 }
 
 pub fn plan_after_move(take job: Job, from: Place, to: Place) -> Plan {

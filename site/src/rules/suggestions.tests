@@ -7,7 +7,6 @@ import ./helpers {
 }
 import ./job { Axis, Step }
 import ./operation { Rpm }
-import ./prerequisites { links }
 
 fn suggestions(plan: Plan) -> List<Proposal> {
   candidates(plan).filter_map(from => suggestion(plan, from)).sorted_by(rank)
@@ -131,6 +130,12 @@ test "and those that begin or end at one, so that it can be switched on again" {
   expect suggested(job_of([[off(work(2, 3)), a, c], []])) == ["B M100 A | M100 C = 500"]
   expect suggested(job_of([[a, off(work(2, 3)), c], []])).is_empty()
   expect suggested(job_of([[a, work(2, 4), off(c)], []])) == ["A M100 C | B M100 = 500"]
+}
+
+test "a long run of operations that are off doesn't use up the tries for clashes" {
+  column = [work(1, 3, rpm: 800), work(2, 3, rpm: 800), work(4, 2, rpm: 800)]
+  skipped = List.filled_by(20, index => off(work(30 + index, 1)))
+  expect savings(job_of([column, skipped + [work(3, 4, rpm: 900)]])) == [(4, 600), (2, 700)]
 }
 
 test "marking up a move stops once its marks have used up the saving" {
