@@ -4,7 +4,7 @@
 .cycle { font-size: 3.2rem; font-weight: 700; line-height: 1.05; letter-spacing: -0.03em; overflow-wrap: anywhere }
 .rate:not(.fault) { color: var(--muted-foreground) }
 .rate { overflow: hidden; white-space: nowrap; text-overflow: ellipsis }
-.difference { font-weight: 700 }
+.difference, .off-count { font-weight: 700 }
 .note { font-size: 0.78rem; line-height: 1.2 }
 .decision { display: flex; gap: 0.4rem; margin-top: auto }
 .scroller { overflow-x: auto; padding: 0.1rem 0 0.2rem 0.5rem; align-self: center }

@@ -1,6 +1,7 @@
 // The time for a part, beside the chart that explains it.
 import ../moving
 import ../rules/findings { findings, most_telling }
+import ../rules/job { Job }
 import ../rules/operation { Hundredths }
 import ../rules/plan { Plan }
 import ../sheet
@@ -52,6 +53,7 @@ view Comparison(preview: moving.Preview) {
   <p class="cycle" class.fault={preview.plan.cycle() is none}>
     {preview.plan.cycle().map(seconds) else "Stuck"}
   </p>
+  <OffCount job={job}/>
   <p class="rate">"{job.step(place).title()} → {channel(place.program)}"</p>
   match saving(preview.plan) {
     some(0) => <p class="difference">"No change"</p>
@@ -84,16 +86,26 @@ view CycleTime(plan: Plan) {
       <p class="rate fault">"but the checks fail"</p>
     } else if cycle > 0 {
       <p class="rate">"{(hundredths_an_hour / cycle).with_noun("part", "parts")} an hour"</p>
-    } else {
+    } else if plan.job.off_ids().is_empty() {
       <p class="rate">"Add an operation below."</p>
     }
   } else {
     <p class="cycle fault">"Stuck"</p>
     <p class="rate">"The part never finishes."</p>
   }
+  <OffCount job={plan.job}/>
   <ul class="legend">
     <li><i class="critical"></i>"Sets the cycle time"</li>
     <li><i class="spare"></i>"Runs alongside"</li>
     <li><i class="idle"></i>"Idle"</li>
   </ul>
+}
+
+// This is so that nobody quotes the figure for the whole part.
+view OffCount(job: Job) {
+  count = job.off_ids().size
+
+  if count > 0 {
+    <p class="off-count">"{count.with_noun("operation is", "operations are")} off"</p>
+  }
 }

@@ -3,6 +3,9 @@
 .operation { display: grid; grid-template-columns: minmax(0, 1fr); align-content: center; gap: 1px; height: 100%; padding: 0 0.35rem 0 1.5rem; border-bottom: 1px solid var(--border) }
 .operation.critical { background: var(--brass-wash); box-shadow: inset 3px 0 var(--brass) }
 .operation.faulty { background: var(--fault-wash); box-shadow: inset 3px 0 var(--fault) }
+.operation.off { background: var(--desk) }
+.off :is(input, select):not(:focus) { opacity: 0.55 }
+.off .time { color: var(--muted-foreground) }
 .name { font-weight: 600; font-size: 0.88rem }
 .tool { flex: none; width: 3rem; font: 0.74rem var(--mono); color: var(--muted-foreground) }
 .tool::placeholder { opacity: 0.55 }

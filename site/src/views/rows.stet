@@ -54,6 +54,7 @@ pub view OperationRow(id: Int, operation: Operation) {
 
   <div
     class="operation"
+    class.off={operation.is_off}
     class.critical={@chain_ids.has(id)}
     class.faulty={sheet.problems.any(finding => finding.faults_operation(id))}
   >
@@ -79,13 +80,22 @@ pub view OperationRow(id: Int, operation: Operation) {
         tabindex="0"
         data-tip={@slacks.get(id).map(room => "{seconds(room)} s of slack")}
       >
-        if operation.is_incomplete() { "?" } else { "{seconds(operation.duration())} s" }
+        if operation.is_off {
+          "Off"
+        } else if operation.is_incomplete() {
+          "?"
+        } else {
+          "{seconds(operation.duration())} s"
+        }
       </b>
       <StepMenu id={id} title={@title}>
         <menus.MenuItem on.click={open_details(id)}>
           "Prerequisites and cutting speed…"
         </menus.MenuItem>
-        <MoveItems id={id}/>
+        if not operation.is_off { <MoveItems id={id}/> }
+        <menus.MenuItem on.click={sheet.change(job => editing.switch(edit job, id, not operation.is_off))}>
+          if operation.is_off { "Switch on" } else { "Switch off" }
+        </menus.MenuItem>
         <menus.MenuItem on.click={delete_steps(step => step.id == id)}>"Delete"</menus.MenuItem>
       </StepMenu>
     </div>
