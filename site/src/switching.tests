@@ -151,3 +151,20 @@ test "Switch off doesn't switch on what another tab has just switched off" {
   tab.click("Switch off")
   expect readout(tab) == ["0.00", "2 operations are off"]
 }
+
+test "the suggestions say that a prerequisite still counts while its operation is off" {
+  note = "Moves still keep an operation that's off in order"
+  tab = open_with(job_with_z([
+    [
+      work(1, 5, is_pinned: true),
+      work(2, 3, is_pinned: true),
+      work(3, 4, after: [2]),
+      off(work(4, 1)),
+    ],
+    [],
+  ]))
+  expect not tab.has_text(css("aside"), note)
+  choose(tab, "B", "Switch off")
+  expect tab.is_visible(all_clear) and tab.count(css(".suggestion")) == 0
+  expect tab.has_text(css("aside"), note)
+}

@@ -1,6 +1,8 @@
 // The moves that would shorten the cycle.
 import ../moving
+import ../rules/job { Job }
 import ../rules/plan { Plan }
+import ../rules/prerequisites { links }
 import ../rules/proposal { Proposal }
 import ../rules/suggestions { candidates, rank, suggestion }
 import ../sheet
@@ -60,6 +62,9 @@ pub view Savings() {
           "Pick one to see it on the chart. Each respects every prerequisite that you've stated."
         }
       </p>
+      if has_link_to_one_off(sheet.job) {
+        <p>"Moves still keep an operation that's off in order with its prerequisites, and with those that need it."</p>
+      }
     }
     if sheet.plan.cycle() is not none {
       <p>"To try your own, drag a step by its handle and watch the chart."</p>
@@ -85,6 +90,12 @@ fn obstacles(plan: Plan) -> List<Text> {
   }
 
   sentences
+}
+
+// The checks say nothing of such a prerequisite, though it can cost a move a mark or rule one out.
+fn has_link_to_one_off(job: Job) -> Bool {
+  off = job.off_ids()
+  links(job).any(link => off.has(link.earlier) or off.has(link.later))
 }
 
 // Says where a move goes, by a step that the setter can already see in that column.
