@@ -85,10 +85,25 @@ pub fn links_in_force(job: Job) -> List<Link> {
   if off.is_empty() { return stated }
   kept = operation_ids(job).filter(id => not off.has(id))
   var found = List<Link>()
-  for later in kept {
-    for earlier in traced(stated, kept, later) {
-      link = Link { earlier, later }
-      if not off.has(earlier) and (earlier != later or stated.has(link)) { found.push(link) }
+  for index, later in kept {
+    invariant every link: Link {
+      found.has(link) == (kept[..index].has(link.later) and is_in_force(job, link))
+    }
+
+    needs = traced(stated, kept, later)
+    proof trace_is_in_force(job, stated, kept, needs, later)
+    found += needs
+      .map(earlier => Link { earlier, later })
+      .filter(link => not off.has(link.earlier) and (link.earlier != later or stated.has(link)))
+  }
+
+  prove every link: Link {
+    if is_in_force(job, link) { kept.has(link.later) }
+  } by {
+    prove every hops: Int {
+      if leads_past_off(job, link.earlier, link.later, hops) { has_operation(job, link.later) }
+    } by {
+      path_ends_at_operation(job, link.earlier, link.later, hops)
     }
   }
 
@@ -120,7 +135,7 @@ fn taking_over(step: Step, stated: [Link], kept: [Int]) -> Step {
 
 // An operation and its prerequisites, and in turn the prerequisites of any that aren't kept.
 fn traced(stated: [Link], kept: [Int], id: Int) -> List<Int> {
-  claim is_trace(result, stated, kept, id)
+  claim is_trace(result, stated, kept, id) and has_no_strays(result, stated, kept, id)
 
   var found: List<Int> = [id], next = 0
   while found.get(next) is some(later) {
@@ -130,8 +145,12 @@ fn traced(stated: [Link], kept: [Int], id: Int) -> List<Int> {
       }
     }
 
+    invariant has_no_strays(found, stated, kept, id)
+
     if later == id or not kept.has(later) {
       for link in stated {
+        invariant has_no_strays(found, stated, kept, id) and found.get(next) == later
+
         if link.later == later { found.push_unique(link.earlier) }
       }
     }
@@ -146,6 +165,16 @@ spec fn is_trace(found: [Int], stated: [Link], kept: [Int], id: Int) -> Bool {
   found.has(id) and every link in stated {
     if found.has(link.later) and (link.later == id or not kept.has(link.later)) {
       found.has(link.earlier)
+    }
+  }
+}
+
+// Each after the first is a prerequisite of one before it that was followed.
+spec fn has_no_strays(found: [Int], stated: [Link], kept: [Int], id: Int) -> Bool {
+  found.first() == id and every k in 1..found.size {
+    any j in 0..k {
+      stated.has(Link { earlier: found[k], later: found[j] })
+        and (found[j] == id or not kept.has(found[j]))
     }
   }
 }

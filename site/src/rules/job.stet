@@ -168,7 +168,9 @@ pub fn Job.partners(self, mark: Int) -> List<Int> {
 pub fn Job.tool_users(self, id: Int) -> List<Int> {
   key = tool_key(@operation(id) else return []) else return []
   List.filled_by(@programs.size, p => p).filter(p => {
-    @programs[p].steps.any(step => step.action is :run(other) and not other.is_off and tool_key(other) == key)
+    @programs[p].steps.any(
+      step => step.action is :run(other) and not other.is_off and tool_key(other) == key
+    )
   })
 }
 

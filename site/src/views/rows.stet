@@ -93,7 +93,9 @@ pub view OperationRow(id: Int, operation: Operation) {
           "Prerequisites and cutting speed…"
         </menus.MenuItem>
         if not operation.is_off { <MoveItems id={id}/> }
-        <menus.MenuItem on.click={sheet.change(job => editing.switch(edit job, id, not operation.is_off))}>
+        <menus.MenuItem
+          on.click={sheet.change(job => editing.switch(edit job, id, not operation.is_off))}
+        >
           if operation.is_off { "Switch on" } else { "Switch off" }
         </menus.MenuItem>
         <menus.MenuItem on.click={delete_steps(step => step.id == id)}>"Delete"</menus.MenuItem>

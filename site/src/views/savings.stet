@@ -63,7 +63,9 @@ pub view Savings() {
         }
       </p>
       if has_link_to_one_off(sheet.job) {
-        <p>"Moves still keep an operation that's off in order with its prerequisites, and with those that need it."</p>
+        <p>
+          "Moves still keep an operation that's off in order with its prerequisites, and with those that need it."
+        </p>
       }
     }
     if sheet.plan.cycle() is not none {
