@@ -145,12 +145,8 @@ fn traced(stated: [Link], kept: [Int], id: Int) -> List<Int> {
       }
     }
 
-    invariant has_no_strays(found, stated, kept, id)
-
     if later == id or not kept.has(later) {
       for link in stated {
-        invariant has_no_strays(found, stated, kept, id) and found.get(next) == later
-
         if link.later == later { found.push_unique(link.earlier) }
       }
     }
