@@ -39,3 +39,40 @@ README.md allows each of these, but each could hurt a setter.
 7. **Two separate deadlocks read as one.** `M1 M2 | M2 M1 | M3 M4 | M4 M3` gives "Circular wait at M1, M2, M3 and M4". The lines under it are right.
 8. **In a long job with no marks, *Preview a move* seldom finds a place.** It found none for the ten operations tried, in a job of 100 with 249 findings.
 9. **A killed browser loses the latest edits.** One made a second before was gone, with no notice.
+
+## 2027-01-09, second review, at 84ade58
+
+Two bugs were found, one on touch screens and one in printing. The bug above is still there. No wrong calculation was found.
+
+### What was tried
+
+All of it was on the released page in Chromium. Touch was Chromium's emulation, and not a real tablet.
+
+- Touch, a phone's width, small laptop windows, moving rows by keys and by taps, and printing to PDF.
+- Leaving a field half typed and then dragging, saving, undoing, applying or reloading. Double clicks, the prerequisites dialog and the speed calculator.
+- Decimal commas in English and German browsers, full and damaged storage, odd job names as file names, and cancelling *Open*.
+- 8,284 random clicks, drags, entries and keys. Outside previews, the fields matched the stored job after each one, and the cycle matched a separate model. Nothing panicked.
+- 13,521 generated jobs of three to eight operations, for the chart's bars, spindle bands and chain, and for marks lining up. All agreed with a separate model. Their best suggestions were compared with trying every move with up to one new mark (see 12 below).
+
+### Bugs
+
+**1. On a touch screen, dragging a row to another column throws away what was just typed in it.**
+
+- Input: `A B | C`, where B and C are 5 s, and A has a length of 10, a feed of 0.1, 1,000 rpm and no extra time. Tap A's feed and type 0.05. With no Enter, and no tap elsewhere, drag A by its handle into $2 with a finger.
+- Right answer: A keeps its feed of 0.05 and takes 12 s, so the page shows 17.00 s and 211 parts an hour. That's what it does with a mouse, or if Enter is pressed first.
+- What it did: A arrived with its old feed of 0.1, and the page showed 11.00 s and 327 parts an hour. There was no notice, and Undo doesn't bring the entry back. A typed speed is lost in the same way.
+- If B is dragged instead, the entry is kept, but isn't counted until the field is left. The preview says "Saves 1.00 s a part" beside the feed of 0.05, where it should say 5.00 s.
+
+**2. A printout cuts off the last programs.**
+
+- Input: print the first example on A4, in portrait, with the default margins and scale.
+- Right answer: all three programs are on the paper. The spec doesn't ask for printing, but the page has styles for it, and paper can't be scrolled.
+- What it did: $3 is cut off just past its Length field, so its feeds, speeds, tools and times are missing. The ends of the chart and of the chain are cut off too, and scroll bars are printed. In landscape three programs fit, but a fourth loses its speeds, tools and times.
+
+### For the owner to decide
+
+These go on from the list above.
+
+10. **A cut with no length passes as timed.** In `A B | C`, A and C are 5 s, and B has a feed of 0.1 and 1,000 rpm, but no length or extra time. The checks are clear at 5.00 s and 720 parts an hour. A forgotten feed or speed gets "Cut not timed". Should a forgotten length?
+11. **A double click on a mending button mends two pairs.** In the first review's job for its bug, double-click *Make D wait*. The second click lands on *Make E wait*, which has taken its place, so two marks are added and the cycle goes from 15.00 to 25.00 s.
+12. **A better move can be missed even in a small job,** as README.md allows. It happened in 29 of the 9,761 generated jobs that had a saving, and in one of those nothing was suggested. Only one of the 29 had clear checks: `B C D M204 | A M202 | M202 M204 E`. B is 7 s at 2,000 rpm, C is 3 s and D is 8 s, both at 1,000, and on the sub spindle A is 8 s at 2,000 and E is 7 s. The best suggestion saves 7.00 s, but `B M100 C M204 | A M202 D | M100 M202 M204 E` saves 8.00 s with clear checks.
