@@ -139,6 +139,61 @@ test "a missing speed and a spindle out of reach are reported" {
   ]
 }
 
+test "a forgotten length is reported, but a speed needs no length" {
+  tab = open_tab("/")
+  enter(tab, "Length of Finish turn", "")
+  expect tab.texts(css(".cycle, .rate")) == ["32.59", "or more: a cut isn't timed"]
+  expect said(tab) == [
+    "Cut not timed",
+    "Finish turn ($1) has a feed, so it needs a length, or 0 if it cuts nothing.",
+  ]
+  expect tab.texts(css("#step-4 ~ .time")) == ["?"] and tab.count(css(".suggestion")) == 0
+  expect tab.texts(css(".obstacle"))
+    == ["A cut needs timing before moves are suggested: Finish turn ($1)."]
+  enter(tab, "Length of Finish turn", "28")
+  expect tab.texts(css(".cycle, .rate")) == ["39.59", "90 parts an hour"]
+  expect tab.is_visible(all_clear)
+  expect tab.value("Speed of Pick off") == "3000" and tab.value("Length of Pick off") == ""
+}
+
+// B has a feed and a speed, but no length.
+fn lengthless_job() -> Job {
+  var job = job_of([[work(1, 5), work(2, 0, rpm: 1000)], [work(3, 5)]])
+  editing.change_operation(edit job, 2, it => it.feed = 0.1)
+  job
+}
+
+test "a cut with no length is reported once, whatever its speed and extra time" {
+  tab = open_with(lengthless_job())
+  enter(tab, "Speed of B", each("1000", "", "0"))
+  (extra, cycle) = each(("", "5.00"), ("2", "7.00"))
+  enter(tab, "Extra time of B", extra)
+  expect tab.texts(css(".cycle, .rate")) == [cycle, "or more: a cut isn't timed"]
+  expect said(tab)
+    == ["Cut not timed", "B ($1) has a feed, so it needs a length, or 0 if it cuts nothing."]
+}
+
+test "it passes once it's off, or has no feed, or has a length, even of 0" {
+  tab = open_with(lengthless_job())
+  (entry, cycle, rate) = each(
+    (none, "5.00", "720 parts an hour"),
+    (some(("Feed of B", "")), "5.00", "720 parts an hour"),
+    (some(("Feed of B", "0")), "5.00", "720 parts an hour"),
+    (some(("Length of B", "0")), "5.00", "720 parts an hour"),
+    (some(("Length of B", "10")), "11.00", "327 parts an hour"),
+  )
+  if entry is some((field, typed)) {
+    enter(tab, field, typed)
+  } else {
+    tab.click("More for B")
+    tab.click("Switch off")
+  }
+
+  if each(false, true) { tab.reload() }
+  expect tab.texts(css(".cycle, .rate")) == [cycle, rate] and tab.is_visible(all_clear)
+  if entry is some((field, typed)) { expect tab.value(field) == typed }
+}
+
 test "one tool can't run from two columns at once" {
   tab = open_with(job_of([[work(1, 5, tool: "T1")], [work(2, 4, tool: "t1")]]))
   expect tab.texts(css(".cycle, .rate")) == ["5.00", "but the checks fail"]
