@@ -23,10 +23,11 @@ pub fn findings(plan: Plan) -> List<Finding> {
   claim reports_clashes(plan, result) and reports_links(plan, result)
   claim every finding in result { is_real(plan, finding) }
 
-  // A job with no fault finishes, has no lone mark or clash, and meets every prerequisite that's
-  // in force.
+  // A job with no fault finishes, has no untimed cut, lone mark or clash, and meets every
+  // prerequisite that's in force.
   claim if every finding in result { not finding.is_fault() } {
     plan.cycle() is not none
+      and plan.job.are_cuts_timed()
       and plan.job.are_marks_paired()
       and (every clash: Clash { not has_clash(plan, clash) })
       and every link: Link {
@@ -294,6 +295,8 @@ fn about_operations(plan: Plan) -> List<Finding> {
   claim every finding in result {
     is_real(plan, finding) and finding is :untimed(_) | :out_of_reach(_)
   }
+
+  claim plan.job.are_cuts_timed() or any finding in result { finding is :untimed(_) }
 
   var found = List<Finding>()
   for program in plan.job.programs {

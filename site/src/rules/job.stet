@@ -248,12 +248,16 @@ pub spec fn Job.has_step_on(self, id: Int) -> Bool {
   }
 }
 
-// Whatever is on and has a length to cut has a feed and a speed to cut it at.
+// Whatever is on has a length if it has a feed, and a feed and a speed if it has a length to cut.
 pub spec fn Job.are_cuts_timed(self) -> Bool {
   every program in @programs {
     every step in program.steps {
-      if step.action is :run(cut) and not cut.is_off and cut.length is some(length) and length > 0 {
-        cut.feed is some(feed) and feed > 0 and cut.rpm is some(rpm) and rpm > 0
+      if step.action is :run(cut) and not cut.is_off {
+        is_fed = cut.feed is some(feed) and feed > 0
+        match cut.length {
+          some(length) => length == 0 or (is_fed and cut.rpm is some(rpm) and rpm > 0)
+          none => not is_fed
+        }
       }
     }
   }

@@ -76,6 +76,15 @@ pub fn Operation.is_incomplete(self) -> Bool {
   not @is_off and units(@length) > 0 and @units_a_minute() == 0
 }
 
+// Whichever of its three numbers is forgotten, a cut doesn't just drop out of the cycle unnoticed.
+pub proof fn a_forgotten_number_is_noticed(cut: Operation) {
+  require not cut.is_off and cut.cutting_time() > 0
+  claim not cut.is_incomplete()
+  claim Operation { ..cut, length: none }.is_incomplete()
+  claim Operation { ..cut, feed: none }.is_incomplete()
+  claim Operation { ..cut, rpm: none }.is_incomplete()
+}
+
 // This is length ÷ (feed × rpm), to the nearest hundredth of a second.
 pub fn Operation.cutting_time(self) -> Hundredths {
   spec rate = (@feed?.units else 0) * (@rpm else 0)
