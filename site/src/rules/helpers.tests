@@ -239,13 +239,14 @@ const feeds: List<Distance?> = [none, 0.05, 0.1, 0.1]
 const uses: List<AxisUse?> = [none, none, :holds, :feeds, :feeds, :moves]
 
 // The job with tools, feeds and uses of two axes dealt to its operations. Some seeds deal no tools,
-// so that fewer pairs conflict.
+// so that fewer pairs conflict. The lengths are 0, since an untimed cut would stop all suggestions.
 pub fn equipped(take job: Job, seed: u32) -> Job {
   var rng = random.new(seed)
   job.axes = [Axis { id: z_id, name: "Z" }, Axis { id: 5, name: "X" }]
   for step in job.steps() {
     editing.change_operation(edit job, step.id, it => {
       if seed % 3 != 1 { it.tool = tools[rng.below(tools.size)] }
+      it.length = 0
       it.feed = feeds[rng.below(feeds.size)]
       it.set_use(z_id, uses[rng.below(uses.size)])
       if rng.below(3) == 0 { it.set_use(5, AxisUse.all[rng.below(3)]) }

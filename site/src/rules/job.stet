@@ -146,7 +146,7 @@ pub fn Job.has_rivals_at(self, one: Place, other: Place) -> Bool {
 
 pub fn Job.steps(self) -> List<Step> { @programs.flat_map(program => program.steps) }
 
-// The ids of the operations that have a length, but no feed or no speed.
+// The ids of the cuts that lack a length, a feed or a speed.
 pub fn Job.untimed_cuts(self) -> List<Int> {
   claim result.is_empty() == @are_cuts_timed()
 

@@ -71,9 +71,11 @@ pub fn Operation.title(self) -> Text {
   if @name.is_blank() { "Unnamed operation" } else { @name }
 }
 
-// Whether there's a length to cut, but no feed or no speed to cut it at. One that's off cuts none.
+// Whether there's a feed but no length, or a length to cut but no feed or no speed to cut it at.
+// One that's off cuts nothing.
 pub fn Operation.is_incomplete(self) -> Bool {
-  not @is_off and units(@length) > 0 and @units_a_minute() == 0
+  if @is_off { return false }
+  if @length is some(length) { length > 0 and @units_a_minute() == 0 } else { units(@feed) > 0 }
 }
 
 // Whichever of its three numbers is forgotten, a cut doesn't just drop out of the cycle unnoticed.

@@ -70,7 +70,7 @@ fn explanation(plan: Plan, finding: Finding) -> List<Text> {
     :too_early(link) => [
       "{named(job, link.later)} starts before {named(job, link.earlier)} has finished.",
     ]
-    :untimed(id) => ["{named(job, id)} has a length, so it needs a feed and a speed above zero."]
+    :untimed(id) => [about_untimed(job, id)]
     :unenforced(link) => [
       "{named(job, link.later)} follows {named(job, link.earlier)} only by luck of timing.",
     ]
@@ -89,6 +89,14 @@ fn about_hold(plan: Plan, hold: Hold) -> Text {
   })
 
   "{channel(hold.program)} waits at M{hold.mark} {partners.join(", and ")}."
+}
+
+fn about_untimed(job: Job, id: Int) -> Text {
+  if job.operation(id)?.length is none {
+    "{named(job, id)} has a feed, so it needs a length, or 0 if it cuts nothing."
+  } else {
+    "{named(job, id)} has a length, so it needs a feed and a speed above zero."
+  }
 }
 
 fn about_clash(plan: Plan, clash: Clash) -> List<Text> {
