@@ -4,8 +4,9 @@ import ./rules/helpers as jobs { outline }
 import ./rules/job { Job }
 
 // Opens the page as someone who has this job saved.
-pub fn open_with(job: Job) -> BrowserTab {
+pub fn open_with(job: Job, has_touch_screen: Bool = false) -> BrowserTab {
   tab = open_blank_tab()
+  if has_touch_screen { tab.add_touch_screen() }
   tab.visit("/")
   tab.store(:local, "job", json.encode(job))
   tab.reload()
