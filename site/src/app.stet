@@ -30,12 +30,8 @@ fn run(command: Command) {
   }
 }
 
-// A field is saved when it's left, and a browser doesn't leave it at a reload or when a tab closes.
-fn save_typing_on_leaving() {
-  window.on_pagehide(_ => if document.active_element?.as<HTMLInputElement>() is some(field) {
-    field.blur()
-  })
-}
+// A browser doesn't leave a field at a reload, or when a tab closes.
+fn save_typing_on_leaving() { window.on_pagehide(_ => sheet.save_typing()) }
 
 view Page() {
   <main

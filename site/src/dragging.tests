@@ -123,3 +123,13 @@ test "however a drag begins, an entry in any field counts as if Enter had been p
     expect outcomes[0].0.0 != json.encode(job) and outcomes[1] == outcomes[0]
   }
 }
+
+test "a finger's drag drops an entry that makes no sense, and a touch in a field doesn't end one" {
+  tab = open_with(cutting_job(), has_touch_screen: true)
+  tab.type("Feed of A", "0.0x")
+  tab.tap("Feed of A")
+  expect tab.is_focused("Feed of A") and tab.value("Feed of A") == "0.0x"
+  hold_by_finger(tab, 1)
+  tab.finger_up()
+  expect columns(tab) == "B | A C" and tab.value("Feed of A") == "0.1"
+}

@@ -32,6 +32,14 @@ task forget_outdated_proposal {
   if @asked?.original.job != sheet.job { @asked = none }
 }
 
+// A finger on a handle doesn't take the focus from a field, as a mouse does. This can't wait until
+// the row is lifted, since a field that has gone to another column is never saved.
+task save_typing_before_drag {
+  run while @board.is_pressed or @board.holding is not none
+
+  sheet.save_typing()
+}
+
 fn plan_after(move: sortable.Move<Int>) -> Plan {
   from = Place { program: move.from.list, index: move.from.index }
   plan_after_move(sheet.job, from, Place { program: move.to.list, index: move.to.index })

@@ -1,4 +1,5 @@
 // The job that's open, which is kept in the browser, and its history.
+import browser
 import storage
 import extra/undo
 import ./rules/editing
@@ -39,6 +40,11 @@ pub fn change<E>(make_change: fn(edit Job) fails E) fails E {
 
 pub fn change_operation(id: Int, make_change: fn(edit Operation)) {
   change(it => editing.change_operation(edit it, id, make_change))
+}
+
+// A field is saved when it's left, so this leaves the one that's being typed in.
+pub fn save_typing() {
+  if document.active_element?.as<HTMLInputElement>() is some(field) { field.blur() }
 }
 
 pub fn step_back() {
