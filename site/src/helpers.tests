@@ -23,7 +23,9 @@ pub fn choose_file(tab: BrowserTab, name: Str, text: Str) {
   tab.type(css("input[type=file]"), name)
 }
 
-// The saved job's columns, such as "A M1 | M1 B".
-pub fn columns(tab: BrowserTab) -> Text {
-  outline(json.try_decode<Job>(tab.stored(:local, "job") else "") else panic("no job is saved"))
+pub fn saved_job(tab: BrowserTab) -> Job {
+  json.try_decode<Job>(tab.stored(:local, "job") else "") else panic("no job is saved")
 }
+
+// The saved job's columns, such as "A M1 | M1 B".
+pub fn columns(tab: BrowserTab) -> Text { outline(saved_job(tab)) }

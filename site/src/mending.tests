@@ -1,9 +1,17 @@
 // Pressing a mending button saves what was being typed, which may change the checks under it.
+import json
+import random
 import test_tabs { BrowserTab, css }
-import ./helpers { columns, open_with }
-import ./rules/helpers as jobs { job_of, mark, work }
+import ./helpers { columns, open_with, saved_job }
+import ./rules/editing
+import ./rules/findings { findings }
+import ./rules/helpers as jobs {
+  conflicts_between, crowded_job, equipped, job_of, mark, waits_for, work,
+}
 import ./rules/job { Job, Step }
-import ./rules/operation { Rpm }
+import ./rules/operation { Rpm, Seconds }
+import ./rules/plan { Plan }
+import ./rules/prerequisites { Link, mend }
 
 with test_tabs
 
@@ -40,4 +48,66 @@ test "it adds no mark if the entry has cured that pair" {
   press(tab, "Make E wait", is_by_finger)
   expect columns(tab) == "A M100 B M101 C | D M100 E M101 F"
   expect tab.texts(css(".cycle")) == ["15.00"] and offered(tab) == ["Make D wait", "Make F wait"]
+}
+
+// A plain model of whether a pair is still to be mended, in a job with nothing off.
+fn needs_a_mark(job: Job, link: Link) -> Bool {
+  (some(earlier), some(later)) =
+    (job.operation(link.earlier), job.operation(link.later)) else panic("an entry deletes nothing")
+  if waits_for(job, link.later, link.earlier) { return false }
+  later.after.has(link.earlier)
+    or not (conflicts_between(earlier, later).is_empty()
+      or waits_for(job, link.earlier, link.later))
+}
+
+fn offers(job: Job) -> List<Link?> {
+  plan = Plan(job)
+  findings(plan).map(finding => finding.remedy(plan))
+}
+
+// The page has `job`, and typing in `field` makes it `entered`. The button is that of a finding.
+data Press { job: Job, field: Text, typed: Text, entered: Job, index: Int, named: Link }
+
+// It's none unless the entry leaves a button in that place that offers something else.
+fn shifting_press(seed: u32) -> Press? {
+  var rng = random.new(seed)
+  job = if seed % 2 == 0 { crowded_job(seed) } else { equipped(crowded_job(seed), seed) }
+  (before, runs) = (offers(job), Plan(job).runs())
+  if before.is_empty() { return none }
+  (index, run) = (rng.below(before.size), runs[rng.below(runs.size)])
+  (is_speed, amount) = (rng.below(2) == 0, rng.below(4))
+  var entered = copy job
+  editing.change_operation(edit entered, run.id, it => {
+    if is_speed { it.rpm = Rpm(amount * 1000) } else { it.extra = Seconds.units(amount * 300) }
+  })
+
+  named = try before[index]
+  if (try try offers(entered).get(index)) == named { return none }
+  field = "{if is_speed { "Speed" } else { "Extra time" }} of {run.operation.title()}"
+  typed = "{amount * if is_speed { 1000 } else { 3 }}"
+  Press { job, field, typed, entered, index, named }
+}
+
+test "however an entry changes the checks, a button mends the pair that it named, or nothing" {
+  set_time_limit(4m)
+  tab = open_with(three_clashes())
+  var marked = 0, cured = 0
+  for seed in 0..250 {
+    Press { job, field, typed, entered, index, named } = shifting_press(u32(seed)) else continue
+    tab.store(:local, "job", json.encode(job))
+    tab.type(field, typed)
+    button = css(".finding:nth-of-type({index + 1}) button")
+    tab.hover(button)
+    top = tab.bounding_box(button).y
+    tab.pointer_down()
+    has_moved = tab.bounding_box(button).y != top
+    tab.pointer_up()
+
+    var mended = copy entered
+    if needs_a_mark(entered, named) { mend(edit mended, named) } else { cured += 1 }
+    expect saved_job(tab) == mended or (has_moved and saved_job(tab) == entered)
+    if saved_job(tab) != entered { marked += 1 }
+  }
+
+  expect marked >= 5 and cured >= 5
 }
