@@ -92,7 +92,7 @@ test "however an entry changes the checks, a button mends the pair that it named
   set_time_limit(4m)
   tab = open_with(three_clashes())
   var marked = 0, cured = 0
-  for seed in 0..250 {
+  for seed in 0..400 {
     Press { job, field, typed, entered, index, named } = shifting_press(u32(seed)) else continue
     tab.store(:local, "job", json.encode(job))
     tab.type(field, typed)
@@ -110,4 +110,16 @@ test "however an entry changes the checks, a button mends the pair that it named
   }
 
   expect marked >= 5 and cured >= 5
+}
+
+test "a press that slides off the button is forgotten, and a key mends what it names now" {
+  tab = open_with(three_clashes())
+  tab.type("Speed of D", "1000")
+  tab.hover("Make E wait")
+  tab.pointer_down()
+  tab.hover("Job name")
+  tab.pointer_up()
+  expect offered(tab) == ["Make E wait", "Make F wait"]
+  tab.press_in("Make F wait", "enter")
+  expect offered(tab) == ["Make E wait"]
 }

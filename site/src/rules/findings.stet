@@ -143,14 +143,26 @@ pub fn Finding.is_fault(self) -> Bool {
 // The order that a new wait mark can enforce to mend this. Of two that conflict, the one that
 // starts second is the one to wait, unless the prerequisites need it to go first.
 pub fn Finding.remedy(self, plan: Plan) -> Link? {
-  choices: List<Link> = match self {
+  @cures().first_where(link => enforce(plan, link) is not none)
+}
+
+// Whether the checks still find something that this order would mend, even if it's only among the
+// pairs that a warning counts.
+pub fn needs_mending(plan: Plan, link: Link) -> Bool {
+  findings(plan).any(finding => match finding {
+    :near_miss(closest, others) =>
+      ([closest] + others).any(miss => either_order(miss.first.id, miss.second.id).has(link))
+    else => finding.cures().has(link)
+  })
+}
+
+fn Finding.cures(self) -> List<Link> {
+  match self {
     :clash(clash) => either_order(clash.first.id, clash.second.id)
     :near_miss(closest, _) => either_order(closest.first.id, closest.second.id)
     :too_early(link) | :unenforced(link) => [link]
     else => []
   }
-
-  choices.first_where(link => enforce(plan, link) is not none)
 }
 
 fn either_order(first: Int, second: Int) -> List<Link> {

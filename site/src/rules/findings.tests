@@ -171,3 +171,12 @@ test "mending in any order clears a job that can be cleared" (seed: u32, pick: u
     expect job != before and can_meet_prerequisites(job)
   }
 }
+
+test "a pair needs mending until it's cured, even when a warning only counts it" {
+  (a_then_b, b_then_a) = (Link { earlier: 1, later: 2 }, Link { earlier: 2, later: 1 })
+  counted = Plan(job_of([[slow], [work(3, 3, rpm: 900, drive: :sub), work(4, 1, rpm: 700), fast]]))
+  expect findings(counted) is [:near_miss(closest, _)] and closest.second.id == 4
+  expect needs_mending(counted, a_then_b) and needs_mending(counted, b_then_a)
+  expect not needs_mending(counted, Link { earlier: 1, later: 3 })
+  expect not needs_mending(Plan(job_of([[slow, mark(1)], [mark(1), fast]])), a_then_b)
+}

@@ -3,11 +3,11 @@ import icons { Icon }
 import ../rules/clashes { Clash }
 import ../rules/conflicts { Resource }
 import ../rules/deadlock { Hold }
-import ../rules/findings { Finding }
+import ../rules/findings { Finding, needs_mending }
 import ../rules/job { Job }
 import ../rules/near_misses { NearMiss }
 import ../rules/plan { Plan, Run }
-import ../rules/prerequisites { mend }
+import ../rules/prerequisites { Link, mend }
 import ../sheet
 import ../words { axis_name, channel, channels, marks, motion, named, seconds, speed }
 
@@ -32,8 +32,22 @@ pub view Checks() {
 view Remedy(finding: Finding) {
   live remedy = finding.remedy(sheet.plan)
 
+  // A press saves what was being typed, so by the click this may be the button of another pair.
+  var pressed: Link? = none
+
+  // A click that comes from a key has no press, and a count of 0.
+  fn mend_named(shown: Link, click_count: Int) {
+    link = if click_count > 0 { @pressed else shown } else { shown }
+    @pressed = none
+    sheet.change(job => if needs_mending(Plan(job), link) { mend(edit job, link) })
+  }
+
   if @remedy is some(link) {
-    <button class="small" on.click={sheet.change(job => mend(edit job, link))}>
+    <button
+      class="small"
+      on.pointerdown={@pressed = link}
+      on.click={mend_named(link, event.click_count)}
+    >
       "Make {sheet.job.operation(link.later)?.title() else ""} wait"
     </button>
   }
