@@ -299,6 +299,47 @@ test "a half-typed job can still be previewed and dragged" {
   expect page_helpers.columns(tab).split_text(" | ").list()[1].has('B')
 }
 
+// C has a length, but no feed. Once it has one, moving B holds it up.
+fn false_saving_job() -> Job {
+  var job = job_of([[work(1, 5, rpm: 1000), work(2, 4)], [work(4, 1, rpm: 2000), work(3, 0)]])
+  editing.change_operation(edit job, 3, it => it.length = 50)
+  job
+}
+
+const untimed_preview: List<Text> = [
+  "5.00",
+  "or more: a cut isn't timed",
+  "B → $2",
+  "Main spindle clash",
+]
+
+test "a preview promises no saving while a cut isn't timed, and can still be applied" {
+  tab = open_with(false_saving_job())
+  tab.click("More for B")
+  tab.click("Preview a move to $2")
+  expect readout(tab) == untimed_preview and tab.count(css(".saving")) == 0
+  tab.click("Apply")
+  expect page_helpers.columns(tab) == "A | D B C"
+}
+
+test "nor does a drag" {
+  tab = open_with(false_saving_job())
+  tab.click(css("li:has(#step-2) > button"))
+  tab.press("right")
+  expect readout(tab) == untimed_preview and tab.count(css(".saving")) == 0
+  tab.press("enter")
+  expect page_helpers.columns(tab) == "A | D B C"
+}
+
+test "once the cut is timed, the preview says what the move costs" {
+  tab = open_with(false_saving_job())
+  enter(tab, "Feed of C", "0.1")
+  enter(tab, "Speed of C", "2000")
+  tab.click("More for B")
+  tab.click("Preview a move to $2")
+  expect readout(tab)[..3] == ["20.00", "B → $2", "Costs 4.00 s a part"]
+}
+
 test "a large job is searched in the background, and an edit starts the search again" {
   first = [work(1, 2), work(2, 9, is_pinned: true)]
   tab = open_with(job_of([first + List.filled(25, mark(1)), List.filled(25, mark(1))]))
