@@ -340,6 +340,28 @@ test "once the cut is timed, the preview says what the move costs" {
   expect readout(tab)[..3] == ["20.00", "B → $2", "Costs 4.00 s a part"]
 }
 
+const promises: List<Text> = ["an hour", "Saves", "Costs", "No change", "−"]
+
+fn promises_made(tab: BrowserTab) -> List<Text> { promises.filter(it => tab.screen().contains(it)) }
+
+test "whichever number is missing, nothing on the page promises a rate or a saving" {
+  (moved, timed) = each(("Cross drill", "Saves"), ("Groove", "No change"), ("Face", "Costs"))
+  tab = open_tab("/")
+  expect promises_made(tab) == ["an hour", "−"]
+  for field in ["", "Length of Tap", "Feed of Tap", "Speed of Tap"] {
+    if field != "" { enter(tab, field, "") }
+    expect promises_made(tab).is_empty() == (field != "")
+    tab.click("More for {moved}")
+    tab.click("Preview a move to $2")
+    if field == "" {
+      expect promises_made(tab).has(timed)
+    } else {
+      expect promises_made(tab).is_empty() and readout(tab)[1] == "or more: a cut isn't timed"
+      tab.click("Undo")
+    }
+  }
+}
+
 test "a large job is searched in the background, and an edit starts the search again" {
   first = [work(1, 2), work(2, 9, is_pinned: true)]
   tab = open_with(job_of([first + List.filled(25, mark(1)), List.filled(25, mark(1))]))

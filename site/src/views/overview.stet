@@ -3,7 +3,7 @@ import ../moving
 import ../rules/findings { findings, most_telling }
 import ../rules/job { Job }
 import ../rules/operation { Hundredths }
-import ../rules/plan { Plan }
+import ../rules/plan { Plan, saving }
 import ../sheet
 import ../words { channel, marks, seconds, shared_tool }
 import ./chart { Chart }
@@ -32,7 +32,7 @@ pub view Overview() {
         plan={@shown}
         scale={max(width_of(@shown), width_of(sheet.plan))}
         moved_id={moving.preview?.id}
-        saving={saving(@shown)}
+        saving={saving(sheet.plan, @shown)}
       />
     </div>
   </section>
@@ -40,8 +40,6 @@ pub view Overview() {
 
 // Stuck programs need room to say so.
 fn width_of(plan: Plan) -> Hundredths { plan.cycle() else max(plan.timeline.end() * 5 / 4, 100) }
-
-fn saving(tried: Plan) -> Hundredths? { (try sheet.plan.cycle()) - (try tried.cycle()) }
 
 view Comparison(preview: moving.Preview) {
   live problems = findings(preview.plan)
@@ -55,7 +53,7 @@ view Comparison(preview: moving.Preview) {
   </p>
   <OffCount job={job}/>
   <p class="rate">"{job.step(place).title()} → {channel(place.program)}"</p>
-  match saving(preview.plan) {
+  match saving(sheet.plan, preview.plan) {
     some(0) => <p class="difference">"No change"</p>
     some(time) if time > 0 => <p class="difference gain">"Saves {seconds(time)} s a part"</p>
     some(time) => <p class="difference fault">"Costs {seconds(-time)} s a part"</p>
