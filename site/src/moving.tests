@@ -286,15 +286,19 @@ test "the list names all that has to be put right first" {
 }
 
 test "a half-typed job can still be previewed and dragged" {
-  (job, previewed) = each((half_typed_job(), "4.00"), (mistyped_job(), "5.00"))
+  previews: List<(Job, List<Text>)> = [
+    (half_typed_job(), ["4.00", "or more: a cut isn't timed", "B → $2"]),
+    (mistyped_job(), ["5.00", "B → $2"]),
+  ]
+  (job, previewed) = previews[each(0, 1)]
   tab = open_with(job)
   tab.click("More for B")
   tab.click("Preview a move to $2")
-  expect readout(tab)[..2] == [previewed, "B → $2"]
+  expect readout(tab)[..previewed.size] == previewed
   tab.click("Dismiss")
   tab.click(css("li:has(#step-2) > button"))
   tab.press("right")
-  expect readout(tab)[..2] == [previewed, "B → $2"]
+  expect readout(tab)[..previewed.size] == previewed
   tab.press("enter")
   expect page_helpers.columns(tab).split_text(" | ").list()[1].has('B')
 }
@@ -319,7 +323,7 @@ test "a preview promises no saving while a cut isn't timed, and can still be app
   tab.click("Preview a move to $2")
   expect readout(tab) == untimed_preview and tab.count(css(".saving")) == 0
   tab.click("Apply")
-  expect page_helpers.columns(tab) == "A | D B C"
+  expect page_helpers.columns(tab) == "A | B D C"
 }
 
 test "nor does a drag" {
@@ -340,12 +344,21 @@ test "once the cut is timed, the preview says what the move costs" {
   expect readout(tab)[..3] == ["20.00", "B → $2", "Costs 4.00 s a part"]
 }
 
+test "a preview that's stuck has no seconds to add to" {
+  var job = half_typed_job()
+  for edit program in job.programs { program.steps += [mark(1), mark(2)] }
+  tab = open_with(job_of(job.programs.map(program => program.steps)))
+  tab.click(css("li:has([aria-label='Number of M1 in $2']) > button"))
+  tab.press("down")
+  expect readout(tab) == ["Stuck", "M1 → $2", "Circular wait at M1 and M2"]
+}
+
 const promises: List<Text> = ["an hour", "Saves", "Costs", "No change", "−"]
 
 fn promises_made(tab: BrowserTab) -> List<Text> { promises.filter(it => tab.screen().contains(it)) }
 
 test "whichever number is missing, nothing on the page promises a rate or a saving" {
-  (moved, timed) = each(("Cross drill", "Saves"), ("Groove", "No change"), ("Face", "Costs"))
+  (moved, timed) = each(("Cross drill", "Saves"), ("Groove", "No change"), ("Back drill", "Costs"))
   tab = open_tab("/")
   expect promises_made(tab) == ["an hour", "−"]
   for field in ["", "Length of Tap", "Feed of Tap", "Speed of Tap"] {

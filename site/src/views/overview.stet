@@ -51,6 +51,7 @@ view Comparison(preview: moving.Preview) {
   <p class="cycle" class.fault={preview.plan.cycle() is none}>
     {preview.plan.cycle().map(seconds) else "Stuck"}
   </p>
+  if preview.plan.cycle() is not none and not job.untimed_cuts().is_empty() { <OrMore/> }
   <OffCount job={job}/>
   <p class="rate">"{job.step(place).title()} → {channel(place.program)}"</p>
   match saving(sheet.plan, preview.plan) {
@@ -78,8 +79,8 @@ view CycleTime(plan: Plan) {
   <h2>"Seconds per part"</h2>
   if plan.cycle() is some(cycle) {
     <p class="cycle">{seconds(cycle)}</p>
-    if plan.runs().any(run => run.operation.is_incomplete()) {
-      <p class="rate fault">"or more: a cut isn't timed"</p>
+    if not plan.job.untimed_cuts().is_empty() {
+      <OrMore/>
     } else if sheet.problems.any(finding => finding.is_fault()) {
       <p class="rate fault">"but the checks fail"</p>
     } else if cycle > 0 {
@@ -98,6 +99,8 @@ view CycleTime(plan: Plan) {
     <li><i class="idle"></i>"Idle"</li>
   </ul>
 }
+
+view OrMore() { <p class="rate fault">"or more: a cut isn't timed"</p> }
 
 // This is so that nobody quotes the figure for the whole part.
 view OffCount(job: Job) {
