@@ -26,6 +26,10 @@
   main:has(.lane.program:nth-child(4)) { --without-axes: 20.45rem }
 }
 
+/* Paper can't be scrolled, so it's scaled to give each column the width that it has on a screen. */
+@media print { main { zoom: 0.75 } }
+@media print and (width < 56rem) { main:has(.lane.program:nth-child(4)) { zoom: 0.58 } }
+
 html, body { background: var(--desk); font-variant-numeric: tabular-nums }
 
 h1, h2, h3, p { margin: 0 }

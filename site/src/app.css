@@ -7,6 +7,8 @@ aside { display: grid; gap: 1.25rem; padding: 0.9rem }
   aside { position: sticky; top: var(--below-chart); max-height: calc(100dvh - var(--below-chart) - 0.5rem); overflow-y: auto }
 }
 
-@media (width < 70rem) {
+@media print, (width < 70rem) {
   .workspace { grid-template-columns: minmax(0, 1fr) }
 }
+
+@media print { main { padding: 0 2px } }

@@ -25,3 +25,12 @@ header { padding: 0.5rem 0.35rem 0.3rem; border-bottom: 1px solid var(--border);
 
 .hint { padding: 0.5rem 1rem 1.5rem; text-align: center; color: var(--muted-foreground) }
 footer { display: flex; gap: 0.25rem; padding: 0.4rem }
+
+@media print {
+  .board { grid-auto-columns: minmax(0, 1fr); overflow: visible }
+  footer { display: none }
+
+  /* What a page break pushes down mustn't move the rows below it, or the marks would part. */
+  .step { position: relative }
+  .step > :global(*) { position: absolute; inset: 0 }
+}

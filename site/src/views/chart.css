@@ -67,3 +67,9 @@
 .chain b { font-family: var(--mono) }
 
 @media (prefers-reduced-motion) { .bar, .mark { transition: none } }
+
+@media print {
+  .chart { min-width: 0 }
+  .chain { height: auto }
+  .chain ol { flex-wrap: wrap; overflow: visible; white-space: normal; overflow-wrap: anywhere }
+}

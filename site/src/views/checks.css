@@ -5,3 +5,5 @@ section { display: grid; grid-template-columns: minmax(0, 1fr); gap: 0.5rem; out
 .finding button { height: auto; margin-top: 0.2rem; white-space: normal }
 .is-fault { background: var(--fault-wash) }
 .is-fault h3 { color: var(--fault) }
+
+@media print { .finding { break-inside: avoid } }

@@ -24,10 +24,12 @@
   .scroller { max-height: calc(60dvh - 1.25rem) }
 }
 
-@media (width < 50rem) {
+@media screen and (width < 50rem) {
   .overview { grid-template-columns: minmax(0, 1fr) }
 
   /* This is as tall as a preview, so that the columns stay put when a drag begins. */
   .readout { min-height: 15rem; border-right: 0; border-bottom: 1px solid var(--border) }
   .legend { display: flex; flex-wrap: wrap; column-gap: 0.8rem; margin-top: auto }
 }
+
+@media print { .overview, .scroller { overflow: visible } }

@@ -24,3 +24,12 @@ button.links { width: 2rem; gap: 2px; font-size: 0.72rem }
 .wait label { display: flex; align-items: center; gap: 0; margin: 0; font: 700 0.82rem var(--mono) }
 .wait input { width: 2.5rem; padding: 0 1px; font: inherit; color: inherit }
 .partners { flex: 1; overflow: hidden; text-overflow: ellipsis; color: var(--muted-foreground) }
+
+/* A page break pushes a line down by less than its height, so each row keeps that much spare. */
+@media print {
+  .operation { align-content: start; gap: 0.2rem; padding-top: 0.3rem }
+  .line { align-items: start; line-height: 1rem }
+  .uses { grid-auto-rows: 1.2rem; align-items: start }
+  .quiet, .line :global(button.tiny) { height: 1rem; border: 0; line-height: 1rem }
+  select.quiet { padding-right: 0; line-height: 1rem }
+}
