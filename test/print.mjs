@@ -10,7 +10,7 @@ import os from 'node:os'
 import path from 'node:path'
 import zlib from 'node:zlib'
 
-const { SITE, PORT, SKIP_FILE, CHROME, CHROME_PATH } = process.env
+const { SITE, SKIP_FILE, CHROME, CHROME_PATH } = process.env
 const papers = { A4: [8.27, 11.69], Letter: [8.5, 11] }
 
 // Each operation has a tool and a length of its own, by which it's found on the sheets.
@@ -99,7 +99,7 @@ const types = { '.html': 'text/html', '.js': 'text/javascript', '.css': 'text/cs
 const server = http.createServer((request, reply) => {
   const file = path.join(SITE, request.url == '/' ? 'index.html' : request.url.split('?')[0])
   fs.readFile(file, (error, body) => reply.writeHead(error ? 404 : 200, { 'content-type': types[path.extname(file)] ?? '' }).end(body))
-}).listen(PORT, '127.0.0.1')
+}).listen(0, '127.0.0.1')
 
 const profile = fs.mkdtempSync(path.join(os.tmpdir(), 'print-'))
 const chromium = spawn(program, ['--headless', '--no-sandbox', '--remote-debugging-pipe', `--user-data-dir=${profile}`], {
@@ -129,7 +129,7 @@ const count = selector => evaluate(`document.querySelectorAll('${selector}').len
 async function open(job) {
   const source = `localStorage.job = ${JSON.stringify(JSON.stringify(job))}`
   await send('Page.addScriptToEvaluateOnNewDocument', { source })
-  await send('Page.navigate', { url: `http://127.0.0.1:${PORT}/` })
+  await send('Page.navigate', { url: `http://127.0.0.1:${server.address().port}/` })
   while (await count('.column') != job.programs.length) await new Promise(resolve => setTimeout(resolve, 100))
 }
 
