@@ -48,6 +48,8 @@ pub fn findings(plan: Plan) -> List<Finding> {
     + about_operations(plan)
   found.sort_by(finding => not finding.is_fault())
 
+  prove every finding in about_clashes(plan) { found.has(finding) }
+  prove reports_clashes(plan, found)
   prove every clash: Clash {
     if has_clash(plan, clash) { speaks_of(found, clash.over) }
   }
