@@ -129,7 +129,10 @@ pub fn saving(now: Plan, tried: Plan) -> Hundredths? {
     result is none
   }
 
-  if not now.job.untimed_cuts().is_empty() or not tried.job.untimed_cuts().is_empty() { return none }
+  if not now.job.untimed_cuts().is_empty() or not tried.job.untimed_cuts().is_empty() {
+    return none
+  }
+
   (try now.cycle()) - (try tried.cycle())
 }
 
