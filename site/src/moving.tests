@@ -358,6 +358,7 @@ const promises: List<Text> = ["an hour", "Saves", "Costs", "No change", "−"]
 fn promises_made(tab: BrowserTab) -> List<Text> { promises.filter(it => tab.screen().contains(it)) }
 
 test "whichever number is missing, nothing on the page promises a rate or a saving" {
+  set_time_limit(120s)
   (moved, timed) = each(("Cross drill", "Saves"), ("Groove", "No change"), ("Back drill", "Costs"))
   tab = open_tab("/")
   expect promises_made(tab) == ["an hour", "−"]

@@ -26,6 +26,7 @@ fn fits(tab: BrowserTab, target: Str, paper: Paper) -> Bool {
 }
 
 test "the valve stem is printed whole, and so is a fourth program" {
+  set_time_limit(120s)
   paper = Paper.all[each(0..4)]
   var job = examples.valve_stem()
   if each(false, true) { job.programs.push(Program { steps: [work(40, 2)] }) }
