@@ -1,6 +1,6 @@
 import json
 import test_tabs { BrowserTab, css, open_tab }
-import ./helpers { choose_file, enter, open_with }
+import ./helpers { choose_file, enter, headlines, open_with }
 import ./rules/helpers as jobs { job_of, job_with_z, mark, work }
 
 with test_tabs
@@ -9,8 +9,6 @@ fn add_axis(tab: BrowserTab, name: Str) {
   tab.type("Name of a new axis", name)
   tab.click("Add axis")
 }
-
-fn headlines(tab: BrowserTab) -> List<Text> { tab.texts(css(".finding h3")) }
 
 const lucky =
   job_with_z([[work(1, 5, z: :moves)], [work(4, 6), work(2, 4, z: :holds), work(5, 1, z: :holds)]])

@@ -1,5 +1,5 @@
 import test_tabs { BrowserTab, css, open_tab, role, wait }
-import ./helpers { columns, enter, open_with }
+import ./helpers { choose, columns, cycle_and_rate, cycle_time, enter, hold_by_keys, open_with }
 import ./rules/examples
 import ./rules/helpers as jobs { job_of, mark, work }
 
@@ -16,7 +16,7 @@ fn add_cut(tab: BrowserTab, program: Str, name: Str, length: Str) {
 
 test "a job that's typed in is timed, and is still there after a reload" {
   tab = open_with(examples.blank(:millimeter))
-  expect tab.texts(css(".cycle, .rate")) == ["0.00", "Add an operation below."]
+  expect cycle_and_rate(tab) == ["0.00", "Add an operation below."]
   add_cut(tab, "$1", "Turn", "10")
   tab.click("Add a wait mark to $1")
   add_cut(tab, "$1", "Part", "5")
@@ -59,27 +59,24 @@ test "a number that makes no sense changes nothing" {
     for typed in ["abc", "-1", "999999999"] { enter(tab, field, typed) }
   }
 
-  expect tab.texts(css(".cycle")) == ["39.59"]
+  expect cycle_time(tab) == "39.59"
 }
 
 test "a cut with its feed left out isn't passed off as timed" {
   tab = open_tab("/")
   enter(tab, "Feed of Face", "")
   expect tab.texts(css(".time"))[1] == "?"
-  expect tab.texts(css(".cycle, .rate")) == ["37.42", "or more: a cut isn't timed"]
+  expect cycle_and_rate(tab) == ["37.42", "or more: a cut isn't timed"]
 }
 
 test "steps are inserted, moved and deleted" {
   tab = open_with(job_of([[work(1, 2), mark(7), work(2, 3)], [mark(7)]]))
-  tab.click("More for A")
-  tab.click("Insert a wait mark above")
+  choose(tab, "A", "Insert a wait mark above")
   expect tab.is_focused("Number of M100 in $1")
-  tab.click(css("li:has(#step-2) > button"))
-  tab.press("right")
+  hold_by_keys(tab, 2, "right")
   tab.press("enter")
   expect columns(tab) == "M100 A M7 | M7 B"
-  tab.click("More for M7 in $2")
-  tab.click("Delete M7 everywhere")
+  choose(tab, "M7 in $2", "Delete M7 everywhere")
   expect columns(tab) == "M100 A | B"
   tab.click("Delete $1")
   expect columns(tab) == "B" and tab.is_disabled("Delete $1")
@@ -92,9 +89,8 @@ fn needs(tab: BrowserTab, name: Str) -> Text? {
 test "deleting an operation passes its prerequisites on, and one Undo puts them back" {
   (a, b, c) = (work(1, 5, is_pinned: true), work(2, 1, after: [1]), work(3, 4, after: [2]))
   tab = open_with(job_of([[a, b, c], []]))
-  tab.click("More for B")
-  tab.click("Delete")
-  expect tab.texts(css(".suggestion b")).is_empty() and tab.texts(css(".cycle")) == ["9.00"]
+  choose(tab, "B", "Delete")
+  expect tab.texts(css(".suggestion b")).is_empty() and cycle_time(tab) == "9.00"
   expect needs(tab, "C") == "After A ($1)"
   tab.click("Undo")
   expect needs(tab, "B") == "After A ($1)" and needs(tab, "C") == "After B ($1)"

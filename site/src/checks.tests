@@ -1,5 +1,7 @@
 import test_tabs { BrowserTab, css, open_tab }
-import ./helpers { columns, enter, open_with }
+import ./helpers {
+  all_clear, choose, columns, cycle_and_rate, cycle_time, enter, headlines, open_with, said,
+}
 import ./rules/editing
 import ./rules/examples
 import ./rules/helpers as jobs { job_of, job_with_z, mark, work }
@@ -7,8 +9,6 @@ import ./rules/job { Job, Step }
 import ./rules/operation { AxisUse }
 
 with test_tabs
-
-const all_clear = "No deadlocks, clashes or broken prerequisites."
 
 test "a circular wait names its marks, and goes when they're put in order" {
   tab = open_with(examples.crossed_waits())
@@ -22,12 +22,12 @@ test "a circular wait names its marks, and goes when they're put in order" {
   enter(tab, "Number of M100 in $2", "110")
   enter(tab, "Number of M5 in $2", "100")
   expect tab.is_visible(all_clear)
-  expect tab.texts(css(".cycle")) == ["11.87"]  // That's 2.00 + 5.50 + 1.20 + 3.17.
+  expect cycle_time(tab) == "11.87"  // That's 2.00 + 5.50 + 1.20 + 3.17.
 }
 
 test "a circular wait names a mark once, though two programs stand at it" {
   tab = open_with(job_of([[mark(1), mark(2)], [mark(1), mark(2)], [mark(2), mark(1)]]))
-  expect tab.texts(css(".finding h3")) == ["Circular wait at M1 and M2"]
+  expect headlines(tab) == ["Circular wait at M1 and M2"]
 }
 
 test "a clash and a broken prerequisite are each mended with a mark" {
@@ -39,16 +39,16 @@ test "a clash and a broken prerequisite are each mended with a mark" {
       + "They're 2.20 s apart, only by luck of timing.",
   ]
   expect tab.texts(css(".faulty .time")) == ["6.50 s", "3.60 s", "4.60 s"]
-  expect tab.texts(css(".cycle, .rate")) == ["11.70", "but the checks fail"]
+  expect cycle_and_rate(tab) == ["11.70", "but the checks fail"]
   tab.click("Make Drill wait")
   tab.click("Make Ream wait")
   expect columns(tab) == "Face M101 Turn M102 M100 Part off | M101 Drill M102 Ream M100"
-  expect tab.is_visible(all_clear) and tab.texts(css(".cycle")) == ["16.00"]
+  expect tab.is_visible(all_clear) and cycle_time(tab) == "16.00"
 }
 
 test "a clash isn't mended by making a prerequisite wait for the operation that needs it" {
   tab = open_with(job_of([[work(1, 2, after: [2], rpm: 800)], [work(2, 2, rpm: 900)]]))
-  expect tab.texts(css(".finding h3")) == ["Main spindle clash", "Prerequisite broken"]
+  expect headlines(tab) == ["Main spindle clash", "Prerequisite broken"]
   tab.click(css(".finding:first-of-type button"))
   expect columns(tab) == "M100 A | B M100" and tab.is_visible(all_clear)
 }
@@ -75,11 +75,11 @@ test "a mark that's used once too often, or in one column alone, is reported" {
 
 test "a mistyped mark is a fault, so there's a time but no parts an hour" {
   tab = open_with(job_of([[work(1, 5), mark(100), work(2, 1)], [mark(101), work(3, 4)]]))
-  expect tab.texts(css(".cycle, .rate")) == ["6.00", "but the checks fail"]
+  expect cycle_and_rate(tab) == ["6.00", "but the checks fail"]
   expect tab.texts(css(".is-fault h3")) == ["M100 has no partner", "M101 has no partner"]
   expect tab.count(css(".wait.faulty")) == 2
   enter(tab, "Number of M101 in $2", "100")
-  expect tab.texts(css(".cycle, .rate")) == ["9.00", "400 parts an hour"]
+  expect cycle_and_rate(tab) == ["9.00", "400 parts an hour"]
   expect tab.is_visible(all_clear) and tab.count(css(".wait.faulty")) == 0
 }
 
@@ -97,7 +97,7 @@ fn d(seconds: Int) -> Step { work(4, seconds, rpm: 3000, drive: :sub, is_pinned:
 
 test "two speeds that miss each other by luck get a warning, and a button" {
   tab = open_with(job_of([[a, c], [d(5), b]]))
-  expect tab.texts(css(".cycle, .rate")) == ["9.00", "400 parts an hour"]
+  expect cycle_and_rate(tab) == ["9.00", "400 parts an hour"]
   expect tab.texts(css(".finding:not(.is-fault) > *")) == [
     "Speeds not kept apart",
     "Main spindle: A ($1) needs it at 1,000 rpm and B ($2) needs it at 2,000 rpm. "
@@ -106,7 +106,7 @@ test "two speeds that miss each other by luck get a warning, and a button" {
   ]
   tab.click("Make B wait")
   expect columns(tab) == "A M100 C | D M100 B"
-  expect tab.is_visible(all_clear) and tab.texts(css(".cycle")) == ["9.00"]
+  expect tab.is_visible(all_clear) and cycle_time(tab) == "9.00"
 }
 
 test "only the closest such pair in two columns is shown, with how many more there are" {
@@ -118,12 +118,12 @@ test "only the closest such pair in two columns is shown, with how many more the
     "$1 and $2 have 1 more pair like this.",
   ]
   tab.click("Make B wait")
-  expect tab.is_visible(all_clear) and tab.texts(css(".cycle")) == ["11.00"]
+  expect tab.is_visible(all_clear) and cycle_time(tab) == "11.00"
 }
 
 test "its button makes the earlier operation wait, if the prerequisites need that" {
   tab = open_with(job_of([[work(1, 5, after: [2], rpm: 1000)], [d(6), b]]))
-  expect tab.texts(css(".finding h3")) == ["Prerequisite broken", "Speeds not kept apart"]
+  expect headlines(tab) == ["Prerequisite broken", "Speeds not kept apart"]
   tab.click(css(".finding:last-of-type button"))
   expect columns(tab) == "M100 A | D B M100" and tab.is_visible(all_clear)
 }
@@ -142,7 +142,7 @@ test "a missing speed and a spindle out of reach are reported" {
 test "a forgotten length is reported, but a speed needs no length" {
   tab = open_tab("/")
   enter(tab, "Length of Finish turn", "")
-  expect tab.texts(css(".cycle, .rate")) == ["32.59", "or more: a cut isn't timed"]
+  expect cycle_and_rate(tab) == ["32.59", "or more: a cut isn't timed"]
   expect said(tab) == [
     "Cut not timed",
     "Finish turn ($1) has a feed, so it needs a length, or 0 if it cuts nothing.",
@@ -151,7 +151,7 @@ test "a forgotten length is reported, but a speed needs no length" {
   expect tab.texts(css(".obstacle"))
     == ["A cut needs timing before moves are suggested: Finish turn ($1)."]
   enter(tab, "Length of Finish turn", "28")
-  expect tab.texts(css(".cycle, .rate")) == ["39.59", "90 parts an hour"]
+  expect cycle_and_rate(tab) == ["39.59", "90 parts an hour"]
   expect tab.is_visible(all_clear)
   expect tab.value("Speed of Pick off") == "3000" and tab.value("Length of Pick off") == ""
 }
@@ -168,7 +168,7 @@ test "a cut with no length is reported once, whatever its speed and extra time" 
   enter(tab, "Speed of B", each("1000", "", "0"))
   (extra, cycle) = each(("", "5.00"), ("2", "7.00"))
   enter(tab, "Extra time of B", extra)
-  expect tab.texts(css(".cycle, .rate")) == [cycle, "or more: a cut isn't timed"]
+  expect cycle_and_rate(tab) == [cycle, "or more: a cut isn't timed"]
   expect said(tab)
     == ["Cut not timed", "B ($1) has a feed, so it needs a length, or 0 if it cuts nothing."]
 }
@@ -185,34 +185,33 @@ test "it passes once it's off, or has no feed, or has a length, even of 0" {
   if entry is some((field, typed)) {
     enter(tab, field, typed)
   } else {
-    tab.click("More for B")
-    tab.click("Switch off")
+    choose(tab, "B", "Switch off")
   }
 
   if each(false, true) { tab.reload() }
-  expect tab.texts(css(".cycle, .rate")) == [cycle, rate] and tab.is_visible(all_clear)
+  expect cycle_and_rate(tab) == [cycle, rate] and tab.is_visible(all_clear)
   if entry is some((field, typed)) { expect tab.value(field) == typed }
 }
 
 test "one tool can't run from two columns at once" {
   tab = open_with(job_of([[work(1, 5, tool: "T1")], [work(2, 4, tool: "t1")]]))
-  expect tab.texts(css(".cycle, .rate")) == ["5.00", "but the checks fail"]
+  expect cycle_and_rate(tab) == ["5.00", "but the checks fail"]
   expect tab.texts(css(".finding > *"))
     == ["Tool clash", "A ($1) needs T1 while B ($2) needs t1, from 0.00 to 4.00 s.", "Make B wait"]
   tab.click("Make B wait")
   expect columns(tab) == "A M100 | M100 B" and tab.is_visible(all_clear)
-  expect tab.texts(css(".cycle, .rate")) == ["9.00", "400 parts an hour"]
+  expect cycle_and_rate(tab) == ["9.00", "400 parts an hour"]
 }
 
 test "different tools can, and so can blank ones" {
   (one, other) = each(("T1", "T11"), ("", ""))
   tab = open_with(job_of([[work(1, 5, tool: one)], [work(2, 4, tool: other)]]))
-  expect tab.is_visible(all_clear) and tab.texts(css(".cycle")) == ["5.00"]
+  expect tab.is_visible(all_clear) and cycle_time(tab) == "5.00"
 }
 
 test "a tool that's only free by luck gets a warning, and a button" {
   tab = open_with(job_of([[work(1, 5, tool: "T1")], [work(4, 6), work(2, 4, tool: "T1")]]))
-  expect tab.texts(css(".cycle, .rate")) == ["10.00", "360 parts an hour"]
+  expect cycle_and_rate(tab) == ["10.00", "360 parts an hour"]
   expect tab.texts(css(".finding:not(.is-fault) > *")) == [
     "T1 not kept apart",
     "A ($1) needs T1 and B ($2) needs T1. They're 1.00 s apart, only by luck of timing.",
@@ -235,11 +234,9 @@ fn two_cuts(first: AxisUse?, second: AxisUse?) -> Job {
   job
 }
 
-fn said(tab: BrowserTab) -> List<Text> { tab.texts(css(".finding :is(h3, p)")) }
-
 test "two cuts can feed an axis together, or hold it, or one can leave it alone" {
   tab = open_with(each(two_cuts(:feeds, :feeds), two_cuts(:holds, :holds), two_cuts(:moves, none)))
-  expect tab.is_visible(all_clear) and tab.texts(css(".cycle")) == ["4.00"]
+  expect tab.is_visible(all_clear) and cycle_time(tab) == "4.00"
 }
 
 test "any other two uses of it clash" {
@@ -249,7 +246,7 @@ test "any other two uses of it clash" {
     (two_cuts(:moves, :moves), "moved", "moved"),
   )
   tab = open_with(job)
-  expect tab.texts(css(".cycle, .rate")) == ["4.00", "but the checks fail"]
+  expect cycle_and_rate(tab) == ["4.00", "but the checks fail"]
   expect said(tab)
     == ["Axis clash", "A ($1) needs Z {first} while B ($2) needs Z {second}, from 0.00 to 2.00 s."]
 }
@@ -262,7 +259,7 @@ test "two feeds are judged by feed × rpm, apart from their spindle" {
     "A ($1) needs Z fed at 300 mm/min while B ($2) needs Z fed at 150 mm/min, from 0.00 to 4.00 s.",
   ]
   enter(tab, "Speed of B", "6000")
-  expect tab.texts(css(".finding h3")) == ["Main spindle clash"]
+  expect headlines(tab) == ["Main spindle clash"]
   tab.type("Spindle for B", "None")
   expect tab.is_visible(all_clear)
 }
@@ -277,7 +274,7 @@ test "two blank feeds clash" {
 test "an axis that's only free by luck gets one warning, and a button" {
   (held, held_again) = (work(2, 4, z: :holds), work(5, 1, z: :holds))
   tab = open_with(job_with_z([[work(1, 5, z: :moves)], [work(4, 6), held, held_again]]))
-  expect tab.texts(css(".cycle, .rate")) == ["11.00", "327 parts an hour"]
+  expect cycle_and_rate(tab) == ["11.00", "327 parts an hour"]
   expect said(tab) == [
     "Z not kept apart",
     "A ($1) needs Z moved and B ($2) needs Z held still. They're 1.00 s apart, only by luck of timing.",
@@ -285,7 +282,7 @@ test "an axis that's only free by luck gets one warning, and a button" {
   ]
   tab.click("Make B wait")
   expect columns(tab) == "A M100 | D M100 B E"
-  expect tab.is_visible(all_clear) and tab.texts(css(".cycle")) == ["11.00"]
+  expect tab.is_visible(all_clear) and cycle_time(tab) == "11.00"
 }
 
 const slow_mover = work(1, 5, rpm: 1000, tool: "T1", z: :moves)
@@ -295,12 +292,11 @@ test "a speed, a tool and an axis each get a fault, and any one button clears th
   tab = open_with(job_with_z([[slow_mover], [fast_mover]]))
   expect tab.texts(css(".is-fault h3")) == ["Main spindle clash", "Tool clash", "Axis clash"]
   tab.click(css(".finding:nth-of-type({each(1, 2, 3)}) button"))
-  expect tab.is_visible(all_clear) and tab.texts(css(".cycle")) == ["9.00"]
+  expect tab.is_visible(all_clear) and cycle_time(tab) == "9.00"
 }
 
 test "and they each get a warning" {
   tab = open_with(job_with_z([[slow_mover], [work(4, 6), fast_mover]]))
-  expect tab.texts(css(".finding h3"))
-    == ["Speeds not kept apart", "T1 not kept apart", "Z not kept apart"]
-  expect tab.texts(css(".cycle, .rate")) == ["10.00", "360 parts an hour"]
+  expect headlines(tab) == ["Speeds not kept apart", "T1 not kept apart", "Z not kept apart"]
+  expect cycle_and_rate(tab) == ["10.00", "360 parts an hour"]
 }

@@ -1,5 +1,5 @@
 import test_tabs { css, open_tab, role }
-import ./helpers { open_with }
+import ./helpers { choose, open_with }
 import ./rules/helpers as jobs { job_of, work }
 
 with test_tabs
@@ -49,8 +49,7 @@ test "the dialog doesn't pass to a new operation that takes a deleted one's id" 
   tab = open_with(job_of([[work(1, 2), work(2, 4)]]))
   tab.click("Prerequisites of A")
   other = open_tab("/")
-  other.click("More for A")
-  other.click("Delete")
+  choose(other, "A", "Delete")
   other.click("Add an operation to $1")
   expect other.count(css("#step-1")) == 1 and not tab.is_visible("Done")
 }

@@ -29,3 +29,31 @@ pub fn saved_job(tab: BrowserTab) -> Job {
 
 // The saved job's columns, such as "A M1 | M1 B".
 pub fn columns(tab: BrowserTab) -> Text { outline(saved_job(tab)) }
+
+// Picks an item from a step's menu.
+pub fn choose(tab: BrowserTab, name: Str, item: Str) {
+  tab.click("More for {name}")
+  tab.click(item)
+}
+
+pub fn handle(id: Int) -> Text { css("li:has(#step-{id}) > button") }
+
+// Lifts a step and moves it by one arrow key. Enter would then drop it.
+pub fn hold_by_keys(tab: BrowserTab, id: Int, arrow: Str) {
+  tab.click(handle(id))
+  tab.press(arrow)
+}
+
+// Every line beside the chart, which begins with the seconds per part.
+pub fn readout(tab: BrowserTab) -> List<Text> { tab.texts(css(".readout p")) }
+
+pub fn cycle_time(tab: BrowserTab) -> Text { tab.texts(css(".cycle")).join(" ") }
+
+pub fn cycle_and_rate(tab: BrowserTab) -> List<Text> { tab.texts(css(".cycle, .rate")) }
+
+pub const all_clear = "No deadlocks, clashes or broken prerequisites."
+
+pub fn headlines(tab: BrowserTab) -> List<Text> { tab.texts(css(".finding h3")) }
+
+// Each check's headline, followed by its sentences.
+pub fn said(tab: BrowserTab) -> List<Text> { tab.texts(css(".finding :is(h3, p)")) }

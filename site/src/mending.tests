@@ -2,7 +2,7 @@
 import json
 import random
 import test_tabs { BrowserTab, css }
-import ./helpers { columns, open_with, saved_job }
+import ./helpers { columns, cycle_time, open_with, saved_job }
 import ./rules/editing
 import ./rules/findings { findings }
 import ./rules/helpers as jobs {
@@ -35,7 +35,7 @@ test "a button mends the pair that it named, though an entry has put another in 
   tab.type("Speed of D", "1000")
   press(tab, "Make E wait", is_by_finger)
   expect columns(tab) == "A M100 B M102 M101 C | D M100 M102 E M101 F"
-  expect tab.value("Speed of D") == "1000" and tab.texts(css(".cycle")) == ["20.00"]
+  expect tab.value("Speed of D") == "1000" and cycle_time(tab) == "20.00"
   expect offered(tab) == ["Make F wait"]
   tab.click("Undo")
   expect tab.value("Speed of D") == "1000" and offered(tab) == ["Make E wait", "Make F wait"]
@@ -47,7 +47,7 @@ test "it adds no mark if the entry has cured that pair" {
   tab.type("Speed of E", "1000")
   press(tab, "Make E wait", is_by_finger)
   expect columns(tab) == "A M100 B M101 C | D M100 E M101 F"
-  expect tab.texts(css(".cycle")) == ["15.00"] and offered(tab) == ["Make D wait", "Make F wait"]
+  expect cycle_time(tab) == "15.00" and offered(tab) == ["Make D wait", "Make F wait"]
 }
 
 // A plain model of whether a pair is still to be mended, in a job with nothing off.

@@ -1,13 +1,11 @@
 import test_tabs { BrowserTab, css, open_tab, wait }
-import ./helpers as page_helpers { enter, open_with }
+import ./helpers as page_helpers { choose, enter, hold_by_keys, open_with, readout, saved_job }
 import ./rules/editing
 import ./rules/helpers as jobs { job_of, job_with_z, mark, work }
 import ./rules/job { Job, Step }
 import ./rules/operation { AxisUse }
 
 with test_tabs
-
-fn readout(tab: BrowserTab) -> List<Text> { tab.texts(css(".readout p")) }
 
 test "a suggestion is previewed, dismissed and applied" {
   tab = open_tab("/")
@@ -35,8 +33,7 @@ test "a suggestion is previewed, dismissed and applied" {
 test "the first example no longer offers to cut its groove during the finish turn" {
   tab = open_tab("/")
   expect tab.texts(css(".suggestion b:first-child")) == ["Cross drill → $2", "Mill flats → $2"]
-  tab.click("More for Groove")
-  tab.click("Preview a move to $2")
+  choose(tab, "Groove", "Preview a move to $2")
   expect readout(tab)[..3] == ["39.59", "Groove → $2", "No change"]
 }
 
@@ -66,8 +63,7 @@ test "a move adds the mark that keeps two speeds apart" {
   if each(true, false) {
     tab.click(css(".suggestion"))
   } else {
-    tab.click("More for B")
-    tab.click("Preview a move to $2")
+    choose(tab, "B", "Preview a move to $2")
   }
 
   tab.click("Apply")
@@ -95,8 +91,7 @@ test "a move keeps a tool's uses apart, and says which columns would then use it
   if each(true, false) {
     tab.click(css(".suggestion"))
   } else {
-    tab.click("More for B")
-    tab.click("Preview a move to $2")
+    choose(tab, "B", "Preview a move to $2")
   }
 
   expect readout(tab) == ["9.00", "B → $2", "Saves 4.00 s a part", "Adds M100", note]
@@ -106,15 +101,13 @@ test "a move keeps a tool's uses apart, and says which columns would then use it
 
 test "nothing is said of a tool that goes with its only operation" {
   tab = open_with(one_tool_twice())
-  tab.click("More for C")
-  tab.click("Preview a move to $2")
+  choose(tab, "C", "Preview a move to $2")
   expect readout(tab) == ["9.00", "C → $2", "Saves 4.00 s a part"]
 }
 
 test "a drag is free to make a tool clash, and names it" {
   tab = open_with(one_tool_twice())
-  tab.click(css("li:has(#step-2) > button"))
-  tab.press("right")
+  hold_by_keys(tab, 2, "right")
   expect readout(tab) == ["9.00", "B → $2", "Saves 4.00 s a part", "Tool clash"]
   tab.press("enter")
   expect page_helpers.columns(tab) == "A C | B"
@@ -138,8 +131,7 @@ test "a move may run beside another that holds the axis, but waits for one that 
 test "a saving that an axis rules out isn't suggested, and its preview counts the marks" {
   tab = open_with(three_on_z(:moves))
   expect tab.is_visible("No safe move was found that shortens the cycle.")
-  tab.click("More for B")
-  tab.click("Preview a move to $2")
+  choose(tab, "B", "Preview a move to $2")
   expect readout(tab)[..3] == ["13.00", "B → $2", "No change"]
   tab.click("Apply")
   expect page_helpers.columns(tab) == "A M100 M101 C | M100 B M101"
@@ -149,8 +141,7 @@ test "a saving that an axis rules out isn't suggested, and its preview counts th
 test "a drag names an axis that it leaves to luck, and not speeds that already were" {
   (a, b) = (work(1, 1, rpm: 800, z: :moves), work(2, 1, z: :holds))
   tab = open_with(job_with_z([[a, b], [work(3, 3), work(4, 1, rpm: 900)]]))
-  tab.click(css("li:has(#step-2) > button"))
-  tab.press("right")
+  hold_by_keys(tab, 2, "right")
   expect readout(tab).last() == "Z not kept apart"
 }
 
@@ -168,8 +159,7 @@ test "an edit ends a preview, whether it's made here or in another tab" {
 
 test "any operation can be previewed in another column, even at a loss" {
   tab = open_with(job_of([[work(1, 2)], [work(2, 5)]]))
-  tab.click("More for A")
-  tab.click("Preview a move to $2")
+  choose(tab, "A", "Preview a move to $2")
   expect readout(tab) == ["7.00", "A → $2", "Costs 2.00 s a part"]
 }
 
@@ -178,33 +168,27 @@ test "a pinned operation can be previewed on request, but not in a column out of
   job.programs[2].reach = :sub
   tab = open_with(job)
   expect tab.count(css(".suggestion")) == 0
-  tab.click("More for A")
-  tab.click("Preview a move to $2")
+  choose(tab, "A", "Preview a move to $2")
   expect readout(tab) == ["5.00", "A → $2", "Saves 2.00 s a part"]
-  tab.click("More for A")
-  tab.click("Preview a move to $3")
+  choose(tab, "A", "Preview a move to $3")
   expect tab.is_visible("No safe place for A was found in $3. Drag it there to see why.")
   expect not tab.is_visible("Apply")
 }
 
 test "a move with no safe place is refused, and dragging it shows why" {
   tab = open_with(job_of([[work(1, 2), work(2, 4, after: [3]), work(3, 1)], []]))
-  tab.click("More for A")
-  tab.click("Preview a move to $2")
+  choose(tab, "A", "Preview a move to $2")
   expect tab.is_visible("No safe place for A was found in $2. Drag it there to see why.")
-  tab.click(css("li:has(#step-1) > button"))
-  tab.press("right")
+  hold_by_keys(tab, 1, "right")
   expect readout(tab) == ["5.00", "A → $2", "Saves 2.00 s a part", "Prerequisite broken"]
 }
 
 test "a preview counts the mark that two speeds need, and a drag shows their clash" {
   tab = open_with(job_of([[work(1, 2, rpm: 800), work(2, 4, rpm: 900)], []]))
-  tab.click("More for A")
-  tab.click("Preview a move to $2")
+  choose(tab, "A", "Preview a move to $2")
   expect readout(tab) == ["6.00", "A → $2", "No change", "Adds M100"]
   tab.click("Dismiss")
-  tab.click(css("li:has(#step-1) > button"))
-  tab.press("right")
+  hold_by_keys(tab, 1, "right")
   expect readout(tab) == ["4.00", "A → $2", "Saves 2.00 s a part", "Main spindle clash"]
   tab.press("escape")
   expect readout(tab)[0] == "6.00" and page_helpers.columns(tab) == "A B | "
@@ -213,27 +197,23 @@ test "a preview counts the mark that two speeds need, and a drag shows their cla
 test "a drag shows what it breaks, and not a fault that was there before" {
   (c, d) = (work(3, 5, rpm: 800), work(4, 5, rpm: 900))
   tab = open_with(job_of([[work(1, 2), work(2, 2, after: [1])], [c], [d]]))
-  tab.click(css("li:has(#step-1) > button"))
-  tab.press("down")
+  hold_by_keys(tab, 1, "down")
   expect readout(tab) == ["5.00", "A → $1", "No change", "Prerequisite broken"]
 }
 
 test "a drag shows speeds that it leaves to luck, and not those that it only shifts" {
   (a, b, c) = (work(1, 1, rpm: 800), work(2, 1, rpm: 900), work(3, 1, rpm: 900))
   tab = open_with(job_of([[a, c, mark(7)], [work(4, 3), work(5, 1), b]]))
-  tab.click(css("li:has(#step-5) > button"))
-  tab.press("down")
+  hold_by_keys(tab, 5, "down")
   expect readout(tab).last() == "M7 has no partner"
   tab.press("escape")
-  tab.click(css("li:has(#step-3) > button"))
-  tab.press("right")
+  hold_by_keys(tab, 3, "right")
   expect readout(tab).last() == "Speeds not kept apart"
 }
 
 test "a drag shows a deadlock before the step is dropped" {
   tab = open_with(job_of([[mark(1), mark(2)], [mark(1), mark(2)]]))
-  tab.click(css("li:has(#step-100) > button"))
-  tab.press("down")
+  hold_by_keys(tab, 100, "down")
   expect readout(tab) == ["Stuck", "M1 → $1", "Circular wait at M2 and M1"]
 }
 
@@ -292,12 +272,10 @@ test "a half-typed job can still be previewed and dragged" {
   ]
   (job, previewed) = previews[each(0, 1)]
   tab = open_with(job)
-  tab.click("More for B")
-  tab.click("Preview a move to $2")
+  choose(tab, "B", "Preview a move to $2")
   expect readout(tab)[..previewed.size] == previewed
   tab.click("Dismiss")
-  tab.click(css("li:has(#step-2) > button"))
-  tab.press("right")
+  hold_by_keys(tab, 2, "right")
   expect readout(tab)[..previewed.size] == previewed
   tab.press("enter")
   expect page_helpers.columns(tab).split_text(" | ").list()[1].has('B')
@@ -319,8 +297,7 @@ const untimed_preview: List<Text> = [
 
 test "a preview promises no saving while a cut isn't timed, and can still be applied" {
   tab = open_with(false_saving_job())
-  tab.click("More for B")
-  tab.click("Preview a move to $2")
+  choose(tab, "B", "Preview a move to $2")
   expect readout(tab) == untimed_preview and tab.count(css(".saving")) == 0
   tab.click("Apply")
   expect page_helpers.columns(tab) == "A | B D C"
@@ -328,8 +305,7 @@ test "a preview promises no saving while a cut isn't timed, and can still be app
 
 test "nor does a drag" {
   tab = open_with(false_saving_job())
-  tab.click(css("li:has(#step-2) > button"))
-  tab.press("right")
+  hold_by_keys(tab, 2, "right")
   expect readout(tab) == untimed_preview and tab.count(css(".saving")) == 0
   tab.press("enter")
   expect page_helpers.columns(tab) == "A | D B C"
@@ -339,8 +315,7 @@ test "once the cut is timed, the preview says what the move costs" {
   tab = open_with(false_saving_job())
   enter(tab, "Feed of C", "0.1")
   enter(tab, "Speed of C", "2000")
-  tab.click("More for B")
-  tab.click("Preview a move to $2")
+  choose(tab, "B", "Preview a move to $2")
   expect readout(tab)[..3] == ["20.00", "B → $2", "Costs 4.00 s a part"]
 }
 
@@ -348,8 +323,7 @@ test "a preview that's stuck has no seconds to add to" {
   var job = half_typed_job()
   for edit program in job.programs { program.steps += [mark(1), mark(2)] }
   tab = open_with(job_of(job.programs.map(program => program.steps)))
-  tab.click(css("li:has([aria-label='Number of M1 in $2']) > button"))
-  tab.press("down")
+  hold_by_keys(tab, saved_job(tab).programs[1].steps[0].id, "down")
   expect readout(tab) == ["Stuck", "M1 → $2", "Circular wait at M1 and M2"]
 }
 
@@ -365,8 +339,7 @@ test "whichever number is missing, nothing on the page promises a rate or a savi
   for field in ["", "Length of Tap", "Feed of Tap", "Speed of Tap"] {
     if field != "" { enter(tab, field, "") }
     expect promises_made(tab).is_empty() == (field != "")
-    tab.click("More for {moved}")
-    tab.click("Preview a move to $2")
+    choose(tab, moved, "Preview a move to $2")
     if field == "" {
       expect promises_made(tab).has(timed)
     } else {

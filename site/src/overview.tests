@@ -1,5 +1,5 @@
 import test_tabs { css, open_tab }
-import ./helpers { open_with }
+import ./helpers { cycle_and_rate, open_with }
 import ./rules/examples
 import ./rules/helpers as jobs { job_of, job_with_z, mark, work }
 
@@ -9,7 +9,7 @@ with test_tabs
 // + 3.75.
 test "the first screen times the valve stem, and highlights its chain" {
   tab = open_tab("/")
-  expect tab.texts(css(".cycle, .rate")) == ["39.59", "90 parts an hour"]
+  expect cycle_and_rate(tab) == ["39.59", "90 parts an hour"]
   expect tab.texts(css(".bar.critical span")).join(", ")
     == "Feed bar, Face, Finish turn, Groove, Thread, Mill flats, Cross drill, Part off, "
       + "Spot, Drill, Pick off"

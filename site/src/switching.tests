@@ -1,20 +1,13 @@
 import json
 import test_tabs { BrowserTab, css, open_tab }
-import ./helpers { choose_file, columns, enter, open_with }
+import ./helpers {
+  all_clear, choose, choose_file, columns, enter, headlines, hold_by_keys, open_with, readout, said,
+}
 import ./rules/editing
 import ./rules/helpers as jobs { job_with_z, mark, off, work }
 import ./rules/job { Job }
 
 with test_tabs
-
-const all_clear = "No deadlocks, clashes or broken prerequisites."
-
-fn readout(tab: BrowserTab) -> List<Text> { tab.texts(css(".readout p")) }
-
-fn choose(tab: BrowserTab, name: Str, item: Str) {
-  tab.click("More for {name}")
-  tab.click(item)
-}
 
 fn two_columns() -> Job {
   job_with_z([[work(1, 5), work(2, 3), mark(1)], [work(3, 6), mark(1), work(4, 2)]])
@@ -70,13 +63,13 @@ test "it clashes over no spindle, tool or axis" {
 
 test "switching one off can end a warning, or make two others clash" {
   tab = open_with(job_with_z([[work(1, 5, z: :moves)], [work(4, 6), work(2, 4, z: :holds)]]))
-  expect readout(tab)[0] == "10.00" and tab.texts(css(".finding h3")) == ["Z not kept apart"]
+  expect readout(tab)[0] == "10.00" and headlines(tab) == ["Z not kept apart"]
   choose(tab, "B", "Switch off")
   expect readout(tab)[0] == "6.00" and tab.is_visible(all_clear)
   choose(tab, "B", "Switch on")
   choose(tab, "D", "Switch off")
   expect readout(tab) == ["5.00", "but the checks fail", "1 operation is off"]
-  expect tab.texts(css(".finding :is(h3, p)"))
+  expect said(tab)
     == ["Axis clash", "A ($1) needs Z moved while B ($2) needs Z held still, from 0.00 to 4.00 s."]
 }
 
@@ -114,7 +107,7 @@ test "a circular wait stays, and a mark can't be switched off" {
     choose(tab, "A", item)
     expect readout(tab)[0] == "Stuck"
     expect tab.is_visible("1 operation is off") == (item == "Switch off")
-    expect tab.texts(css(".finding h3")) == ["Circular wait at M1 and M2"]
+    expect headlines(tab) == ["Circular wait at M1 and M2"]
   }
 
   tab.click("More for M1 in $1")
@@ -123,8 +116,7 @@ test "a circular wait stays, and a mark can't be switched off" {
 
 test "it can be dragged and deleted, and a new operation in its place is on" {
   tab = open_with(job_with_z([[work(1, 5), off(work(2, 3))], []]))
-  tab.click(css("li:has(#step-2) > button"))
-  tab.press("right")
+  hold_by_keys(tab, 2, "right")
   expect readout(tab) == ["5.00", "1 operation is off", "B → $2", "No change"]
   tab.press("enter")
   expect columns(tab) == "A | B" and tab.texts(css(".time")) == ["5.00 s", "Off"]

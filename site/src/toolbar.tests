@@ -1,24 +1,24 @@
 import json
 import test_tabs { BrowserTab, css, open_tab }
-import ./helpers as page_helpers { choose_file, columns, enter, open_with }
+import ./helpers as page_helpers {
+  choose_file, columns, cycle_time, enter, hold_by_keys, open_with,
+}
 import ./rules/examples
 import ./rules/helpers as jobs { job_of, work }
 import ./rules/job { Unit }
 
 with test_tabs
 
-fn cycle(tab: BrowserTab) -> Text { tab.texts(css(".cycle")).join("") }
-
 test "a change is undone and redone, by the buttons and by the keys" {
   tab = open_tab("/")
   expect tab.is_disabled("Undo")
   enter(tab, "Extra time of Feed bar", "2.8")
   tab.click("Undo")
-  expect cycle(tab) == "39.59" and tab.value("Extra time of Feed bar") == "1.80"
+  expect cycle_time(tab) == "39.59" and tab.value("Extra time of Feed bar") == "1.80"
   tab.click("Redo")
-  expect cycle(tab) == "40.59"
+  expect cycle_time(tab) == "40.59"
   tab.press("ctrl+z")
-  expect cycle(tab) == "39.59"
+  expect cycle_time(tab) == "39.59"
 }
 
 test "two tabs keep each other's work, and Undo can't erase it" {
@@ -29,7 +29,7 @@ test "two tabs keep each other's work, and Undo can't erase it" {
   enter(other, "Extra time of Face", "10.4")
   expect one.is_disabled("Undo")
   one.press("enter")
-  expect cycle(one) == "51.59" and cycle(other) == "51.59"
+  expect cycle_time(one) == "51.59" and cycle_time(other) == "51.59"
 }
 
 test "an edit keeps a save from another tab that this one hasn't heard of yet" {
@@ -52,8 +52,7 @@ test "nor do Undo, Redo or Apply erase such a save" {
 
 test "nor does dropping a step" {
   tab = open_with(job_of([[work(1, 2), work(2, 4)]]))
-  tab.click(css("li:has(#step-1) > button"))
-  tab.press("down")
+  hold_by_keys(tab, 1, "down")
   tab.store(:local, "job", json.encode(job_of([[work(3, 1)]])), is_heard: false)
   tab.press("enter")
   expect columns(tab) == "C"
@@ -66,7 +65,7 @@ test "while the browser's storage is full, edits stay on the page" {
   enter(tab, "Tool for Turn", "T11")
   enter(tab, "Extra time of Turn", "30")
   tab.click("Undo")
-  expect cycle(tab) == "2.00" and tab.value("Tool for Turn") == "T11"
+  expect cycle_time(tab) == "2.00" and tab.value("Tool for Turn") == "T11"
   expect tab.is_visible("Your changes couldn't be saved on this device.")
 }
 
@@ -74,7 +73,7 @@ test "a new job asks before it replaces work that isn't in a file" {
   tab = open_tab("/")
   tab.click("New")
   tab.click("Example: A deadlock")
-  expect cycle(tab) == "Stuck"
+  expect cycle_time(tab) == "Stuck"
   enter(tab, "Job name", "Mine")
   for answer in ["Cancel", "Replace"] {
     expect tab.value("Job name") == "Mine"
@@ -83,7 +82,7 @@ test "a new job asks before it replaces work that isn't in a file" {
     tab.click(answer)
   }
 
-  expect cycle(tab) == "0.00" and tab.has_text(css(".board"), "in/rev")
+  expect cycle_time(tab) == "0.00" and tab.has_text(css(".board"), "in/rev")
   tab.click("Add program")
   tab.click("Add program")
   expect tab.count(css(".column")) == 4 and tab.is_disabled("Add program")
@@ -105,10 +104,10 @@ test "a job is opened from a file and saved to one, and other files are refused"
   tab = open_tab("/")
   choose_file(tab, "other.json", `{"programs":[]}`)
   expect tab.is_visible("That file isn't a job that was saved from this page.")
-  expect cycle(tab) == "39.59"
+  expect cycle_time(tab) == "39.59"
   text = json.encode(examples.spindle_clash())
   choose_file(tab, "bushing.json", text)
-  expect cycle(tab) == "11.70"
+  expect cycle_time(tab) == "11.70"
   tab.click("Save")
   expect tab.downloads().map(file => (file.name, file.text())) == [("Brass bushing.json", text)]
 }
