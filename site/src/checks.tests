@@ -2,7 +2,6 @@ import test_tabs { BrowserTab, css, open_tab }
 import ./helpers {
   all_clear, choose, columns, cycle_and_rate, cycle_time, enter, headlines, open_with, said,
 }
-import ./rules/editing
 import ./rules/examples
 import ./rules/helpers as jobs { job_of, job_with_z, mark, work }
 import ./rules/job { Job, Step }
@@ -157,14 +156,10 @@ test "a forgotten length is reported, but a speed needs no length" {
 }
 
 // B has a feed and a speed, but no length.
-fn lengthless_job() -> Job {
-  var job = job_of([[work(1, 5), work(2, 0, rpm: 1000)], [work(3, 5)]])
-  editing.change_operation(edit job, 2, it => it.feed = 0.1)
-  job
-}
+const lengthless_job = job_of([[work(1, 5), work(2, 0, feed: 0.1, rpm: 1000)], [work(3, 5)]])
 
 test "a cut with no length is reported once, whatever its speed and extra time" {
-  tab = open_with(lengthless_job())
+  tab = open_with(lengthless_job)
   enter(tab, "Speed of B", each("1000", "", "0"))
   (extra, cycle) = each(("", "5.00"), ("2", "7.00"))
   enter(tab, "Extra time of B", extra)
@@ -174,7 +169,7 @@ test "a cut with no length is reported once, whatever its speed and extra time" 
 }
 
 test "it passes once it's off, or has no feed, or has a length, even of 0" {
-  tab = open_with(lengthless_job())
+  tab = open_with(lengthless_job)
   (entry, cycle, rate) = each(
     (none, "5.00", "720 parts an hour"),
     (some(("Feed of B", "")), "5.00", "720 parts an hour"),
@@ -221,17 +216,12 @@ test "a tool that's only free by luck gets a warning, and a button" {
   expect columns(tab) == "A M100 | D M100 B" and tab.is_visible(all_clear)
 }
 
-// A cuts 20 mm and B cuts 10 mm, both at a feed of 0.1 and 3,000 rpm.
+// A takes 4 s and B takes 2 s, and each has this use of Z.
 fn two_cuts(first: AxisUse?, second: AxisUse?) -> Job {
-  var job = job_with_z([[work(1, 0, rpm: 3000, z: first)], [work(2, 0, rpm: 3000, z: second)]])
-  for id in [1, 2] {
-    editing.change_operation(edit job, id, it => {
-      it.length = if id == 1 { 20 } else { 10 }
-      it.feed = 0.1
-    })
-  }
-
-  job
+  job_with_z([
+    [work(1, 0, length: 20, feed: 0.1, rpm: 3000, z: first)],
+    [work(2, 0, length: 10, feed: 0.1, rpm: 3000, z: second)],
+  ])
 }
 
 test "two cuts can feed an axis together, or hold it, or one can leave it alone" {

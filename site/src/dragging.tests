@@ -2,22 +2,13 @@
 import json
 import test_tabs { BrowserTab, css, wait }
 import ./helpers { columns, enter, handle, open_with, readout }
-import ./rules/editing
 import ./rules/helpers as jobs { job_of, job_with_z, mark, work }
-import ./rules/job { Job }
 
 with test_tabs
 
 // A takes 6 s, and B and C take 5 s each.
-fn cutting_job() -> Job {
-  var job = job_of([[work(1, 0, rpm: 1000), work(2, 5)], [work(3, 5)]])
-  editing.change_operation(edit job, 1, it => {
-    it.length = 10
-    it.feed = 0.1
-  })
-
-  job
-}
+const cutting_job =
+  job_of([[work(1, 0, length: 10, feed: 0.1, rpm: 1000), work(2, 5)], [work(3, 5)]])
 
 const second_column = css("[aria-label='Steps of $2']")
 
@@ -30,7 +21,7 @@ fn hold_by_finger(tab: BrowserTab, id: Int) {
 
 test "a row that's dragged by finger keeps what was just typed in it, as a step of its own" {
   (field, before, typed) = each(("Feed of A", "0.1", "0.05"), ("Speed of A", "1000", "500"))
-  tab = open_with(cutting_job(), has_touch_screen: true)
+  tab = open_with(cutting_job, has_touch_screen: true)
   tab.type(field, typed)
   hold_by_finger(tab, 1)
   tab.finger_up()
@@ -43,7 +34,7 @@ test "a row that's dragged by finger keeps what was just typed in it, as a step 
 }
 
 test "the preview of a finger's drag counts what was just typed in another row" {
-  tab = open_with(cutting_job(), has_touch_screen: true)
+  tab = open_with(cutting_job, has_touch_screen: true)
   tab.type("Feed of A", "0.05")
   hold_by_finger(tab, 2)
   expect readout(tab) == ["12.00", "B → $2", "Saves 5.00 s a part"]
@@ -121,7 +112,7 @@ test "however a drag begins, an entry in any field counts as if Enter had been p
 }
 
 test "a finger's drag drops an entry that makes no sense, and a touch in a field doesn't end one" {
-  tab = open_with(cutting_job(), has_touch_screen: true)
+  tab = open_with(cutting_job, has_touch_screen: true)
   tab.type("Feed of A", "0.0x")
   tab.tap("Feed of A")
   expect tab.is_focused("Feed of A") and tab.value("Feed of A") == "0.0x"

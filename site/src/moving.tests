@@ -1,6 +1,5 @@
 import test_tabs { BrowserTab, css, open_tab, wait }
 import ./helpers as page_helpers { choose, enter, hold_by_keys, open_with, readout, saved_job }
-import ./rules/editing
 import ./rules/helpers as jobs { job_of, job_with_z, mark, work }
 import ./rules/job { Job, Step }
 import ./rules/operation { AxisUse }
@@ -222,32 +221,26 @@ fn advice(tab: BrowserTab) -> List<Text> {
 }
 
 // A has a length, but no feed to cut it at.
-fn half_typed_job() -> Job {
-  var job = job_of([
-    [
-      work(1, 0, rpm: 1000, is_pinned: true),
-      work(2, 4, rpm: 2000),
-      work(3, 4, rpm: 2000, is_pinned: true),
-    ],
-    [],
-  ])
-  editing.change_operation(edit job, 1, it => it.length = 20)
-  job
-}
+const half_typed_job = job_of([
+  [
+    work(1, 0, length: 20, rpm: 1000, is_pinned: true),
+    work(2, 4, rpm: 2000),
+    work(3, 4, rpm: 2000, is_pinned: true),
+  ],
+  [],
+])
 
-fn mistyped_job() -> Job {
-  job_of([[work(1, 5), mark(100), work(2, 1)], [mark(101), work(3, 4)]])
-}
+const mistyped_job = job_of([[work(1, 5), mark(100), work(2, 1)], [mark(101), work(3, 4)]])
 
 test "nothing is suggested until every cut is timed" {
-  tab = open_with(half_typed_job())
+  tab = open_with(half_typed_job)
   expect advice(tab) == ["A cut needs timing before moves are suggested: A ($1)."]
   enter(tab, "Feed of A", "0.2")
   expect readout(tab)[0] == "14.00" and advice(tab) == ["B → $2", "−4.00 s"]
 }
 
 test "nothing is suggested until every mark has a partner" {
-  tab = open_with(mistyped_job())
+  tab = open_with(mistyped_job)
   expect advice(tab) == ["A mark needs a partner before moves are suggested: M100 and M101."]
   expect not tab.is_visible("No safe move was found that shortens the cycle.")
   enter(tab, "Number of M101 in $2", "100")
@@ -256,7 +249,7 @@ test "nothing is suggested until every mark has a partner" {
 }
 
 test "the list names all that has to be put right first" {
-  var job = half_typed_job()
+  var job = half_typed_job
   job.programs += job_of([[mark(1), mark(2), mark(3)], [mark(2), mark(1)]]).programs
   expect advice(open_with(job)) == [
     "Moves are suggested once every program can finish.",
@@ -267,8 +260,8 @@ test "the list names all that has to be put right first" {
 
 test "a half-typed job can still be previewed and dragged" {
   previews: List<(Job, List<Text>)> = [
-    (half_typed_job(), ["4.00", "or more: a cut isn't timed", "B → $2"]),
-    (mistyped_job(), ["5.00", "B → $2"]),
+    (half_typed_job, ["4.00", "or more: a cut isn't timed", "B → $2"]),
+    (mistyped_job, ["5.00", "B → $2"]),
   ]
   (job, previewed) = previews[each(0, 1)]
   tab = open_with(job)
@@ -282,11 +275,8 @@ test "a half-typed job can still be previewed and dragged" {
 }
 
 // C has a length, but no feed. Once it has one, moving B holds it up.
-fn false_saving_job() -> Job {
-  var job = job_of([[work(1, 5, rpm: 1000), work(2, 4)], [work(4, 1, rpm: 2000), work(3, 0)]])
-  editing.change_operation(edit job, 3, it => it.length = 50)
-  job
-}
+const false_saving_job =
+  job_of([[work(1, 5, rpm: 1000), work(2, 4)], [work(4, 1, rpm: 2000), work(3, 0, length: 50)]])
 
 const untimed_preview: List<Text> = [
   "5.00",
@@ -296,7 +286,7 @@ const untimed_preview: List<Text> = [
 ]
 
 test "a preview promises no saving while a cut isn't timed, and can still be applied" {
-  tab = open_with(false_saving_job())
+  tab = open_with(false_saving_job)
   choose(tab, "B", "Preview a move to $2")
   expect readout(tab) == untimed_preview and tab.count(css(".saving")) == 0
   tab.click("Apply")
@@ -304,7 +294,7 @@ test "a preview promises no saving while a cut isn't timed, and can still be app
 }
 
 test "nor does a drag" {
-  tab = open_with(false_saving_job())
+  tab = open_with(false_saving_job)
   hold_by_keys(tab, 2, "right")
   expect readout(tab) == untimed_preview and tab.count(css(".saving")) == 0
   tab.press("enter")
@@ -312,7 +302,7 @@ test "nor does a drag" {
 }
 
 test "once the cut is timed, the preview says what the move costs" {
-  tab = open_with(false_saving_job())
+  tab = open_with(false_saving_job)
   enter(tab, "Feed of C", "0.1")
   enter(tab, "Speed of C", "2000")
   choose(tab, "B", "Preview a move to $2")
@@ -320,7 +310,7 @@ test "once the cut is timed, the preview says what the move costs" {
 }
 
 test "a preview that's stuck has no seconds to add to" {
-  var job = half_typed_job()
+  var job = half_typed_job
   for edit program in job.programs { program.steps += [mark(1), mark(2)] }
   tab = open_with(job_of(job.programs.map(program => program.steps)))
   hold_by_keys(tab, saved_job(tab).programs[1].steps[0].id, "down")

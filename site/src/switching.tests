@@ -3,7 +3,6 @@ import test_tabs { BrowserTab, css, open_tab }
 import ./helpers {
   all_clear, choose, choose_file, columns, enter, headlines, hold_by_keys, open_with, readout, said,
 }
-import ./rules/editing
 import ./rules/helpers as jobs { job_with_z, mark, off, work }
 import ./rules/job { Job }
 
@@ -74,9 +73,10 @@ test "switching one off can end a warning, or make two others clash" {
 }
 
 test "its untimed cut holds up no suggestion, and it has no move of its own" {
-  var job = job_with_z([[work(1, 5, is_pinned: true), work(2, 4), work(3, 0)], []])
-  editing.change_operation(edit job, 3, it => it.length = 10)
-  tab = open_with(job)
+  tab = open_with(job_with_z([
+    [work(1, 5, is_pinned: true), work(2, 4), work(3, 0, length: 10)],
+    [],
+  ]))
   expect tab.is_visible("Cut not timed") and tab.count(css(".suggestion")) == 0
   choose(tab, "C", "Switch off")
   expect readout(tab) == ["9.00", "400 parts an hour", "1 operation is off"]

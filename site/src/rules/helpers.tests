@@ -8,11 +8,14 @@ import ./plan { Plan, Run }
 
 pub const z_id = 1
 
-// An operation that takes a whole number of seconds. Its name is a letter, so id 1 is "A".
+// An operation with a whole number of seconds of extra time, which is all that it takes unless it's
+// given a length, a feed and an rpm. Its name is a letter, so id 1 is "A".
 pub fn work(
   id: Int,
   seconds: Int,
   after: List<Int> = [],
+  length: Distance? = none,
+  feed: Distance? = none,
   rpm: Rpm? = none,
   drive: Drive = :main,
   is_pinned: Bool = false,
@@ -21,7 +24,7 @@ pub fn work(
 ) -> Step {
   name = if id <= 26 { "{Char(u8(64 + id))}" } else { "Op {id}" }
   extra = Seconds.units(seconds * 100)
-  var operation = Operation { name, extra, after, rpm, drive, is_pinned, tool }
+  var operation = Operation { name, extra, after, length, feed, rpm, drive, is_pinned, tool }
   operation.set_use(z_id, z)
   Step { id, action: :run(operation) }
 }

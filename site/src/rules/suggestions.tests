@@ -109,11 +109,8 @@ test "a move gets a mark where it would make two other operations clash" {
 }
 
 test "an operation that's off is never moved, and its speed, tool and cut hold up no other" {
-  var job = job_of([
-    [fixed(1, 5, none), work(2, 4, rpm: 900, tool: "T1"), off(work(3, 9, rpm: 800, tool: "T1"))],
-    [],
-  ])
-  editing.change_operation(edit job, 3, it => it.length = 10)
+  skipped = off(work(3, 9, length: 10, rpm: 800, tool: "T1"))
+  job = job_of([[fixed(1, 5, none), work(2, 4, rpm: 900, tool: "T1"), skipped], []])
   expect suggested(job) == ["A C | B = 500"]
   expect suggestions(Plan(job))[0].plan.job.tool_users(2) == [1]
   expect best_move(Plan(job), Place { program: 0, index: 2 }, 1) is none

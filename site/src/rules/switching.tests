@@ -36,10 +36,9 @@ test "the times and the chart are those of the part without what's off" (
 }
 
 test "an operation that's off needs no feed, no reach and nothing that another has" {
-  cut = work(1, 5, rpm: 800, drive: :both, tool: "T1", z: :moves)
+  cut = work(1, 5, length: 10, rpm: 800, drive: :both, tool: "T1", z: :moves)
   var job = job_of([[cut, work(3, 1, drive: :sub)], [work(2, 4, rpm: 900, tool: "T1", z: :moves)]])
   job.programs[0].reach = :main
-  editing.change_operation(edit job, 1, it => it.length = 10)
   expect findings(Plan(job)) is [:clash(_), :clash(_), :clash(_), :untimed(1), :out_of_reach(3)]
   for id in [1, 3] { editing.switch(edit job, id, true) }
   expect findings(Plan(job)).is_empty() and job.untimed_cuts().is_empty()
