@@ -1,6 +1,7 @@
 import test_tabs { BrowserTab, css, open_tab }
 import ./helpers {
-  all_clear, choose, columns, cycle_and_rate, cycle_time, enter, headlines, open_with, said,
+  all_clear, choose, columns, cycle_and_rate, cycle_time, enter, headlines, mistyped_job, open_with,
+  said,
 }
 import ./rules/examples
 import ./rules/helpers as jobs { job_of, job_with_z, mark, work }
@@ -73,7 +74,7 @@ test "a mark that's used once too often, or in one column alone, is reported" {
 }
 
 test "a mistyped mark is a fault, so there's a time but no parts an hour" {
-  tab = open_with(job_of([[work(1, 5), mark(100), work(2, 1)], [mark(101), work(3, 4)]]))
+  tab = open_with(mistyped_job)
   expect cycle_and_rate(tab) == ["6.00", "but the checks fail"]
   expect tab.texts(css(".is-fault h3")) == ["M100 has no partner", "M101 has no partner"]
   expect tab.count(css(".wait.faulty")) == 2

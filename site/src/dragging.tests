@@ -1,10 +1,103 @@
-// A finger, unlike a mouse, doesn't take the focus from the field that was being typed in.
+// Dragging a row, by keys, mouse or finger, and what its preview says.
 import json
 import test_tabs { BrowserTab, css, wait }
-import ./helpers { columns, enter, handle, open_with, readout }
+import ./helpers {
+  choose, columns, enter, false_saving_job, half_typed_job, handle, hold_by_keys, mistyped_job,
+  one_tool_twice, open_with, readout, saved_job, untimed_preview,
+}
 import ./rules/helpers as jobs { job_of, job_with_z, mark, work }
+import ./rules/job { Job }
 
 with test_tabs
+
+test "a drag is free to make a tool clash, and names it" {
+  tab = open_with(one_tool_twice)
+  hold_by_keys(tab, 2, "right")
+  expect readout(tab) == ["9.00", "B → $2", "Saves 4.00 s a part", "Tool clash"]
+  tab.press("enter")
+  expect columns(tab) == "A C | B"
+}
+
+test "a drag names an axis that it leaves to luck, and not speeds that already were" {
+  (a, b) = (work(1, 1, rpm: 800, z: :moves), work(2, 1, z: :holds))
+  tab = open_with(job_with_z([[a, b], [work(3, 3), work(4, 1, rpm: 900)]]))
+  hold_by_keys(tab, 2, "right")
+  expect readout(tab).last() == "Z not kept apart"
+}
+
+test "a drag shows what it breaks, and not a fault that was there before" {
+  (c, d) = (work(3, 5, rpm: 800), work(4, 5, rpm: 900))
+  tab = open_with(job_of([[work(1, 2), work(2, 2, after: [1])], [c], [d]]))
+  hold_by_keys(tab, 1, "down")
+  expect readout(tab) == ["5.00", "A → $1", "No change", "Prerequisite broken"]
+}
+
+test "a drag shows speeds that it leaves to luck, and not those that it only shifts" {
+  (a, b, c) = (work(1, 1, rpm: 800), work(2, 1, rpm: 900), work(3, 1, rpm: 900))
+  tab = open_with(job_of([[a, c, mark(7)], [work(4, 3), work(5, 1), b]]))
+  hold_by_keys(tab, 5, "down")
+  expect readout(tab).last() == "M7 has no partner"
+  tab.press("escape")
+  hold_by_keys(tab, 3, "right")
+  expect readout(tab).last() == "Speeds not kept apart"
+}
+
+test "a drag shows a deadlock before the step is dropped" {
+  tab = open_with(job_of([[mark(1), mark(2)], [mark(1), mark(2)]]))
+  hold_by_keys(tab, 100, "down")
+  expect readout(tab) == ["Stuck", "M1 → $1", "Circular wait at M2 and M1"]
+}
+
+test "a move with no safe place is refused, and dragging it shows why" {
+  tab = open_with(job_of([[work(1, 2), work(2, 4, after: [3]), work(3, 1)], []]))
+  choose(tab, "A", "Preview a move to $2")
+  expect tab.is_visible("No safe place for A was found in $2. Drag it there to see why.")
+  hold_by_keys(tab, 1, "right")
+  expect readout(tab) == ["5.00", "A → $2", "Saves 2.00 s a part", "Prerequisite broken"]
+}
+
+test "a preview counts the mark that two speeds need, and a drag shows their clash" {
+  tab = open_with(job_of([[work(1, 2, rpm: 800), work(2, 4, rpm: 900)], []]))
+  choose(tab, "A", "Preview a move to $2")
+  expect readout(tab) == ["6.00", "A → $2", "No change", "Adds M100"]
+  tab.click("Dismiss")
+  hold_by_keys(tab, 1, "right")
+  expect readout(tab) == ["4.00", "A → $2", "Saves 2.00 s a part", "Main spindle clash"]
+  tab.press("escape")
+  expect readout(tab)[0] == "6.00" and columns(tab) == "A B | "
+}
+
+test "a half-typed job can still be previewed and dragged" {
+  previews: List<(Job, List<Text>)> = [
+    (half_typed_job, ["4.00", "or more: a cut isn't timed", "B → $2"]),
+    (mistyped_job, ["5.00", "B → $2"]),
+  ]
+  (job, previewed) = previews[each(0, 1)]
+  tab = open_with(job)
+  choose(tab, "B", "Preview a move to $2")
+  expect readout(tab)[..previewed.size] == previewed
+  tab.click("Dismiss")
+  hold_by_keys(tab, 2, "right")
+  expect readout(tab)[..previewed.size] == previewed
+  tab.press("enter")
+  expect columns(tab).split_text(" | ").list()[1].has('B')
+}
+
+test "nor does a drag" {
+  tab = open_with(false_saving_job)
+  hold_by_keys(tab, 2, "right")
+  expect readout(tab) == untimed_preview and tab.count(css(".saving")) == 0
+  tab.press("enter")
+  expect columns(tab) == "A | D B C"
+}
+
+test "a preview that's stuck has no seconds to add to" {
+  var job = half_typed_job
+  for edit program in job.programs { program.steps += [mark(1), mark(2)] }
+  tab = open_with(job_of(job.programs.map(program => program.steps)))
+  hold_by_keys(tab, saved_job(tab).programs[1].steps[0].id, "down")
+  expect readout(tab) == ["Stuck", "M1 → $2", "Circular wait at M1 and M2"]
+}
 
 // A takes 6 s, and B and C take 5 s each.
 const cutting_job =
@@ -19,6 +112,7 @@ fn hold_by_finger(tab: BrowserTab, id: Int) {
   tab.finger_move(second_column, 12.0, 4.0)
 }
 
+// A finger, unlike a mouse, doesn't take the focus from the field that was being typed in.
 test "a row that's dragged by finger keeps what was just typed in it, as a step of its own" {
   (field, before, typed) = each(("Feed of A", "0.1", "0.05"), ("Speed of A", "1000", "500"))
   tab = open_with(cutting_job, has_touch_screen: true)

@@ -1,6 +1,6 @@
 import json
 import test_tabs { BrowserTab, css, open_blank_tab }
-import ./rules/helpers as jobs { outline }
+import ./rules/helpers as jobs { job_of, mark, outline, work }
 import ./rules/job { Job }
 
 // Opens the page as someone who has this job saved.
@@ -57,3 +57,38 @@ pub fn headlines(tab: BrowserTab) -> List<Text> { tab.texts(css(".finding h3")) 
 
 // Each check's headline, followed by its sentences.
 pub fn said(tab: BrowserTab) -> List<Text> { tab.texts(css(".finding :is(h3, p)")) }
+
+// A and B use one tool, and only B may be moved.
+pub const one_tool_twice = job_of([
+  [
+    work(1, 5, is_pinned: true, tool: "T1"),
+    work(2, 4, tool: "T1"),
+    work(3, 4, is_pinned: true, tool: "T2"),
+  ],
+  [],
+])
+
+// A has a length, but no feed to cut it at.
+pub const half_typed_job = job_of([
+  [
+    work(1, 0, length: 20, rpm: 1000, is_pinned: true),
+    work(2, 4, rpm: 2000),
+    work(3, 4, rpm: 2000, is_pinned: true),
+  ],
+  [],
+])
+
+// The partner of M100 has been typed as M101.
+pub const mistyped_job = job_of([[work(1, 5), mark(100), work(2, 1)], [mark(101), work(3, 4)]])
+
+// C has a length, but no feed. Once it has one, moving B holds it up.
+pub const false_saving_job =
+  job_of([[work(1, 5, rpm: 1000), work(2, 4)], [work(4, 1, rpm: 2000), work(3, 0, length: 50)]])
+
+// The readout while that job's B is tried in $2.
+pub const untimed_preview: List<Text> = [
+  "5.00",
+  "or more: a cut isn't timed",
+  "B → $2",
+  "Main spindle clash",
+]

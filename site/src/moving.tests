@@ -1,5 +1,9 @@
+// Suggested moves, and previews from a row's menu. Drags are in dragging.tests.
 import test_tabs { BrowserTab, css, open_tab, wait }
-import ./helpers as page_helpers { choose, enter, hold_by_keys, open_with, readout, saved_job }
+import ./helpers as page_helpers {
+  choose, enter, false_saving_job, half_typed_job, mistyped_job, one_tool_twice, open_with, readout,
+  untimed_preview,
+}
 import ./rules/helpers as jobs { job_of, job_with_z, mark, work }
 import ./rules/job { Job, Step }
 import ./rules/operation { AxisUse }
@@ -78,13 +82,8 @@ test "a move that would make a clash gets a mark, and isn't dropped" {
   expect page_helpers.columns(tab) == "A M100 C | M100 B"
 }
 
-fn one_tool_twice() -> Job {
-  (a, c) = (work(1, 5, is_pinned: true, tool: "T1"), work(3, 4, is_pinned: true, tool: "T2"))
-  job_of([[a, work(2, 4, tool: "T1"), c], []])
-}
-
 test "a move keeps a tool's uses apart, and says which columns would then use it" {
-  tab = open_with(one_tool_twice())
+  tab = open_with(one_tool_twice)
   note = "T1 would be used from $1 and $2"
   expect tab.texts(css(".suggestion > *")) == ["B → $2", "−4.00 s", "At the top, adding M100", note]
   if each(true, false) {
@@ -99,17 +98,9 @@ test "a move keeps a tool's uses apart, and says which columns would then use it
 }
 
 test "nothing is said of a tool that goes with its only operation" {
-  tab = open_with(one_tool_twice())
+  tab = open_with(one_tool_twice)
   choose(tab, "C", "Preview a move to $2")
   expect readout(tab) == ["9.00", "C → $2", "Saves 4.00 s a part"]
-}
-
-test "a drag is free to make a tool clash, and names it" {
-  tab = open_with(one_tool_twice())
-  hold_by_keys(tab, 2, "right")
-  expect readout(tab) == ["9.00", "B → $2", "Saves 4.00 s a part", "Tool clash"]
-  tab.press("enter")
-  expect page_helpers.columns(tab) == "A C | B"
 }
 
 // A moves Z, B holds it, and C has this use of it.
@@ -135,13 +126,6 @@ test "a saving that an axis rules out isn't suggested, and its preview counts th
   tab.click("Apply")
   expect page_helpers.columns(tab) == "A M100 M101 C | M100 B M101"
   expect tab.count(css(".finding")) == 0
-}
-
-test "a drag names an axis that it leaves to luck, and not speeds that already were" {
-  (a, b) = (work(1, 1, rpm: 800, z: :moves), work(2, 1, z: :holds))
-  tab = open_with(job_with_z([[a, b], [work(3, 3), work(4, 1, rpm: 900)]]))
-  hold_by_keys(tab, 2, "right")
-  expect readout(tab).last() == "Z not kept apart"
 }
 
 test "an edit ends a preview, whether it's made here or in another tab" {
@@ -174,63 +158,9 @@ test "a pinned operation can be previewed on request, but not in a column out of
   expect not tab.is_visible("Apply")
 }
 
-test "a move with no safe place is refused, and dragging it shows why" {
-  tab = open_with(job_of([[work(1, 2), work(2, 4, after: [3]), work(3, 1)], []]))
-  choose(tab, "A", "Preview a move to $2")
-  expect tab.is_visible("No safe place for A was found in $2. Drag it there to see why.")
-  hold_by_keys(tab, 1, "right")
-  expect readout(tab) == ["5.00", "A → $2", "Saves 2.00 s a part", "Prerequisite broken"]
-}
-
-test "a preview counts the mark that two speeds need, and a drag shows their clash" {
-  tab = open_with(job_of([[work(1, 2, rpm: 800), work(2, 4, rpm: 900)], []]))
-  choose(tab, "A", "Preview a move to $2")
-  expect readout(tab) == ["6.00", "A → $2", "No change", "Adds M100"]
-  tab.click("Dismiss")
-  hold_by_keys(tab, 1, "right")
-  expect readout(tab) == ["4.00", "A → $2", "Saves 2.00 s a part", "Main spindle clash"]
-  tab.press("escape")
-  expect readout(tab)[0] == "6.00" and page_helpers.columns(tab) == "A B | "
-}
-
-test "a drag shows what it breaks, and not a fault that was there before" {
-  (c, d) = (work(3, 5, rpm: 800), work(4, 5, rpm: 900))
-  tab = open_with(job_of([[work(1, 2), work(2, 2, after: [1])], [c], [d]]))
-  hold_by_keys(tab, 1, "down")
-  expect readout(tab) == ["5.00", "A → $1", "No change", "Prerequisite broken"]
-}
-
-test "a drag shows speeds that it leaves to luck, and not those that it only shifts" {
-  (a, b, c) = (work(1, 1, rpm: 800), work(2, 1, rpm: 900), work(3, 1, rpm: 900))
-  tab = open_with(job_of([[a, c, mark(7)], [work(4, 3), work(5, 1), b]]))
-  hold_by_keys(tab, 5, "down")
-  expect readout(tab).last() == "M7 has no partner"
-  tab.press("escape")
-  hold_by_keys(tab, 3, "right")
-  expect readout(tab).last() == "Speeds not kept apart"
-}
-
-test "a drag shows a deadlock before the step is dropped" {
-  tab = open_with(job_of([[mark(1), mark(2)], [mark(1), mark(2)]]))
-  hold_by_keys(tab, 100, "down")
-  expect readout(tab) == ["Stuck", "M1 → $1", "Circular wait at M2 and M1"]
-}
-
 fn advice(tab: BrowserTab) -> List<Text> {
   tab.texts(css("[aria-label='Suggested moves'] :is(.suggestion b, .obstacle)"))
 }
-
-// A has a length, but no feed to cut it at.
-const half_typed_job = job_of([
-  [
-    work(1, 0, length: 20, rpm: 1000, is_pinned: true),
-    work(2, 4, rpm: 2000),
-    work(3, 4, rpm: 2000, is_pinned: true),
-  ],
-  [],
-])
-
-const mistyped_job = job_of([[work(1, 5), mark(100), work(2, 1)], [mark(101), work(3, 4)]])
 
 test "nothing is suggested until every cut is timed" {
   tab = open_with(half_typed_job)
@@ -258,33 +188,6 @@ test "the list names all that has to be put right first" {
   ]
 }
 
-test "a half-typed job can still be previewed and dragged" {
-  previews: List<(Job, List<Text>)> = [
-    (half_typed_job, ["4.00", "or more: a cut isn't timed", "B → $2"]),
-    (mistyped_job, ["5.00", "B → $2"]),
-  ]
-  (job, previewed) = previews[each(0, 1)]
-  tab = open_with(job)
-  choose(tab, "B", "Preview a move to $2")
-  expect readout(tab)[..previewed.size] == previewed
-  tab.click("Dismiss")
-  hold_by_keys(tab, 2, "right")
-  expect readout(tab)[..previewed.size] == previewed
-  tab.press("enter")
-  expect page_helpers.columns(tab).split_text(" | ").list()[1].has('B')
-}
-
-// C has a length, but no feed. Once it has one, moving B holds it up.
-const false_saving_job =
-  job_of([[work(1, 5, rpm: 1000), work(2, 4)], [work(4, 1, rpm: 2000), work(3, 0, length: 50)]])
-
-const untimed_preview: List<Text> = [
-  "5.00",
-  "or more: a cut isn't timed",
-  "B → $2",
-  "Main spindle clash",
-]
-
 test "a preview promises no saving while a cut isn't timed, and can still be applied" {
   tab = open_with(false_saving_job)
   choose(tab, "B", "Preview a move to $2")
@@ -293,28 +196,12 @@ test "a preview promises no saving while a cut isn't timed, and can still be app
   expect page_helpers.columns(tab) == "A | B D C"
 }
 
-test "nor does a drag" {
-  tab = open_with(false_saving_job)
-  hold_by_keys(tab, 2, "right")
-  expect readout(tab) == untimed_preview and tab.count(css(".saving")) == 0
-  tab.press("enter")
-  expect page_helpers.columns(tab) == "A | D B C"
-}
-
 test "once the cut is timed, the preview says what the move costs" {
   tab = open_with(false_saving_job)
   enter(tab, "Feed of C", "0.1")
   enter(tab, "Speed of C", "2000")
   choose(tab, "B", "Preview a move to $2")
   expect readout(tab)[..3] == ["20.00", "B → $2", "Costs 4.00 s a part"]
-}
-
-test "a preview that's stuck has no seconds to add to" {
-  var job = half_typed_job
-  for edit program in job.programs { program.steps += [mark(1), mark(2)] }
-  tab = open_with(job_of(job.programs.map(program => program.steps)))
-  hold_by_keys(tab, saved_job(tab).programs[1].steps[0].id, "down")
-  expect readout(tab) == ["Stuck", "M1 → $2", "Circular wait at M1 and M2"]
 }
 
 const promises: List<Text> = ["an hour", "Saves", "Costs", "No change", "−"]
