@@ -1,11 +1,12 @@
-import test_tabs { BrowserTab, css, open_tab }
+// What the checks say. Tests that press a mending button are in mending.tests.
+import test_tabs { css, open_tab }
 import ./helpers {
-  all_clear, choose, columns, cycle_and_rate, cycle_time, enter, headlines, mistyped_job, open_with,
-  said,
+  all_clear, choose, cycle_and_rate, cycle_time, enter, fast_mover, headlines, mistyped_job,
+  open_with, said, slow_mover,
 }
 import ./rules/examples
 import ./rules/helpers as jobs { job_of, job_with_z, mark, work }
-import ./rules/job { Job, Step }
+import ./rules/job { Job }
 import ./rules/operation { AxisUse }
 
 with test_tabs
@@ -28,39 +29,6 @@ test "a circular wait names its marks, and goes when they're put in order" {
 test "a circular wait names a mark once, though two programs stand at it" {
   tab = open_with(job_of([[mark(1), mark(2)], [mark(1), mark(2)], [mark(2), mark(1)]]))
   expect headlines(tab) == ["Circular wait at M1 and M2"]
-}
-
-test "a clash and a broken prerequisite are each mended with a mark" {
-  tab = open_with(examples.spindle_clash())
-  expect tab.texts(css(".finding p")) == [
-    "Turn ($1) needs it at 6,000 rpm while Ream ($2) needs it at 1,500 rpm, from 3.60 to 7.90 s.",
-    "Drill ($2) starts before Face ($1) has finished.",
-    "Main spindle: Face ($1) needs it at 6,000 rpm and Ream ($2) needs it at 1,500 rpm. "
-      + "They're 2.20 s apart, only by luck of timing.",
-  ]
-  expect tab.texts(css(".faulty .time")) == ["6.50 s", "3.60 s", "4.60 s"]
-  expect cycle_and_rate(tab) == ["11.70", "but the checks fail"]
-  tab.click("Make Drill wait")
-  tab.click("Make Ream wait")
-  expect columns(tab) == "Face M101 Turn M102 M100 Part off | M101 Drill M102 Ream M100"
-  expect tab.is_visible(all_clear) and cycle_time(tab) == "16.00"
-}
-
-test "a clash isn't mended by making a prerequisite wait for the operation that needs it" {
-  tab = open_with(job_of([[work(1, 2, after: [2], rpm: 800)], [work(2, 2, rpm: 900)]]))
-  expect headlines(tab) == ["Main spindle clash", "Prerequisite broken"]
-  tab.click(css(".finding:first-of-type button"))
-  expect columns(tab) == "M100 A | B M100" and tab.is_visible(all_clear)
-}
-
-test "mending keeps what was just typed, here or in another tab, and is undone in one step" {
-  tab = open_with(examples.spindle_clash())
-  enter(open_tab("/"), "Name of Face", "Skim")
-  tab.type("Name of Turn", "Rough")
-  tab.click("Make Drill wait")
-  expect columns(tab) == "Skim M101 Rough M100 Part off | M101 Drill Ream M100"
-  tab.click("Undo")
-  expect columns(tab) == "Skim Rough M100 Part off | Drill Ream M100"
 }
 
 test "a mark that's used once too often, or in one column alone, is reported" {
@@ -87,45 +55,6 @@ test "a prerequisite that holds by luck gets a warning" {
   tab = open_with(job_of([[work(1, 1)], [work(2, 5), work(3, 1, after: [1])]]))
   expect tab.texts(css(".finding:not(.is-fault) p"))
     == ["C ($2) follows A ($1) only by luck of timing."]
-}
-
-const a = work(1, 5, rpm: 1000, is_pinned: true)
-const b = work(2, 4, rpm: 2000)
-const c = work(3, 4, rpm: 2000, is_pinned: true)
-
-fn d(seconds: Int) -> Step { work(4, seconds, rpm: 3000, drive: :sub, is_pinned: true) }
-
-test "two speeds that miss each other by luck get a warning, and a button" {
-  tab = open_with(job_of([[a, c], [d(5), b]]))
-  expect cycle_and_rate(tab) == ["9.00", "400 parts an hour"]
-  expect tab.texts(css(".finding:not(.is-fault) > *")) == [
-    "Speeds not kept apart",
-    "Main spindle: A ($1) needs it at 1,000 rpm and B ($2) needs it at 2,000 rpm. "
-      + "They're 0.00 s apart, only by luck of timing.",
-    "Make B wait",
-  ]
-  tab.click("Make B wait")
-  expect columns(tab) == "A M100 C | D M100 B"
-  expect tab.is_visible(all_clear) and cycle_time(tab) == "9.00"
-}
-
-test "only the closest such pair in two columns is shown, with how many more there are" {
-  tab = open_with(job_of([[a], [d(6), b, work(5, 1, rpm: 3000)]]))
-  expect tab.texts(css(".cycle, .finding p")) == [
-    "11.00",
-    "Main spindle: A ($1) needs it at 1,000 rpm and B ($2) needs it at 2,000 rpm. "
-      + "They're 1.00 s apart, only by luck of timing.",
-    "$1 and $2 have 1 more pair like this.",
-  ]
-  tab.click("Make B wait")
-  expect tab.is_visible(all_clear) and cycle_time(tab) == "11.00"
-}
-
-test "its button makes the earlier operation wait, if the prerequisites need that" {
-  tab = open_with(job_of([[work(1, 5, after: [2], rpm: 1000)], [d(6), b]]))
-  expect headlines(tab) == ["Prerequisite broken", "Speeds not kept apart"]
-  tab.click(css(".finding:last-of-type button"))
-  expect columns(tab) == "M100 A | D B M100" and tab.is_visible(all_clear)
 }
 
 test "a missing speed and a spindle out of reach are reported" {
@@ -189,32 +118,10 @@ test "it passes once it's off, or has no feed, or has a length, even of 0" {
   if entry is some((field, typed)) { expect tab.value(field) == typed }
 }
 
-test "one tool can't run from two columns at once" {
-  tab = open_with(job_of([[work(1, 5, tool: "T1")], [work(2, 4, tool: "t1")]]))
-  expect cycle_and_rate(tab) == ["5.00", "but the checks fail"]
-  expect tab.texts(css(".finding > *"))
-    == ["Tool clash", "A ($1) needs T1 while B ($2) needs t1, from 0.00 to 4.00 s.", "Make B wait"]
-  tab.click("Make B wait")
-  expect columns(tab) == "A M100 | M100 B" and tab.is_visible(all_clear)
-  expect cycle_and_rate(tab) == ["9.00", "400 parts an hour"]
-}
-
 test "different tools can, and so can blank ones" {
   (one, other) = each(("T1", "T11"), ("", ""))
   tab = open_with(job_of([[work(1, 5, tool: one)], [work(2, 4, tool: other)]]))
   expect tab.is_visible(all_clear) and cycle_time(tab) == "5.00"
-}
-
-test "a tool that's only free by luck gets a warning, and a button" {
-  tab = open_with(job_of([[work(1, 5, tool: "T1")], [work(4, 6), work(2, 4, tool: "T1")]]))
-  expect cycle_and_rate(tab) == ["10.00", "360 parts an hour"]
-  expect tab.texts(css(".finding:not(.is-fault) > *")) == [
-    "T1 not kept apart",
-    "A ($1) needs T1 and B ($2) needs T1. They're 1.00 s apart, only by luck of timing.",
-    "Make B wait",
-  ]
-  tab.click("Make B wait")
-  expect columns(tab) == "A M100 | D M100 B" and tab.is_visible(all_clear)
 }
 
 // A takes 4 s and B takes 2 s, and each has this use of Z.
@@ -260,30 +167,6 @@ test "two blank feeds clash" {
     "Axis clash",
     "A ($1) needs Z fed at no set rate while B ($2) needs Z fed at no set rate, from 0.00 to 4.00 s.",
   ]
-}
-
-test "an axis that's only free by luck gets one warning, and a button" {
-  (held, held_again) = (work(2, 4, z: :holds), work(5, 1, z: :holds))
-  tab = open_with(job_with_z([[work(1, 5, z: :moves)], [work(4, 6), held, held_again]]))
-  expect cycle_and_rate(tab) == ["11.00", "327 parts an hour"]
-  expect said(tab) == [
-    "Z not kept apart",
-    "A ($1) needs Z moved and B ($2) needs Z held still. They're 1.00 s apart, only by luck of timing.",
-    "$1 and $2 have 1 more pair like this.",
-  ]
-  tab.click("Make B wait")
-  expect columns(tab) == "A M100 | D M100 B E"
-  expect tab.is_visible(all_clear) and cycle_time(tab) == "11.00"
-}
-
-const slow_mover = work(1, 5, rpm: 1000, tool: "T1", z: :moves)
-const fast_mover = work(2, 4, rpm: 2000, tool: "T1", z: :moves)
-
-test "a speed, a tool and an axis each get a fault, and any one button clears them all" {
-  tab = open_with(job_with_z([[slow_mover], [fast_mover]]))
-  expect tab.texts(css(".is-fault h3")) == ["Main spindle clash", "Tool clash", "Axis clash"]
-  tab.click(css(".finding:nth-of-type({each(1, 2, 3)}) button"))
-  expect tab.is_visible(all_clear) and cycle_time(tab) == "9.00"
 }
 
 test "and they each get a warning" {

@@ -1,10 +1,7 @@
 // Dragging a row, by keys, mouse or finger, and what its preview says.
 import json
 import test_tabs { BrowserTab, css, wait }
-import ./helpers {
-  choose, columns, enter, false_saving_job, half_typed_job, handle, hold_by_keys, mistyped_job,
-  one_tool_twice, open_with, readout, saved_job, untimed_preview,
-}
+import ./helpers { choose, columns, enter, false_saving_job, half_typed_job, handle, hold_by_keys, mistyped_job, one_tool_twice, open_with, readout, saved_job, untimed_preview }
 import ./rules/helpers as jobs { job_of, job_with_z, mark, work }
 import ./rules/job { Job }
 

@@ -92,3 +92,7 @@ pub const untimed_preview: List<Text> = [
   "B → $2",
   "Main spindle clash",
 ]
+
+// These two conflict over a speed, a tool and an axis at once.
+pub const slow_mover = work(1, 5, rpm: 1000, tool: "T1", z: :moves)
+pub const fast_mover = work(2, 4, rpm: 2000, tool: "T1", z: :moves)

@@ -1,12 +1,16 @@
-// Pressing a mending button saves what was being typed, which may change the checks under it.
+// The faults and warnings that a wait mark can mend, and the buttons that add one.
 import json
 import random
-import test_tabs { BrowserTab, css }
-import ./helpers { columns, cycle_time, open_with, saved_job }
+import test_tabs { BrowserTab, css, open_tab }
+import ./helpers {
+  all_clear, columns, cycle_and_rate, cycle_time, enter, fast_mover, headlines, open_with, said,
+  saved_job, slow_mover,
+}
 import ./rules/editing
+import ./rules/examples
 import ./rules/findings { findings }
 import ./rules/helpers as jobs {
-  conflicts_between, crowded_job, equipped, job_of, mark, waits_for, work,
+  conflicts_between, crowded_job, equipped, job_of, job_with_z, mark, waits_for, work,
 }
 import ./rules/job { Job, Step }
 import ./rules/operation { Rpm, Seconds }
@@ -14,6 +18,123 @@ import ./rules/plan { Plan }
 import ./rules/prerequisites { Link, mend }
 
 with test_tabs
+
+test "a clash and a broken prerequisite are each mended with a mark" {
+  tab = open_with(examples.spindle_clash())
+  expect tab.texts(css(".finding p")) == [
+    "Turn ($1) needs it at 6,000 rpm while Ream ($2) needs it at 1,500 rpm, from 3.60 to 7.90 s.",
+    "Drill ($2) starts before Face ($1) has finished.",
+    "Main spindle: Face ($1) needs it at 6,000 rpm and Ream ($2) needs it at 1,500 rpm. "
+      + "They're 2.20 s apart, only by luck of timing.",
+  ]
+  expect tab.texts(css(".faulty .time")) == ["6.50 s", "3.60 s", "4.60 s"]
+  expect cycle_and_rate(tab) == ["11.70", "but the checks fail"]
+  tab.click("Make Drill wait")
+  tab.click("Make Ream wait")
+  expect columns(tab) == "Face M101 Turn M102 M100 Part off | M101 Drill M102 Ream M100"
+  expect tab.is_visible(all_clear) and cycle_time(tab) == "16.00"
+}
+
+test "a clash isn't mended by making a prerequisite wait for the operation that needs it" {
+  tab = open_with(job_of([[work(1, 2, after: [2], rpm: 800)], [work(2, 2, rpm: 900)]]))
+  expect headlines(tab) == ["Main spindle clash", "Prerequisite broken"]
+  tab.click(css(".finding:first-of-type button"))
+  expect columns(tab) == "M100 A | B M100" and tab.is_visible(all_clear)
+}
+
+// These are the operations of the tests on speeds that miss each other.
+const a = work(1, 5, rpm: 1000, is_pinned: true)
+const b = work(2, 4, rpm: 2000)
+const c = work(3, 4, rpm: 2000, is_pinned: true)
+
+fn d(seconds: Int) -> Step { work(4, seconds, rpm: 3000, drive: :sub, is_pinned: true) }
+
+test "two speeds that miss each other by luck get a warning, and a button" {
+  tab = open_with(job_of([[a, c], [d(5), b]]))
+  expect cycle_and_rate(tab) == ["9.00", "400 parts an hour"]
+  expect tab.texts(css(".finding:not(.is-fault) > *")) == [
+    "Speeds not kept apart",
+    "Main spindle: A ($1) needs it at 1,000 rpm and B ($2) needs it at 2,000 rpm. "
+      + "They're 0.00 s apart, only by luck of timing.",
+    "Make B wait",
+  ]
+  tab.click("Make B wait")
+  expect columns(tab) == "A M100 C | D M100 B"
+  expect tab.is_visible(all_clear) and cycle_time(tab) == "9.00"
+}
+
+test "only the closest such pair in two columns is shown, with how many more there are" {
+  tab = open_with(job_of([[a], [d(6), b, work(5, 1, rpm: 3000)]]))
+  expect tab.texts(css(".cycle, .finding p")) == [
+    "11.00",
+    "Main spindle: A ($1) needs it at 1,000 rpm and B ($2) needs it at 2,000 rpm. "
+      + "They're 1.00 s apart, only by luck of timing.",
+    "$1 and $2 have 1 more pair like this.",
+  ]
+  tab.click("Make B wait")
+  expect tab.is_visible(all_clear) and cycle_time(tab) == "11.00"
+}
+
+test "its button makes the earlier operation wait, if the prerequisites need that" {
+  tab = open_with(job_of([[work(1, 5, after: [2], rpm: 1000)], [d(6), b]]))
+  expect headlines(tab) == ["Prerequisite broken", "Speeds not kept apart"]
+  tab.click(css(".finding:last-of-type button"))
+  expect columns(tab) == "M100 A | D B M100" and tab.is_visible(all_clear)
+}
+
+test "one tool can't run from two columns at once" {
+  tab = open_with(job_of([[work(1, 5, tool: "T1")], [work(2, 4, tool: "t1")]]))
+  expect cycle_and_rate(tab) == ["5.00", "but the checks fail"]
+  expect tab.texts(css(".finding > *"))
+    == ["Tool clash", "A ($1) needs T1 while B ($2) needs t1, from 0.00 to 4.00 s.", "Make B wait"]
+  tab.click("Make B wait")
+  expect columns(tab) == "A M100 | M100 B" and tab.is_visible(all_clear)
+  expect cycle_and_rate(tab) == ["9.00", "400 parts an hour"]
+}
+
+test "a tool that's only free by luck gets a warning, and a button" {
+  tab = open_with(job_of([[work(1, 5, tool: "T1")], [work(4, 6), work(2, 4, tool: "T1")]]))
+  expect cycle_and_rate(tab) == ["10.00", "360 parts an hour"]
+  expect tab.texts(css(".finding:not(.is-fault) > *")) == [
+    "T1 not kept apart",
+    "A ($1) needs T1 and B ($2) needs T1. They're 1.00 s apart, only by luck of timing.",
+    "Make B wait",
+  ]
+  tab.click("Make B wait")
+  expect columns(tab) == "A M100 | D M100 B" and tab.is_visible(all_clear)
+}
+
+test "an axis that's only free by luck gets one warning, and a button" {
+  (held, held_again) = (work(2, 4, z: :holds), work(5, 1, z: :holds))
+  tab = open_with(job_with_z([[work(1, 5, z: :moves)], [work(4, 6), held, held_again]]))
+  expect cycle_and_rate(tab) == ["11.00", "327 parts an hour"]
+  expect said(tab) == [
+    "Z not kept apart",
+    "A ($1) needs Z moved and B ($2) needs Z held still. They're 1.00 s apart, only by luck of timing.",
+    "$1 and $2 have 1 more pair like this.",
+  ]
+  tab.click("Make B wait")
+  expect columns(tab) == "A M100 | D M100 B E"
+  expect tab.is_visible(all_clear) and cycle_time(tab) == "11.00"
+}
+
+test "a speed, a tool and an axis each get a fault, and any one button clears them all" {
+  tab = open_with(job_with_z([[slow_mover], [fast_mover]]))
+  expect tab.texts(css(".is-fault h3")) == ["Main spindle clash", "Tool clash", "Axis clash"]
+  tab.click(css(".finding:nth-of-type({each(1, 2, 3)}) button"))
+  expect tab.is_visible(all_clear) and cycle_time(tab) == "9.00"
+}
+
+// Pressing a mending button saves what was being typed, which may change the checks under it.
+test "mending keeps what was just typed, here or in another tab, and is undone in one step" {
+  tab = open_with(examples.spindle_clash())
+  enter(open_tab("/"), "Name of Face", "Skim")
+  tab.type("Name of Turn", "Rough")
+  tab.click("Make Drill wait")
+  expect columns(tab) == "Skim M101 Rough M100 Part off | M101 Drill Ream M100"
+  tab.click("Undo")
+  expect columns(tab) == "Skim Rough M100 Part off | Drill Ream M100"
+}
 
 fn three_cuts(first_id: Int, rpm: Rpm) -> List<Step> {
   cuts = [0, 1, 2].map(n => work(first_id + n, 5, rpm: rpm))

@@ -1,9 +1,6 @@
 // Suggested moves, and previews from a row's menu. Drags are in dragging.tests.
 import test_tabs { BrowserTab, css, open_tab, wait }
-import ./helpers as page_helpers {
-  choose, enter, false_saving_job, half_typed_job, mistyped_job, one_tool_twice, open_with, readout,
-  untimed_preview,
-}
+import ./helpers as page_helpers { choose, enter, false_saving_job, half_typed_job, mistyped_job, one_tool_twice, open_with, readout, untimed_preview }
 import ./rules/helpers as jobs { job_of, job_with_z, mark, work }
 import ./rules/job { Job, Step }
 import ./rules/operation { AxisUse }
