@@ -96,7 +96,7 @@ test "deleting an operation passes its prerequisites on, and one Undo puts them 
   expect needs(tab, "B") == "After A ($1)" and needs(tab, "C") == "After B ($1)"
 }
 
-test "so does deleting a program, and each is passed on once" {
+test "deleting a program passes its operations' prerequisites on, each once" {
   (b, c, d) = (work(2, 1, after: [1]), work(3, 4, after: [2]), work(4, 1, after: [2, 3]))
   tab = open_with(job_of([[work(1, 5), d], [b, c]]))
   tab.click("Delete $2")

@@ -98,7 +98,7 @@ test "a cut with no length is reported once, whatever its speed and extra time" 
     == ["Cut not timed", "B ($1) has a feed, so it needs a length, or 0 if it cuts nothing."]
 }
 
-test "it passes once it's off, or has no feed, or has a length, even of 0" {
+test "a cut with no length passes once it's off, or has no feed, or has a length, even of 0" {
   tab = open_with(lengthless_job)
   (entry, cycle, rate) = each(
     (none, "5.00", "720 parts an hour"),
@@ -118,7 +118,7 @@ test "it passes once it's off, or has no feed, or has a length, even of 0" {
   if entry is some((field, typed)) { expect tab.value(field) == typed }
 }
 
-test "different tools can, and so can blank ones" {
+test "different tools can run from two columns at once, and so can blank ones" {
   (one, other) = each(("T1", "T11"), ("", ""))
   tab = open_with(job_of([[work(1, 5, tool: one)], [work(2, 4, tool: other)]]))
   expect tab.is_visible(all_clear) and cycle_time(tab) == "5.00"
@@ -137,7 +137,7 @@ test "two cuts can feed an axis together, or hold it, or one can leave it alone"
   expect tab.is_visible(all_clear) and cycle_time(tab) == "4.00"
 }
 
-test "any other two uses of it clash" {
+test "two uses of an axis clash unless both hold it or both feed it" {
   (job, first, second) = each(
     (two_cuts(:feeds, :holds), "fed at 300 mm/min", "held still"),
     (two_cuts(:feeds, :moves), "fed at 300 mm/min", "moved"),
@@ -169,7 +169,7 @@ test "two blank feeds clash" {
   ]
 }
 
-test "and they each get a warning" {
+test "a speed, a tool and an axis that are left to luck each get a warning" {
   tab = open_with(job_with_z([[slow_mover], [work(4, 6), fast_mover]]))
   expect headlines(tab) == ["Speeds not kept apart", "T1 not kept apart", "Z not kept apart"]
   expect cycle_and_rate(tab) == ["10.00", "360 parts an hour"]

@@ -1,7 +1,10 @@
 // Dragging a row, by keys, mouse or finger, and what its preview says.
 import json
 import test_tabs { BrowserTab, css, wait }
-import ./helpers { choose, columns, enter, false_saving_job, half_typed_job, handle, hold_by_keys, mistyped_job, one_tool_twice, open_with, readout, saved_job, untimed_preview }
+import ./helpers {
+  choose, columns, enter, false_saving_job, half_typed_job, handle, hold_by_keys, mistyped_job,
+  one_tool_twice, open_with, readout, saved_job, untimed_preview,
+}
 import ./rules/helpers as jobs { job_of, job_with_z, mark, work }
 import ./rules/job { Job }
 
@@ -80,7 +83,7 @@ test "a half-typed job can still be previewed and dragged" {
   expect columns(tab).split_text(" | ").list()[1].has('B')
 }
 
-test "nor does a drag" {
+test "a drag promises no saving while a cut isn't timed, and can still be dropped" {
   tab = open_with(false_saving_job)
   hold_by_keys(tab, 2, "right")
   expect readout(tab) == untimed_preview and tab.count(css(".saving")) == 0

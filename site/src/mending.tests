@@ -63,7 +63,7 @@ test "two speeds that miss each other by luck get a warning, and a button" {
   expect tab.is_visible(all_clear) and cycle_time(tab) == "9.00"
 }
 
-test "only the closest such pair in two columns is shown, with how many more there are" {
+test "two columns get one warning for their closest lucky pair, with a count of the rest" {
   tab = open_with(job_of([[a], [d(6), b, work(5, 1, rpm: 3000)]]))
   expect tab.texts(css(".cycle, .finding p")) == [
     "11.00",
@@ -75,7 +75,7 @@ test "only the closest such pair in two columns is shown, with how many more the
   expect tab.is_visible(all_clear) and cycle_time(tab) == "11.00"
 }
 
-test "its button makes the earlier operation wait, if the prerequisites need that" {
+test "a warning's button makes the earlier operation wait, if the prerequisites need that" {
   tab = open_with(job_of([[work(1, 5, after: [2], rpm: 1000)], [d(6), b]]))
   expect headlines(tab) == ["Prerequisite broken", "Speeds not kept apart"]
   tab.click(css(".finding:last-of-type button"))
@@ -162,7 +162,7 @@ test "a button mends the pair that it named, though an entry has put another in 
   expect tab.value("Speed of D") == "1000" and offered(tab) == ["Make E wait", "Make F wait"]
 }
 
-test "it adds no mark if the entry has cured that pair" {
+test "a mending button adds no mark if what was being typed has cured its pair" {
   is_by_finger = each(false, true)
   tab = open_with(three_clashes(), has_touch_screen: is_by_finger)
   tab.type("Speed of E", "1000")

@@ -1,6 +1,9 @@
 // Suggested moves, and previews from a row's menu. Drags are in dragging.tests.
 import test_tabs { BrowserTab, css, open_tab, wait }
-import ./helpers as page_helpers { choose, enter, false_saving_job, half_typed_job, mistyped_job, one_tool_twice, open_with, readout, untimed_preview }
+import ./helpers as page_helpers {
+  choose, enter, false_saving_job, half_typed_job, mistyped_job, one_tool_twice, open_with, readout,
+  untimed_preview,
+}
 import ./rules/helpers as jobs { job_of, job_with_z, mark, work }
 import ./rules/job { Job, Step }
 import ./rules/operation { AxisUse }
@@ -175,7 +178,7 @@ test "nothing is suggested until every mark has a partner" {
   expect tab.is_visible("No safe move was found that shortens the cycle.")
 }
 
-test "the list names all that has to be put right first" {
+test "the list of suggestions names all that has to be put right first" {
   var job = half_typed_job
   job.programs += job_of([[mark(1), mark(2), mark(3)], [mark(2), mark(1)]]).programs
   expect advice(open_with(job)) == [
@@ -193,7 +196,7 @@ test "a preview promises no saving while a cut isn't timed, and can still be app
   expect page_helpers.columns(tab) == "A | B D C"
 }
 
-test "once the cut is timed, the preview says what the move costs" {
+test "a preview says what a move costs once every cut is timed" {
   tab = open_with(false_saving_job)
   enter(tab, "Feed of C", "0.1")
   enter(tab, "Speed of C", "2000")

@@ -1,6 +1,8 @@
 import json
 import test_tabs { BrowserTab, css, open_tab }
-import ./helpers { all_clear, choose, choose_file, columns, enter, headlines, hold_by_keys, open_with, readout, said }
+import ./helpers {
+  all_clear, choose, choose_file, columns, enter, headlines, hold_by_keys, open_with, readout, said,
+}
 import ./rules/helpers as jobs { job_with_z, mark, off, work }
 import ./rules/job { Job }
 
@@ -28,7 +30,7 @@ test "an operation that's off takes no time, and switching it on puts all as it 
   expect tab.stored(:local, "job") == saved
 }
 
-test "it can be edited, stays off after a reload and in a file, and is switched in one step" {
+test "an operation that's off can be edited, reloaded and filed, and is switched in one step" {
   var tab = open_with(two_columns())
   choose(tab, "B", "Switch off")
   enter(tab, "Extra time of B", "7")
@@ -47,7 +49,7 @@ test "it can be edited, stays off after a reload and in a file, and is switched 
   expect readout(tab) == with_b_off and tab.texts(css(".time"))[1] == "Off"
 }
 
-test "it clashes over no spindle, tool or axis" {
+test "an operation that's off clashes over no spindle, tool or axis" {
   a = work(1, 5, rpm: 1000, tool: "T1", z: :moves)
   tab = open_with(job_with_z([[a], [work(2, 4, rpm: 2000, tool: "T1", z: :moves)]]))
   expect tab.count(css(".finding.is-fault")) == 3
@@ -58,7 +60,7 @@ test "it clashes over no spindle, tool or axis" {
   expect tab.texts(css("[data-axis] .band")) == ["moved"]
 }
 
-test "switching one off can end a warning, or make two others clash" {
+test "switching an operation off can end a warning, or make two others clash" {
   tab = open_with(job_with_z([[work(1, 5, z: :moves)], [work(4, 6), work(2, 4, z: :holds)]]))
   expect readout(tab)[0] == "10.00" and headlines(tab) == ["Z not kept apart"]
   choose(tab, "B", "Switch off")
@@ -70,7 +72,7 @@ test "switching one off can end a warning, or make two others clash" {
     == ["Axis clash", "A ($1) needs Z moved while B ($2) needs Z held still, from 0.00 to 4.00 s."]
 }
 
-test "its untimed cut holds up no suggestion, and it has no move of its own" {
+test "an untimed cut that's off holds up no suggestion, and has no move of its own" {
   tab = open_with(job_with_z([
     [work(1, 5, is_pinned: true), work(2, 4), work(3, 0, length: 10)],
     [],
@@ -88,7 +90,7 @@ test "its untimed cut holds up no suggestion, and it has no move of its own" {
   expect tab.is_visible("Switch on") and not tab.is_visible("Preview a move to $2")
 }
 
-test "it isn't out of reach, and with all of them off there are no parts an hour" {
+test "an operation that's off isn't out of reach, and with all off there are no parts an hour" {
   var job = job_with_z([[work(1, 5), work(2, 4, drive: :sub)], []])
   job.programs[0].reach = :main
   tab = open_with(job)
@@ -99,7 +101,7 @@ test "it isn't out of reach, and with all of them off there are no parts an hour
   expect readout(tab) == ["0.00", "2 operations are off"]
 }
 
-test "a circular wait stays, and a mark can't be switched off" {
+test "switching an operation leaves a circular wait as it is, and a mark can't be switched off" {
   tab = open_with(job_with_z([[work(1, 5), mark(1), mark(2)], [mark(2), mark(1)]]))
   for item in ["Switch off", "Switch on"] {
     choose(tab, "A", item)
@@ -112,7 +114,7 @@ test "a circular wait stays, and a mark can't be switched off" {
   expect tab.is_visible("Delete M1 everywhere") and not tab.is_visible("Switch off")
 }
 
-test "it can be dragged and deleted, and a new operation in its place is on" {
+test "an operation that's off can be dragged and deleted, and a new one in its place is on" {
   tab = open_with(job_with_z([[work(1, 5), off(work(2, 3))], []]))
   hold_by_keys(tab, 2, "right")
   expect readout(tab) == ["5.00", "1 operation is off", "B → $2", "No change"]

@@ -1,6 +1,8 @@
 import json
 import test_tabs { BrowserTab, css, open_tab }
-import ./helpers as page_helpers { choose_file, columns, cycle_time, enter, hold_by_keys, open_with }
+import ./helpers as page_helpers {
+  choose_file, columns, cycle_time, enter, hold_by_keys, open_with,
+}
 import ./rules/examples
 import ./rules/helpers as jobs { job_of, work }
 import ./rules/job { Unit }
@@ -37,7 +39,7 @@ test "an edit keeps a save from another tab that this one hasn't heard of yet" {
   expect columns(tab) == "Turn | B"
 }
 
-test "nor do Undo, Redo or Apply erase such a save" {
+test "Undo, Redo and Apply keep a save from another tab that this one hasn't heard of yet" {
   command = each("Undo", "Redo", "Apply")
   tab = open_with(job_of([[work(1, 2), work(2, 4)], []]))
   for name in ["One", "Two"] { enter(tab, "Job name", name) }
@@ -48,7 +50,7 @@ test "nor do Undo, Redo or Apply erase such a save" {
   expect columns(tab) == "C"
 }
 
-test "nor does dropping a step" {
+test "dropping a step keeps a save from another tab that this one hasn't heard of yet" {
   tab = open_with(job_of([[work(1, 2), work(2, 4)]]))
   hold_by_keys(tab, 1, "down")
   tab.store(:local, "job", json.encode(job_of([[work(3, 1)]])), is_heard: false)
@@ -86,7 +88,7 @@ test "a new job asks before it replaces work that isn't in a file" {
   expect tab.count(css(".column")) == 4 and tab.is_disabled("Add program")
 }
 
-test "a new job also asks if the old one is set up but has no steps yet" {
+test "a new job asks before it replaces one that's set up but has no steps yet" {
   (field, typed) = each(("Job name", "Pin"), ("Name of $1", "Gang"), ("Reach of $2", "Sub only"))
   tab = open_with(examples.blank(each(Unit.millimeter, Unit.inch)))
   tab.click("New")

@@ -16,7 +16,7 @@ test "a prerequisite is assured by its column, by a mark, or by way of a third p
   expect standing_in([[a, mark(1)], [mark(2), b], [mark(1), mark(2)]]) == :assured
 }
 
-test "without those, it's either broken or holds by luck" {
+test "a prerequisite that no column or mark enforces is either broken or holds by luck" {
   (a, b) = (work(1, 2), work(2, 1))
   expect standing_in([[b, a]]) == :broken
   expect standing_in([[a], [work(3, 1), b]]) == :broken

@@ -75,7 +75,7 @@ test "a move may not save time by making a clash longer" {
   expect suggested(job_of([[work(1, 9), b], [c], []])).is_empty()
 }
 
-test "nor by making a tool's clash longer, though it may leave one as it is" {
+test "a move may not make a tool's clash longer, though it may leave one as it is" {
   (b, c) = (work(2, 10, is_pinned: true, tool: "T1"), work(3, 10, is_pinned: true, tool: "T1"))
   expect suggested(job_of([[work(1, 9), b], [c], []])).is_empty()
   expect suggested(job_of([[b, work(1, 9)], [c], []])) == ["B | C | A = 1000"]
@@ -122,7 +122,7 @@ test "a move respects the prerequisites that go through an operation that's off"
   expect suggested(job_of([[a, b, c, fixed(4, 4, none)], []])) == ["A B M100 D | M100 C = 900"]
 }
 
-test "and those that begin or end at one, so that it can be switched on again" {
+test "a move respects the prerequisites that begin or end at an operation that's off" {
   (a, c) = (fixed(1, 5, none), work(3, 4, after: [2]))
   expect suggested(job_of([[off(work(2, 3)), a, c], []])) == ["B M100 A | M100 C = 500"]
   expect suggested(job_of([[a, off(work(2, 3)), c], []])).is_empty()
@@ -142,7 +142,7 @@ test "marking up a move stops once its marks have used up the saving" {
   expect with_links_enforced(plan, links(plan.job), 2, 599) is none
 }
 
-test "so does marking it up for speeds, and marks for clashes also stop when their tries run out" {
+test "marking up a move for conflicts stops when the saving or the tries are used up" {
   before = Plan(job_of([[fixed(1, 5, 800), work(2, 4, rpm: 900)], []]))
   (from, to) = (Place { program: 0, index: 1 }, Place { program: 1, index: 0 })
   stakes = Stakes(before, from)
