@@ -2,7 +2,7 @@
 import test_tabs { css, open_tab }
 import ./helpers {
   all_clear, choose, cycle_and_rate, cycle_time, enter, fast_mover, headlines, mistyped_job,
-  open_with, said, slow_mover,
+  open_with, readout, said, slow_mover,
 }
 import ./rules/examples
 import ./rules/helpers as jobs { job_of, job_with_z, mark, work }
@@ -118,6 +118,16 @@ test "a cut with no length passes once it's off, or has no feed, or has a length
   if entry is some((field, typed)) { expect tab.value(field) == typed }
 }
 
+test "a live tool needs its spindle held still, which only another live tool can share" {
+  tab = open_with(job_of([[work(1, 5, rpm: 3000, drive: :main_live)], [work(2, 4, rpm: 3000)]]))
+  expect said(tab) == [
+    "Main spindle clash",
+    "A ($1) needs it held still while B ($2) needs it at 3,000 rpm, from 0.00 to 4.00 s.",
+  ]
+  tab.type("Spindle for B", "Main live")
+  expect readout(tab) == ["5.00", "720 parts an hour"] and tab.is_visible(all_clear)
+}
+
 test "different tools can run from two columns at once, and so can blank ones" {
   (one, other) = each(("T1", "T11"), ("", ""))
   tab = open_with(job_of([[work(1, 5, tool: one)], [work(2, 4, tool: other)]]))
@@ -160,6 +170,24 @@ test "two feeds are judged by feed × rpm, apart from their spindle" {
   expect headlines(tab) == ["Main spindle clash"]
   tab.type("Spindle for B", "None")
   expect tab.is_visible(all_clear)
+}
+
+test "a cut with no length keeps its feed rate on an axis" {
+  tab = open_with(job_with_z([
+    [work(1, 0, length: 20, feed: 0.1, rpm: 3000, z: :feeds)],
+    [work(2, 2, feed: 0.1, rpm: 3000, z: :feeds)],
+  ]))
+  untimed: List<Text> = [
+    "Cut not timed",
+    "B ($2) has a feed, so it needs a length, or 0 if it cuts nothing.",
+  ]
+  expect readout(tab) == ["4.00", "or more: a cut isn't timed"] and said(tab) == untimed
+  enter(tab, "Feed of B", "0.05")
+  expect said(tab)[..2] == [
+    "Axis clash",
+    "A ($1) needs Z fed at 300 mm/min while B ($2) needs Z fed at 150 mm/min, from 0.00 to 2.00 s.",
+  ]
+  expect said(tab)[2..] == untimed
 }
 
 test "two blank feeds clash" {

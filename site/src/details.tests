@@ -1,5 +1,6 @@
 import test_tabs { css, open_tab, role }
-import ./helpers { choose, open_with }
+import ./helpers { choose, enter, open_with, readout }
+import ./rules/examples
 import ./rules/helpers as jobs { job_of, work }
 
 with test_tabs
@@ -43,6 +44,26 @@ test "a cutting speed and a diameter give the rpm" {
   expect tab.is_visible("2.45 s cutting + 0.40 s extra")
   tab.click("Done")
   expect tab.value("Speed of Face") == "3183"
+}
+
+test "a cut in inches is timed from a cutting speed, saved, undone and redone" {
+  tab = open_with(examples.blank(:inch))
+  tab.click("Add an operation to $1")
+  enter(tab, "Name of Unnamed operation", "A")
+  enter(tab, "Length of A", "1.5")
+  enter(tab, "Feed of A", "0.002004")
+  tab.click("Prerequisites of A")
+  tab.type("Cutting speed, SFM", "300")
+  tab.type("Diameter, in", "0.5")
+  tab.click("Use 2,292 rpm")
+  tab.click("Done")
+  expect tab.value("Feed of A") == "0.002" and readout(tab) == ["19.63", "183 parts an hour"]
+  tab.click("Save")
+  expect tab.downloads().map(file => file.name) == ["Job.json"]
+  tab.press("ctrl+z")
+  expect readout(tab) == ["0.00", "or more: a cut isn't timed"]
+  tab.press("ctrl+shift+z")
+  expect readout(tab) == ["19.63", "183 parts an hour"]
 }
 
 test "the dialog doesn't pass to a new operation that takes a deleted one's id" {

@@ -2,8 +2,8 @@
 import json
 import test_tabs { BrowserTab, css, wait }
 import ./helpers {
-  choose, columns, enter, false_saving_job, half_typed_job, handle, hold_by_keys, mistyped_job,
-  one_tool_twice, open_with, readout, saved_job, untimed_preview,
+  choose, columns, enter, false_saving_job, half_typed_job, handle, headlines, hold_by_keys,
+  mistyped_job, one_tool_twice, open_with, readout, saved_job, untimed_preview,
 }
 import ./rules/helpers as jobs { job_of, job_with_z, mark, work }
 import ./rules/job { Job }
@@ -30,6 +30,18 @@ test "a drag shows what it breaks, and not a fault that was there before" {
   tab = open_with(job_of([[work(1, 2), work(2, 2, after: [1])], [c], [d]]))
   hold_by_keys(tab, 1, "down")
   expect readout(tab) == ["5.00", "A → $1", "No change", "Prerequisite broken"]
+}
+
+test "a drag names a clash that it makes longer, and not one that it leaves as it was" {
+  tab = open_with(job_of([
+    [work(1, 3), work(2, 5, tool: "T1")],
+    [work(3, 5, tool: "T1")],
+    [work(4, 2, rpm: 1000)],
+    [work(5, 2, rpm: 2000)],
+  ]))
+  expect headlines(tab) == ["Main spindle clash", "Tool clash"]
+  hold_by_keys(tab, 1, "down")
+  expect readout(tab) == ["8.00", "A → $1", "No change", "Tool clash"]
 }
 
 test "a drag shows speeds that it leaves to luck, and not those that it only shifts" {
@@ -125,6 +137,14 @@ test "a row that's dragged by finger keeps what was just typed in it, as a step 
   expect columns(tab) == "A B | C" and readout(tab)[0] == "17.00"
   tab.click("Undo")
   expect tab.value(field) == before and readout(tab)[0] == "11.00"
+}
+
+test "a finger on a handle saves what was just typed at once, before the row is lifted" {
+  tab = open_with(cutting_job, has_touch_screen: true)
+  tab.type("Feed of A", "0.05")
+  expect readout(tab) == ["11.00", "327 parts an hour"]
+  tab.finger_down(handle(1), 12.0, 12.0)
+  expect readout(tab) == ["17.00", "211 parts an hour"]
 }
 
 test "the preview of a finger's drag counts what was just typed in another row" {

@@ -3,8 +3,8 @@ import json
 import random
 import test_tabs { BrowserTab, css, open_tab }
 import ./helpers {
-  all_clear, columns, cycle_and_rate, cycle_time, enter, fast_mover, headlines, open_with, said,
-  saved_job, slow_mover,
+  all_clear, columns, cycle_and_rate, cycle_time, enter, fast_mover, headlines, open_with, readout,
+  said, saved_job, slow_mover,
 }
 import ./rules/editing
 import ./rules/examples
@@ -33,6 +33,18 @@ test "a clash and a broken prerequisite are each mended with a mark" {
   tab.click("Make Ream wait")
   expect columns(tab) == "Face M101 Turn M102 M100 Part off | M101 Drill M102 Ream M100"
   expect tab.is_visible(all_clear) and cycle_time(tab) == "16.00"
+}
+
+test "two operations on both spindles clash over each, and one mark mends both" {
+  tab = open_with(job_of([
+    [work(1, 5, rpm: 1000, drive: :both)],
+    [work(2, 4, rpm: 2000, drive: :both)],
+  ]))
+  sentence = "A ($1) needs it at 1,000 rpm while B ($2) needs it at 2,000 rpm, from 0.00 to 4.00 s."
+  expect said(tab) == ["Main spindle clash", sentence, "Sub spindle clash", sentence]
+  tab.click(css(".finding:last-of-type button"))
+  expect columns(tab) == "A M100 | M100 B" and tab.is_visible(all_clear)
+  expect readout(tab) == ["9.00", "400 parts an hour"]
 }
 
 test "a clash isn't mended by making a prerequisite wait for the operation that needs it" {
@@ -102,6 +114,23 @@ test "a tool that's only free by luck gets a warning, and a button" {
   ]
   tab.click("Make B wait")
   expect columns(tab) == "A M100 | D M100 B" and tab.is_visible(all_clear)
+}
+
+test "a tool in three columns gets a warning for each two, closest first, and a mark mends one" {
+  cuts = [1, 2, 3].map(id => work(id, 2, tool: "T1"))
+  tab = open_with(job_of([[cuts[0]], [work(4, 3), cuts[1]], [work(5, 7), cuts[2]]]))
+  warnings: List<Text> = [
+    "T1 not kept apart",
+    "A ($1) needs T1 and B ($2) needs T1. They're 1.00 s apart, only by luck of timing.",
+    "T1 not kept apart",
+    "B ($2) needs T1 and C ($3) needs T1. They're 2.00 s apart, only by luck of timing.",
+    "T1 not kept apart",
+    "A ($1) needs T1 and C ($3) needs T1. They're 5.00 s apart, only by luck of timing.",
+  ]
+  expect readout(tab) == ["9.00", "400 parts an hour"] and said(tab) == warnings
+  tab.click("Make B wait")
+  expect columns(tab) == "A M100 | D M100 B | E C"
+  expect cycle_time(tab) == "9.00" and said(tab) == warnings[2..]
 }
 
 test "an axis that's only free by luck gets one warning, and a button" {

@@ -40,6 +40,15 @@ test "the first example no longer offers to cut its groove during the finish tur
   expect readout(tab)[..3] == ["39.59", "Groove → $2", "No change"]
 }
 
+test "only the six best moves are suggested, with the largest saving first" {
+  tab = open_with(job_of([List.filled_by(8, index => work(index + 1, index + 1)), []]))
+  expect readout(tab) == ["36.00", "100 parts an hour"]
+  expect tab.texts(css(".suggestion b:first-child"))
+    == ["H → $2", "G → $2", "F → $2", "E → $2", "D → $2", "C → $2"]
+  expect tab.texts(css(".suggestion .gain"))
+    == ["−8.00 s", "−7.00 s", "−6.00 s", "−5.00 s", "−4.00 s", "−3.00 s"]
+}
+
 test "a suggestion says which marks it adds, and adds them" {
   tab = open_with(job_of([
     [work(1, 2), work(2, 4, after: [1]), work(3, 5, after: [1], is_pinned: true)],
