@@ -13,9 +13,10 @@ import ./rules/helpers as jobs {
   conflicts_between, crowded_job, equipped, job_of, job_with_z, mark, waits_for, work,
 }
 import ./rules/job { Job, Step }
+import ./rules/mending { enforce, remedy }
 import ./rules/operation { Rpm, Seconds }
 import ./rules/plan { Plan }
-import ./rules/prerequisites { Link, mend }
+import ./rules/prerequisites { Link }
 
 with test_tabs
 
@@ -212,7 +213,7 @@ fn needs_a_mark(job: Job, link: Link) -> Bool {
 
 fn offers(job: Job) -> List<Link?> {
   plan = Plan(job)
-  findings(plan).map(finding => finding.remedy(plan))
+  findings(plan).map(finding => remedy(plan, finding))
 }
 
 // The page has `job`, and typing in `field` makes it `entered`. The button is that of a finding.
@@ -254,7 +255,12 @@ test "however an entry changes the checks, a button mends the pair that it named
     tab.pointer_up()
 
     var mended = copy entered
-    if needs_a_mark(entered, named) { mend(edit mended, named) } else { cured += 1 }
+    if not needs_a_mark(entered, named) {
+      cured += 1
+    } else if enforce(Plan(entered), named) is some(plan) {
+      mended = plan.job
+    }
+
     expect saved_job(tab) == mended or (has_moved and saved_job(tab) == entered)
     if saved_job(tab) != entered { marked += 1 }
   }

@@ -1,6 +1,8 @@
 import json
 import test_tabs { BrowserTab, css, open_tab }
-import ./helpers { all_clear, choose, choose_file, columns, enter, headlines, hold_by_keys, open_with, readout, said }
+import ./helpers {
+  all_clear, choose, choose_file, columns, enter, headlines, hold_by_keys, open_with, readout, said,
+}
 import ./rules/helpers as jobs { job_with_z, mark, off, work }
 import ./rules/job { Job }
 

@@ -1,6 +1,8 @@
 import json
 import test_tabs { BrowserTab, css, open_tab }
-import ./helpers as page_helpers { choose_file, columns, cycle_time, enter, hold_by_keys, open_with }
+import ./helpers as page_helpers {
+  choose_file, columns, cycle_time, enter, hold_by_keys, open_with,
+}
 import ./rules/examples
 import ./rules/helpers as jobs { job_of, work }
 import ./rules/job { Unit }

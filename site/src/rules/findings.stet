@@ -5,7 +5,7 @@ import ./deadlock { Hold, circle, every_circle_is_reported, holds, is_linked, is
 import ./handover { is_in_force, links_in_force }
 import ./near_misses { NearMiss, conflicts_are_safe, has_near_miss, mentions, near_misses }
 import ./plan { Plan }
-import ./prerequisites { Link, enforce, is_assured, is_met, standing }
+import ./prerequisites { Link, is_assured, is_met, standing }
 
 pub type Finding =
   | circular_wait(List<Hold>)
@@ -140,35 +140,6 @@ spec fn is_real(plan: Plan, finding: Finding) -> Bool {
 // With a fault, the job can't run as it's shown. The rest are warnings.
 pub fn Finding.is_fault(self) -> Bool {
   self is not (:unenforced(_) | :near_miss(_, _) | :out_of_reach(_))
-}
-
-// The order that a new wait mark can enforce to mend this. Of two that conflict, the one that
-// starts second is the one to wait, unless the prerequisites need it to go first.
-pub fn Finding.remedy(self, plan: Plan) -> Link? {
-  @cures().first_where(link => enforce(plan, link) is not none)
-}
-
-// Whether the checks still find something that this order would mend, even if it's only among the
-// pairs that a warning counts.
-pub fn needs_mending(plan: Plan, link: Link) -> Bool {
-  findings(plan).any(finding => match finding {
-    :near_miss(closest, others) =>
-      ([closest] + others).any(miss => either_order(miss.first.id, miss.second.id).has(link))
-    else => finding.cures().has(link)
-  })
-}
-
-fn Finding.cures(self) -> List<Link> {
-  match self {
-    :clash(clash) => either_order(clash.first.id, clash.second.id)
-    :near_miss(closest, _) => either_order(closest.first.id, closest.second.id)
-    :too_early(link) | :unenforced(link) => [link]
-    else => []
-  }
-}
-
-fn either_order(first: Int, second: Int) -> List<Link> {
-  [Link { earlier: first, later: second }, Link { earlier: second, later: first }]
 }
 
 // The one finding that a preview has room for. What a move brings on comes before what was there.

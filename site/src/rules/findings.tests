@@ -1,9 +1,8 @@
 import ./helpers {
-  Sketch, clashes_seen, conflicts_between, crowded_job, each_job, equipped, followers, job_from,
-  job_of, mark, rival_pairs, thinned, waits_for, work,
+  Sketch, clashes_seen, conflicts_between, each_job, job_from, job_of, mark, rival_pairs, waits_for,
+  work,
 }
-import ./job { Job, Step }
-import ./prerequisites
+import ./job { Step }
 
 test "a circle is one finding, and a program that's stuck behind it is another" {
   job = job_of([[mark(1), mark(2), mark(3)], [mark(2), mark(1)], [mark(3)]])
@@ -113,70 +112,4 @@ test "each two columns get their closest lucky pair, and a count of the rest" (
 
   expect warnings.size == lucky.size
   for group, gaps in lucky { expect warnings.has((group, gaps.min(), gaps.size)) }
-}
-
-test "a clash has no remedy if either order would rule out a prerequisite" {
-  (a, b, c) = (work(1, 0, after: [3]), work(2, 1, rpm: 800), work(3, 1, after: [2], rpm: 900))
-  plan = Plan(job_of([[a, b], [c]]))
-  expect findings(plan).first() is some(:clash(_))
-  expect findings(plan).all(finding => finding.remedy(plan) is none)
-}
-
-test "a clash that's mended is gone" (sketch: Sketch, seed: u32) {
-  plan = Plan(each_job(sketch, seed))
-  if plan.cycle() is none { return }
-  for finding in findings(plan) {
-    :clash(clash) = finding else continue
-    var job = copy plan.job
-    (first, second) = (clash.first.id, clash.second.id)
-    is_knotted = followers(job, first).has(second) and followers(job, second).has(first)
-    expect (finding.remedy(plan) is none) == is_knotted
-    prerequisites.mend(edit job, finding.remedy(plan) else continue)
-    expect Plan(job).cycle() is not none and not clashes_seen(Plan(job)).has(clash.pair())
-  }
-}
-
-// A plain model of a control that also holds an operation until its prerequisites are done. Marks
-// can enforce all the prerequisites at once just if it gets to the end.
-fn can_meet_prerequisites(job: Job) -> Bool {
-  var left = job.programs.map(program => program.steps)
-  for _ in job.steps() {
-    ready = left.filter_map(steps => copy steps.first()).first_where(step => match step.action {
-      :run(operation) => not left.any(steps => steps.any(other => operation.after.has(other.id)))
-      :wait(number) => job.partners(number).all(p => left[p].first()?.mark() == number)
-    })
-
-    step = ready else break
-    for edit steps in left {
-      if steps.first() is some(top) and (top == step or top.mark() == (step.mark() else 0)) {
-        _ = steps.remove(0)
-      }
-    }
-  }
-
-  left.all(steps => steps.is_empty())
-}
-
-test "mending in any order clears a job that can be cleared" (seed: u32, pick: u8) {
-  var job = each(crowded_job(seed), equipped(crowded_job(seed), seed))
-  if each(false, true) { job = thinned(job, seed) }
-  expect can_meet_prerequisites(job)
-  loop {
-    open = findings(Plan(job))
-      .filter(it => it is :clash(_) | :too_early(_) | :unenforced(_) | :near_miss(_, _))
-    if open.is_empty() { break }
-    before = copy job
-    remedy = open[pick % open.size].remedy(Plan(job)) else panic("each of these has a remedy")
-    prerequisites.mend(edit job, remedy)
-    expect job != before and can_meet_prerequisites(job)
-  }
-}
-
-test "a pair needs mending until it's cured, even when a warning only counts it" {
-  (a_then_b, b_then_a) = (Link { earlier: 1, later: 2 }, Link { earlier: 2, later: 1 })
-  counted = Plan(job_of([[slow], [work(3, 3, rpm: 900, drive: :sub), work(4, 1, rpm: 700), fast]]))
-  expect findings(counted) is [:near_miss(closest, _)] and closest.second.id == 4
-  expect needs_mending(counted, a_then_b) and needs_mending(counted, b_then_a)
-  expect not needs_mending(counted, Link { earlier: 1, later: 3 })
-  expect not needs_mending(Plan(job_of([[slow, mark(1)], [mark(1), fast]])), a_then_b)
 }

@@ -2,9 +2,10 @@
 import ./chain { critical_chain }
 import ./editing
 import ./job { Job, Place }
+import ./mending { enforce }
 import ./operation { Hundredths }
 import ./plan { Plan }
-import ./prerequisites { Link, enforce, links, standing }
+import ./prerequisites { Link, links, standing }
 import ./proposal { Proposal }
 import ./stakes { Queue, Rival, Stakes }
 import ./timeline { Timeline }

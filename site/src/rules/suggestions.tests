@@ -6,6 +6,7 @@ import ./helpers {
   mark, off, outline, rival_pairs, thinned, waits_for, with_off_deleted, work,
 }
 import ./job { Axis, Step }
+import ./mending { remedy }
 import ./operation { Rpm }
 
 fn suggestions(plan: Plan) -> List<Proposal> {
@@ -300,7 +301,7 @@ test "tools and axes that nothing conflicts over change no time, check or sugges
 }
 
 fn checks_of(plan: Plan) -> List<(Bool, Link?)> {
-  findings(plan).map(finding => (finding.is_fault(), finding.remedy(plan)))
+  findings(plan).map(finding => (finding.is_fault(), remedy(plan, finding)))
 }
 
 test "the first example's suggestions do no harm" {

@@ -7,8 +7,9 @@ import ./helpers {
 }
 import ./job { Job }
 import ./lanes { axis_bands, releases, spindle_bands }
+import ./mending { mend, remedy }
 import ./plan { Plan, Span }
-import ./prerequisites { Link, mend }
+import ./prerequisites { Link }
 
 fn bars(plan: Plan) -> List<(Int, Span)> { plan.runs().map(run => (run.id, run.span)) }
 
@@ -62,8 +63,8 @@ test "prerequisites that go round through one that's off don't make an operation
 test "a mending mark leaves the prerequisites of an operation that's off possible" {
   // With B deleted, A would be the one to wait. But C needs B, which is below A.
   var job = job_of([[work(3, 4, after: [2], rpm: 900)], [work(1, 5, rpm: 800), off(work(2, 1))]])
-  remedy = findings(Plan(job))[0].remedy(Plan(job)) else panic("C can wait")
-  mend(edit job, remedy)
+  link = remedy(Plan(job), findings(Plan(job))[0]) else panic("C can wait")
+  mend(edit job, link)
   expect outline(job) == "M100 C | A M100 B" and findings(Plan(job)).is_empty()
 }
 

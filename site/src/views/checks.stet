@@ -3,11 +3,12 @@ import icons { Icon }
 import ../rules/clashes { Clash }
 import ../rules/conflicts { Resource }
 import ../rules/deadlock { Hold }
-import ../rules/findings { Finding, needs_mending }
+import ../rules/findings { Finding }
 import ../rules/job { Job }
+import ../rules/mending { mend, remedy }
 import ../rules/near_misses { NearMiss }
 import ../rules/plan { Plan, Run }
-import ../rules/prerequisites { Link, mend }
+import ../rules/prerequisites { Link }
 import ../sheet
 import ../words { axis_name, channel, channels, marks, motion, named, seconds, speed }
 
@@ -30,7 +31,7 @@ pub view Checks() {
 }
 
 view Remedy(finding: Finding) {
-  live remedy = finding.remedy(sheet.plan)
+  live offered = remedy(sheet.plan, finding)
 
   // A press saves what was being typed, so by the click this may be the button of another pair.
   var pressed: Link? = none
@@ -39,10 +40,10 @@ view Remedy(finding: Finding) {
   fn mend_named(shown: Link, click_count: Int) {
     link = if click_count > 0 { @pressed else shown } else { shown }
     @pressed = none
-    sheet.change(job => if needs_mending(Plan(job), link) { mend(edit job, link) })
+    sheet.change(job => mend(edit job, link))
   }
 
-  if @remedy is some(link) {
+  if @offered is some(link) {
     <button
       class="small"
       on.pointerdown={@pressed = link}

@@ -1,5 +1,5 @@
 // Why a new mark enforces a link for all possible times.
-part of prerequisites
+part of mending
 
 // `after` is `before` with this mark put in at `place`, under an id of its own.
 spec fn inserts(before: Job, after: Job, place: Place, mark: Mark) -> Bool {
