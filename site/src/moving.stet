@@ -3,9 +3,10 @@
 import extra/sortable
 import widgets/toasts
 import ./rules/job { Place }
+import ./rules/moves { plan_after_move }
 import ./rules/plan { Plan }
 import ./rules/proposal { Proposal }
-import ./rules/suggestions { best_move, plan_after_move }
+import ./rules/suggestions { best_move }
 import ./sheet
 import ./words { channel }
 

@@ -142,35 +142,6 @@ pub fn Finding.is_fault(self) -> Bool {
   self is not (:unenforced(_) | :near_miss(_, _) | :out_of_reach(_))
 }
 
-// The one finding that a preview has room for. What a move brings on comes before what was there.
-pub fn most_telling(before: [Finding], after: [Finding]) -> Finding? {
-  claim if result is some(shown) { after.has(shown) } else { after.is_empty() }
-  claim every finding in after {
-    if is_new(finding, before) { result is some(shown) and is_new(shown, before) }
-  }
-
-  after.first_where(finding => is_new(finding, before)) else after.first()
-}
-
-// A clash that only happens at another time isn't new, but one that lasts longer is. A warning of
-// pairs that aren't kept apart is new if any of them is.
-fn is_new(finding: Finding, before: [Finding]) -> Bool {
-  match finding {
-    :clash(clash) =>
-      not before.any(other => other is :clash(known) and clash.is_no_worse_than(known))
-    :near_miss(_, _) => {
-      known = Set.of(before.flat_map(lucky_pairs))
-      lucky_pairs(finding).any(pair => not known.has(pair))
-    }
-    else => not before.has(finding)
-  }
-}
-
-fn lucky_pairs(finding: Finding) -> List<(Resource, Int, Int)> {
-  :near_miss(closest, others) = finding else return []
-  [closest.pair()] + others.map(miss => miss.pair())
-}
-
 pub fn Finding.faults_operation(self, id: Int) -> Bool {
   match self {
     :clash(clash) => clash.first.id == id or clash.second.id == id

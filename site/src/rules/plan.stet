@@ -119,23 +119,6 @@ pub fn Plan.cycle(self) -> Hundredths? {
   @timeline.cycle()
 }
 
-// How much sooner the part is done after a move, which is below zero if it costs time.
-pub fn saving(now: Plan, tried: Plan) -> Hundredths? {
-  // There's a figure just if both cycles can be trusted.
-  spec are_timed = now.job.are_cuts_timed() and tried.job.are_cuts_timed()
-  claim if are_timed and now.cycle() is some(cycle) and tried.cycle() is some(other) {
-    result is some(time) and other + time == cycle
-  } else {
-    result is none
-  }
-
-  if not now.job.untimed_cuts().is_empty() or not tried.job.untimed_cuts().is_empty() {
-    return none
-  }
-
-  (try now.cycle()) - (try tried.cycle())
-}
-
 // From when a step is reached until it's left. It's none if the step is never left.
 pub fn Plan.span(self, place: Place) -> Span? {
   times = @timeline.times[place.program]

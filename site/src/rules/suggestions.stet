@@ -1,8 +1,8 @@
 // Searches for moves of one operation to another column.
 import ./chain { critical_chain }
-import ./editing
 import ./job { Job, Place }
 import ./mending { enforce }
+import ./moves { plan_after_move }
 import ./operation { Hundredths }
 import ./plan { Plan }
 import ./prerequisites { Link, links, standing }
@@ -130,11 +130,6 @@ fn placements(plan: Plan, from: Place, program: Int, rivals: [Rival]) -> List<(H
 fn repeats_place_above(job: Job, to: Place) -> Bool {
   above = job.programs[to.program].steps.get(to.index - 1) else return false
   above.is_off() and not links(job).any(link => link.earlier == above.id or link.later == above.id)
-}
-
-pub fn plan_after_move(take job: Job, from: Place, to: Place) -> Plan {
-  editing.move(edit job, from, to)
-  Plan(job)
 }
 
 // This gives up once the marks have taken the cycle past `limit`.

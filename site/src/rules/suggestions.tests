@@ -1,4 +1,5 @@
 import ./clashes { clashes }
+import ./editing
 import ./examples
 import ./findings { findings }
 import ./helpers {

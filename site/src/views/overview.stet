@@ -1,9 +1,10 @@
 // The time for a part, beside the chart that explains it.
 import ../moving
-import ../rules/findings { findings, most_telling }
+import ../rules/findings { findings }
 import ../rules/job { Job }
+import ../rules/moves { most_telling, saving }
 import ../rules/operation { Hundredths }
-import ../rules/plan { Plan, saving }
+import ../rules/plan { Plan }
 import ../sheet
 import ../words { channel, marks, seconds, shared_tool }
 import ./chart { Chart }
