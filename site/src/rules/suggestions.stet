@@ -1,4 +1,5 @@
-// Searches for moves of one operation to another column.
+// Searches for moves of one operation to another column. Nothing here is trusted to be safe, since
+// a move is only offered once `Proposal.checked` has passed it.
 import ./chain { critical_chain }
 import ./job { Job, Place }
 import ./mending { enforce }
@@ -13,6 +14,8 @@ import ./timeline { Timeline }
 // In a long job with few marks, each mark that ends one clash shifts others into new ones, and
 // following that from every place would hang the page. This is for one operation and one column.
 const most_marks_tried_for_clashes = 16
+
+const most_shown = 6
 
 // The operations that are worth trying. The cycle can't shrink while its chain is whole.
 pub fn candidates(plan: Plan) -> List<Place> { critical_chain(plan) }
@@ -33,12 +36,24 @@ pub fn suggestion(plan: Plan, from: Place) -> Proposal? {
   limit = (try plan.cycle()) - 1
   var best: Proposal? = none
   for program in 0..plan.job.programs.size {
-    if best_move(plan, from, program, limit: limit) is some(move) and beats(move.plan, best) {
-      best = move
-    }
+    move = best_move(plan, from, program, limit: limit) else continue
+    if best is some(other) and cost(other.plan) <= cost(move.plan) { continue }
+    best = move
   }
 
   best
+}
+
+// The few suggestions that the setter is shown, with the best first.
+pub fn shortlist(take moves: List<Proposal>) -> List<Proposal> {
+  var shown = ranked(moves)
+  shown.truncate(most_shown)
+  shown
+}
+
+fn ranked(take moves: List<Proposal>) -> List<Proposal> {
+  moves.sort_by(move => cost(move.plan))
+  moves
 }
 
 // The best safe place for an operation in another program, with a cycle of at most `limit`.
@@ -55,36 +70,11 @@ pub fn best_move(
   drive = (try step.operation()).drive
   if program == from.program or not plan.job.programs[program].reach.allows(drive) { return none }
 
-  stakes = Stakes(plan, from)
-  mark_count = plan.job.marks().size
-  var best: Proposal? = none, clashing = List<(Int, Draft)>()
-  for (cycle, to) in placements(plan, from, program, stakes.rivals) {
-    // Marks never shorten a cycle, so no later placement can win either.
-    goal = cost_to_beat(best, limit)
-    if (cycle, mark_count) >= goal { break }
-    moved = plan_after_move(copy plan.job, from, to)
-    linked = with_links_enforced(moved, stakes.links, step.id, goal.0) else continue
-    draft = with_rivals_apart(Draft { to, plan: linked }, stakes, goal) else continue
-    count = stakes.new_clashes(draft.plan).size
-    if count > 0 {
-      clashing.push((count, draft))
-    } else {
-      best = finished(plan, from, draft, stakes) else continue
-    }
-  }
-
-  // Then marks are tried in the places that made clashes, with the fewest clashes first.
-  var tries_left: Size = most_marks_tried_for_clashes
-  for (_, crowded) in clashing.sorted_by(((count, _)) => count) {
-    invariant if best is some(move) { move.cycle <= limit and is_move_of(move, plan, from) }
-
-    if tries_left == 0 { break }
-    draft =
-      with_clashes_ended(crowded, stakes, cost_to_beat(best, limit), edit tries_left) else continue
-    best = finished(plan, from, draft, stakes) else continue
-  }
-
-  best
+  goal = Cost { cycle: limit, marks: Int.max_value() }
+  var search = Search { original: plan, from, stakes: Stakes(plan, from), goal }
+  crowded = search.try_placements(placements(plan, from, program, search.stakes.rivals))
+  search.try_ending_clashes(crowded)
+  search.best
 }
 
 spec fn is_move_of(move: Proposal, plan: Plan, from: Place) -> Bool {
@@ -92,23 +82,81 @@ spec fn is_move_of(move: Proposal, plan: Plan, from: Place) -> Bool {
 }
 
 // Of two moves in one job, the quicker is the better, and then the one that adds fewer marks.
-pub type Cost = (Hundredths, Int)
+data Cost { cycle: Hundredths, marks: Int }
+Cost is Ordered
 
-pub fn rank(proposal: Proposal) -> Cost { cost(proposal.plan) }
-
-fn cost(plan: Plan) -> Cost { (plan.timeline.end(), plan.job.marks().size) }
-
-fn cost_to_beat(best: Proposal?, limit: Hundredths) -> Cost {
-  if best is some(move) { rank(move) } else { (limit, Int.max_value()) }
+fn cost(plan: Plan) -> Cost {
+  Cost { cycle: plan.timeline.end(), marks: plan.job.marks().size }
 }
 
-fn beats(moved: Plan, best: Proposal?) -> Bool {
-  if best is some(other) { cost(moved) < rank(other) } else { true }
+// The search for one operation's place in one program. A move has to cost less than `goal`, which
+// comes down with each one that's found.
+type Search { original: read Plan, from: Place, stakes: Stakes, goal: Cost, best: Proposal? = none }
+  claim if @best is some(move) {
+    move.cycle <= @goal.cycle and is_move_of(move, @original, @from)
+  }
+
+// Offers each move that makes no new clash, and returns those that do.
+fn Search.try_placements(edit self, quickest_first: [Placement]) -> List<Crowded> {
+  claim @goal.cycle <= old @goal.cycle
+
+  marks = @original.job.marks().size
+  var crowded = List<Crowded>()
+  for place in quickest_first {
+    // Marks never shorten a cycle, so no later placement can win either.
+    least = Cost { cycle: place.least_cycle, marks }
+    if least >= @goal { break }
+    draft = @draft_at(place.to) else continue
+    clash_count = @stakes.new_clashes(draft.plan).size
+    if clash_count == 0 { @offer(draft) } else { crowded.push(Crowded { draft, clash_count }) }
+  }
+
+  crowded
 }
 
-// Each place in the program, with the least cycle if the operation went there, quickest first. It's
-// the longer of the cycle without the operation, and the chain through it among its rivals.
-fn placements(plan: Plan, from: Place, program: Int, rivals: [Rival]) -> List<(Hundredths, Place)> {
+data Crowded { draft: Draft, clash_count: Int }
+
+// The move to a place, with the marks that keep its prerequisites and keep its rivals apart.
+fn Search.draft_at(self, to: Place) -> Draft? {
+  moved = plan_after_move(copy @original.job, @from, to)
+  linked = try with_links_enforced(moved, @stakes.links, @original.job.step(@from).id, @goal.cycle)
+  draft = Draft { to, plan: linked }
+
+  // Each mark keeps one more rival apart, so these tries never run out.
+  var tries_left: Size = @stakes.rivals.size
+  draft.marked_up(@goal, edit tries_left, plan => @stakes.link_to_rival(plan))
+}
+
+// The tries are shared, so the moves with the fewest clashes go first.
+fn Search.try_ending_clashes(edit self, take crowded: List<Crowded>) {
+  claim @goal.cycle <= old @goal.cycle
+
+  var tries_left: Size = most_marks_tried_for_clashes
+  crowded.sort_by(move => move.clash_count)
+  for move in take crowded {
+    if tries_left == 0 { break }
+    draft = move.draft.marked_up(@goal, edit tries_left, plan => @stakes.link_in_clash(plan))
+      else continue
+    @offer(draft)
+  }
+}
+
+// A draft that has beaten the goal becomes the best move, if it passes the check.
+fn Search.offer(edit self, draft: Draft) {
+  proved require draft.plan.timeline.end() <= @goal.cycle
+  claim @goal.cycle <= old @goal.cycle
+
+  move = finished(@original, @from, draft, @stakes) else return
+  @goal = cost(move.plan)
+  @best = move
+}
+
+// A place for the operation. Whatever marks it gets there, the cycle is at least `least_cycle`.
+data Placement { to: Place, least_cycle: Hundredths }
+
+// Each place in the program, quickest first. Its least cycle is the longer of the cycle without the
+// operation, and the chain through it among its rivals.
+fn placements(plan: Plan, from: Place, program: Int, rivals: [Rival]) -> List<Placement> {
   if plan.cycle() is none { return [] }
   duration = plan.job.step(from).operation()?.duration() else return []
   var tracks = copy plan.timeline.tracks
@@ -119,10 +167,10 @@ fn placements(plan: Plan, from: Place, program: Int, rivals: [Rival]) -> List<(H
   List
     .filled_by(without.times[program].size, index => {
       (around, _) = queue.best_turn(without.times[program][index], remaining[program][index])
-      (max(without.end(), around + duration), Place { program, index })
+      Placement { to: Place { program, index }, least_cycle: max(without.end(), around + duration) }
     })
-    .filter(((_, to)) => not repeats_place_above(plan.job, to))
-    .sorted_by(((cycle, _)) => cycle)
+    .filter(place => not repeats_place_above(plan.job, place.to))
+    .sorted_by(place => place.least_cycle)
 }
 
 // Below an operation that's off and in no prerequisite is the same as above it, and trying both
@@ -153,45 +201,35 @@ fn with_links_enforced(take plan: Plan, wanted: [Link], moved_id: Int, limit: Hu
 // first.
 data Draft { to: Place, plan: Plan, links: List<Link> = [] }
 
-// It's none if the mark would come too late to beat the goal.
-fn Draft.marked_for(take self, link: Link, goal: Cost) -> Draft? {
-  claim before enforce(so_far, _) { so_far.timeline.end() <= goal.0 }
-
-  (cycle, mark_count) = cost(@plan)
-  if (cycle, mark_count + 1) >= goal { return none }
-  Draft { to: @to, plan: try enforce(@plan, link), links: [link] + @links }
-}
-
-// This loop ends because each mark keeps one more pair apart.
-fn with_rivals_apart(take draft: Draft, stakes: Stakes, goal: Cost) -> Draft? {
-  claim if result is some(done) { done.plan.timeline.end() <= goal.0 }
-
-  var marked = draft
-  while cost(marked.plan) < goal {
-    link = stakes.link_to_rival(marked.plan) else return marked
-    marked = try marked.marked_for(link, goal)
-  }
-
-  none
-}
-
-fn with_clashes_ended(
-  take draft: Draft,
-  stakes: Stakes,
+// Adds a mark for each link that `next_link` asks for, until it asks for no more. It's none if the
+// move stops beating the goal, or the tries run out first.
+fn Draft.marked_up(
+  take self,
   goal: Cost,
   edit tries_left: Size,
+  next_link: fn(Plan) -> Link?,
 ) -> Draft? {
   claim Draft.marked_for.calls.size <= old tries_left
-  claim if result is some(done) { done.plan.timeline.end() <= goal.0 }
+  claim if result is some(done) { done.plan.timeline.end() <= goal.cycle }
 
-  var marked = draft
+  var marked = self
   while cost(marked.plan) < goal {
-    link = stakes.link_in_clash(marked.plan) else return marked
+    link = next_link(marked.plan) else return marked
     tries_left = try Size.of(tries_left - 1)
     marked = try marked.marked_for(link, goal)
   }
 
   none
+}
+
+// It's none if the mark would come too late to beat the goal.
+fn Draft.marked_for(take self, link: Link, goal: Cost) -> Draft? {
+  claim before enforce(so_far, _) { so_far.timeline.end() <= goal.cycle }
+
+  var least = cost(@plan)
+  least.marks += 1
+  if least >= goal { return none }
+  Draft { to: @to, plan: try enforce(@plan, link), links: [link] + @links }
 }
 
 // A mark for a conflict can make an earlier one needless, so the move is also marked newest first.

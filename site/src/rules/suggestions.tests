@@ -10,8 +10,9 @@ import ./job { Axis, Step }
 import ./mending { remedy }
 import ./operation { Rpm }
 
+// These are all of them, so that the tests also judge those that don't make the shortlist.
 fn suggestions(plan: Plan) -> List<Proposal> {
-  candidates(plan).filter_map(from => suggestion(plan, from)).sorted_by(rank)
+  ranked(candidates(plan).filter_map(from => suggestion(plan, from)))
 }
 
 fn suggested(job: Job) -> List<Text> {
@@ -21,6 +22,12 @@ fn suggested(job: Job) -> List<Text> {
 test "work moves to an idle column, with the largest saving first" {
   job = job_of([[work(1, 2), work(2, 4), work(3, 5, is_pinned: true)], []])
   expect suggested(job) == ["A C | B = 700", "B C | A = 900"]
+}
+
+test "of two moves that save the same, the one with fewer marks is listed first" {
+  (a, b) = (work(1, 2), work(2, 2, after: [4]))
+  job = job_of([[work(4, 1, is_pinned: true), a, work(3, 5, is_pinned: true), b], []])
+  expect suggested(job) == ["D C B | A = 800", "D M100 A C | M100 B = 800"]
 }
 
 test "a move brings the marks that its prerequisites need" {
@@ -150,11 +157,12 @@ test "marking up a move for conflicts stops when the saving or the tries are use
   stakes = Stakes(before, from)
   draft = Draft { to, plan: plan_after_move(before.job, from, to) }
   for (limit, cycle) in [(900, some(900)), (899, none)] {
-    var tries_left: Size = 1
-    goal = cost_to_beat(none, limit)
-    expect with_rivals_apart(draft, stakes, goal)?.plan.cycle() == cycle
-    expect with_clashes_ended(draft, stakes, goal, edit tries_left)?.plan.cycle() == cycle
-    expect with_clashes_ended(draft, stakes, goal, edit tries_left) is none
+    var for_rivals: Size = stakes.rivals.size, for_clashes: Size = 1
+    goal = Cost { cycle: limit, marks: Int.max_value() }
+    apart = draft.marked_up(goal, edit for_rivals, plan => stakes.link_to_rival(plan))
+    ended = draft.marked_up(goal, edit for_clashes, plan => stakes.link_in_clash(plan))
+    expect apart?.plan.cycle() == cycle and ended?.plan.cycle() == cycle
+    expect draft.marked_up(goal, edit for_clashes, plan => stakes.link_in_clash(plan)) is none
   }
 }
 
@@ -323,10 +331,14 @@ test "no safe move that needs no new mark beats the first suggestion" (sketch: S
   for run in plan.runs() {
     for program in 0..plan.job.programs.size {
       if program == run.place.program { continue }
-      for (time, to) in placements(plan, run.place, program, []) {
+      for place in placements(plan, run.place, program, []) {
+        Placement { to, least_cycle } = place
         moved = plan_after_move(plan.job, run.place, to)
-        expect moved.cycle() == time
-        if time >= best or not clashes(moved).is_empty() or run.operation.is_pinned { continue }
+        expect moved.cycle() == least_cycle
+        if least_cycle >= best or not clashes(moved).is_empty() or run.operation.is_pinned {
+          continue
+        }
+
         if not plan.job.programs[program].reach.allows(run.operation.drive) { continue }
         if not leaves_no_conflict_to_luck(plan, moved.job) { continue }
         expect links(plan.job).any(link => standing(moved, link) != :assured)

@@ -4,13 +4,12 @@ import ../rules/job { Job }
 import ../rules/plan { Plan }
 import ../rules/prerequisites { links }
 import ../rules/proposal { Proposal }
-import ../rules/suggestions { candidates, rank, suggestion }
+import ../rules/suggestions { candidates, shortlist, suggestion }
 import ../sheet
 import ../words { channel, listed, marks, named, seconds, shared_tool }
 
 // A job with more steps than this is searched a piece at a time, so that typing isn't held up.
 const most_steps_at_once = 40
-const most_shown = 6
 
 // This is none during a search.
 var found: List<Proposal>? = none
@@ -27,9 +26,7 @@ task search {
     if suggestion(plan, from) is some(move) { moves.push(move) }
   }
 
-  moves.sort_by(rank)
-  moves.truncate(most_shown)
-  @found = moves
+  @found = shortlist(moves)
 }
 
 pub view Savings() {
