@@ -1,41 +1,18 @@
 // Catches operations that conflict over something, and run at the same time.
 import ./conflicts { Resource, conflict_over, disputes }
 import ./job { Job, has_same_marks }
-import ./plan { Plan, Run, Span }
+import ./pairs { Pair }
+import ./plan { Plan, Run }
 
-// `first` starts no later than `second`.
-pub data Clash { over: Resource, first: Run, second: Run }
-
-pub fn Clash.span(self) -> Span {
-  claim result.end - result.start == overlap(self)
-
-  (a, b) = (@first.span, @second.span)
-  Span { start: max(a.start, b.start), end: min(a.end, b.end) }
-}
-
-// This identifies a clash, whichever of its operations starts first.
-pub fn Clash.pair(self) -> (Resource, Int, Int) {
-  claim result == (@over, @first.id, @second.id) or result == (@over, @second.id, @first.id)
-
-  (@over, min(@first.id, @second.id), max(@first.id, @second.id))
-}
-
-// Whether this is the same clash as one in another plan, and lasts no longer.
-pub fn Clash.is_no_worse_than(self, other: Clash) -> Bool {
-  claim result == (@pair() == other.pair() and overlap(self) <= overlap(other))
-
-  @pair() == other.pair() and @span().length() <= other.span().length()
-}
-
-pub fn clashes(plan: Plan) -> List<Clash> {
+pub fn clashes(plan: Plan) -> List<Pair> {
   claim every clash in result { has_clash(plan, clash) }
-  claim every clash: Clash {
+  claim every clash: Pair {
     if has_clash(plan, clash) { lists(result, clash) }
   }
 
   runs = plan.runs().sorted_by(run => run.span.start)
   found = clashes_among(runs)
-  prove every clash: Clash {
+  prove every clash: Pair {
     if has_clash(plan, clash) { lists(found, clash) }
   } by {
     either_comes_first(found, runs, clash)
@@ -44,7 +21,7 @@ pub fn clashes(plan: Plan) -> List<Clash> {
   found.sorted_by(clash => clash.over.rank())
 }
 
-proof fn either_comes_first(found: [Clash], runs: [Run], clash: Clash) {
+proof fn either_comes_first(found: [Pair], runs: [Run], clash: Pair) {
   require every j in 0..runs.size { has_clashes_with(found, runs[..j], runs[j]) }
   require runs.has(clash.first) and runs.has(clash.second)
   require is_clash(clash.over, clash.first, clash.second)
@@ -52,7 +29,7 @@ proof fn either_comes_first(found: [Clash], runs: [Run], clash: Clash) {
 }
 
 // Whether the plan runs both operations, and they clash. Here either may be the first to start.
-pub spec fn has_clash(plan: Plan, clash: Clash) -> Bool {
+pub spec fn has_clash(plan: Plan, clash: Pair) -> Bool {
   opaque
   plan.has_run(clash.first)
     and plan.has_run(clash.second)
@@ -77,14 +54,8 @@ pub spec fn never_clashes(job: Job, over: Resource) -> Bool {
   }
 }
 
-// How long both operations are running, whichever starts first.
-pub spec fn overlap(clash: Clash) -> Int {
-  (a, b) = (clash.first.span, clash.second.span)
-  min(a.end, b.end) - max(a.start, b.start)
-}
-
-pub spec fn lists(found: [Clash], clash: Clash) -> Bool {
-  found.has(clash) or found.has(Clash { ..clash, first: clash.second, second: clash.first })
+pub spec fn lists(found: [Pair], clash: Pair) -> Bool {
+  found.has(clash) or found.has(Pair { ..clash, first: clash.second, second: clash.first })
 }
 
 spec fn is_clash(over: Resource, a: Run, b: Run) -> Bool {
@@ -95,28 +66,27 @@ spec fn is_clash(over: Resource, a: Run, b: Run) -> Bool {
     and conflict_over(over, a.operation, b.operation)
 }
 
-spec fn has_clashes_with(found: [Clash], others: [Run], second: Run) -> Bool {
+spec fn has_clashes_with(found: [Pair], others: [Run], second: Run) -> Bool {
   every first in others {
     every over: Resource {
-      if is_clash(over, first, second) { found.has(Clash { over, first, second }) }
+      if is_clash(over, first, second) { found.has(Pair { over, first, second }) }
     }
   }
 }
 
-fn clashes_among(runs: [Run]) -> List<Clash> {
+fn clashes_among(runs: [Run]) -> List<Pair> {
   claim every clash in result { is_clash(clash.over, clash.first, clash.second) }
   claim every clash in result { runs.has(clash.first) and runs.has(clash.second) }
   claim every j in 0..runs.size { has_clashes_with(result, runs[..j], runs[j]) }
 
-  var found = List<Clash>()
+  var found = List<Pair>()
   for index, second in runs {
     for at, first in runs[..index] {
       invariant has_clashes_with(found, runs[..at], second)
 
-      shared = min(first.span.end, second.span.end) - max(first.span.start, second.span.start)
-      if shared <= 0 or first.place == second.place { continue }
-      found += disputes(first.operation, second.operation)
-        .map(over => Clash { over, first, second })
+      shared = first.span.shared_with(second.span)
+      if shared.length() <= 0 or first.place == second.place { continue }
+      found += disputes(first.operation, second.operation).map(over => Pair { over, first, second })
     }
   }
 

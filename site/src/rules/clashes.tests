@@ -2,8 +2,10 @@ import ./helpers { Sketch, clashes_seen, each_job, job_of, work }
 import ./job { Step }
 
 fn found(columns: List<List<Step>>) -> List<Text> {
-  clashes(Plan(job_of(columns)))
-    .map(it => "{name_of(it.over)} {it.first.id}+{it.second.id} {it.span().start}-{it.span().end}")
+  clashes(Plan(job_of(columns))).map(clash => {
+    span = clash.shared_time()
+    "{name_of(clash.over)} {clash.first.id}+{clash.second.id} {span.start}-{span.end}"
+  })
 }
 
 fn name_of(resource: Resource) -> Text {
@@ -64,8 +66,8 @@ test "the clashes are those seen by watching the lathe, each listed once" (
   seen = clashes_seen(plan)
   expect clashes(plan).size == seen.size
   for clash in clashes(plan) {
-    expect (seen.get(clash.pair()) else 0) * 100 == clash.span().length()
+    expect (seen.get(clash.id()) else 0) * 100 == clash.shared_time().length()
   }
 
-  for pair, _ in seen { expect clashes(plan).any(clash => clash.pair() == pair) }
+  for pair, _ in seen { expect clashes(plan).any(clash => clash.id() == pair) }
 }

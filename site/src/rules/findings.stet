@@ -1,20 +1,21 @@
 // Gathers all that's wrong with a plan, with the worst first.
-import ./clashes { Clash, clashes, has_clash, never_clashes }
+import ./clashes { clashes, has_clash, never_clashes }
 import ./conflicts { Resource }
 import ./deadlock { Hold, circle, every_circle_is_reported, holds, is_linked, is_true_of }
 import ./handover { is_in_force, links_in_force }
-import ./near_misses { NearMiss, conflicts_are_safe, has_near_miss, mentions, near_misses }
+import ./near_misses { conflicts_are_safe, has_near_miss, mentions, near_misses }
+import ./pairs { Pair, PairId }
 import ./plan { Plan }
 import ./prerequisites { Link, is_assured, is_met, standing }
 
 pub type Finding =
   | circular_wait(List<Hold>)
   | stuck(Hold)
-  | clash(Clash)
+  | clash(Pair)
   | too_early(Link)
   | untimed(id: Int)
   | unenforced(Link)
-  | near_miss(closest: NearMiss, others: List<NearMiss>)  // Each is grouped with the closest.
+  | near_miss(closest: Pair, others: List<Pair>)  // Each is grouped with the closest.
   | out_of_reach(id: Int)
   | lone_mark(mark: Int, program: Int)
 
@@ -29,7 +30,7 @@ pub fn findings(plan: Plan) -> List<Finding> {
     plan.cycle() is not none
       and plan.job.are_cuts_timed()
       and plan.job.are_marks_paired()
-      and (every clash: Clash { not has_clash(plan, clash) })
+      and (every clash: Pair { not has_clash(plan, clash) })
       and every link: Link {
         if is_in_force(plan.job, link) { is_met(plan, link) }
       }
@@ -50,7 +51,7 @@ pub fn findings(plan: Plan) -> List<Finding> {
 
   prove every finding in about_clashes(plan) { found.has(finding) }
   prove reports_clashes(plan, found)
-  prove every clash: Clash {
+  prove every clash: Pair {
     if has_clash(plan, clash) { speaks_of(found, clash.over) }
   }
 
@@ -101,10 +102,10 @@ spec fn reports_circles(found: [Finding]) -> Bool {
 }
 
 spec fn reports_clashes(plan: Plan, found: [Finding]) -> Bool {
-  every clash: Clash {
+  every clash: Pair {
     if has_clash(plan, clash) {
       found.has(:clash(clash))
-        or found.has(:clash(Clash { ..clash, first: clash.second, second: clash.first }))
+        or found.has(:clash(Pair { ..clash, first: clash.second, second: clash.first }))
     }
   }
 }
@@ -140,6 +141,12 @@ spec fn is_real(plan: Plan, finding: Finding) -> Bool {
 // With a fault, the job can't run as it's shown. The rest are warnings.
 pub fn Finding.is_fault(self) -> Bool {
   self is not (:unenforced(_) | :near_miss(_, _) | :out_of_reach(_))
+}
+
+// The pairs that a warning finds not kept apart: the one that it names, and those that it counts.
+pub fn Finding.lucky_pairs(self) -> List<PairId> {
+  :near_miss(closest, others) = self else return []
+  [closest.id()] + others.map(miss => miss.id())
 }
 
 pub fn Finding.faults_operation(self, id: Int) -> Bool {
@@ -214,7 +221,7 @@ fn about_near_misses(plan: Plan) -> List<Finding> {
   claim every finding in result { is_real(plan, finding) and finding is :near_miss(_, _) }
   claim every over: Resource {
     if plan.cycle() is not none and not speaks_of(result, over) {
-      (any clash: Clash { clash.over == over and has_clash(plan, clash) })
+      (any clash: Pair { clash.over == over and has_clash(plan, clash) })
         or never_clashes(plan.job, over)
     }
   }
@@ -224,7 +231,7 @@ fn about_near_misses(plan: Plan) -> List<Finding> {
   spec all = left
   prove every over: Resource {
     if not mentions(all, over)
-        and every clash: Clash { clash.over != over or not has_clash(plan, clash) } {
+        and every clash: Pair { clash.over != over or not has_clash(plan, clash) } {
       never_clashes(plan.job, over)
     }
   } by {

@@ -18,8 +18,7 @@ pub fn remedy(plan: Plan, finding: Finding) -> Link? {
 
 fn cures(finding: Finding) -> List<Link> {
   match finding {
-    :clash(clash) => either_order(clash.first.id, clash.second.id)
-    :near_miss(closest, _) => either_order(closest.first.id, closest.second.id)
+    :clash(pair) | :near_miss(pair, _) => either_order(pair.first.id, pair.second.id)
     :too_early(link) | :unenforced(link) => [link]
     else => []
   }
@@ -43,8 +42,8 @@ pub fn mend(edit job: Job, link: Link) {
 // pairs that a warning counts.
 fn needs_mending(plan: Plan, link: Link) -> Bool {
   findings(plan).any(finding => match finding {
-    :near_miss(closest, others) =>
-      ([closest] + others).any(miss => either_order(miss.first.id, miss.second.id).has(link))
+    :near_miss(_, _) =>
+      finding.lucky_pairs().any(((_, one, other)) => either_order(one, other).has(link))
     else => cures(finding).has(link)
   })
 }

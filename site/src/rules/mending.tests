@@ -61,7 +61,7 @@ test "a clash that's mended is gone" (sketch: Sketch, seed: u32) {
     is_knotted = followers(job, first).has(second) and followers(job, second).has(first)
     expect (remedy(plan, finding) is none) == is_knotted
     mend(edit job, remedy(plan, finding) else continue)
-    expect Plan(job).cycle() is not none and not clashes_seen(Plan(job)).has(clash.pair())
+    expect Plan(job).cycle() is not none and not clashes_seen(Plan(job)).has(clash.id())
   }
 }
 

@@ -1,6 +1,5 @@
 // What a move comes to, whether it's dragged or found by the search: the plan after it, the time
 // that it saves, and the finding that its preview names.
-import ./conflicts { Resource }
 import ./editing
 import ./findings { Finding }
 import ./job { Job, Place }
@@ -46,14 +45,9 @@ fn is_new(finding: Finding, before: [Finding]) -> Bool {
     :clash(clash) =>
       not before.any(other => other is :clash(known) and clash.is_no_worse_than(known))
     :near_miss(_, _) => {
-      known = Set.of(before.flat_map(lucky_pairs))
-      lucky_pairs(finding).any(pair => not known.has(pair))
+      known = Set.of(before.flat_map(other => other.lucky_pairs()))
+      finding.lucky_pairs().any(pair => not known.has(pair))
     }
     else => not before.has(finding)
   }
-}
-
-fn lucky_pairs(finding: Finding) -> List<(Resource, Int, Int)> {
-  :near_miss(closest, others) = finding else return []
-  [closest.pair()] + others.map(miss => miss.pair())
 }

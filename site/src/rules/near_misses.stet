@@ -1,57 +1,35 @@
 // Catches operations that conflict over something, and only miss each other by luck.
-import ./clashes { Clash, has_clash, never_clashes }
+import ./clashes { has_clash, never_clashes }
 import ./conflicts { Resource, conflict_over, disputes }
 import ./job { Place }
 import ./operation { Operation }
+import ./pairs { Pair }
 import ./plan { Plan, Run, Span }
 import ./precedence { Precedence, are_kept_apart }
 
-// `first` starts no later than `second`.
-pub data NearMiss { over: Resource, first: Run, second: Run }
-
-// One that takes no time can fall inside the other, and then there's no time between them.
-pub fn NearMiss.gap(self) -> Span {
-  Span { start: min(@first.span.end, @second.span.start), end: @second.span.start }
-}
-
-// These two say which conflict it is and which programs it's between, whichever goes first.
-pub fn NearMiss.pair(self) -> (Resource, Int, Int) {
-  (@over, min(@first.id, @second.id), max(@first.id, @second.id))
-}
-
-pub fn NearMiss.programs(self) -> (Int, Int) {
-  (one, other) = (@first.place.program, @second.place.program)
-  (min(one, other), max(one, other))
-}
-
-// Whether one warning covers both.
-pub fn NearMiss.is_grouped_with(self, other: NearMiss) -> Bool {
-  @over.is_judged_with(other.over) and @programs() == other.programs()
-}
-
 // The plan runs both operations, they conflict over this, and they neither clash nor are kept
 // apart. Here either may be the first to start.
-pub spec fn has_near_miss(plan: Plan, miss: NearMiss) -> Bool {
+pub spec fn has_near_miss(plan: Plan, miss: Pair) -> Bool {
   opaque
-  NearMiss { over, first, second } = miss
+  Pair { over, first, second } = miss
   plan.has_run(first)
     and plan.has_run(second)
     and first.place != second.place
     and conflict_over(over, first.operation, second.operation)
-    and not has_clash(plan, Clash { over, first, second })
+    and not has_clash(plan, Pair { over, first, second })
     and not are_kept_apart(plan.job, first.place, second.place)
 }
 
 // The closest come first, and of those the earliest.
-pub fn near_misses(plan: Plan) -> List<NearMiss> {
+pub fn near_misses(plan: Plan) -> List<Pair> {
   claim every miss in result { has_near_miss(plan, miss) }
-  claim every miss: NearMiss {
+  claim every miss: Pair {
     if has_near_miss(plan, miss) { mentions(result, miss.over) }
   }
 
   precedence = Precedence(plan.job)
   runs = plan.runs().sorted_by(run => (run.span.start, run.span.end))
-  var found = List<NearMiss>()
+  var found = List<Pair>()
   for index, second in runs {
     invariant every j in 0..index { has_misses_with(found, plan, runs[..j], runs[j]) }
 
@@ -65,19 +43,19 @@ pub fn near_misses(plan: Plan) -> List<NearMiss> {
   found.sorted_by(miss => (miss.gap().length(), miss.gap().start))
 }
 
-fn misses_between(plan: Plan, precedence: Precedence, first: Run, second: Run) -> List<NearMiss> {
+fn misses_between(plan: Plan, precedence: Precedence, first: Run, second: Run) -> List<Pair> {
   proved require identical(precedence.job, plan.job)
     and plan.has_run(first)
     and plan.has_run(second)
   claim every miss in result { has_near_miss(plan, miss) }
   claim every over: Resource {
-    if has_near_miss(plan, NearMiss { over, first, second }) { mentions(result, over) }
+    if has_near_miss(plan, Pair { over, first, second }) { mentions(result, over) }
   }
 
-  shared = min(first.span.end, second.span.end) - max(first.span.start, second.span.start)
-  if shared > 0 or first.place == second.place { return [] }
+  shared = first.span.shared_with(second.span)
+  if shared.length() > 0 or first.place == second.place { return [] }
   if precedence.keeps_apart(first.place, second.place) { return [] }
-  counted_disputes(first.operation, second.operation).map(over => NearMiss { over, first, second })
+  counted_disputes(first.operation, second.operation).map(over => Pair { over, first, second })
 }
 
 // A pair that differs over both spindles counts once, under the main one.
@@ -92,22 +70,22 @@ fn counted_disputes(a: Operation, b: Operation) -> List<Resource> {
   disputes(a, b).filter(over => over != :spindle(:sub) or not a.differs_on(:main, b))
 }
 
-pub spec fn mentions(found: [NearMiss], over: Resource) -> Bool {
+pub spec fn mentions(found: [Pair], over: Resource) -> Bool {
   any miss in found { miss.over.is_judged_with(over) }
 }
 
-spec fn has_misses_with(found: [NearMiss], plan: Plan, others: [Run], second: Run) -> Bool {
+spec fn has_misses_with(found: [Pair], plan: Plan, others: [Run], second: Run) -> Bool {
   every first in others {
     every over: Resource {
-      if has_near_miss(plan, NearMiss { over, first, second }) { mentions(found, over) }
+      if has_near_miss(plan, Pair { over, first, second }) { mentions(found, over) }
     }
   }
 }
 
 pub proof fn conflicts_are_safe(plan: Plan, over: Resource) {
   require plan.cycle() is not none
-  require every clash: Clash { clash.over != over or not has_clash(plan, clash) }
-  require every miss: NearMiss { miss.over != over or not has_near_miss(plan, miss) }
+  require every clash: Pair { clash.over != over or not has_clash(plan, clash) }
+  require every miss: Pair { miss.over != over or not has_near_miss(plan, miss) }
   claim never_clashes(plan.job, over)
 
   prove every one: Place {
@@ -117,8 +95,8 @@ pub proof fn conflicts_are_safe(plan: Plan, over: Resource) {
   } by {
     if plan.job.has_conflict_at(over, one, other) {
       (first, second) = (run_at(plan, one), run_at(plan, other))
-      prove not has_clash(plan, Clash { over, first, second })
-      prove not has_near_miss(plan, NearMiss { over, first, second })
+      prove not has_clash(plan, Pair { over, first, second })
+      prove not has_near_miss(plan, Pair { over, first, second })
     }
   }
 }

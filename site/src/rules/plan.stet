@@ -18,6 +18,11 @@ pub data Run { key id: Int, place: Place, operation: Operation, span: Span }
 
 pub fn Span.length(self) -> Hundredths { @end - @start }
 
+// The time that's in both. Its length is only above zero if they overlap.
+pub fn Span.shared_with(self, other: Span) -> Span {
+  Span { start: max(@start, other.start), end: min(@end, other.end) }
+}
+
 pub fn Plan.new(take job: Job) -> Plan {
   claim identical(result.job, old job)
 

@@ -1,7 +1,8 @@
 // The search for moves may try anything, since all that it offers has to become a Proposal here.
-import ./clashes { Clash, clashes, has_clash, overlap }
+import ./clashes { clashes, has_clash }
 import ./job { Job, Place, Program, Step, has_same_headings }
 import ./operation { Hundredths }
+import ./pairs { Pair, overlap }
 import ./plan { Plan }
 import ./precedence { Precedence, are_kept_apart }
 import ./prerequisites { Link, is_assured, is_met, is_stated, links, standing }
@@ -51,12 +52,10 @@ spec fn respects_prerequisites(original: Job, plan: Plan) -> Bool {
 // least as long.
 spec fn worsens_no_clash(original: Plan, plan: Plan) -> Bool {
   opaque
-  every clash: Clash {
+  every clash: Pair {
     if has_clash(plan, clash) {
-      any known: Clash {
-        has_clash(original, known)
-          and known.pair() == clash.pair()
-          and overlap(clash) <= overlap(known)
+      any known: Pair {
+        has_clash(original, known) and known.id() == clash.id() and overlap(clash) <= overlap(known)
       }
     }
   }

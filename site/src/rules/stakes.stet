@@ -1,8 +1,9 @@
 // What moving an operation puts at stake, and the links that the search enforces to keep it.
-import ./clashes { Clash, clashes }
+import ./clashes { clashes }
 import ./job { Place }
 import ./operation { Hundredths }
 import ./order { Order }
+import ./pairs { Pair }
 import ./plan { Plan }
 import ./precedence { Precedence }
 import ./prerequisites { Link, is_assured_by, links }
@@ -14,7 +15,7 @@ pub type Stakes {
   // These are its own, and any that weren't enforced to begin with.
   pub readonly links: List<Link>,
   pub readonly rivals: List<Rival>,  // These are the ones that it was kept apart from.
-  known: List<Clash>,
+  known: List<Pair>,
   starts: Map<Int, Hundredths>,  // This is when each operation started, by its id.
 }
 
@@ -59,13 +60,13 @@ pub fn Stakes.link_to_rival(self, plan: Plan) -> Link? {
 }
 
 // The clashes that the move has made, or made longer.
-pub fn Stakes.new_clashes(self, plan: Plan) -> List<Clash> {
+pub fn Stakes.new_clashes(self, plan: Plan) -> List<Pair> {
   clashes(plan).filter(clash => not @known.any(other => clash.is_no_worse_than(other)))
 }
 
 // The next link that ends one of those. The earliest goes first, since its mark may shift the rest.
 pub fn Stakes.link_in_clash(self, plan: Plan) -> Link? {
-  Clash { first, second, .. } = try @new_clashes(plan).min_by(clash => clash.span().start)
+  Pair { first, second, .. } = try @new_clashes(plan).min_by(clash => clash.shared_time().start)
   went_first = (try @starts.get(first.id)) <= (try @starts.get(second.id))
   nearest_link(plan, second.place, [Rival { id: first.id, place: first.place, went_first }])
 }

@@ -75,7 +75,7 @@ fn gist(finding: Finding) -> Text {
   match finding {
     :circular_wait(ring) => "circle of {ring.map(hold => "{hold.program} {hold.mark}").join(" ")}"
     :stuck(hold) => "{hold.program} stuck at {hold.mark}"
-    :clash(it) => "clash {it.over.rank()} {it.first.id} {it.second.id} {it.span().length()}"
+    :clash(it) => "clash {it.over.rank()} {it.first.id} {it.second.id} {it.shared_time().length()}"
     :too_early(link) => "{link.later} before {link.earlier}"
     :untimed(id) => "{id} untimed"
     :unenforced(link) => "{link.later} by luck after {link.earlier}"

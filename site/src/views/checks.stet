@@ -1,12 +1,11 @@
 // Says what's wrong with the job, and offers a wait mark where that would mend it.
 import icons { Icon }
-import ../rules/clashes { Clash }
 import ../rules/conflicts { Resource }
 import ../rules/deadlock { Hold }
 import ../rules/findings { Finding }
 import ../rules/job { Job }
 import ../rules/mending { mend, remedy }
-import ../rules/near_misses { NearMiss }
+import ../rules/pairs { Pair }
 import ../rules/plan { Plan, Run }
 import ../rules/prerequisites { Link }
 import ../sheet
@@ -114,12 +113,13 @@ fn about_untimed(job: Job, id: Int) -> Text {
   }
 }
 
-fn about_clash(plan: Plan, clash: Clash) -> List<Text> {
+fn about_clash(plan: Plan, clash: Pair) -> List<Text> {
   needs = [clash.first, clash.second].map(run => need(plan, run, clash.over))
-  ["{needs.join(" while ")}, from {seconds(clash.span().start)} to {seconds(clash.span().end)} s."]
+  span = clash.shared_time()
+  ["{needs.join(" while ")}, from {seconds(span.start)} to {seconds(span.end)} s."]
 }
 
-fn about_near_miss(plan: Plan, miss: NearMiss, more: Int) -> List<Text> {
+fn about_near_miss(plan: Plan, miss: Pair, more: Int) -> List<Text> {
   needs = [miss.first, miss.second].map(run => need(plan, run, miss.over))
   heading = if miss.over is :spindle(spindle) { "{spindle.label}: " } else { "" }
   closest = "{heading}{needs.join(" and ")}. "
