@@ -4,6 +4,7 @@ import ./conflicts { Resource }
 import ./deadlock { Hold, circle, every_circle_is_reported, holds, is_linked, is_true_of }
 import ./handover { is_in_force, links_in_force }
 import ./near_misses { conflicts_are_safe, has_near_miss, mentions, near_misses }
+import ./operation { Missing }
 import ./pairs { Pair, PairId }
 import ./plan { Plan }
 import ./prerequisites { Link, is_assured, is_met, standing }
@@ -13,7 +14,7 @@ pub type Finding =
   | stuck(Hold)
   | clash(Pair)
   | too_early(Link)
-  | untimed(id: Int)
+  | untimed(id: Int, missing: Missing)
   | unenforced(Link)
   | near_miss(closest: Pair, others: List<Pair>)  // Each is grouped with the closest.
   | out_of_reach(id: Int)
@@ -133,7 +134,7 @@ spec fn is_real(plan: Plan, finding: Finding) -> Bool {
     :unenforced(link) => is_in_force(plan.job, link) and not is_assured(plan.job, link)
     :near_miss(closest, others) => has_near_miss(plan, closest)
       and every other in others { has_near_miss(plan, other) }
-    :untimed(id) | :out_of_reach(id) => plan.job.has_step_on(id)
+    :untimed(id, _) | :out_of_reach(id) => plan.job.has_step_on(id)
     :lone_mark(_, _) => true
   }
 }
@@ -153,7 +154,7 @@ pub fn Finding.faults_operation(self, id: Int) -> Bool {
   match self {
     :clash(clash) => clash.first.id == id or clash.second.id == id
     :too_early(link) => link.later == id
-    :untimed(untimed) => untimed == id
+    :untimed(untimed, _) => untimed == id
     else => false
   }
 }
@@ -256,17 +257,17 @@ fn about_near_misses(plan: Plan) -> List<Finding> {
 
 fn about_operations(plan: Plan) -> List<Finding> {
   claim every finding in result {
-    is_real(plan, finding) and finding is :untimed(_) | :out_of_reach(_)
+    is_real(plan, finding) and finding is :untimed(_, _) | :out_of_reach(_)
   }
 
-  claim plan.job.are_cuts_timed() or any finding in result { finding is :untimed(_) }
+  claim plan.job.are_cuts_timed() or any finding in result { finding is :untimed(_, _) }
 
   var found = List<Finding>()
   for program in plan.job.programs {
     for step in program.steps {
       operation = step.operation() else continue
       if operation.is_off { continue }
-      if operation.is_incomplete() { found.push(:untimed(step.id)) }
+      if operation.missing() is some(missing) { found.push(:untimed(step.id, missing)) }
       if not program.reach.allows(operation.drive) { found.push(:out_of_reach(step.id)) }
     }
   }

@@ -150,7 +150,14 @@ pub fn Job.steps(self) -> List<Step> { @programs.flat_map(program => program.ste
 pub fn Job.untimed_cuts(self) -> List<Int> {
   claim result.is_empty() == @are_cuts_timed()
 
-  @steps().filter(step => step.operation()?.is_incomplete() == true).map(step => step.id)
+  @steps().filter(step => step.operation()?.is_untimed() == true).map(step => step.id)
+}
+
+// If so, the cycle may be longer than it seems.
+pub fn Job.has_untimed_cut(self) -> Bool {
+  claim result == not @are_cuts_timed()
+
+  not @untimed_cuts().is_empty()
 }
 
 pub fn Job.off_ids(self) -> List<Int> {

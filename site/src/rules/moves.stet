@@ -21,10 +21,7 @@ pub fn saving(now: Plan, tried: Plan) -> Hundredths? {
     result is none
   }
 
-  if not now.job.untimed_cuts().is_empty() or not tried.job.untimed_cuts().is_empty() {
-    return none
-  }
-
+  if now.job.has_untimed_cut() or tried.job.has_untimed_cut() { return none }
   (try now.cycle()) - (try tried.cycle())
 }
 

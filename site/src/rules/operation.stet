@@ -71,20 +71,28 @@ pub fn Operation.title(self) -> Text {
   if @name.is_blank() { "Unnamed operation" } else { @name }
 }
 
-// Whether there's a feed but no length, or a length to cut but no feed or no speed to cut it at.
-// One that's off cuts nothing.
-pub fn Operation.is_incomplete(self) -> Bool {
-  if @is_off { return false }
-  if @length is some(length) { length > 0 and @units_a_minute() == 0 } else { units(@feed) > 0 }
+// What an untimed cut needs: a length for its feed, or a feed and a speed for its length.
+pub type Missing = length | feed_or_speed
+
+// It's none unless this is an untimed cut. One that's off cuts nothing.
+pub fn Operation.missing(self) -> Missing? {
+  if @is_off { return none }
+  match @length {
+    none if units(@feed) > 0 => :length
+    some(length) if length > 0 and @units_a_minute() == 0 => :feed_or_speed
+    else => none
+  }
 }
+
+pub fn Operation.is_untimed(self) -> Bool { @missing() is not none }
 
 // Whichever of its three numbers is forgotten, a cut doesn't just drop out of the cycle unnoticed.
 pub proof fn a_forgotten_number_is_noticed(cut: Operation) {
   require not cut.is_off and cut.cutting_time() > 0
-  claim not cut.is_incomplete()
-  claim Operation { ..cut, length: none }.is_incomplete()
-  claim Operation { ..cut, feed: none }.is_incomplete()
-  claim Operation { ..cut, rpm: none }.is_incomplete()
+  claim cut.missing() is none
+  claim Operation { ..cut, length: none }.missing() == some(:length)
+  claim Operation { ..cut, feed: none }.missing() == some(:feed_or_speed)
+  claim Operation { ..cut, rpm: none }.missing() == some(:feed_or_speed)
 }
 
 // This is length ÷ (feed × rpm), to the nearest hundredth of a second.

@@ -13,10 +13,10 @@ test "the slowest cut that can be typed doesn't overflow" {
   expect Operation { length: 10_000, feed: 0.00001, rpm: 1 }.duration() == 6_000_000_000_000
 }
 
-test "a cut with no feed or no speed is incomplete, but a dwell isn't" {
-  expect Operation { length: 5, rpm: 3000 }.is_incomplete()
-  expect Operation { length: 5, feed: 0.1, rpm: 0 }.is_incomplete()
-  expect not Operation { extra: 2 }.is_incomplete()
+test "a cut with no feed or no speed is untimed, but a dwell isn't" {
+  expect Operation { length: 5, rpm: 3000 }.is_untimed()
+  expect Operation { length: 5, feed: 0.1, rpm: 0 }.is_untimed()
+  expect not Operation { extra: 2 }.is_untimed()
 }
 
 test "what each drive asks of the main and the sub spindle" {

@@ -32,7 +32,7 @@ pub fn suggestion(plan: Plan, from: Place) -> Proposal? {
   claim result is none or (plan.job.are_cuts_timed() and plan.job.are_marks_paired())
 
   if plan.job.step(from).operation()?.is_pinned != false { return none }
-  if not plan.job.untimed_cuts().is_empty() or not plan.job.lone_marks().is_empty() { return none }
+  if plan.job.has_untimed_cut() or not plan.job.lone_marks().is_empty() { return none }
   limit = (try plan.cycle()) - 1
   var best: Proposal? = none
   for program in 0..plan.job.programs.size {

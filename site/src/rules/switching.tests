@@ -40,7 +40,8 @@ test "an operation that's off needs no feed, no reach and nothing that another h
   cut = work(1, 5, length: 10, rpm: 800, drive: :both, tool: "T1", z: :moves)
   var job = job_of([[cut, work(3, 1, drive: :sub)], [work(2, 4, rpm: 900, tool: "T1", z: :moves)]])
   job.programs[0].reach = :main
-  expect findings(Plan(job)) is [:clash(_), :clash(_), :clash(_), :untimed(1), :out_of_reach(3)]
+  expect findings(Plan(job))
+    is [:clash(_), :clash(_), :clash(_), :untimed(1, :feed_or_speed), :out_of_reach(3)]
   for id in [1, 3] { editing.switch(edit job, id, true) }
   expect findings(Plan(job)).is_empty() and job.untimed_cuts().is_empty()
 }
@@ -77,7 +78,7 @@ fn gist(finding: Finding) -> Text {
     :stuck(hold) => "{hold.program} stuck at {hold.mark}"
     :clash(it) => "clash {it.over.rank()} {it.first.id} {it.second.id} {it.shared_time().length()}"
     :too_early(link) => "{link.later} before {link.earlier}"
-    :untimed(id) => "{id} untimed"
+    :untimed(id, missing) => "{id} untimed, for its {missing.name}"
     :unenforced(link) => "{link.later} by luck after {link.earlier}"
     :near_miss(it, others) => "miss {it.over.rank()} {it.first.id} {it.second.id} {others.size}"
     :out_of_reach(id) => "{id} out of reach"

@@ -63,7 +63,7 @@ pub fn headline(job: Job, finding: Finding) -> Text {
       :axis(_) => "Axis clash"
     }
     :too_early(_) => "Prerequisite broken"
-    :untimed(_) => "Cut not timed"
+    :untimed(_, _) => "Cut not timed"
     :unenforced(_) => "Prerequisite not enforced"
     :near_miss(closest, _) => match closest.over {
       :spindle(_) => "Speeds not kept apart"
@@ -84,7 +84,12 @@ fn explanation(plan: Plan, finding: Finding) -> List<Text> {
     :too_early(link) => [
       "{named(job, link.later)} starts before {named(job, link.earlier)} has finished.",
     ]
-    :untimed(id) => [about_untimed(job, id)]
+    :untimed(id, :length) => [
+      "{named(job, id)} has a feed, so it needs a length, or 0 if it cuts nothing.",
+    ]
+    :untimed(id, :feed_or_speed) => [
+      "{named(job, id)} has a length, so it needs a feed and a speed above zero.",
+    ]
     :unenforced(link) => [
       "{named(job, link.later)} follows {named(job, link.earlier)} only by luck of timing.",
     ]
@@ -103,14 +108,6 @@ fn about_hold(plan: Plan, hold: Hold) -> Text {
   })
 
   "{channel(hold.program)} waits at M{hold.mark} {partners.join(", and ")}."
-}
-
-fn about_untimed(job: Job, id: Int) -> Text {
-  if job.operation(id)?.length is none {
-    "{named(job, id)} has a feed, so it needs a length, or 0 if it cuts nothing."
-  } else {
-    "{named(job, id)} has a length, so it needs a feed and a speed above zero."
-  }
 }
 
 fn about_clash(plan: Plan, clash: Pair) -> List<Text> {

@@ -52,7 +52,7 @@ view Comparison(preview: moving.Preview) {
   <p class="cycle" class.fault={preview.plan.cycle() is none}>
     {preview.plan.cycle().map(seconds) else "Stuck"}
   </p>
-  if preview.plan.cycle() is not none and not job.untimed_cuts().is_empty() { <OrMore/> }
+  if preview.plan.cycle() is not none and job.has_untimed_cut() { <OrMore/> }
   <OffCount job={job}/>
   <p class="rate">"{job.step(place).title()} → {channel(place.program)}"</p>
   match saving(sheet.plan, preview.plan) {
@@ -80,7 +80,7 @@ view CycleTime(plan: Plan) {
   <h2>"Seconds per part"</h2>
   if plan.cycle() is some(cycle) {
     <p class="cycle">{seconds(cycle)}</p>
-    if not plan.job.untimed_cuts().is_empty() {
+    if plan.job.has_untimed_cut() {
       <OrMore/>
     } else if sheet.problems.any(finding => finding.is_fault()) {
       <p class="rate fault">"but the checks fail"</p>

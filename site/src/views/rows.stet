@@ -82,7 +82,7 @@ pub view OperationRow(id: Int, operation: Operation) {
       >
         if operation.is_off {
           "Off"
-        } else if operation.is_incomplete() {
+        } else if operation.is_untimed() {
           "?"
         } else {
           "{seconds(operation.duration())} s"
