@@ -20,6 +20,8 @@ header { padding: 0.5rem 0.35rem 0.3rem; border-bottom: 1px solid var(--border);
 .steps > :global(li) { position: relative; gap: 0; margin: 0; padding: 0; border: 0; border-radius: 0; background: var(--panel) }
 .steps > :global(li > button) { position: absolute; left: 0; bottom: 0.25rem; width: 1.5rem; min-width: 0; height: 1.5rem; min-height: 0; padding: 3px 4px 3px 8px; background-origin: content-box; background-clip: content-box; opacity: 0.55 }
 .steps > :global(li > button:is(:hover, :focus-visible)) { opacity: 1 }
+
+/* An operation's handle is as tall as its 4rem in row_sizes.stet, less 0.25rem at each end. */
 .steps > :global(li:has(.operation) > button) { top: 0.25rem; height: 3.5rem; padding-block: 19px }
 .step { flex: 1; width: 100%; min-width: 0 }
 

@@ -2,23 +2,14 @@
 import icons { Icon }
 import extra/sortable
 import ../moving
-import ../rules/alignment { row_heights }
 import ../rules/editing
 import ../rules/job { Place, Program, Reach, max_programs }
 import ../sheet
+import ../steps { add_mark, add_operation }
 import ../words { channel, seconds }
 import ./axis_list { AxisList }
-import ./rows { MarkRow, OperationRow, add_mark, add_operation }
-
-// These are in quarters of a rem.
-const operation_height = 16
-const axis_line_height = 7
-const mark_height = 8
-
-live axis_lines = sheet.job.axes.size.ceil_div(rows.axes_a_line)
-
-live heights =
-  row_heights(sheet.plan, operation_height + @axis_lines * axis_line_height, mark_height)
+import ./row_sizes { height_in_rems }
+import ./rows { MarkRow, OperationRow }
 
 pub view Board() {
   <div>
@@ -61,11 +52,7 @@ view Columns() {
           class="steps"
         >
           view row(step) {
-            <div
-              id="row-{step.id}"
-              class="step"
-              style.height="{F64(@heights.get(step.id) else mark_height) / 4.0}rem"
-            >
+            <div id="row-{step.id}" class="step" style.height="{height_in_rems(step.id)}rem">
               match step.action {
                 :run(operation) => <OperationRow id={step.id} operation={operation}/>
                 :wait(mark) => <MarkRow id={step.id} mark={mark}/>

@@ -5,8 +5,8 @@ import ../rules/job { Axis, Place }
 import ../rules/lanes { Release, axis_bands, releases, spindle_bands, ticks }
 import ../rules/operation { AxisDemand, Hundredths, Spindle }
 import ../rules/plan { Plan, Span }
+import ../steps { go_to }
 import ../words { channel, motion, seconds }
-import ./rows { go_to }
 
 // `scale` is the time at the right edge. In a preview, a step has been moved and may save time.
 pub view Chart(plan: Plan, scale: Hundredths, moved_id: Int?, saving: Hundredths?) {

@@ -1,3 +1,5 @@
+/* Each row is given its height by row_sizes.stet, which has to match this file: 4rem for an operation,
+   1.75rem more for each line of .uses, and 2rem for a mark's .line. Change both together. */
 .line { display: flex; align-items: center; gap: 0.2rem }
 
 .operation { display: grid; grid-template-columns: minmax(0, 1fr); align-content: center; gap: 1px; height: 100%; padding: 0 0.35rem 0 1.5rem; border-bottom: 1px solid var(--border) }

@@ -5,11 +5,13 @@ import ../moving
 import ../rules/axes
 import ../rules/chain { critical_chain, slack }
 import ../rules/editing
-import ../rules/job { Mark, Place, Step }
+import ../rules/job { Mark }
 import ../rules/operation { AxisUse, Distance, Drive, FineDecimal, Operation }
 import ../sheet
+import ../steps { add_mark, add_operation, delete_steps }
 import ../words { channel, channels, listed, named, seconds }
 import ./details { open_details }
+import ./row_sizes
 
 live chain_ids: List<Int> = if sheet.plan.cycle() is none {
   []
@@ -18,34 +20,6 @@ live chain_ids: List<Int> = if sheet.plan.cycle() is none {
 }
 
 live slacks = slack(sheet.plan)
-
-// A row has its axes side by side, as far as their names leave room.
-pub live axes_a_line: Int = match sheet.job.axes.map(axis => axis.name.char_count()).max() else 0 {
-  0..=2 => 3
-  3..=9 => 2
-  else => 1
-}
-
-// Puts the cursor in a step's first field. That alone wouldn't scroll to a row that's partly in
-// sight.
-pub fn go_to(id: Int) {
-  Window.focus("step-{id}")
-  Window.scroll_into_view("row-{id}")
-}
-
-pub fn add_operation(place: Place) {
-  drive: Drive = if sheet.job.programs[place.program].reach == :sub { :sub } else { :main }
-  sheet.change(job => go_to(editing.insert(edit job, place, :run(Operation { drive }))))
-}
-
-pub fn add_mark(place: Place) {
-  mark = editing.likely_mark(sheet.job, place.program) else return
-  sheet.change(job => go_to(editing.insert(edit job, place, :wait(mark))))
-}
-
-fn delete_steps(is_deleted: fn(Step) -> Bool) {
-  sheet.change(job => editing.remove_steps(edit job, is_deleted))
-}
 
 pub view OperationRow(id: Int, operation: Operation) {
   live title = operation.title()
@@ -144,7 +118,7 @@ pub view OperationRow(id: Int, operation: Operation) {
 view AxisUses(id: Int, operation: Operation) {
   <div
     class="uses"
-    style.grid-template-columns="repeat({min(@axes_a_line, sheet.job.axes.size)}, minmax(0, 1fr))"
+    style.grid-template-columns="repeat({min(row_sizes.axes_a_line, sheet.job.axes.size)}, minmax(0, 1fr))"
   >
     for axis in sheet.job.axes {
       use = operation.use_of(axis.id)
