@@ -4,6 +4,12 @@ import ./operation { Hundredths }
 import ./plan { Plan }
 import ./timeline { Meeting, Timeline }
 
+// The chain that sets the time for a part, in the order that it runs. While a program is stuck
+// there's no such time, and so no chain.
+pub fn cycle_chain(plan: Plan) -> List<Place> {
+  if plan.cycle() is none { [] } else { critical_chain(plan).reversed() }
+}
+
 // Returns operations that run back to back from the start of the cycle to its end, last first. It
 // walks back from the end, and at each mark that held it, crosses to the partner that came last.
 pub fn critical_chain(plan: Plan) -> List<Place> {

@@ -15,6 +15,12 @@ test "of two chains that tie, one is given, and neither has slack" {
   expect slack(plan).values() == [0, 0]
 }
 
+test "a cycle's chain is in running order, and a job that gets stuck has none" {
+  cuts = [work(1, 3), work(2, 4)]
+  expect cycle_chain(Plan(job_of([cuts]))).map(place => place.index) == [0, 1]
+  expect cycle_chain(Plan(job_of([cuts + [mark(7), mark(7)], [mark(7)]]))).is_empty()
+}
+
 test "the chain has no gap and no slack" (sketch: Sketch) {
   plan = Plan(job_from(sketch))
   var time = plan.cycle() else return

@@ -130,6 +130,11 @@ pub fn Plan.span(self, place: Place) -> Span? {
   Span { start: try times.get(place.index), end: try times.get(place.index + 1) }
 }
 
+// Whether a step is reached and never left. Those below it are never reached.
+pub fn Plan.is_stuck_at(self, place: Place) -> Bool {
+  @timeline.times[place.program].get(place.index) is not none and @span(place) is none
+}
+
 // Whether the job has this operation in this place, and runs it at just these times.
 pub spec fn Plan.has_run(self, run: Run) -> Bool {
   Place { program, index } = run.place

@@ -7,6 +7,12 @@ test "each operation starts when the step above it ends" {
   expect plan.job.programs.map(program => program.busy_time()) == [700, 500]
 }
 
+test "a program is stuck at the mark that it never leaves, and not at those above or below" {
+  plan = Plan(job_of([[mark(3), mark(1), mark(2)], [mark(3), mark(2), mark(1)]]))
+  expect [0, 1, 2].map(index => plan.is_stuck_at(Place { program: 0, index }))
+    == [false, true, false]
+}
+
 // A plain model of the control, which ticks once a second. A mark lets go at a moment when every
 // program that has it is standing at it. It gives the times at which each step is reached.
 fn tick_through(job: Job) -> List<List<Int>> {

@@ -1,6 +1,6 @@
 // The cycle against time, with a lane for each program, spindle and axis.
 import widgets/list_keys
-import ../rules/chain { critical_chain }
+import ../rules/chain { cycle_chain }
 import ../rules/job { Axis, Place }
 import ../rules/lanes { Release, axis_bands, releases, spindle_bands, ticks }
 import ../rules/operation { AxisDemand, Hundredths, Spindle }
@@ -10,7 +10,7 @@ import ../words { channel, motion, seconds }
 
 // `scale` is the time at the right edge. In a preview, a step has been moved and may save time.
 pub view Chart(plan: Plan, scale: Hundredths, moved_id: Int?, saving: Hundredths?) {
-  live chain = if plan.cycle() is none { [] } else { critical_chain(plan).reversed() }
+  live chain = cycle_chain(plan)
 
   <div
     class="chart"

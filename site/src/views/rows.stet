@@ -3,7 +3,7 @@ import icons { Icon }
 import widgets/menus
 import ../moving
 import ../rules/axes
-import ../rules/chain { critical_chain, slack }
+import ../rules/chain { cycle_chain, slack }
 import ../rules/editing
 import ../rules/job { Mark }
 import ../rules/operation { AxisUse, Distance, Drive, FineDecimal, Operation }
@@ -13,12 +13,7 @@ import ../words { channel, channels, listed, named, seconds }
 import ./details { open_details }
 import ./row_sizes
 
-live chain_ids: List<Int> = if sheet.plan.cycle() is none {
-  []
-} else {
-  critical_chain(sheet.plan).map(place => sheet.plan.job.step(place).id)
-}
-
+live chain_ids = cycle_chain(sheet.plan).map(place => sheet.plan.job.step(place).id)
 live slacks = slack(sheet.plan)
 
 pub view OperationRow(id: Int, operation: Operation) {
@@ -193,9 +188,7 @@ pub view MarkRow(id: Int, mark: Mark) {
 
   <div
     class="wait"
-    class.faulty={
-      others.is_empty() or sheet.plan.timeline.times[place.program].size == place.index + 1
-    }
+    class.faulty={others.is_empty() or sheet.plan.is_stuck_at(place)}
     class.idle={sheet.plan.span(place)?.length() != 0}
   >
     <div class="line">
