@@ -19,14 +19,20 @@
   --hatch: repeating-linear-gradient(135deg, light-dark(#d5dce4, #2e3945) 0 1.5px, transparent 1.5px 7px);
 }
 
-/* This is how far down the window the chart reaches when it sticks to the top. */
+/* --below-chart is how far down the window the chart reaches when it sticks to the top.
+   17.85rem is its top of 0.5rem and its min-height of 16.6rem in overview.css, and the gap of 0.75rem in app.css.
+   That has room for three programs, so a fourth adds a --lane of 2.6rem from chart.css, which makes 20.45rem.
+   Each shared axis adds a .shared lane of 1.35rem, until the chart scrolls at 60dvh. */
 @media screen and (width >= 70rem) and (height >= 42rem) {
   main { --without-axes: 17.85rem; --below-chart: min(var(--without-axes) + var(--axes) * 1.35rem, 60dvh) }
   :is(.board, .above) :is(input, select, button, header, .step) { scroll-margin-top: calc(var(--below-chart) + 1rem) }
   main:has(.lane.program:nth-child(4)) { --without-axes: 20.45rem }
 }
 
-/* Paper can't be scrolled, so it's scaled to give each column the width that it has on a screen. */
+/* Paper can't be scrolled, so it's scaled to give each column the width that it has on a screen.
+   That's 18rem and a gap of 0.5rem in board.css, so three columns take 55rem and four take 73.5rem.
+   The narrowest paper is A4 in portrait, at 44.8rem inside its margins. At 0.75 it holds 59.7rem, and at 0.58 it holds 77.2rem.
+   At 0.75, four columns take just over 55rem of paper, so they only need the smaller scale below 56rem. */
 @media print { main { zoom: 0.75 } }
 @media print and (width < 56rem) { main:has(.lane.program:nth-child(4)) { zoom: 0.58 } }
 

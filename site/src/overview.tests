@@ -39,7 +39,7 @@ test "bars, marks and clashes are drawn at their times" {
   expect style_of.contains("left: 40%") and style_of.contains("width: 60%")
   expect (tab.attribute(css(".mark"), "style") else "").contains("left: 40%")
   expect tab.attribute(css(".band.clash"), "data-tip") == "800 ≠ 900 rpm: 0.00 to 2.00 s"
-  expect tab.texts(css(".axis .track span")).last() == "10 s"
+  expect tab.texts(css(".ruler .track span")).last() == "10 s"
 }
 
 test "an axis has a band under the spindles', for when it's held, fed or moved, or clashes" {

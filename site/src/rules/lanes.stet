@@ -70,7 +70,7 @@ pub fn releases(plan: Plan) -> List<Release> {
   found.sorted_by(release => release.time)
 }
 
-// Round times for an axis, of which there are at most eleven.
+// Round times for the chart's ruler, of which there are at most eleven.
 pub fn ticks(end: Hundredths) -> List<Hundredths> {
   var decade = 10
   loop {

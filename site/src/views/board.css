@@ -3,7 +3,8 @@
 .column-links button { font-family: var(--mono); font-weight: 700; background: var(--panel); border: 1px solid var(--border) }
 @media print, (width >= 96rem) { .column-links { display: none } }
 
-/* In a window 1,280 wide, this leaves a fourth column's heading and handles in sight. */
+/* In a window 1,280 wide, this leaves a fourth column's heading and handles in sight.
+   style.css scales a printout by these 18rem and 0.5rem. */
 .board { position: relative; display: grid; grid-auto-flow: column; grid-auto-columns: minmax(18rem, 1fr); gap: 0.5rem; overflow-x: auto }
 .column { outline: none }
 header { padding: 0.5rem 0.35rem 0.3rem; border-bottom: 1px solid var(--border); outline-offset: -2px }

@@ -1,3 +1,4 @@
+/* style.css and overview.css count on the heights of the lanes here. */
 .chart { position: relative; outline-offset: -2px; --lane: 2.6rem; --names: 6.8rem; min-width: 44rem; padding: 1.8rem 1.3rem 0.3rem 0.5rem; print-color-adjust: exact }
 .keys { position: absolute; top: 0.3rem; left: 0.4rem; width: var(--names); font-size: 0.62rem; line-height: 1.1; color: var(--muted-foreground) }
 .chart:not(:focus-visible) .keys { display: none }
@@ -48,8 +49,8 @@
 .mark.raised span { margin-bottom: 0.8rem }
 .mark i { position: absolute; width: 7px; height: 7px; margin: -3px; rotate: 45deg; background: var(--foreground); outline: 1px solid var(--panel) }
 
-.axis .track { height: 1.4rem; margin-top: 0.15rem; border-top: 1px solid var(--border) }
-.axis .track span { translate: -50%; font-size: 0.68rem; line-height: 1.2rem; color: var(--muted-foreground); white-space: nowrap }
+.ruler .track { height: 1.4rem; margin-top: 0.15rem; border-top: 1px solid var(--border) }
+.ruler .track span { translate: -50%; font-size: 0.68rem; line-height: 1.2rem; color: var(--muted-foreground); white-space: nowrap }
 
 .shared { height: 1.35rem }
 .shared .track { height: 1.2rem }

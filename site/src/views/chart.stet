@@ -1,4 +1,5 @@
-// The cycle against time, with a lane for each program, spindle and axis.
+// The cycle against time, with a lane for each program, spindle and shared axis, and a ruler of
+// seconds.
 import widgets/list_keys
 import ../rules/chain { cycle_chain }
 import ../rules/job { Axis, Place }
@@ -39,7 +40,7 @@ pub view Chart(plan: Plan, scale: Hundredths, moved_id: Int?, saving: Hundredths
       }
       <Marks marks={releases(plan)} scale={scale}/>
     </div>
-    <div class="lane axis" aria-hidden="true">
+    <div class="lane ruler" aria-hidden="true">
       <span></span>
       <div class="track">
         for tick in ticks(scale) {

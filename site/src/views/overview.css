@@ -1,3 +1,4 @@
+/* 16.6rem holds a chart of three programs and no shared axes. style.css counts on it. */
 .overview { display: grid; grid-template-columns: 13.5rem minmax(0, 1fr); min-height: 16.6rem; overflow: hidden; outline: none }
 .previewing { border-color: var(--gain) }
 .readout { display: flex; flex-direction: column; gap: 0.2rem; padding: 1rem 1.1rem; border-right: 1px solid var(--border) }
