@@ -84,8 +84,7 @@ fn clashes_among(runs: [Run]) -> List<Pair> {
     for at, first in runs[..index] {
       invariant has_clashes_with(found, runs[..at], second)
 
-      shared = first.span.shared_with(second.span)
-      if shared.length() <= 0 or first.place == second.place { continue }
+      if first.span.shared_with(second.span) <= 0 or first.place == second.place { continue }
       found += disputes(first.operation, second.operation).map(over => Pair { over, first, second })
     }
   }

@@ -52,8 +52,7 @@ fn misses_between(plan: Plan, precedence: Precedence, first: Run, second: Run) -
     if has_near_miss(plan, Pair { over, first, second }) { mentions(result, over) }
   }
 
-  shared = first.span.shared_with(second.span)
-  if shared.length() > 0 or first.place == second.place { return [] }
+  if first.span.shared_with(second.span) > 0 or first.place == second.place { return [] }
   if precedence.keeps_apart(first.place, second.place) { return [] }
   counted_disputes(first.operation, second.operation).map(over => Pair { over, first, second })
 }

@@ -26,7 +26,8 @@ pub fn Pair.programs(self) -> (Int, Int) {
 pub fn Pair.shared_time(self) -> Span {
   claim result.end - result.start == overlap(self)
 
-  @first.span.shared_with(@second.span)
+  start = max(@first.span.start, @second.span.start)
+  Span { start, end: start + @first.span.shared_with(@second.span) }
 }
 
 // The time between the two of a near miss. One that takes no time can fall inside the other, and

@@ -18,9 +18,10 @@ pub data Run { key id: Int, place: Place, operation: Operation, span: Span }
 
 pub fn Span.length(self) -> Hundredths { @end - @start }
 
-// The time that's in both. Its length is only above zero if they overlap.
-pub fn Span.shared_with(self, other: Span) -> Span {
-  Span { start: max(@start, other.start), end: min(@end, other.end) }
+// How much time is in both, which is only above zero if they overlap. It's asked of every two
+// operations, so it builds no Span.
+pub fn Span.shared_with(self, other: Span) -> Hundredths {
+  min(@end, other.end) - max(@start, other.start)
 }
 
 pub fn Plan.new(take job: Job) -> Plan {
